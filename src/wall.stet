@@ -1,0 +1,91 @@
+// A wall's cross-section as a grid of square cells, and how well heat passes between them.
+//
+// Row 0 faces the room and the last row faces outdoors. Columns run along the wall. No heat
+// crosses the two cut ends, as if the wall went on in mirror image.
+import ./materials { Material }
+
+// In micrometers, so that a length is a whole number of cells or plainly isn't. Up to 100 m.
+pub type Length = Int where 0 <= it <= 100_000_000
+pub type CellSize = Length where it > 0
+
+// The resistance of the air that clings to a surface, in m²·K/W.
+pub type Film = F64 where 0.0 <= it <= 10.0
+
+// The defaults are ISO 6946's, for a wall.
+pub data Films { indoor: Film = 0.13, outdoor: Film = 0.04 }
+
+pub type Wall {
+  pub readonly columns: Size,
+  pub readonly rows: Size,
+  pub readonly cell_size: CellSize,
+  pub readonly films: Films,
+  pub readonly materials: List<Material>,
+  cells: List<Size>,  // Each cell's place in `materials`, row by row.
+} where columns > 0 and rows > 0
+
+// The cells from `start` up to, but not including, `end`.
+pub data Span { start: Size, end: Size } where start <= end
+
+// The conductances from a cell to its four neighbors, in W/K for each meter of the wall's height.
+pub data Links { inward: F64, outward: F64, left: F64, right: F64 }
+
+pub fn Links.total(self) -> F64 { (@inward + @outward) + (@left + @right) }
+
+// Makes a wall that's all of one material.
+pub fn Wall.new(
+  columns: Size,
+  rows: Size,
+  cell_size: CellSize,
+  films: Films,
+  material: Material,
+) -> Wall {
+  cells = List.filled(columns * rows, Size(0))
+  Wall { columns, rows, cell_size, films, materials: [material], cells }
+}
+
+// Replaces whatever is in a rectangle.
+pub fn Wall.fill(edit self, columns: Span, rows: Span, material: Material) {
+  require columns.end <= @columns, rows.end <= @rows
+
+  @materials.push_unique(material)
+  index = @materials.find(material) else panic("the material was just added")
+  for row in rows.start..rows.end {
+    @cells[row * @columns + columns.start..row * @columns + columns.end].fill(index)
+  }
+}
+
+// Returns the place in `materials` of each cell in a row.
+pub fn Wall.row(self, row: Size) -> [Size] { @cells[row * @columns..(row + 1) * @columns] }
+
+pub fn Wall.material(self, column: Size, row: Size) -> read Material {
+  @materials[@row(row)[column]]
+}
+
+pub fn Wall.cell_meters(self) -> F64 { F64(@cell_size) / 1e6 }
+
+// The resistance from a cell's center to one of its faces. A square's size cancels out of it.
+fn Wall.half_resistance(self, column: Size, row: Size) -> F64 {
+  0.5 / @material(column, row).conductivity
+}
+
+// Resistances in series add up, so two cells always agree on the link between them.
+pub fn Wall.links(self, column: Size, row: Size) -> Links {
+  own = @half_resistance(column, row)
+  inward = if row == 0 { @films.indoor / @cell_meters() } else { @half_resistance(column, row - 1) }
+  outward = if row == @rows - 1 {
+    @films.outdoor / @cell_meters()
+  } else {
+    @half_resistance(column, row + 1)
+  }
+
+  Links {
+    inward: 1.0 / (own + inward),
+    outward: 1.0 / (own + outward),
+    left: if column == 0 { 0.0 } else { 1.0 / (own + @half_resistance(column - 1, row)) },
+    right: if column == @columns - 1 {
+      0.0
+    } else {
+      1.0 / (own + @half_resistance(column + 1, row))
+    },
+  }
+}

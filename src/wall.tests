@@ -1,0 +1,35 @@
+import ./example_walls { Sketch, bridged_wall, material }
+
+test "a fill changes its rectangle and nothing else" {
+  var wall = Wall(4, 3, 1000, Films {}, material("eps"))
+  wall.fill(Span { start: 1, end: 3 }, Span { start: 1, end: 3 }, material("steel"))
+  wall.fill(Span { start: 2, end: 4 }, Span { start: 2, end: 3 }, material("eps"))
+  expect wall.materials.map(each_one => each_one.name) == ["eps", "steel"]
+  expect wall.cells == [0, 0, 0, 0, 0, 1, 1, 0, 0, 1, 0, 0]
+}
+
+test "links, worked by hand" {
+  wall = bridged_wall(4, 2, "softwood")
+
+  // Plasterboard has 0.5 / 0.25 = 2 from center to face, and the film has 0.13 / 0.01 = 13.
+  corner = wall.links(0, 0)
+  expect corner.inward.is_near(1.0 / 15.0, 1e-15)
+  expect corner.left == 0.0 and corner.right == 0.25
+
+  // Where two materials meet, the link is the harmonic mean of their conductivities.
+  expect wall.links(1, 5).right.is_near(2.0 * 0.037 * 0.13 / (0.037 + 0.13), 1e-15)
+  expect wall.links(3, 13).outward.is_near(1.0 / (0.5 / 0.77 + 4.0), 1e-15)
+  expect wall.links(3, 13).right == 0.0
+}
+
+// Otherwise heat would appear or vanish between two cells.
+test "neighbors agree on the link between them" (sketch: Sketch) {
+  wall = sketch.wall(8, 8)
+  for row in 0..wall.rows {
+    for column in 0..wall.columns {
+      links = wall.links(column, row)
+      if column > 0 { expect links.left == wall.links(column - 1, row).right }
+      if row > 0 { expect links.inward == wall.links(column, row - 1).outward }
+    }
+  }
+}
