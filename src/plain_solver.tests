@@ -1,0 +1,71 @@
+// A plain cell-by-cell solver, for the real one to be compared with. It works from the wall's
+// conductivities, and shares none of the real one's links, weights, storage or loops.
+import ./checkerboard { Board }
+import ./wall { Wall }
+
+// Warmths, as `grid[row][column]`.
+pub type Grid = List<List<F64>>
+
+// Inward, outward, left and right, as steps in the column and the row.
+pub const directions = [(0, -1), (0, 1), (-1, 0), (1, 0)]
+
+// Returns the conductance from a cell to the place beside it, which may be outside the wall.
+pub fn conductance(wall: Wall, column: Int, row: Int, to_column: Int, to_row: Int) -> F64 {
+  if to_column < 0 or to_column == wall.columns { return 0.0 }
+  meters = F64(wall.cell_size) / 1e6
+  beyond = if to_row < 0 {
+    wall.films.indoor / meters
+  } else if to_row == wall.rows {
+    wall.films.outdoor / meters
+  } else {
+    0.5 / wall.material(to_column, to_row).conductivity
+  }
+
+  1.0 / (0.5 / wall.material(column, row).conductivity + beyond)
+}
+
+fn warmth_at(grid: Grid, column: Int, row: Int) -> F64 {
+  if row < 0 { return 1.0 }
+  if row == grid.size or column < 0 or column == grid[row].size { return 0.0 }
+  grid[row][column]
+}
+
+pub fn first_guess(wall: Wall) -> Grid {
+  List.filled_by(
+    wall.rows,
+    row => List.filled(wall.columns, F64(wall.rows - row) / F64(wall.rows + 1)),
+  )
+}
+
+pub fn sweep(wall: Wall, edit grid: Grid, factor: F64) {
+  for parity in 0..2 {
+    for row in 0..wall.rows {
+      for column in 0..wall.columns {
+        if (column + row) % 2 != parity { continue }
+        var links = [0.0; 4], terms = [0.0; 4]
+        for i, (across, down) in directions {
+          links[i] = conductance(wall, column, row, column + across, row + down)
+        }
+
+        total = (links[0] + links[1]) + (links[2] + links[3])
+        for i, (across, down) in directions {
+          terms[i] = links[i] / total * warmth_at(grid, column + across, row + down)
+        }
+
+        average = (terms[0] + terms[1]) + (terms[2] + terms[3])
+        grid[row][column] = grid[row][column] + factor * (average - grid[row][column])
+      }
+    }
+  }
+}
+
+// Whether every cell has the very same bits.
+pub fn matches(board: Board, grid: Grid) -> Bool {
+  for row, warmths in grid {
+    for column, warmth in warmths {
+      if board.get(column, row).bits() != warmth.bits() { return false }
+    }
+  }
+
+  true
+}

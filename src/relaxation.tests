@@ -1,0 +1,27 @@
+import ./example_walls { Sketch, bridged_wall }
+import ./plain_solver
+
+fn expect_plain_answers(wall: Wall, factor: F64, sweeps: Size) {
+  stencil = Stencil(wall)
+  var warmth = first_guess(wall), expected = plain_solver.first_guess(wall)
+  for _ in 0..sweeps {
+    stencil.sweep(edit warmth, factor)
+    plain_solver.sweep(wall, edit expected, factor)
+    expect plain_solver.matches(warmth, expected)
+  }
+}
+
+test "each sweep matches the plain solver's, bit for bit" (sketch: Sketch, boost: u8) {
+  expect_plain_answers(sketch.wall(24, 10), 1.0 + F64(boost) / 256.0, 4)
+}
+
+test "they match at every width around a vector's" {
+  columns = each(2..70)
+  expect_plain_answers(bridged_wall(columns, columns - 2, "steel"), 1.9, 3)
+}
+
+test "rows inside a layer share their weights" {
+  // Each of the wool and the brick has a first row, a last row and a middle.
+  expect Stencil(bridged_wall(10, 4, "steel")).index_by_row
+    == [0, 1, 2, 2, 2, 2, 2, 2, 2, 3, 4, 5, 5, 6]
+}
