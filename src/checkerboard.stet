@@ -66,6 +66,13 @@ pub fn Board.set(edit self, column: Int, row: Int, value: F64) {
   }
 }
 
+pub fn Board.subtract(edit self, other: Board) {
+  require other.red.size == @red.size, other.black.size == @black.size
+
+  for i in 0..@red.size { @red[i] -= other.red[i] }
+  for i in 0..@black.size { @black[i] -= other.black[i] }
+}
+
 test "each cell and each part of the border keeps its own number" {
   (columns, rows) = (each(1..6), each(1..4))
   var board = Board(columns, rows)

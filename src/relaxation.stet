@@ -11,6 +11,7 @@ type Weights {
   outward: List<F64> = [],
   left: List<F64> = [],
   right: List<F64> = [],
+  total_link: List<F64> = [],  // What the shares are of. A sweep doesn't need it.
 }
 
 // The weights of a row's even columns, and then of its odd ones.
@@ -48,6 +49,7 @@ fn weights_of(wall: Wall, row: Size, first_column: Size) -> Weights {
     weights.outward.push(links.outward / total)
     weights.left.push(links.left / total)
     weights.right.push(links.right / total)
+    weights.total_link.push(total)
   }
 
   weights
@@ -124,4 +126,44 @@ simd fn relax_cells(edit cells: [F64], near: Neighbors, weights: Weights, factor
   require near.right.size == cells.size, weights.right.size == cells.size
 
   for i in 0..cells.size { cells[i] += factor * (near.average(weights, i) - cells[i]) }
+}
+
+// Returns the heat that cells are still gaining or losing, added up without letting the gains and
+// the losses cancel. It's in W/K for each meter of height, and is 0 for the exact solution.
+pub fn Stencil.stray_heat(self, warmth: Board) -> F64 {
+  var stray = 0.0
+  for color in Color.all {
+    @visit(warmth, color, (link, value, average) => { stray += link * (average - value).abs() })
+  }
+
+  stray
+}
+
+// Estimates the best relaxation factor from how the warmths changed over some sweeps.
+//
+// By Young's formula, it's 2 / (1 + sqrt(1 - m²)), where m is the most of any error that can
+// survive plain averaging. The share of `change` that survives is never more than m, and gets close
+// to it as the quicker errors die out. So the estimate approaches the best factor from below.
+pub fn Stencil.estimate_factor(self, change: Board) -> F64? {
+  claim if result is some(factor) { 1.0 <= factor <= 2.0 }
+
+  var before = 0.0, after = 0.0
+  @visit(change, :black, (link, value, _) => { before += link * value * value })
+  @visit(change, :red, (link, _, average) => { after += link * average * average })
+  survival = after / before
+  if not (0.0 <= survival < 1.0) { return none }  // Nothing changed, or only by rounding.
+  2.0 / (1.0 + (1.0 - survival).sqrt())
+}
+
+// Passes on the total link, the value and the neighbors' average of each cell of one color.
+inline fn Stencil.visit(self, board: Board, color: Color, visitor: fn(F64, F64, F64)) {
+  own = if color is :red { board.red[..] } else { board.black[..] }
+  other = if color is :red { board.black[..] } else { board.red[..] }
+  for row in 0..board.rows {
+    first = checkerboard.first_column(row, color)
+    weights = @distinct_rows[@index_by_row[row]][first]
+    start = checkerboard.slot(board.stride, first, row)
+    near = neighbors_of(other, board.stride, first, row, weights.total_link.size)
+    for i, link in weights.total_link { visitor(link, own[start + i], near.average(weights, i)) }
+  }
 }

@@ -1,0 +1,78 @@
+// Sweeps a wall until its temperatures settle, or the sweeps run out.
+import ./checkerboard { Board }
+import ./relaxation { Stencil }
+import ./wall { Wall }
+
+// As a share of the heat that enters the wall.
+pub const tolerance = 1e-6
+
+// A check costs as much as several sweeps, so it only comes after each round of them.
+const sweeps_per_round = 100
+
+// The first round's. It's safe for any wall, and later rounds raise it to suit this one.
+const first_factor = 1.5
+
+// Each is in W for each meter of the wall's height, and each degree between indoors and outdoors.
+pub data Balance { heat_in: F64, heat_out: F64, stray: F64 }
+
+pub data Round { sweeps: Size, factor: F64 }
+
+pub type Solution {
+  pub readonly warmth: Board,
+  pub readonly balance: Balance,
+  pub readonly is_settled: Bool,
+  pub readonly rounds: List<Round>,
+}
+  // In a settled wall, the heat that enters is the heat that leaves, to one part in a million.
+  claim if @is_settled {
+    (@balance.heat_in - @balance.heat_out).abs() <= 1e-6 * @balance.heat_in
+  }
+
+pub fn Solution.sweeps(self) -> Int { @rounds.sum(round => round.sweeps) }
+
+// The two flows can cross while both are still wrong, so each cell has to be in balance too.
+fn Balance.is_settled(self) -> Bool {
+  allowed = tolerance * @heat_in
+  (@heat_in - @heat_out).abs() <= allowed and @stray <= allowed
+}
+
+pub fn solve(wall: Wall, max_sweeps: Size) -> Solution {
+  // It only gives up once it has used every sweep that it was allowed.
+  claim result.sweeps() <= max_sweeps
+  claim result.is_settled or result.sweeps() == max_sweeps
+
+  stencil = Stencil(wall)
+  var warmth = relaxation.first_guess(wall), factor = first_factor
+  var rounds = List<Round>(), sweeps_left = max_sweeps
+  loop {
+    invariant rounds.sum(round => round.sweeps) + sweeps_left == max_sweeps
+
+    balance = balance_of(wall, stencil, warmth)
+    is_settled = balance.is_settled()
+    if is_settled or sweeps_left == 0 { return Solution { warmth, balance, is_settled, rounds } }
+
+    round = Round { sweeps: min(sweeps_per_round, sweeps_left), factor }
+    var change = copy warmth
+    for _ in 0..round.sweeps { stencil.sweep(edit warmth, factor) }
+    rounds.push(round)
+    sweeps_left -= round.sweeps
+
+    change.subtract(warmth)
+    if stencil.estimate_factor(change) is some(estimate) { factor = max(factor, estimate) }
+  }
+}
+
+// Returns the heat that the room gives one column, in the units of a Balance.
+pub fn heat_entering(wall: Wall, warmth: Board, column: Size) -> F64 {
+  wall.links(column, 0).inward * (1.0 - warmth.get(column, 0))
+}
+
+fn balance_of(wall: Wall, stencil: Stencil, warmth: Board) -> Balance {
+  var heat_in = 0.0, heat_out = 0.0
+  for column in 0..wall.columns {
+    heat_in += heat_entering(wall, warmth, column)
+    heat_out += wall.links(column, wall.rows - 1).outward * warmth.get(column, wall.rows - 1)
+  }
+
+  Balance { heat_in, heat_out, stray: stencil.stray_heat(warmth) }
+}
