@@ -2,11 +2,8 @@
 //
 // Row 0 faces the room and the last row faces outdoors. Columns run along the wall. No heat
 // crosses the two cut ends, as if the wall went on in mirror image.
+import ./lengths { CellSize }
 import ./materials { Material }
-
-// In micrometers, so that a length is a whole number of cells or plainly isn't. Up to 100 m.
-pub type Length = Int where 0 <= it <= 100_000_000
-pub type CellSize = Length where it > 0
 
 // The resistance of the air that clings to a surface, in m²·K/W.
 pub type Film = F64 where 0.0 <= it <= 10.0

@@ -1,0 +1,183 @@
+// Reads the text that describes a wall and its climate. README.md gives the format.
+import ./climate { Climate, Humidity, IndoorTemperature, OutdoorTemperature }
+import ./lengths { CellSize, Length }
+import ./materials { Conductivity, Material }
+import ./wall { Film, Films, Span, Wall }
+
+pub data Scene { wall: Wall, climate: Climate }
+
+// There's no line number if the problem is that a line is missing.
+pub data Invalid { line_number: Int?, problem: Text }
+
+// The word that a line begins with, and what has to follow it.
+table Keyword  | usage: Str {
+  indoor       | "CELSIUS, from -45 to 60"
+  outdoor      | "CELSIUS, from -273.15 to 1000"
+  humidity     | "PERCENT, from 0.01 to 100"
+  indoor_film  | "RESISTANCE, from 0 to 10"
+  outdoor_film | "RESISTANCE, from 0 to 10"
+  width        | "MM"
+  cell         | "MM"
+  material     | "NAME CONDUCTIVITY, from 0.0001 to 10000"
+  layer        | "MATERIAL MM"
+}
+
+type Line { number: Int, keyword: Keyword, words: List<Text> }
+
+fn Line.invalid(self, problem: Text) -> Invalid { Invalid { line_number: @number, problem } }
+
+fn Line.misused(self) -> Invalid { @invalid("expected: {@keyword.name} {@keyword.usage}") }
+
+pub fn parse(text: Str) -> Scene {
+  lines = split_lines(text)
+  climate = read_climate(lines)
+  catalog = Catalog { cell_size: read_cell_size(lines), custom: read_materials(lines) }
+  Scene { wall: build_wall(lines, catalog), climate }
+}
+
+// Leaves out comments and blank lines.
+fn split_lines(text: Str) -> List<Line> {
+  var lines = List<Line>()
+  for index, line in text.trim_prefix("\u{feff}").lines() {
+    words = line.cut('#').0.words().map(word => "{word}")
+    first = words.first() else continue
+    keyword = Keyword.from_name(first) else {
+      known = Keyword.all.map(each_keyword => each_keyword.name).join(", ")
+      fail Invalid { line_number: index + 1, problem: "'{first}' isn't one of {known}" }
+    }
+
+    lines.push(Line { number: index + 1, keyword, words: words[1..] })
+  }
+
+  lines
+}
+
+// Finds a line that may be given only once, and has one word after its keyword.
+fn setting(lines: [Line], keyword: Keyword) -> Line? {
+  found = lines.filter(line => line.keyword == keyword)
+  line = try found.first()
+  if found.get(1) is some(again) {
+    fail again.invalid("{keyword.name} was already given on line {line.number}")
+  }
+
+  if line.words.size != 1 { fail line.misused() }
+  line
+}
+
+fn required(lines: [Line], keyword: Keyword) -> Line {
+  setting(lines, keyword) else fail missing(keyword)
+}
+
+fn missing(keyword: Keyword) -> Invalid {
+  Invalid { line_number: none, problem: "a line is missing: {keyword.name} {keyword.usage}" }
+}
+
+// Reads a setting's number. `check` returns none if it's out of range.
+fn Line.value<T>(self, check: fn(F64) -> T?) -> T {
+  number = @words[0].to_float() else fail @misused()
+  check(number) else fail @misused()
+}
+
+fn read_climate(lines: [Line]) -> Climate {
+  Climate {
+    indoor: required(lines, :indoor).value(number => IndoorTemperature.of(number)),
+    outdoor: required(lines, :outdoor).value(number => OutdoorTemperature.of(number)),
+    humidity: required(lines, :humidity).value(number => Humidity.of(number)),
+  }
+}
+
+fn read_films(lines: [Line]) -> Films {
+  var films = Films {}
+  if setting(lines, :indoor_film) is some(line) { films.indoor = line.value(n => Film.of(n)) }
+  if setting(lines, :outdoor_film) is some(line) { films.outdoor = line.value(n => Film.of(n)) }
+  films
+}
+
+fn Line.length(self, word: Str) -> Length {
+  lengths.parse(word)
+    else fail @invalid("'{word}' isn't a length from 0 to 100000 mm, with up to three decimals")
+}
+
+fn read_cell_size(lines: [Line]) -> CellSize {
+  line = required(lines, :cell)
+  CellSize.of(line.length(line.words[0])) else fail line.invalid("a size can't be 0")
+}
+
+fn read_materials(lines: [Line]) -> Map<Text, Material> {
+  var custom = Map<Text, Material>()
+  for line in lines {
+    if line.keyword is not :material { continue }
+    [name, word] = line.words[..] else fail line.misused()
+    number = word.to_float() else fail line.misused()
+    conductivity = Conductivity.of(number) else fail line.misused()
+
+    // The name goes in the report, where a control character could garble the terminal.
+    if name.char_list().any(letter => letter.is_unsafe_to_print()) {
+      fail line.invalid("a material's name can't have control characters")
+    }
+
+    if custom.has(name) or materials.built_in(name) is not none {
+      fail line.invalid("there's already a material named '{name}'")
+    }
+
+    custom[name] = Material { name, conductivity }
+  }
+
+  custom
+}
+
+// What the lengths and names in a layer's line refer to.
+type Catalog { cell_size: CellSize, custom: Map<Text, Material> }
+
+fn Catalog.material(self, line: Line, name: Str) -> Material {
+  if @custom.get(name) is some(material) { return material }
+  materials.built_in(name) else fail line.invalid("there's no material named '{name}'")
+}
+
+// Rounding could drop a sheet of steel or double it, so a length that doesn't fit is refused.
+fn Catalog.cells(self, line: Line, word: Str) -> Size {
+  lengths.in_cells(line.length(word), @cell_size) else {
+    cell = lengths.in_millimeters(@cell_size)
+    fail line.invalid("{word} mm isn't a whole number of {cell} mm cells; change it or the cell")
+  }
+}
+
+fn Catalog.size(self, line: Line, word: Str) -> Size {
+  cells = @cells(line, word)
+  if cells == 0 { fail line.invalid("a size can't be 0") }
+  cells
+}
+
+type Layer { rows: Span, material: Material }
+
+fn read_layers(lines: [Line], catalog: Catalog) -> List<Layer> {
+  var layers = List<Layer>(), depth: Size = 0
+  for line in lines {
+    if line.keyword is not :layer { continue }
+    [name, thickness] = line.words[..] else fail line.misused()
+    material = catalog.material(line, name)
+    rows = Span { start: depth, end: depth + catalog.size(line, thickness) }
+    if Length.of(rows.end * catalog.cell_size) is none {
+      fail line.invalid("the layers add up to more than 100000 mm")
+    }
+
+    layers.push(Layer { rows, material })
+    depth = rows.end
+  }
+
+  layers
+}
+
+fn build_wall(lines: [Line], catalog: Catalog) -> Wall {
+  width = required(lines, :width)
+  columns = catalog.size(width, width.words[0])
+  layers = read_layers(lines, catalog)
+  outermost = layers.last() else fail missing(:layer)
+  var wall =
+    Wall(columns, outermost.rows.end, catalog.cell_size, read_films(lines), layers[0].material)
+  for layer in layers {
+    wall.fill(Span { start: 0, end: columns }, layer.rows, layer.material)
+  }
+
+  wall
+}
