@@ -20,6 +20,8 @@ table Keyword  | usage: Str {
   cell         | "MM"
   material     | "NAME CONDUCTIVITY, from 0.0001 to 10000"
   layer        | "MATERIAL MM"
+  stud         | "MATERIAL MM at MM [every MM]"
+  patch        | "MATERIAL along MM to MM depth MM to MM"
 }
 
 type Line { number: Int, keyword: Keyword, words: List<Text> }
@@ -126,7 +128,7 @@ fn read_materials(lines: [Line]) -> Map<Text, Material> {
   custom
 }
 
-// What the lengths and names in a layer's line refer to.
+// What the lengths and names in a layer, a stud or a patch refer to.
 type Catalog { cell_size: CellSize, custom: Map<Text, Material> }
 
 fn Catalog.material(self, line: Line, name: Str) -> Material {
@@ -148,7 +150,7 @@ fn Catalog.size(self, line: Line, word: Str) -> Size {
   cells
 }
 
-type Layer { rows: Span, material: Material }
+type Layer { line_number: Int, rows: Span, material: Material }
 
 fn read_layers(lines: [Line], catalog: Catalog) -> List<Layer> {
   var layers = List<Layer>(), depth: Size = 0
@@ -161,7 +163,7 @@ fn read_layers(lines: [Line], catalog: Catalog) -> List<Layer> {
       fail line.invalid("the layers add up to more than 100000 mm")
     }
 
-    layers.push(Layer { rows, material })
+    layers.push(Layer { line_number: line.number, rows, material })
     depth = rows.end
   }
 
@@ -179,5 +181,58 @@ fn build_wall(lines: [Line], catalog: Catalog) -> Wall {
     wall.fill(Span { start: 0, end: columns }, layer.rows, layer.material)
   }
 
+  for line in lines {
+    if line.keyword is :stud { add_studs(edit wall, line, layers, catalog) }
+    if line.keyword is :patch { add_patch(edit wall, line, catalog) }
+  }
+
   wall
+}
+
+// Studs go right through the layer whose line comes last before theirs.
+fn add_studs(edit wall: Wall, line: Line, layers: [Layer], catalog: Catalog) {
+  (name, width_word, start_word, spacing) = match line.words[..] {
+    [name, width, "at", start] => (name, width, start, wall.columns)
+    [name, width, "at", start, "every", step] => (name, width, start, catalog.size(line, step))
+    else => fail line.misused()
+  }
+
+  material = catalog.material(line, name)
+  width = catalog.size(line, width_word)
+  first = catalog.cells(line, start_word)
+  layer = layers.last_where(candidate => candidate.line_number < line.number)
+    else fail line.invalid("a stud has to come after its layer")
+  if first + width > wall.columns {
+    fail line.invalid("the stud doesn't fit in the wall's width")
+  }
+
+  if spacing < width { fail line.invalid("the studs would overlap") }
+
+  // The cross-section may end partway through a later stud.
+  for start in first..wall.columns by spacing {
+    wall.fill(Span { start, end: min(start + width, wall.columns) }, layer.rows, material)
+  }
+}
+
+fn add_patch(edit wall: Wall, line: Line, catalog: Catalog) {
+  [name, "along", left, "to", right, "depth", near, "to", far] =
+    line.words[..] else fail line.misused()
+  material = catalog.material(line, name)
+  columns = catalog.span(line, left, right, wall.columns)
+  rows = catalog.span(line, near, far, wall.rows)
+  wall.fill(columns, rows, material)
+}
+
+fn Catalog.span(self, line: Line, from: Str, to: Str, limit: Size) -> Span {
+  (start, end) = (@cells(line, from), @cells(line, to))
+  if start >= end {
+    fail line.invalid("{from} to {to} has to go from less to more")
+  }
+
+  if end > limit {
+    edge = lengths.in_millimeters(limit * @cell_size)
+    fail line.invalid("{from} to {to} goes past the wall's edge at {edge} mm")
+  }
+
+  Span { start, end }
 }

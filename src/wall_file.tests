@@ -24,6 +24,21 @@ test "layers run from the room outward" {
     == "pppppppp eeeeeeee eeeeeeee bbbbbbbb"
 }
 
+test "a stud goes through the layer above its line" {
+  expect picture("{settings}layer plaster 2.5\nlayer eps 5\nstud steel 5 at 2.5\nlayer brick 2.5")
+    == "pppppppp esseeeee esseeeee bbbbbbbb"
+}
+
+test "studs repeat as far as the wall goes" {
+  expect picture("{settings}layer eps 2.5\nstud steel 5 at 2.5 every 7.5") == "essesses"
+}
+
+test "patches can cross layers, and a later one covers an earlier one" {
+  patches = "patch steel along 5 to 20 depth 0 to 7.5\npatch osb along 7.5 to 12.5 depth 2.5 to 5"
+  expect picture("{settings}layer eps 5\n{patches}\nlayer brick 5")
+    == "eessssss eesoosss bbssssss bbbbbbbb"
+}
+
 test "settings and materials can come anywhere, among comments and blank lines" {
   scene = parse("\u{feff}# A hut\r\n\r\n\tlayer  hemp 5 # cozy\r\n{settings}material hemp 0.07\r\n")
   expect scene.climate == Climate { indoor: 20.0, outdoor: -10.0, humidity: 50.0 }
@@ -47,6 +62,15 @@ test "a wrong line is refused, with its number and the reason" {
     ("material steel 17", "there's already a material named 'steel'"),
     ("material a\u{1b}b 17", "a material's name can't have control characters"),
     ("material void 0", "expected: material NAME CONDUCTIVITY, from 0.0001 to 10000"),
+    ("stud steel 5 at 17.5", "the stud doesn't fit in the wall's width"),
+    ("stud steel 5 at 0 every 2.5", "the studs would overlap"),
+    ("stud steel 5 at 0 every 0", "a size can't be 0"),
+    ("stud steel 5 at 1", "1 mm isn't a whole number of 2.5 mm cells; change it or the cell"),
+    ("stud steel 5 every 10", "expected: stud MATERIAL MM at MM [every MM]"),
+    ("patch osb along 5 to 5 depth 0 to 5", "5 to 5 has to go from less to more"),
+    ("patch osb along 0 to 25 depth 0 to 5", "0 to 25 goes past the wall's edge at 20 mm"),
+    ("patch osb along 0 to 5 depth 0 to 7.5", "0 to 7.5 goes past the wall's edge at 5 mm"),
+    ("patch osb 0 5 0 5", "expected: patch MATERIAL along MM to MM depth MM to MM"),
     ("indoor 21", "indoor was already given on line 1"),
     ("indoor_film -1", "expected: indoor_film RESISTANCE, from 0 to 10"),
   )
@@ -72,4 +96,31 @@ test "a setting that's missing or out of range is refused" {
 
 test "an unknown keyword is refused" {
   expect refusal("{settings}lair eps 5").starts_with("6: 'lair' isn't one of indoor, outdoor, ")
+}
+
+test "a stud needs a layer" {
+  expect refusal("{settings}stud steel 5 at 0\nlayer eps 5")
+    == "6: a stud has to come after its layer"
+}
+
+const every_kind_of_line = """
+  material hemp 0.07
+  outdoor_film 0.1
+  layer hemp 10
+  stud steel 2.5 at 5 every 10
+  patch osb along 0 to 15 depth 2.5 to 10
+  """
+
+test "damaged text is read or refused, and never panics" (position: u16, new_byte: u8?) {
+  var input = copy "{settings}{every_kind_of_line}".bytes
+  index = Int(position) % input.size
+  if new_byte is some(byte) { input[index] = byte } else { input.truncate(index) }
+  _ = refusal(input.utf8_lossy())
+}
+
+const sample: [u8] = embed "../walls/sample.wall"
+
+test "the sample has 100,000 cells" {
+  wall = parse(sample.utf8_lossy()).wall
+  expect wall.columns * wall.rows == 100_000
 }
