@@ -1,21 +1,56 @@
 // The heatleak command. This is the only module that reads or prints anything.
 import cli
 import io
+import system
 import ./materials
+import ./report
+import ./solver
+import ./wall_file
 
 // Shows where heat escapes through a wall, and where water may condense.
 type Command =
-  | materials  // list the built-in materials
+  | solve(wall: cli.FileOrDash, Options)  // report on the wall that a file describes
+  | materials                             // list the built-in materials
+
+data Options {
+  max_sweeps: Size = 50_000,  // give up if the wall hasn't settled after this many
+}
 
 Command is cli.Cli
+Options is cli.Cli { max_sweeps as "--max-sweeps N" }
+
+const exit_unsettled: u8 = 1
+const exit_bad_input: u8 = 2
+const exit_output_lost: u8 = 3
 
 fn main() -> u8 {
   command = cli.read<Command>("heatleak") catch e { return cli.report(e) }
-  output = match command {
-    :materials => materials.listing()
+  match command {
+    :solve(file, options) => solve(file.path(), options)
+    :materials => print(materials.listing(), 0)
+  }
+}
+
+fn solve(path: Path?, options: Options) -> u8 {
+  input = io.reader_or_stdin(path).read_all() catch e { return refuse("{e}") }
+  text = input.utf8() else return refuse("the wall's file isn't UTF-8 text")
+  scene = wall_file.parse(text) catch e {
+    return refuse(if e.line_number is some(line) { "line {line}: {e.problem}" } else { e.problem })
   }
 
-  io.write_stdout(output) catch e { return io.report(3, "heatleak: output was lost: {e}") }
+  solution = solver.solve(scene.wall, options.max_sweeps)
+  print(report.write(scene, solution), if solution.is_settled { 0 } else { exit_unsettled })
+}
 
-  0
+fn refuse(problem: Str) -> u8 {
+  io.report(exit_bad_input, "heatleak: {system.unquoted_line(problem)}")
+}
+
+// Returns `exit_code` if all of the output was written.
+fn print(output: Str, exit_code: u8) -> u8 {
+  io.with_stdout(add => add(output)) catch e {
+    return io.report(exit_output_lost, "heatleak: output was lost: {e}")
+  }
+
+  exit_code
 }

@@ -1,7 +1,71 @@
 // These tests run the real main on a simulated machine.
-import server/scenarios { run_command }
+import server/scenarios { CommandResult, run_command }
 
-fn with_tool(scene: fn()) { scenarios.run(main, autostart: false, scene) }
+// Its resistance is 0.13 + 0.1 / 0.04 + 0.04 = 2.67, so 30 degrees drive 11.236 W/m² through it.
+const plain_wall = """
+  indoor 20
+  outdoor -10
+  humidity 50
+  width 100
+  cell 10
+  layer fiberglass 100
+  """
+
+fn with_tool(scene: fn()) {
+  scenarios.run(main, autostart: false, files: [("plain.wall", plain_wall)], scene)
+}
+
+test "a wall that's worked by hand" with scenarios {
+  with_tool(() => {
+    solved = run_command("solve plain.wall")
+    expect solved.exit_code == 0 and solved.stderr == ""
+    expect solved.stdout.lines()[..7] == [
+      "Wall       100 mm wide and 100 mm deep, in 100 cells of 10 mm",
+      "Indoors    20.0 °C at 50% humidity, so the dew point is 9.3 °C",
+      "Outdoors   -10.0 °C",
+      "Heat loss  1.12 W per meter of height, or 11.24 W/m²",
+      "U-value    0.375 W/(m²·K)",
+      "Balance    1.12360 W/m enters from the room, and 1.12360 W/m leaves outdoors",
+      "Solver     settled after 100 sweeps, with the two flows equal to within 0.0001%",
+    ]
+    expect run_command("solve -", input: plain_wall) == solved
+  })
+}
+
+test "a wall that doesn't settle is reported as such" with scenarios {
+  with_tool(() => {
+    solved = run_command("solve plain.wall --max-sweeps 3")
+    expect solved.exit_code == 1
+    expect solved.stdout.starts_with("NOT SETTLED after 3 sweeps, so don't rely on anything below.")
+    expect not solved.stdout.contains("settled")
+  })
+}
+
+test "it can be as warm outdoors, or warmer" with scenarios {
+  (outdoor, expected) = each(
+    ("20", "Heat loss  0.00 W per meter of height, or 0.00 W/m²\nU-value    0.375"),
+    ("35", "Heat gain  0.56 W per meter of height, or 5.62 W/m²\nU-value    0.375"),
+  )
+
+  with_tool(() => {
+    solved = run_command("solve -", input: plain_wall.replace("-10", outdoor))
+    expect solved.exit_code == 0 and solved.stdout.contains(expected)
+  })
+}
+
+fn refusal(message: Str) -> CommandResult {
+  CommandResult { exit_code: 2, stderr: "heatleak: {message}\n" }
+}
+
+test "input that can't be used is refused" with scenarios {
+  with_tool(() => {
+    expect run_command("solve x") == refusal("\"x\": no such file or folder")
+    expect run_command("solve -", input: [0xff]) == refusal("the wall's file isn't UTF-8 text")
+    expect run_command("solve -") == refusal("a line is missing: indoor CELSIUS, from -45 to 60")
+    expect run_command("solve -", input: "{plain_wall}\nlayer tin 10")
+      == refusal("line 7: there's no material named 'tin'")
+  })
+}
 
 test "the built-in materials are listed" with scenarios {
   with_tool(() => {
@@ -14,6 +78,7 @@ test "the built-in materials are listed" with scenarios {
 test "a wrong command line is refused" with scenarios {
   with_tool(() => {
     expect run_command("melt").exit_code == 2
+    expect run_command("solve plain.wall --max-sweeps=-1").exit_code == 2
     expect run_command("--help").stdout.contains("usage")
   })
 }
