@@ -32,6 +32,23 @@ test "a wall that's worked by hand" with scenarios {
   })
 }
 
+test "condensation is reported on the surface and inside" with scenarios {
+  (humidity, surface, inside) = each(
+    ("50", "None. Its coldest spot is 18.5 °C.", "fiberglass  -8.1 °C                  70%"),
+    (
+      "95",
+      "RISK from 0 to 100 mm along the wall, which is as cold as 18.5 °C.",
+      "fiberglass  -8.1 °C                 100%",
+    ),
+    ("5", "None. Its coldest spot is 18.5 °C.", "fiberglass  -8.1 °C                 none"),
+  )
+
+  with_tool(() => {
+    solved = run_command("solve -", input: plain_wall.replace("50", humidity))
+    expect solved.stdout.lines().has(surface) and solved.stdout.lines().has(inside)
+  })
+}
+
 test "a wall that doesn't settle is reported as such" with scenarios {
   with_tool(() => {
     solved = run_command("solve plain.wall --max-sweeps 3")

@@ -1,7 +1,9 @@
 // Puts a solution into words.
+import unicode
+import ./condensation { Exposure, Temperatures }
 import ./lengths { in_millimeters }
 import ./solver { Solution }
-import ./wall { Wall }
+import ./wall { Span, Wall }
 import ./wall_file { Scene }
 
 pub fn write(scene: Scene, solution: Solution) -> Text {
@@ -14,7 +16,10 @@ pub fn write(scene: Scene, solution: Solution) -> Text {
     output.add("Allow more with --max-sweeps, or use larger cells.\n\n")
   }
 
+  temperatures = Temperatures(scene, solution)
   output.add(summary(scene, solution))
+  output.add("\n{surface_risks(scene.wall, temperatures)}")
+  output.add("\n{hidden_risks(scene.wall, temperatures)}")
   output
 }
 
@@ -24,6 +29,10 @@ fn sweep_count(solution: Solution) -> Text {
 }
 
 fn millimeters(wall: Wall, cells: Size) -> Text { in_millimeters(cells * wall.cell_size) }
+
+fn extent(wall: Wall, columns: Span) -> Text {
+  "{millimeters(wall, columns.start)} to {millimeters(wall, columns.end)} mm"
+}
 
 fn celsius(temperature: F64) -> Text { "{temperature.to_fixed(1)} °C" }
 
@@ -56,4 +65,39 @@ fn verdict(solution: Solution) -> Text {
   if not solution.is_settled { return "NOT SETTLED after {sweep_count(solution)}" }
   percent = (solver.tolerance * 100.0).to_fixed(4)
   "settled after {sweep_count(solution)}, with the two flows equal to within {percent}%"
+}
+
+fn surface_risks(wall: Wall, temperatures: Temperatures) -> Text {
+  var output = "Condensation on the room's surface\n"
+  wet = temperatures.wet_surface()
+  if wet.is_empty() {
+    output.add("None. Its coldest spot is {celsius(coldest(temperatures.surface))}.\n")
+  }
+
+  for columns in wet {
+    lowest = celsius(coldest(temperatures.surface[columns.start..columns.end]))
+    output.add("RISK from {extent(wall, columns)} along the wall, which is as cold as {lowest}.\n")
+  }
+
+  output
+}
+
+fn coldest(temperatures: [F64]) -> F64 {
+  temperatures.min_by(temperature => temperature) else panic("a stretch is never empty")
+}
+
+fn hidden_risks(wall: Wall, temperatures: Temperatures) -> Text {
+  var rows: List<List<Text>> = [["material", "coldest", "below the dew point"]]
+  for exposure in temperatures.exposures(wall) {
+    rows.push([exposure.name, celsius(exposure.coldest), share_at_risk(exposure)])
+  }
+
+  heading = "Condensation inside the wall, if indoor air gets in"
+  "{heading}\n{unicode.format_table(rows, [:left, :right, :right])}"
+}
+
+// It rounds up, so that a small risk doesn't show as none.
+fn share_at_risk(exposure: Exposure) -> Text {
+  if exposure.cells_at_risk == 0 { return "none" }
+  "{(100 * exposure.cells_at_risk).ceil_div(exposure.cells)}%"
 }

@@ -23,6 +23,20 @@ pub type Wall {
 // The cells from `start` up to, but not including, `end`.
 pub data Span { start: Size, end: Size } where start <= end
 
+// Returns each unbroken run of true flags, in order.
+pub fn stretches(flags: [Bool]) -> List<Span> {
+  var found = List<Span>(), start: Size = 0
+  for i, flag in flags {
+    if not flag {
+      start = i + 1
+    } else if i + 1 == flags.size or not flags[i + 1] {
+      found.push(Span { start, end: i + 1 })
+    }
+  }
+
+  found
+}
+
 // The conductances from a cell to its four neighbors, in W/K for each meter of the wall's height.
 pub data Links { inward: F64, outward: F64, left: F64, right: F64 }
 

@@ -33,3 +33,10 @@ test "neighbors agree on the link between them" (sketch: Sketch) {
     }
   }
 }
+
+test "stretches hold just the true flags, and don't touch each other" (flags: List<Bool>) {
+  found = stretches(flags)
+  for i, flag in flags { expect flag == found.any(span => span.start <= i < span.end) }
+  for i in 1..found.size { expect found[i - 1].end < found[i].start }
+  expect found.all(span => span.start < span.end <= flags.size)
+}

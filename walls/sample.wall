@@ -2,7 +2,7 @@
 
 indoor 20      # °C
 outdoor -15    # °C
-humidity 55    # percent, indoors
+humidity 65    # percent, indoors
 
 width 1600
 cell 2         # 800 by 125 cells
