@@ -32,6 +32,18 @@ test "a wall that's worked by hand" with scenarios {
   })
 }
 
+test "leaks are listed" with scenarios {
+  with_tool(() => {
+    expect run_command("solve plain.wall").stdout
+      .lines()
+      .has("None. No part of the wall passes over 1.5 times the 11.2 W/m² of the best spot.")
+
+    bridged = run_command("solve -", input: "{plain_wall}\nstud steel 10 at 0")
+    leak = bridged.stdout.lines().first_where(line => line.starts_with("0 to "))
+    expect leak is some(line) and line.ends_with("%  steel")
+  })
+}
+
 test "condensation is reported on the surface and inside" with scenarios {
   (humidity, surface, inside) = each(
     ("50", "None. Its coldest spot is 18.5 °C.", "fiberglass  -8.1 °C                  70%"),

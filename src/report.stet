@@ -1,6 +1,7 @@
 // Puts a solution into words.
 import unicode
 import ./condensation { Exposure, Temperatures }
+import ./leaks { Survey }
 import ./lengths { in_millimeters }
 import ./solver { Solution }
 import ./wall { Span, Wall }
@@ -17,7 +18,9 @@ pub fn write(scene: Scene, solution: Solution) -> Text {
   }
 
   temperatures = Temperatures(scene, solution)
+  survey = Survey(scene.wall, solution)
   output.add(summary(scene, solution))
+  output.add("\n{leak_list(scene, survey)}")
   output.add("\n{surface_risks(scene.wall, temperatures)}")
   output.add("\n{hidden_risks(scene.wall, temperatures)}")
   output
@@ -65,6 +68,22 @@ fn verdict(solution: Solution) -> Text {
   if not solution.is_settled { return "NOT SETTLED after {sweep_count(solution)}" }
   percent = (solver.tolerance * 100.0).to_fixed(4)
   "settled after {sweep_count(solution)}, with the two flows equal to within {percent}%"
+}
+
+fn leak_list(scene: Scene, survey: Survey) -> Text {
+  degrees = scene.climate.difference().abs()
+  rule =
+    "over {leaks.threshold} times the {(survey.best * degrees).to_fixed(1)} W/m² of the best spot"
+  if survey.leaks.is_empty() { return "Leaks\nNone. No part of the wall passes {rule}.\n" }
+
+  var rows: List<List<Text>> = [["along the wall", "peak W/m²", "share of the heat", "through"]]
+  for leak in survey.leaks {
+    peak = (leak.peak * degrees).to_fixed(1)
+    share = "{(leak.share * 100.0).to_fixed(0)}%"
+    rows.push([extent(scene.wall, leak.columns), peak, share, leak.causes.join(", ")])
+  }
+
+  "Leaks, which pass {rule}\n{unicode.format_table(rows, [:left, :right, :right, :left])}"
 }
 
 fn surface_risks(wall: Wall, temperatures: Temperatures) -> Text {
