@@ -2,6 +2,8 @@
 import cli
 import io
 import system
+import terminal
+import ./heat_map { Look, MapWidth }
 import ./materials
 import ./report
 import ./solver
@@ -14,10 +16,11 @@ type Command =
 
 data Options {
   max_sweeps: Size = 50_000,  // give up if the wall hasn't settled after this many
+  map_width: MapWidth?,       // in characters; fits the terminal by default
 }
 
 Command is cli.Cli
-Options is cli.Cli { max_sweeps as "--max-sweeps N" }
+Options is cli.Cli { max_sweeps as "--max-sweeps N", map_width as "--map-width N" }
 
 const exit_unsettled: u8 = 1
 const exit_bad_input: u8 = 2
@@ -39,7 +42,14 @@ fn solve(path: Path?, options: Options) -> u8 {
   }
 
   solution = solver.solve(scene.wall, options.max_sweeps)
-  print(report.write(scene, solution), if solution.is_settled { 0 } else { exit_unsettled })
+  look = Look { width: options.map_width else fitting_width(), palette: terminal.palette(:output) }
+  print(report.write(scene, solution, look), if solution.is_settled { 0 } else { exit_unsettled })
+}
+
+// A pipe, or a terminal that's too narrow for any map, is treated as 80 columns wide.
+fn fitting_width() -> MapWidth {
+  columns = if Terminal.size(:output) is :ok(columns, _) { columns } else { 80 }
+  MapWidth.of(columns - heat_map.label_width) else (80 - heat_map.label_width)
 }
 
 fn refuse(problem: Str) -> u8 {

@@ -32,6 +32,35 @@ test "a wall that's worked by hand" with scenarios {
   })
 }
 
+test "the map of a wall that's worked by hand" with scenarios {
+  // The middle of the first cell is at 17.1 °C, and each of the others is 2.8 degrees colder.
+  expected = """
+    |    11.2 ████████████████████ W/m² passing
+    |         ████████████████████
+    |         ████████████████████
+    |    room 99999999999999999999 surface
+    |    0 mm 99999999999999999999 fiberglass
+    |   10 mm 88888888888888888888
+    |   20 mm 77777777777777777777
+    |   30 mm gggggggggggggggggggg
+    |   40 mm ffffffffffffffffffff
+    |   50 mm eeeeeeeeeeeeeeeeeeee
+    |   60 mm dddddddddddddddddddd
+    |   70 mm cccccccccccccccccccc
+    |   80 mm bbbbbbbbbbbbbbbbbbbb
+    |   90 mm aaaaaaaaaaaaaaaaaaaa
+    |outdoors ^0        ^50        mm
+    |
+    |         -10.0 °C 0123456789 20.0 °C
+    |         a to j, in place of 0 to 9, mark a place below the dew point of 9.3 °C.
+    """
+
+  with_tool(() => {
+    solved = run_command("solve plain.wall --map-width 20")
+    expect solved.stdout.lines()[8..26].join("\n") == expected.replace("|", "")
+  })
+}
+
 test "leaks are listed" with scenarios {
   with_tool(() => {
     expect run_command("solve plain.wall").stdout

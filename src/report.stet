@@ -1,13 +1,14 @@
 // Puts a solution into words.
 import unicode
 import ./condensation { Exposure, Temperatures }
+import ./heat_map { Look }
 import ./leaks { Survey }
 import ./lengths { in_millimeters }
 import ./solver { Solution }
 import ./wall { Span, Wall }
 import ./wall_file { Scene }
 
-pub fn write(scene: Scene, solution: Solution) -> Text {
+pub fn write(scene: Scene, solution: Solution, look: Look) -> Text {
   // A report on a wall that didn't settle begins by saying so.
   claim if not solution.is_settled { result.starts_with("NOT SETTLED") }
 
@@ -20,6 +21,7 @@ pub fn write(scene: Scene, solution: Solution) -> Text {
   temperatures = Temperatures(scene, solution)
   survey = Survey(scene.wall, solution)
   output.add(summary(scene, solution))
+  output.add("\n{heat_map.draw(scene, temperatures, survey, look)}")
   output.add("\n{leak_list(scene, survey)}")
   output.add("\n{surface_risks(scene.wall, temperatures)}")
   output.add("\n{hidden_risks(scene.wall, temperatures)}")

@@ -1,0 +1,62 @@
+import ./example_walls { Sketch, bridged_wall }
+import ./solver
+
+const january = Climate { indoor: 20.0, outdoor: -10.0, humidity: 60.0 }
+
+fn drawn(wall: Wall, look: Look, max_sweeps: Size = 50_000) -> (Text, Temperatures) {
+  scene = Scene { wall, climate: january }
+  solution = solver.solve(wall, max_sweeps)
+  temperatures = Temperatures(scene, solution)
+  (draw(scene, temperatures, Survey(wall, solution), look), temperatures)
+}
+
+// Says whether a tile stands for a cell, from where each of them lies in the wall.
+fn stands_for(tile: Int, tile_count: Int, cell: Int, cells: Int) -> Bool {
+  if tile_count > cells {
+    return cell * tile_count <= tile * cells < (cell + 1) * tile_count
+  }
+
+  tile * cells < (cell + 1) * tile_count <= (tile + 1) * cells
+}
+
+test "the printed map marks the places below the dew point, and no others" (
+  sketch: Sketch,
+  extra_width: u8,
+  sweeps: u8,
+) {
+  wall = sketch.wall(30, 30)
+  width = 10 + Int(extra_width) % 12
+  (text, temperatures) = drawn(wall, Look { width, palette: :plain }, sweeps % 8)
+  printed = text.lines()[bar_lines..].map(line => "{line}")
+  lines = min(wall.rows, 20)
+  for x in 0..width {
+    columns =
+      List.filled_by(wall.columns, i => i).filter(i => stands_for(x, width, i, wall.columns))
+    is_wet = columns.any(column => temperatures.surface[column] < january.dew_point())
+    expect printed[0].bytes[margin + x].is_letter() == is_wet
+    for y in 0..lines {
+      rows = List.filled_by(wall.rows, i => i).filter(i => stands_for(y, lines, i, wall.rows))
+      is_cold = rows.any(row => {
+        columns.any(column => temperatures.cells[row][column] < january.dew_point())
+      })
+
+      expect printed[1 + y].bytes[margin + x].is_letter() == is_cold
+    }
+  }
+}
+
+test "in color, the same places have stars" {
+  wall = bridged_wall(20, 9, "steel")
+  plain = drawn(wall, Look { width: 20, palette: :plain }).0.lines().map(line => "{line}")
+  colored = drawn(wall, Look { width: 20, palette: each(:ansi16, :ansi256, :true_color) }).0
+  for i in bar_lines..=bar_lines + wall.rows {
+    line = colored.lines()[i]
+    expect line.contains("\u{1b}[")
+    expect line.count("*") == plain[i].bytes[margin..margin + 20].count(byte => byte.is_letter())
+  }
+}
+
+expect [1, 2, 3, 6, 11, 500, 501].map(least => round_number_from(least))
+  == [1, 2, 5, 10, 20, 500, 1000]
+
+expect [-30.0, -10.0, -7.1, -6.9, 19.9, 20.0].map(t => shade_of(january, t)) == [0, 0, 0, 1, 9, 9]
