@@ -95,7 +95,15 @@ test "a wall that doesn't settle is reported as such" with scenarios {
     solved = run_command("solve plain.wall --max-sweeps 3")
     expect solved.exit_code == 1
     expect solved.stdout.starts_with("NOT SETTLED after 3 sweeps, so don't rely on anything below.")
+    expect solved.stdout.ends_with("\nNOT SETTLED, so don't rely on anything above.\n")
     expect not solved.stdout.contains("settled")
+  })
+}
+
+test "a wall can be a single cell" with scenarios {
+  with_tool(() => {
+    solved = run_command("solve -", input: plain_wall.replace("cell 10", "cell 100"))
+    expect solved.stdout.contains("in 1 cell of 100 mm") and solved.stdout.contains("11.24 W/m²")
   })
 }
 

@@ -25,13 +25,20 @@ pub fn write(scene: Scene, solution: Solution, look: Look) -> Text {
   output.add("\n{leak_list(scene, survey)}")
   output.add("\n{surface_risks(scene.wall, temperatures)}")
   output.add("\n{hidden_risks(scene.wall, temperatures)}")
+
+  // By now the first warning may have scrolled away, and "None" above could be believed.
+  if not solution.is_settled {
+    output.add("\nNOT SETTLED, so don't rely on anything above.\n")
+  }
+
   output
 }
 
-fn sweep_count(solution: Solution) -> Text {
-  sweeps = solution.sweeps()
-  "{sweeps.with_commas()} {if sweeps == 1 { "sweep" } else { "sweeps" }}"
+fn counted(count: Int, noun: Str) -> Text {
+  "{count.with_commas()} {noun}{if count == 1 { "" } else { "s" }}"
 }
+
+fn sweep_count(solution: Solution) -> Text { counted(solution.sweeps(), "sweep") }
 
 fn millimeters(wall: Wall, cells: Size) -> Text { in_millimeters(cells * wall.cell_size) }
 
@@ -50,7 +57,7 @@ fn summary(scene: Scene, solution: Solution) -> Text {
   per_meter = (balance.heat_in * difference.abs()).to_fixed(2)
   per_area = (u_value * difference.abs()).to_fixed(2)
   size = "{millimeters(wall, wall.columns)} mm wide and {millimeters(wall, wall.rows)} mm deep"
-  cells = "{(wall.columns * wall.rows).with_commas()} cells of {millimeters(wall, 1)} mm"
+  cells = "{counted(wall.columns * wall.rows, "cell")} of {millimeters(wall, 1)} mm"
   indoors = "{celsius(climate.indoor)} at {climate.humidity}% humidity"
   entering = (balance.heat_in * difference).to_fixed(5)
   leaving = (balance.heat_out * difference).to_fixed(5)
