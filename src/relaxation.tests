@@ -1,5 +1,6 @@
 import ./example_walls { Sketch, bridged_wall }
 import ./plain_solver
+import ./wall_file
 
 fn expect_plain_answers(wall: Wall, factor: F64, sweeps: Size) {
   stencil = Stencil(wall)
@@ -18,6 +19,13 @@ test "each sweep matches the plain solver's, bit for bit" (sketch: Sketch, boost
 test "they match at every width around a vector's" {
   columns = each(2..70)
   expect_plain_answers(bridged_wall(columns, columns - 2, "steel"), 1.9, 3)
+}
+
+const sample: [u8] = embed "../walls/sample.wall"
+
+test "they match on the full-size sample" {
+  set_time_limit(120s)
+  expect_plain_answers(wall_file.parse(sample.utf8_lossy()).wall, 1.98, 10)
 }
 
 test "rows inside a layer share their weights" {

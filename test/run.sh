@@ -1,6 +1,7 @@
 #!/bin/sh
 # Tests the output and exit codes of the built program, $PROGRAM. It runs in an empty folder.
 set -eu
+here=$(dirname "$0")
 
 # Runs a command, saves what it prints in the files out and err, and checks its exit code.
 expect_exit() {
@@ -17,6 +18,31 @@ expect_exit() {
 expect_text() {
   grep -qF -- "$2" "$1" || { echo "expected '$2' in $1, but got: $(cat "$1")"; exit 1; }
 }
+
+# The sample settles in a few thousand sweeps, and its flaws are found.
+expect_exit 0 "$PROGRAM" solve "$here/../walls/sample.wall" --max-sweeps 3000
+expect_text out 'in 100,000 cells'
+expect_text out '29.54 W per meter'
+expect_text out '19%  air_void, softwood'
+expect_text out '29%  steel, air_void'
+expect_text out 'RISK from 1110 to 1210 mm'
+
+# Four times as many cells give nearly the same answer.
+sed 's/^cell 2/cell 1/' "$here/../walls/sample.wall" > fine.wall
+expect_exit 0 "$PROGRAM" solve fine.wall --max-sweeps 6000
+expect_text out 'in 400,000 cells'
+expect_text out '29.56 W per meter'
+
+# This one has answers that come from outside the project.
+expect_exit 0 "$PROGRAM" solve "$here/aluminum_roof.wall"
+expect_text out '9.49 W per meter'
+expect_text out 'Its coldest spot is 16.8 °C'
+
+expect_exit 1 "$PROGRAM" solve "$here/../walls/sample.wall" --max-sweeps 500
+expect_text out 'NOT SETTLED after 500 sweeps'
+
+expect_exit 2 "$PROGRAM" solve missing.wall
+expect_text err 'no such file or folder'
 
 expect_exit 0 "$PROGRAM" materials
 expect_text out mineral_wool
