@@ -16,3 +16,19 @@
    and no other place is.
 5. The wall that's solved is the wall that I described. No thin part is rounded away, and a line
    that can't be followed is refused.
+
+## Other rules
+- No heat crosses the two cut ends of the cross-section, as if the wall went on in mirror image.
+- A leak is a stretch of the room's surface that passes over 1.5 times the heat of its best spot.
+- A place that's exactly at the dew point isn't a risk. The dew point is over liquid water, even
+  below freezing.
+- One cold cell marks its whole character on the map, whose shade is the mean of its cells. The map
+  has at most 20 lines, so its depth isn't to the scale of its width.
+- A material's share below the dew point is rounded up, so a small risk never shows as none.
+- If it's warmer outdoors, the report gives a heat gain.
+- A wall that didn't settle still gets its whole report, with a warning at each end.
+- A repeated stud is cut off at the wall's end. The first stud, and every patch, has to fit.
+- A setting can't be given twice, and a material can't take a name that's in use or built in.
+- Numbers outside these ranges are refused: indoors -45 to 60 °C (where the dew point's formula
+  holds), outdoors -273.15 to 1000 °C, humidity 0.01 to 100%, conductivity 0.0001 to 10,000, films
+  0 to 10, and lengths up to 100 m, in steps of 0.001 mm. Only memory limits the number of cells.
