@@ -21,7 +21,7 @@ pub data Sketch {
   patches: List<Patch>,
 }
 
-fn span_within(ends: (u8, u8), size: Size) -> Span {
+pub fn span_within(ends: (u8, u8), size: Size) -> Span {
   (a, b) = (Int(ends.0) % size, Int(ends.1) % size)
   Span { start: min(a, b), end: max(a, b) + 1 }
 }

@@ -108,8 +108,10 @@ pub fn draw(scene: Scene, temperatures: Temperatures, survey: Survey, look: Look
 
 fn main_material(wall: Wall, rows: Span) -> Text {
   var counts = List.filled(wall.materials.size, 0)
-  for row in rows.start..rows.end {
-    for material in wall.row(row) { counts[material] += 1 }
+  for band in wall.bands {
+    shared_rows = min(rows.end, band.rows.end) - max(rows.start, band.rows.start)
+    if shared_rows <= 0 { continue }
+    for material in band.cells { counts[material] += shared_rows }
   }
 
   wall.materials[counts.find_max_by(count => count) else panic("a wall has a material")].name

@@ -42,10 +42,9 @@ pub fn highest(u_values: [F64]) -> F64 {
 
 fn differences(section: Wall, columns: Span, best_column: Size) -> List<Text> {
   var found = List<Size>()
-  for row in 0..section.rows {
-    materials = section.row(row)
-    for material in materials[columns.start..columns.end] {
-      if material != materials[best_column] { found.push_unique(material) }
+  for band in section.bands {
+    for material in band.cells[columns.start..columns.end] {
+      if material != band.cells[best_column] { found.push_unique(material) }
     }
   }
 

@@ -17,11 +17,19 @@ pub type Wall {
   pub readonly cell_size: CellSize,
   pub readonly films: Films,
   pub readonly materials: List<Material>,
-  cells: List<Size>,  // Each cell's place in `materials`, row by row.
+  pub readonly bands: List<Band>,  // From the room outward. Each row is in just one.
 } where columns > 0 and rows > 0
+
+// A wall is made of layers, so most rows are the same as the row before, and they share one copy.
+pub data Band {
+  rows: Span,
+  cells: List<Size>,  // Each column's place in the wall's `materials`.
+}
 
 // The cells from `start` up to, but not including, `end`.
 pub data Span { start: Size, end: Size } where start <= end
+
+pub fn Span.size(self) -> Size { @end - @start }
 
 // Returns each unbroken run of true flags, in order.
 pub fn stretches(flags: [Bool]) -> List<Span> {
@@ -50,8 +58,8 @@ pub fn Wall.new(
   films: Films,
   material: Material,
 ) -> Wall {
-  cells = List.filled(columns * rows, Size(0))
-  Wall { columns, rows, cell_size, films, materials: [material], cells }
+  band = Band { rows: Span { start: 0, end: rows }, cells: List.filled(columns, Size(0)) }
+  Wall { columns, rows, cell_size, films, materials: [material], bands: [band] }
 }
 
 // Replaces whatever is in a rectangle.
@@ -60,13 +68,27 @@ pub fn Wall.fill(edit self, columns: Span, rows: Span, material: Material) {
 
   @materials.push_unique(material)
   index = @materials.find(material) else panic("the material was just added")
-  for row in rows.start..rows.end {
-    @cells[row * @columns + columns.start..row * @columns + columns.end].fill(index)
-  }
+  first = @start_band_at(rows.start)
+  end = @start_band_at(rows.end)
+  for edit band in @bands[first..end] { band.cells[columns.start..columns.end].fill(index) }
 }
 
+// Splits a band if the row is inside it, and returns how many bands come before the row.
+fn Wall.start_band_at(edit self, row: Size) -> Size {
+  at = @band_of(row)
+  if at == @bands.size or @bands[at].rows.start == row { return at }
+
+  Span { start, end } = @bands[at].rows
+  outer = Band { rows: Span { start: row, end }, cells: @bands[at].cells }
+  @bands[at].rows = Span { start, end: row }
+  @bands.insert(at + 1, outer)
+  at + 1
+}
+
+fn Wall.band_of(self, row: Size) -> Size { @bands.partition_point(band => band.rows.end <= row) }
+
 // Returns the place in `materials` of each cell in a row.
-pub fn Wall.row(self, row: Size) -> [Size] { @cells[row * @columns..(row + 1) * @columns] }
+pub fn Wall.row(self, row: Size) -> [Size] { @bands[@band_of(row)].cells }
 
 pub fn Wall.material(self, column: Size, row: Size) -> read Material {
   @materials[@row(row)[column]]
