@@ -57,6 +57,10 @@ pub fn Board.get(self, column: Int, row: Int) -> F64 {
   }
 }
 
+pub fn Board.row(self, row: Size) -> List<F64> {
+  List.filled_by(@columns, column => @get(column, row))
+}
+
 pub fn Board.set(edit self, column: Int, row: Int, value: F64) {
   require -1 <= column <= @columns, -1 <= row <= @rows
 

@@ -1,13 +1,16 @@
 // The temperatures in a solved wall, and which of them are below the indoor dew point.
+import ./checkerboard { Board }
+import ./climate { Climate }
 import ./solver { Solution }
 import ./wall { Span, Wall }
 import ./wall_file { Scene }
 
-// In °C.
-pub data Temperatures {
-  dew_point: F64,
-  surface: List<F64>,      // The face that the room touches, for each column.
-  cells: List<List<F64>>,  // As `cells[row][column]`.
+// In °C. The cells' temperatures are worked out a row at a time, so there's no second whole grid.
+pub type Temperatures {
+  pub readonly dew_point: F64,
+  pub readonly surface: List<F64>,  // The face that the room touches, for each column.
+  climate: Climate,
+  warmth: read Board,
 }
 
 pub fn Temperatures.new(scene: Scene, solution: Solution) -> Temperatures {
@@ -17,11 +20,13 @@ pub fn Temperatures.new(scene: Scene, solution: Solution) -> Temperatures {
     climate.indoor - per_area * wall.films.indoor * climate.difference()
   })
 
-  cells = List.filled_by(wall.rows, row => {
-    List.filled_by(wall.columns, column => climate.temperature(solution.warmth.get(column, row)))
-  })
+  Temperatures { dew_point: climate.dew_point(), surface, climate, warmth: solution.warmth }
+}
 
-  Temperatures { dew_point: climate.dew_point(), surface, cells }
+pub fn Temperatures.row(self, row: Size) -> List<F64> {
+  var cells = @warmth.row(row)
+  for edit cell in cells { cell = @climate.temperature(cell) }
+  cells
 }
 
 pub fn Temperatures.is_at_risk(self, temperature: F64) -> Bool { temperature < @dew_point }
@@ -37,18 +42,33 @@ pub data Exposure { name: Text, cells: Int = 0, cells_at_risk: Int = 0, coldest:
 // Lists the materials in the order that they're met, going from the room outward.
 pub fn Temperatures.exposures(self, section: Wall) -> List<Exposure> {
   var by_material = Map<Size, Exposure>()
-  for row, temperatures in @cells {
-    for column, material in section.row(row) {
-      temperature = temperatures[column]
-      edit exposure = by_material.get_or_insert_by(material, () => {
-        Exposure { name: section.materials[material].name, coldest: temperature }
-      })
+  for band in section.bands {
+    runs = band.cells.chunks_by(material => material)
+    for row in band.rows.start..band.rows.end {
+      temperatures = @row(row)
+      var column = 0
+      for run in runs {
+        edit exposure = by_material.get_or_insert_by(run[0], () => {
+          Exposure { name: section.materials[run[0]].name, coldest: temperatures[column] }
+        })
 
-      exposure.cells += 1
-      exposure.cells_at_risk += Int(@is_at_risk(temperature))
-      exposure.coldest = min(exposure.coldest, temperature)
+        exposure.add(temperatures[column..][..run.size], @dew_point)
+        column += run.size
+      }
     }
   }
 
   by_material.values()
+}
+
+simd fn Exposure.add(edit self, temperatures: [F64], dew_point: F64) {
+  var at_risk = 0, coldest = @coldest
+  for temperature in temperatures {
+    at_risk += Int(temperature < dew_point)
+    coldest = min(coldest, temperature)
+  }
+
+  @cells += temperatures.size
+  @cells_at_risk += at_risk
+  @coldest = coldest
 }

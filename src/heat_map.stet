@@ -85,14 +85,15 @@ fn labeled(left: Str, middle: Str, right: Str = "") -> Text {
 pub fn draw(scene: Scene, temperatures: Temperatures, survey: Survey, look: Look) -> Text {
   Scene { wall, climate } = scene
   var output = loss_bars(climate, survey, look.width)
-  surface = tiles.line(temperatures, [temperatures.surface], look.width)
+  dew_point = temperatures.dew_point
+  surface = tiles.line(Span { start: 0, end: 1 }, look.width, dew_point, _ => temperatures.surface)
   output.add(labeled("room", look.strip(climate, surface), "surface"))
 
   lines = min(max_lines, wall.rows)
   var previous_name = ""
   for index in 0..lines {
     rows = tiles.cells_under(index, lines, wall.rows)
-    line = tiles.line(temperatures, temperatures.cells[rows.start..rows.end], look.width)
+    line = tiles.line(rows, look.width, dew_point, row => temperatures.row(row))
     depth = "{in_millimeters(rows.start * wall.cell_size)} mm"
     name = main_material(wall, rows)
     output.add(
@@ -102,7 +103,7 @@ pub fn draw(scene: Scene, temperatures: Temperatures, survey: Survey, look: Look
   }
 
   output.add(ruler(wall, look.width))
-  output.add("\n{legend(climate, temperatures.dew_point, look)}")
+  output.add("\n{legend(climate, dew_point, look)}")
   output
 }
 

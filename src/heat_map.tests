@@ -3,11 +3,19 @@ import ./solver
 
 const january = Climate { indoor: 20.0, outdoor: -10.0, humidity: 60.0 }
 
-fn drawn(wall: Wall, look: Look, max_sweeps: Size = 50_000) -> (Text, Temperatures) {
+// The temperatures that a map was drawn from.
+data Drawn { surface: List<F64>, cells: List<List<F64>> }
+
+fn drawn(wall: Wall, look: Look, max_sweeps: Size = 50_000) -> (Text, Drawn) {
   scene = Scene { wall, climate: january }
   solution = solver.solve(wall, max_sweeps)
   temperatures = Temperatures(scene, solution)
-  (draw(scene, temperatures, Survey(wall, solution), look), temperatures)
+  cells = List.filled_by(wall.rows, row => {
+    List.filled_by(wall.columns, column => january.temperature(solution.warmth.get(column, row)))
+  })
+
+  text = draw(scene, temperatures, Survey(wall, solution), look)
+  (text, Drawn { surface: temperatures.surface, cells })
 }
 
 // Says whether a tile stands for a cell, from where each of them lies in the wall.

@@ -1,5 +1,5 @@
 // Shrinks a wall's cells to the few characters that a map has room for.
-import ./condensation { Temperatures }
+import math
 import ./wall { Span }
 
 pub data Tile { temperature: F64, is_at_risk: Bool }
@@ -27,29 +27,39 @@ pub proof fn no_cell_is_left_out(cell: Size, count: Size, cells: Size) {
   claim cells_under(index, count, cells).start <= cell < cells_under(index, count, cells).end
 }
 
-// Sums up some columns of some rows. The temperature is their mean, but one cold cell is enough to
-// mark the tile, so that a thin cold bridge can't be averaged away.
-pub fn tile(temperatures: Temperatures, rows: [List<F64>], columns: Span) -> Tile {
-  require every row in rows { columns.end <= row.size }
+// Sums up the cells under a tile. Its temperature is their mean, but one cold cell is enough to
+// mark it, so that a thin cold bridge can't be averaged away.
+type Tally { sum: F64 = 0.0, cells: Int = 0, is_at_risk: Bool = false }
 
-  claim result.is_at_risk == any row in rows {
-    any column in columns.start..columns.end { row[column] < temperatures.dew_point }
-  }
+fn Tally.add(edit self, temperatures: [F64], dew_point: F64) {
+  tested claim @is_at_risk == (old @is_at_risk or any cell in temperatures { cell < dew_point })
 
-  var sum = 0.0, is_at_risk = false
-  for row in rows {
-    for column in columns.start..columns.end {
-      sum += row[column]
-      if temperatures.is_at_risk(row[column]) { is_at_risk = true }
-    }
-  }
+  @sum += math.sum(temperatures)
+  @cells += temperatures.size
+  @is_at_risk = @is_at_risk or temperatures.any(cell => cell < dew_point)
+}
 
-  Tile { temperature: sum / F64(rows.size * (columns.end - columns.start)), is_at_risk }
+fn Tally.tile(self) -> Tile {
+  Tile { temperature: @sum / F64(@cells), is_at_risk: @is_at_risk }
 }
 
 // Returns one line of a map, `count` tiles long, for these rows.
-pub fn line(temperatures: Temperatures, rows: [List<F64>], count: Size) -> List<Tile> {
-  List.filled_by(count, index => tile(temperatures, rows, cells_under(index, count, rows[0].size)))
+pub fn line(
+  rows: Span,
+  count: Size,
+  dew_point: F64,
+  read_row: fn(Size) -> List<F64>,
+) -> List<Tile> {
+  var tallies = List.filled(count, Tally {})
+  for row in rows.start..rows.end {
+    temperatures = read_row(row)
+    for index, edit tally in tallies {
+      columns = cells_under(index, count, temperatures.size)
+      tally.add(temperatures[columns.start..columns.end], dew_point)
+    }
+  }
+
+  tallies.map(tally => tally.tile())
 }
 
 expect [0, 1, 2].map(index => cells_under(index, 3, 7).end) == [2, 4, 7]
@@ -57,6 +67,6 @@ expect [0, 1, 2, 3].map(index => cells_under(index, 4, 2).start) == [0, 0, 1, 1]
 
 test "one cold cell marks a tile whose mean is warm" {
   cells: List<List<F64>> = [[20.0, 20.0, 10.0, 10.0], [20.0, 8.0, 10.0, 10.0]]
-  expect line(Temperatures { dew_point: 10.0, surface: [], cells }, cells, 2)
+  expect line(Span { start: 0, end: 2 }, 2, 10.0, row => cells[row])
     == [Tile { temperature: 17.0, is_at_risk: true }, Tile { temperature: 10.0, is_at_risk: false }]
 }
