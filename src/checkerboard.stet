@@ -1,90 +1,96 @@
-// A number for each cell of a grid, with the red cells and the black ones stored apart.
+// A number for each cell of a grid, with the even columns and the odd ones stored apart.
 //
-// A cell's four neighbors all have the other color. Since each color's cells are packed together,
-// a row's cells of one color are consecutive in memory, and so are their neighbors on each side.
-// So an update needs only whole vector loads and stores, with no shuffles or masks.
+// A row's cells of one color are all in even columns or all in odd ones. So they're consecutive in
+// memory, and so are their neighbors on each side, and an update works on whole vectors.
 //
-// A border, one cell wide, surrounds the grid, so that a cell at an edge needs no special case.
+// There's an extra row at each end, for the air, so that a cell at a surface needs no special case.
+
+pub const lanes = 8
+pub type Vector = [F64; lanes]
+
+// A block is the stretch of a row that fills one vector of even columns and one of odd columns.
+pub const block_columns = 2 * lanes
+
+// 0 for the even columns, and 1 for the odd ones.
+pub type Parity = Int where 0 <= it <= 1
 
 pub type Color = red | black
 
-pub fn color_of(column: Int, row: Int) -> Color {
-  if (column + row).floor_mod(2) == 0 { :red } else { :black }
+// Says which of a row's columns have this color.
+pub fn parity_of(row: Size, color: Color) -> Parity {
+  // A cell is red if its column and its row add up to an even number.
+  tested claim ((result + row) % 2 == 0) == (color is :red)
+
+  if color is :red { row % 2 } else { (row + 1) % 2 }
 }
 
-// Returns the first of the row's columns that has this color.
-pub fn first_column(row: Size, color: Color) -> Size {
-  claim result <= 1 and color_of(result, row) == color
-
-  if color_of(0, row) == color { 0 } else { 1 }
+// Returns a cell's parity, its vector's place in that parity's list, and its lane.
+inline fn slot(blocks: Size, column: Size, row: Int) -> (Parity, Int, Int) {
+  (column % 2, (row + 1) * blocks + column / block_columns, column % block_columns / 2)
 }
 
-// Returns how many slots a row takes in each color's list, including the border.
-pub fn stride_for(columns: Size) -> Size { (columns + 1) / 2 + 2 }
+// No two cells share storage, including those of the air.
+pub proof fn slots_are_distinct(blocks: u32, a: (u32, i32), b: (u32, i32)) {
+  require Int(a.0) < Int(blocks) * block_columns, Int(b.0) < Int(blocks) * block_columns
+  require -1 <= a.1, -1 <= b.1, a != b
 
-// Returns a cell's place in its color's list. The border has -1 as its first column and row.
-pub fn slot(stride: Size, column: Int, row: Int) -> Int { (row + 1) * stride + (column + 2) / 2 }
-
-// No two cells share storage, including those of the border.
-pub proof fn slots_are_distinct(columns: u32, a: (i32, i32), b: (i32, i32)) {
-  require -1 <= a.0 <= Int(columns), -1 <= b.0 <= Int(columns), -1 <= a.1, -1 <= b.1
-  require a != b, color_of(a.0, a.1) == color_of(b.0, b.1)
-
-  claim slot(stride_for(columns), a.0, a.1) != slot(stride_for(columns), b.0, b.1)
+  claim slot(blocks, a.0, a.1) != slot(blocks, b.0, b.1)
 }
 
 pub type Board {
   pub readonly columns: Size,
   pub readonly rows: Size,
-  pub readonly stride: Size,
-  pub red: List<F64>,
-  pub black: List<F64>,
+  pub readonly blocks: Size,  // In each row. The last one may have unused lanes, which hold 0.
+  pub even: List<Vector>,
+  pub odd: List<Vector>,
 }
 
 // Makes a board of zeros.
 pub fn Board.new(columns: Size, rows: Size) -> Board {
-  stride = stride_for(columns)
-  size = (rows + 2) * stride
-  Board { columns, rows, stride, red: List.filled(size, 0.0), black: List.filled(size, 0.0) }
+  blocks = columns.ceil_div(block_columns)
+  size = (rows + 2) * blocks
+  zeros = [0.0; lanes]
+  Board { columns, rows, blocks, even: List.filled(size, zeros), odd: List.filled(size, zeros) }
 }
 
-pub fn Board.get(self, column: Int, row: Int) -> F64 {
-  require -1 <= column <= @columns, -1 <= row <= @rows
+pub fn Board.get(self, column: Size, row: Int) -> F64 {
+  require column < @columns, -1 <= row <= @rows
 
-  match color_of(column, row) {
-    :red => @red[slot(@stride, column, row)]
-    :black => @black[slot(@stride, column, row)]
-  }
+  (parity, at, lane) = slot(@blocks, column, row)
+  if parity == 0 { @even[at][lane] } else { @odd[at][lane] }
 }
 
 pub fn Board.row(self, row: Size) -> List<F64> {
   List.filled_by(@columns, column => @get(column, row))
 }
 
-pub fn Board.set(edit self, column: Int, row: Int, value: F64) {
-  require -1 <= column <= @columns, -1 <= row <= @rows
+pub fn Board.set(edit self, column: Size, row: Int, value: F64) {
+  require column < @columns, -1 <= row <= @rows
 
-  match color_of(column, row) {
-    :red => @red[slot(@stride, column, row)] = value
-    :black => @black[slot(@stride, column, row)] = value
+  (parity, at, lane) = slot(@blocks, column, row)
+  if parity == 0 { @even[at][lane] = value } else { @odd[at][lane] = value }
+}
+
+pub simd fn Board.subtract(edit self, other: Board) {
+  require other.even.size == @even.size, other.odd.size == @odd.size
+
+  for at, edit vector in @even {
+    for lane in 0..lanes { vector[lane] -= other.even[at][lane] }
+  }
+
+  for at, edit vector in @odd {
+    for lane in 0..lanes { vector[lane] -= other.odd[at][lane] }
   }
 }
 
-pub fn Board.subtract(edit self, other: Board) {
-  require other.red.size == @red.size, other.black.size == @black.size
-
-  for i in 0..@red.size { @red[i] -= other.red[i] }
-  for i in 0..@black.size { @black[i] -= other.black[i] }
-}
-
-test "each cell and each part of the border keeps its own number" {
-  (columns, rows) = (each(1..6), each(1..4))
+test "each cell and each part of the air keeps its own number" {
+  (columns, rows) = (each(1..36), each(1..4))
   var board = Board(columns, rows)
   for row in -1..=rows {
-    for column in -1..=columns { board.set(column, row, F64(100 * row + column)) }
+    for column in 0..columns { board.set(column, row, F64(100 * row + column)) }
   }
 
   for row in -1..=rows {
-    for column in -1..=columns { expect board.get(column, row) == F64(100 * row + column) }
+    for column in 0..columns { expect board.get(column, row) == F64(100 * row + column) }
   }
 }

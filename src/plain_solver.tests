@@ -42,18 +42,19 @@ pub fn sweep(wall: Wall, edit grid: Grid, factor: F64) {
     for row in 0..wall.rows {
       for column in 0..wall.columns {
         if (column + row) % 2 != parity { continue }
-        var links = [0.0; 4], terms = [0.0; 4]
+        var links = [0.0; 4]
         for i, (across, down) in directions {
           links[i] = conductance(wall, column, row, column + across, row + down)
         }
 
         total = (links[0] + links[1]) + (links[2] + links[3])
-        for i, (across, down) in directions {
-          terms[i] = links[i] / total * warmth_at(grid, column + across, row + down)
+        var gap = -grid[row][column]
+        for i in [2, 3, 0, 1] {
+          (across, down) = directions[i]
+          gap = (links[i] / total).mul_add(warmth_at(grid, column + across, row + down), gap)
         }
 
-        average = (terms[0] + terms[1]) + (terms[2] + terms[3])
-        grid[row][column] = grid[row][column] + factor * (average - grid[row][column])
+        grid[row][column] = factor.mul_add(gap, grid[row][column])
       }
     }
   }

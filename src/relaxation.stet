@@ -2,36 +2,40 @@
 //
 // What's solved for is each cell's warmth, which is 0 at the outdoor temperature and 1 at the
 // indoor one. It depends only on the wall, and is as precise on a mild day as on a cold one.
-import ./checkerboard { Board, Color }
+import math
+import ./checkerboard { Board, Color, Parity, Vector, block_columns, lanes, parity_of }
 import ./wall { Wall }
 
-// For a row's cells of one color, the share that each neighbor has in a cell's average.
+// For a vector of cells, the share that each neighbor has in a cell's average. Unused lanes have 0.
 type Weights {
-  inward: List<F64> = [],
-  outward: List<F64> = [],
-  left: List<F64> = [],
-  right: List<F64> = [],
-  total_link: List<F64> = [],  // What the shares are of. A sweep doesn't need it.
+  inward: Vector = [0.0; lanes],
+  outward: Vector = [0.0; lanes],
+  left: Vector = [0.0; lanes],
+  right: Vector = [0.0; lanes],
+  total_link: Vector = [0.0; lanes],  // What the shares are of. A sweep doesn't need it.
 }
 
-// The weights of a row's even columns, and then of its odd ones.
-type RowWeights = [Weights; 2]
+// For each parity, each block's place in the stencil's `weights`.
+type Pattern = [List<Size>; 2]
 
-// A wall is made of layers, so most rows have the same weights as the row before. Those share one
-// copy, which stays in the cache, and only the warmths have to stream through it.
-pub type Stencil { distinct_rows: List<RowWeights>, index_by_row: List<Size> }
+// Most rows have the same weights as the row before, and most blocks as the block before. Those
+// share one copy, which stays in the cache, and only the warmths have to stream through it.
+pub type Stencil { weights: List<Weights>, patterns: List<Pattern>, pattern_by_row: List<Size> }
 
 pub fn Stencil.new(wall: Wall) -> Stencil {
-  var distinct_rows = List<RowWeights>(), index_by_row = List<Size>()
+  var weights = List<Weights>(), patterns = List<Pattern>(), pattern_by_row = List<Size>()
   for row in 0..wall.rows {
     if not repeats_previous_links(wall, row) {
-      distinct_rows.push([weights_of(wall, row, 0), weights_of(wall, row, 1)])
+      patterns.push([
+        add_weights(edit weights, wall, row, 0),
+        add_weights(edit weights, wall, row, 1),
+      ])
     }
 
-    index_by_row.push(distinct_rows.size - 1)
+    pattern_by_row.push(patterns.size - 1)
   }
 
-  Stencil { distinct_rows, index_by_row }
+  Stencil { weights, patterns, pattern_by_row }
 }
 
 // A row's links depend on the rows on each side too, and the first and last rows touch the air.
@@ -40,19 +44,27 @@ fn repeats_previous_links(wall: Wall, row: Size) -> Bool {
     and [row - 2, row - 1, row + 1].all(near => wall.row(near) == wall.row(row))
 }
 
-fn weights_of(wall: Wall, row: Size, first_column: Size) -> Weights {
-  var weights = Weights {}
-  for column in first_column..wall.columns by 2 {
-    links = wall.links(column, row)
-    total = links.total()
-    weights.inward.push(links.inward / total)
-    weights.outward.push(links.outward / total)
-    weights.left.push(links.left / total)
-    weights.right.push(links.right / total)
-    weights.total_link.push(total)
+// Adds the weights for a row's columns of one parity, and returns where each block's are.
+fn add_weights(edit known: List<Weights>, wall: Wall, row: Size, parity: Parity) -> List<Size> {
+  var places = List<Size>()
+  for start in 0..wall.columns by block_columns {
+    var weights = Weights {}
+    for column in start + parity..min(start + block_columns, wall.columns) by 2 {
+      lane = (column - start) / 2
+      links = wall.links(column, row)
+      total = links.total()
+      weights.inward[lane] = links.inward / total
+      weights.outward[lane] = links.outward / total
+      weights.left[lane] = links.left / total
+      weights.right[lane] = links.right / total
+      weights.total_link[lane] = total
+    }
+
+    if known.last() != weights { known.push(weights) }
+    places.push(known.size - 1)
   }
 
-  weights
+  places
 }
 
 // Returns warmths that fall evenly through the wall. The border holds the air on each side.
@@ -66,77 +78,152 @@ pub fn first_guess(wall: Wall) -> Board {
   warmth
 }
 
-// Updates every red cell and then every black one, moving each `factor` times as far as it is from
-// its neighbors' average.
-pub fn Stencil.sweep(self, edit warmth: Board, factor: F64) {
-  // A black row only reads the red rows beside it. So the black rows can follow one step behind the
-  // red ones while those are still in the cache, and get the same answers as a second pass would.
-  for row in 0..=warmth.rows {
-    if row < warmth.rows {
-      @relax(edit warmth.red, warmth.black, warmth.stride, row, :red, factor)
-    }
+// How many rows are updated in one trip along the wall. Each is half a sweep behind the next.
+const stages = 4
 
-    if row > 0 {
-      @relax(edit warmth.black, warmth.red, warmth.stride, row - 1, :black, factor)
+// In each sweep, updates every red cell and then every black one, moving each `factor` times as far
+// as it is from its neighbors' average.
+pub simd fn Stencil.sweep(self, edit warmth: Board, factor: F64, sweeps: Size) {
+  // A row only reads the rows beside it. So each half of a sweep can follow one row behind the half
+  // before, while those rows are in the cache, and get the same answers as a separate pass would.
+  for done in 0..2 * sweeps by stages {
+    halves = min(stages, 2 * sweeps - done)
+    for front in 0..warmth.rows + halves - 1 {
+      if parity_of(front, :red) == 0 {
+        @advance(edit warmth.even, warmth.odd, 0, front, halves, factor)
+      } else {
+        @advance(edit warmth.odd, warmth.even, 1, front, halves, factor)
+      }
     }
   }
 }
 
-fn Stencil.relax(
+// Updates the red cells of the row `front`, the black cells of the row before it, and so on for
+// `halves` rows. Since the colors alternate, all of those cells have the same parity.
+inline fn Stencil.advance(
   self,
-  edit own: [F64],
-  other: [F64],
-  stride: Size,
-  row: Size,
-  color: Color,
+  edit own: [Vector],
+  beside: [Vector],
+  parity: Parity,
+  front: Size,
+  halves: Size,
   factor: F64,
 ) {
-  first = checkerboard.first_column(row, color)
-  weights = @distinct_rows[@index_by_row[row]][first]
-  start = checkerboard.slot(stride, first, row)
-  count = weights.inward.size
-  neighbors = neighbors_of(other, stride, first, row, count)
-  relax_cells(edit own[start..start + count], neighbors, weights, factor)
-}
-
-// The values next to a row's cells of one color, lined up with those cells.
-type Neighbors { inward: [F64], outward: [F64], left: [F64], right: [F64] }
-
-fn neighbors_of(other: [F64], stride: Size, first: Size, row: Size, count: Size) -> Neighbors {
-  Neighbors {
-    inward: other[checkerboard.slot(stride, first, row - 1)..][..count],
-    outward: other[checkerboard.slot(stride, first, row + 1)..][..count],
-    left: other[checkerboard.slot(stride, first - 1, row)..][..count],
-    right: other[checkerboard.slot(stride, first + 1, row)..][..count],
+  rows = @pattern_by_row.size
+  back = front + 1 - halves
+  if halves == stages
+      and back >= 0
+      and front < rows
+      and @pattern_by_row[back] == @pattern_by_row[front] {
+    @relax_rows<stages>(edit own, beside, parity, back, factor)
+  } else {
+    for row in reverse max(back, 0)..min(front + 1, rows) {
+      @relax_rows<1>(edit own, beside, parity, row, factor)
+    }
   }
 }
 
-// The order of this arithmetic is part of the result, and the tests' plain solver has the same.
-inline fn Neighbors.average(self, weights: Weights, i: Size) -> F64 {
-  through = weights.inward[i] * @inward[i] + weights.outward[i] * @outward[i]
-  along = weights.left[i] * @left[i] + weights.right[i] * @right[i]
-  through + along
+// Updates one parity of `height` rows that have the same weights, from the last row to the first.
+inline fn Stencil.relax_rows<height>(
+  self,
+  edit own: [Vector],
+  beside: [Vector],
+  parity: Parity,
+  first_row: Size,
+  factor: F64,
+) {
+  places = @patterns[@pattern_by_row[first_row]][parity][..]
+  blocks = places.size
+
+  // Each of these begins one row before the first.
+  edit own_rows = own[first_row * blocks..][..(height + 2) * blocks]
+  beside_rows = beside[first_row * blocks..][..(height + 2) * blocks]
+
+  // A row has to wait for the row after it, so two blocks are needed to keep the processor busy.
+  var block: Size = 0
+  while block + 2 <= blocks {
+    @relax_blocks<height, 2>(edit own_rows, beside_rows, places, parity, block, factor)
+    block += 2
+  }
+
+  if block < blocks {
+    @relax_blocks<height, 1>(edit own_rows, beside_rows, places, parity, block, factor)
+  }
 }
 
-simd fn relax_cells(edit cells: [F64], near: Neighbors, weights: Weights, factor: F64) {
-  // These let the loop run with no bounds checks.
-  require near.inward.size == cells.size, weights.inward.size == cells.size
-  require near.outward.size == cells.size, weights.outward.size == cells.size
-  require near.left.size == cells.size, weights.left.size == cells.size
-  require near.right.size == cells.size, weights.right.size == cells.size
+// The rows share their weights, and each passes its cells to the next in registers.
+inline fn Stencil.relax_blocks<height, width>(
+  self,
+  edit own: [Vector],
+  beside: [Vector],
+  places: [Size],
+  parity: Parity,
+  first_block: Size,
+  factor: F64,
+) {
+  require first_block + width <= places.size
+  require own.size == (height + 2) * places.size, beside.size == own.size
 
-  for i in 0..cells.size { cells[i] += factor * (near.average(weights, i) - cells[i]) }
+  blocks = places.size
+  var cells = [[0.0; lanes]; width], outward = [[0.0; lanes]; width]
+  for i in 0..width {
+    cells[i] = own[height * blocks + first_block + i]
+    outward[i] = own[(height + 1) * blocks + first_block + i]
+  }
+
+  for stage in 0..height {
+    for i in 0..width {
+      at = (height - stage) * blocks + first_block + i
+      near = neighbors_of(own[at - blocks], outward[i], beside, parity, at)
+      gap = near.gap(@weights[places[first_block + i]], cells[i])
+      for lane in 0..lanes { outward[i][lane] = factor.mul_add(gap[lane], cells[i][lane]) }
+      own[at] = outward[i]
+      cells[i] = near.inward
+    }
+  }
+}
+
+// The values next to a vector of cells, lined up with those cells.
+type Neighbors { inward: Vector, outward: Vector, left: Vector, right: Vector }
+
+// At a row's end this takes a lane from the next row or the one before. Its weight is 0.
+inline fn neighbors_of(
+  inward: Vector,
+  outward: Vector,
+  beside: [Vector],
+  parity: Parity,
+  at: Size,
+) -> Neighbors {
+  require 1 <= at < beside.size - 1
+
+  same = beside[at]
+  if parity == 0 {
+    left = [beside[at - 1][7], same[0], same[1], same[2], same[3], same[4], same[5], same[6]]
+    Neighbors { inward, outward, left, right: same }
+  } else {
+    right = [same[1], same[2], same[3], same[4], same[5], same[6], same[7], beside[at + 1][0]]
+    Neighbors { inward, outward, left: same, right }
+  }
+}
+
+// Returns how far the neighbors' average is above each cell. The order of this arithmetic is part
+// of the result, and the tests' plain solver has the same.
+inline fn Neighbors.gap(self, weights: Weights, cells: Vector) -> Vector {
+  var gap = [0.0; lanes]
+  for lane in 0..lanes {
+    var sum = weights.left[lane].mul_add(@left[lane], -cells[lane])
+    sum = weights.right[lane].mul_add(@right[lane], sum)
+    sum = weights.inward[lane].mul_add(@inward[lane], sum)
+    gap[lane] = weights.outward[lane].mul_add(@outward[lane], sum)
+  }
+
+  gap
 }
 
 // Returns the heat that cells are still gaining or losing, added up without letting the gains and
 // the losses cancel. It's in W/K for each meter of height, and is 0 for the exact solution.
-pub fn Stencil.stray_heat(self, warmth: Board) -> F64 {
-  var stray = 0.0
-  for color in Color.all {
-    @visit(warmth, color, (link, value, average) => { stray += link * (average - value).abs() })
-  }
-
-  stray
+pub simd fn Stencil.stray_heat(self, warmth: Board) -> F64 {
+  @total(warmth, :red, (_, gap) => gap.abs()) + @total(warmth, :black, (_, gap) => gap.abs())
 }
 
 // Estimates the best relaxation factor from how the warmths changed over some sweeps.
@@ -144,26 +231,38 @@ pub fn Stencil.stray_heat(self, warmth: Board) -> F64 {
 // By Young's formula, it's 2 / (1 + sqrt(1 - m²)), where m is the most of any error that can
 // survive plain averaging. The share of `change` that survives is never more than m, and gets close
 // to it as the quicker errors die out. So the estimate approaches the best factor from below.
-pub fn Stencil.estimate_factor(self, change: Board) -> F64? {
-  claim if result is some(factor) { 1.0 <= factor <= 2.0 }
+pub simd fn Stencil.estimate_factor(self, change: Board) -> F64? {
+  tested claim if result is some(factor) { 1.0 <= factor <= 2.0 }
 
-  var before = 0.0, after = 0.0
-  @visit(change, :black, (link, value, _) => { before += link * value * value })
-  @visit(change, :red, (link, _, average) => { after += link * average * average })
+  before = @total(change, :black, (value, _) => value * value)
+  after = @total(change, :red, (value, gap) => (value + gap) * (value + gap))
   survival = after / before
   if not (0.0 <= survival < 1.0) { return none }  // Nothing changed, or only by rounding.
   2.0 / (1.0 + (1.0 - survival).sqrt())
 }
 
-// Passes on the total link, the value and the neighbors' average of each cell of one color.
-inline fn Stencil.visit(self, board: Board, color: Color, visitor: fn(F64, F64, F64)) {
-  own = if color is :red { board.red[..] } else { board.black[..] }
-  other = if color is :red { board.black[..] } else { board.red[..] }
+// Adds up a term for each cell of one color, times the cell's total link. The term is worked out
+// from the cell's value, and how far its neighbors' average is above that.
+inline fn Stencil.total(self, board: Board, color: Color, term: fn(F64, F64) -> F64) -> F64 {
+  var sums = [0.0; lanes]
   for row in 0..board.rows {
-    first = checkerboard.first_column(row, color)
-    weights = @distinct_rows[@index_by_row[row]][first]
-    start = checkerboard.slot(board.stride, first, row)
-    near = neighbors_of(other, board.stride, first, row, weights.total_link.size)
-    for i, link in weights.total_link { visitor(link, own[start + i], near.average(weights, i)) }
+    parity = parity_of(row, color)
+    (own, beside) = if parity == 0 {
+      (board.even[..], board.odd[..])
+    } else {
+      (board.odd[..], board.even[..])
+    }
+
+    for block, place in @patterns[@pattern_by_row[row]][parity] {
+      at = (row + 1) * board.blocks + block
+      (weights, cells) = (@weights[place], own[at])
+      near = neighbors_of(own[at - board.blocks], own[at + board.blocks], beside, parity, at)
+      gap = near.gap(weights, cells)
+      for lane in 0..lanes {
+        sums[lane] += weights.total_link[lane] * term(cells[lane], gap[lane])
+      }
+    }
   }
+
+  math.sum(sums)
 }

@@ -38,8 +38,8 @@ fn Balance.is_settled(self) -> Bool {
 
 pub fn solve(wall: Wall, max_sweeps: Size) -> Solution {
   // It only gives up once it has used every sweep that it was allowed.
-  claim result.sweeps() <= max_sweeps
-  claim result.is_settled or result.sweeps() == max_sweeps
+  tested claim result.sweeps() <= max_sweeps
+  tested claim result.is_settled or result.sweeps() == max_sweeps
 
   stencil = Stencil(wall)
   var warmth = relaxation.first_guess(wall), factor = first_factor
@@ -53,7 +53,7 @@ pub fn solve(wall: Wall, max_sweeps: Size) -> Solution {
 
     round = Round { sweeps: min(sweeps_per_round, sweeps_left), factor }
     var change = copy warmth
-    for _ in 0..round.sweeps { stencil.sweep(edit warmth, factor) }
+    stencil.sweep(edit warmth, factor, round.sweeps)
     rounds.push(round)
     sweeps_left -= round.sweeps
 
