@@ -4,6 +4,7 @@
 // memory, and so are their neighbors on each side, and an update works on whole vectors.
 //
 // There's an extra row at each end, for the air, so that a cell at a surface needs no special case.
+import ./wall { Span }
 
 pub const lanes = 8
 pub type Vector = [F64; lanes]
@@ -60,15 +61,57 @@ pub fn Board.get(self, column: Size, row: Int) -> F64 {
   if parity == 0 { @even[at][lane] } else { @odd[at][lane] }
 }
 
-pub fn Board.row(self, row: Size) -> List<F64> {
-  List.filled_by(@columns, column => @get(column, row))
+// Adds the cells in some blocks of a row to a list, in order, with any unused lanes.
+pub simd fn Board.read_row(self, row: Size, blocks: Span, edit cells: List<F64>) {
+  for block in blocks.start..blocks.end {
+    at = (row + 1) * @blocks + block
+    (even, odd) = (@even[at], @odd[at])
+    var both = [0.0; block_columns]
+    for lane in 0..lanes {
+      (both[2 * lane], both[2 * lane + 1]) = (even[lane], odd[lane])
+    }
+
+    cells.extend(both)
+  }
 }
 
-pub fn Board.set(edit self, column: Size, row: Int, value: F64) {
-  require column < @columns, -1 <= row <= @rows
+pub simd fn Board.set_row(edit self, row: Int, cells: [F64]) {
+  require cells.size == @columns, -1 <= row <= @rows
 
-  (parity, at, lane) = slot(@blocks, column, row)
-  if parity == 0 { @even[at][lane] = value } else { @odd[at][lane] = value }
+  whole_blocks = @columns / block_columns
+  for block in 0..whole_blocks {
+    both = cells[block * block_columns..][..block_columns]
+    var even = [0.0; lanes], odd = [0.0; lanes]
+    for lane in 0..lanes {
+      (even[lane], odd[lane]) = (both[2 * lane], both[2 * lane + 1])
+    }
+
+    @even[(row + 1) * @blocks + block] = even
+    @odd[(row + 1) * @blocks + block] = odd
+  }
+
+  for column in whole_blocks * block_columns..@columns {
+    (parity, at, lane) = slot(@blocks, column, row)
+    if parity == 0 { @even[at][lane] = cells[column] } else { @odd[at][lane] = cells[column] }
+  }
+}
+
+// Copies out one block of every row, in the form that `set_block` takes.
+pub simd fn Board.read_block(self, block: Size, edit vectors: List<Vector>) {
+  vectors.grow_to(2 * @rows, [0.0; lanes])
+  for row in 0..@rows {
+    vectors[2 * row] = @even[(row + 1) * @blocks + block]
+    vectors[2 * row + 1] = @odd[(row + 1) * @blocks + block]
+  }
+}
+
+pub simd fn Board.set_block(edit self, block: Size, vectors: [Vector]) {
+  require vectors.size == 2 * @rows
+
+  for row in 0..@rows {
+    @even[(row + 1) * @blocks + block] = vectors[2 * row]
+    @odd[(row + 1) * @blocks + block] = vectors[2 * row + 1]
+  }
 }
 
 pub simd fn Board.subtract(edit self, other: Board) {
@@ -87,7 +130,7 @@ test "each cell and each part of the air keeps its own number" {
   (columns, rows) = (each(1..36), each(1..4))
   var board = Board(columns, rows)
   for row in -1..=rows {
-    for column in 0..columns { board.set(column, row, F64(100 * row + column)) }
+    board.set_row(row, List.filled_by(columns, column => F64(100 * row + column)))
   }
 
   for row in -1..=rows {

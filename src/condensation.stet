@@ -1,6 +1,6 @@
 // The temperatures in a solved wall, and which of them are below the indoor dew point.
-import ./checkerboard { Board }
 import ./climate { Climate }
+import ./grid { Grid }
 import ./solver { Solution }
 import ./wall { Span, Wall }
 import ./wall_file { Scene }
@@ -10,7 +10,7 @@ pub type Temperatures {
   pub readonly dew_point: F64,
   pub readonly surface: List<F64>,  // The face that the room touches, for each column.
   climate: Climate,
-  warmth: read Board,
+  warmth: read Grid,
 }
 
 pub fn Temperatures.new(scene: Scene, solution: Solution) -> Temperatures {

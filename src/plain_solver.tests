@@ -1,10 +1,10 @@
 // A plain cell-by-cell solver, for the real one to be compared with. It works from the wall's
 // conductivities, and shares none of the real one's links, weights, storage or loops.
-import ./checkerboard { Board }
+import ./grid { Grid }
 import ./wall { Wall }
 
-// Warmths, as `grid[row][column]`.
-pub type Grid = List<List<F64>>
+// Warmths, as `cells[row][column]`.
+pub type Cells = List<List<F64>>
 
 // Inward, outward, left and right, as steps in the column and the row.
 pub const directions = [(0, -1), (0, 1), (-1, 0), (1, 0)]
@@ -24,20 +24,20 @@ pub fn conductance(wall: Wall, column: Int, row: Int, to_column: Int, to_row: In
   1.0 / (0.5 / wall.material(column, row).conductivity + beyond)
 }
 
-fn warmth_at(grid: Grid, column: Int, row: Int) -> F64 {
+fn warmth_at(cells: Cells, column: Int, row: Int) -> F64 {
   if row < 0 { return 1.0 }
-  if row == grid.size or column < 0 or column == grid[row].size { return 0.0 }
-  grid[row][column]
+  if row == cells.size or column < 0 or column == cells[row].size { return 0.0 }
+  cells[row][column]
 }
 
-pub fn first_guess(wall: Wall) -> Grid {
+pub fn first_guess(wall: Wall) -> Cells {
   List.filled_by(
     wall.rows,
     row => List.filled(wall.columns, F64(wall.rows - row) / F64(wall.rows + 1)),
   )
 }
 
-pub fn sweep(wall: Wall, edit grid: Grid, factor: F64) {
+pub fn sweep(wall: Wall, edit cells: Cells, factor: F64) {
   for parity in 0..2 {
     for row in 0..wall.rows {
       for column in 0..wall.columns {
@@ -48,23 +48,23 @@ pub fn sweep(wall: Wall, edit grid: Grid, factor: F64) {
         }
 
         total = (links[0] + links[1]) + (links[2] + links[3])
-        var gap = -grid[row][column]
+        var gap = -cells[row][column]
         for i in [2, 3, 0, 1] {
           (across, down) = directions[i]
-          gap = (links[i] / total).mul_add(warmth_at(grid, column + across, row + down), gap)
+          gap = (links[i] / total).mul_add(warmth_at(cells, column + across, row + down), gap)
         }
 
-        grid[row][column] = factor.mul_add(gap, grid[row][column])
+        cells[row][column] = factor.mul_add(gap, cells[row][column])
       }
     }
   }
 }
 
 // Whether every cell has the very same bits.
-pub fn matches(board: Board, grid: Grid) -> Bool {
-  for row, warmths in grid {
+pub fn matches(actual: Grid, cells: Cells) -> Bool {
+  for row, warmths in cells {
     for column, warmth in warmths {
-      if board.get(column, row).bits() != warmth.bits() { return false }
+      if actual.get(column, row).bits() != warmth.bits() { return false }
     }
   }
 

@@ -4,7 +4,7 @@
 // indoor one. It depends only on the wall, and is as precise on a mild day as on a cold one.
 import math
 import ./checkerboard { Board, Color, Parity, Vector, block_columns, lanes, parity_of }
-import ./wall { Wall }
+import ./wall { Span, Wall }
 
 // For a vector of cells, the share that each neighbor has in a cell's average. Unused lanes have 0.
 type Weights {
@@ -22,13 +22,14 @@ type Pattern = [List<Size>; 2]
 // share one copy, which stays in the cache, and only the warmths have to stream through it.
 pub type Stencil { weights: List<Weights>, patterns: List<Pattern>, pattern_by_row: List<Size> }
 
-pub fn Stencil.new(wall: Wall) -> Stencil {
+// Makes the stencil for a board that holds some of the wall's columns, starting at an even one.
+pub fn Stencil.new(wall: Wall, columns: Span) -> Stencil {
   var weights = List<Weights>(), patterns = List<Pattern>(), pattern_by_row = List<Size>()
   for row in 0..wall.rows {
     if not repeats_previous_links(wall, row) {
       patterns.push([
-        add_weights(edit weights, wall, row, 0),
-        add_weights(edit weights, wall, row, 1),
+        add_weights(edit weights, wall, columns, row, 0),
+        add_weights(edit weights, wall, columns, row, 1),
       ])
     }
 
@@ -45,11 +46,17 @@ fn repeats_previous_links(wall: Wall, row: Size) -> Bool {
 }
 
 // Adds the weights for a row's columns of one parity, and returns where each block's are.
-fn add_weights(edit known: List<Weights>, wall: Wall, row: Size, parity: Parity) -> List<Size> {
+fn add_weights(
+  edit known: List<Weights>,
+  wall: Wall,
+  columns: Span,
+  row: Size,
+  parity: Parity,
+) -> List<Size> {
   var places = List<Size>()
-  for start in 0..wall.columns by block_columns {
+  for start in columns.start..columns.end by block_columns {
     var weights = Weights {}
-    for column in start + parity..min(start + block_columns, wall.columns) by 2 {
+    for column in start + parity..min(start + block_columns, columns.end) by 2 {
       lane = (column - start) / 2
       links = wall.links(column, row)
       total = links.total()
@@ -65,17 +72,6 @@ fn add_weights(edit known: List<Weights>, wall: Wall, row: Size, parity: Parity)
   }
 
   places
-}
-
-// Returns warmths that fall evenly through the wall. The border holds the air on each side.
-pub fn first_guess(wall: Wall) -> Board {
-  var warmth = Board(wall.columns, wall.rows)
-  for row in -1..=wall.rows {
-    level = F64(wall.rows - row) / F64(wall.rows + 1)
-    for column in 0..wall.columns { warmth.set(column, row, level) }
-  }
-
-  warmth
 }
 
 // How many rows are updated in one trip along the wall. Each is half a sweep behind the next.
@@ -186,7 +182,8 @@ inline fn Stencil.relax_blocks<height, width>(
 // The values next to a vector of cells, lined up with those cells.
 type Neighbors { inward: Vector, outward: Vector, left: Vector, right: Vector }
 
-// At a row's end this takes a lane from the next row or the one before. Its weight is 0.
+// At a row's end this takes a lane from the next row or the one before. That does no harm, since
+// either the wall ends there and its weight is 0, or the cell is in a strip's margin.
 inline fn neighbors_of(
   inward: Vector,
   outward: Vector,
@@ -220,30 +217,31 @@ inline fn Neighbors.gap(self, weights: Weights, cells: Vector) -> Vector {
   gap
 }
 
-// Returns the heat that cells are still gaining or losing, added up without letting the gains and
-// the losses cancel. It's in W/K for each meter of height, and is 0 for the exact solution.
-pub simd fn Stencil.stray_heat(self, warmth: Board) -> F64 {
-  @total(warmth, :red, (_, gap) => gap.abs()) + @total(warmth, :black, (_, gap) => gap.abs())
+// Returns the heat that the cells in some blocks are gaining, plus the heat that they're losing.
+pub simd fn Stencil.stray_heat(self, warmth: Board, blocks: Span) -> F64 {
+  @total(warmth, blocks, :red, (_, gap) => gap.abs())
+    + @total(warmth, blocks, :black, (_, gap) => gap.abs())
 }
 
-// Estimates the best relaxation factor from how the warmths changed over some sweeps.
-//
-// By Young's formula, it's 2 / (1 + sqrt(1 - m²)), where m is the most of any error that can
-// survive plain averaging. The share of `change` that survives is never more than m, and gets close
-// to it as the quicker errors die out. So the estimate approaches the best factor from below.
-pub simd fn Stencil.estimate_factor(self, change: Board) -> F64? {
-  tested claim if result is some(factor) { 1.0 <= factor <= 2.0 }
+// The size of an error in the black cells, and of what plain averaging passes on to the red ones.
+pub data Squares { before: F64, after: F64 }
 
-  before = @total(change, :black, (value, _) => value * value)
-  after = @total(change, :red, (value, gap) => (value + gap) * (value + gap))
-  survival = after / before
-  if not (0.0 <= survival < 1.0) { return none }  // Nothing changed, or only by rounding.
-  2.0 / (1.0 + (1.0 - survival).sqrt())
+pub simd fn Stencil.squares(self, error: Board, blocks: Span) -> Squares {
+  Squares {
+    before: @total(error, blocks, :black, (value, _) => value * value),
+    after: @total(error, blocks, :red, (value, gap) => (value + gap) * (value + gap)),
+  }
 }
 
 // Adds up a term for each cell of one color, times the cell's total link. The term is worked out
 // from the cell's value, and how far its neighbors' average is above that.
-inline fn Stencil.total(self, board: Board, color: Color, term: fn(F64, F64) -> F64) -> F64 {
+inline fn Stencil.total(
+  self,
+  board: Board,
+  blocks: Span,
+  color: Color,
+  term: fn(F64, F64) -> F64,
+) -> F64 {
   var sums = [0.0; lanes]
   for row in 0..board.rows {
     parity = parity_of(row, color)
@@ -253,9 +251,10 @@ inline fn Stencil.total(self, board: Board, color: Color, term: fn(F64, F64) -> 
       (board.odd[..], board.even[..])
     }
 
-    for block, place in @patterns[@pattern_by_row[row]][parity] {
+    places = @patterns[@pattern_by_row[row]][parity][..]
+    for block in blocks.start..blocks.end {
       at = (row + 1) * board.blocks + block
-      (weights, cells) = (@weights[place], own[at])
+      (weights, cells) = (@weights[places[block]], own[at])
       near = neighbors_of(own[at - board.blocks], own[at + board.blocks], beside, parity, at)
       gap = near.gap(weights, cells)
       for lane in 0..lanes {

@@ -1,6 +1,5 @@
 // Sweeps a wall until its temperatures settle, or the sweeps run out.
-import ./checkerboard { Board }
-import ./relaxation { Stencil }
+import ./grid { Grid }
 import ./wall { Wall }
 
 // As a share of the heat that enters the wall.
@@ -18,7 +17,7 @@ pub data Balance { heat_in: F64, heat_out: F64, stray: F64 }
 pub data Round { sweeps: Size, factor: F64 }
 
 pub type Solution {
-  pub readonly warmth: Board,
+  pub readonly warmth: Grid,
   pub readonly balance: Balance,
   pub readonly is_settled: Bool,
   pub readonly rounds: List<Round>,
@@ -41,38 +40,44 @@ pub fn solve(wall: Wall, max_sweeps: Size) -> Solution {
   tested claim result.sweeps() <= max_sweeps
   tested claim result.is_settled or result.sweeps() == max_sweeps
 
-  stencil = Stencil(wall)
-  var warmth = relaxation.first_guess(wall), factor = first_factor
+  var warmth = first_guess(wall), factor = first_factor
   var rounds = List<Round>(), sweeps_left = max_sweeps
   loop {
     invariant rounds.sum(round => round.sweeps) + sweeps_left == max_sweeps
 
-    balance = balance_of(wall, stencil, warmth)
+    balance = balance_of(wall, warmth)
     is_settled = balance.is_settled()
     if is_settled or sweeps_left == 0 { return Solution { warmth, balance, is_settled, rounds } }
 
     round = Round { sweeps: min(sweeps_per_round, sweeps_left), factor }
     var change = copy warmth
-    stencil.sweep(edit warmth, factor, round.sweeps)
+    warmth.sweep(factor, round.sweeps)
     rounds.push(round)
     sweeps_left -= round.sweeps
 
     change.subtract(warmth)
-    if stencil.estimate_factor(change) is some(estimate) { factor = max(factor, estimate) }
+    if change.estimate_factor() is some(estimate) { factor = max(factor, estimate) }
   }
 }
 
+// Returns warmths that fall evenly through the wall.
+fn first_guess(wall: Wall) -> Grid {
+  Grid(wall, grid.strip_count(wall.columns, wall.rows), (row, columns) => {
+    List.filled(columns.size(), F64(wall.rows - row) / F64(wall.rows + 1))
+  })
+}
+
 // Returns the heat that the room gives one column, in the units of a Balance.
-pub fn heat_entering(wall: Wall, warmth: Board, column: Size) -> F64 {
+pub fn heat_entering(wall: Wall, warmth: Grid, column: Size) -> F64 {
   wall.links(column, 0).inward * (1.0 - warmth.get(column, 0))
 }
 
-fn balance_of(wall: Wall, stencil: Stencil, warmth: Board) -> Balance {
+fn balance_of(wall: Wall, warmth: Grid) -> Balance {
   var heat_in = 0.0, heat_out = 0.0
   for column in 0..wall.columns {
     heat_in += heat_entering(wall, warmth, column)
     heat_out += wall.links(column, wall.rows - 1).outward * warmth.get(column, wall.rows - 1)
   }
 
-  Balance { heat_in, heat_out, stray: stencil.stray_heat(warmth) }
+  Balance { heat_in, heat_out, stray: warmth.stray_heat() }
 }

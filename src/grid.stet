@@ -1,0 +1,140 @@
+// The warmth of each cell in a wall, cut into strips that are swept side by side on all the cores.
+//
+// Each strip also sweeps a copy of the nearest block of each neighbor, called a margin. The far
+// side of a margin has nothing to read, so it goes wrong, and that spreads by a column in each half
+// of a sweep. The margins are renewed before it reaches the strip's own cells. So those get exactly
+// the answers that they would in one piece, on any number of cores.
+import parallel
+import ./checkerboard { Board, Vector, block_columns }
+import ./relaxation { Stencil }
+import ./wall { Span, Wall }
+
+const sweeps_per_margin = block_columns / 2
+
+type Strip {
+  columns: Span,     // Of the wall, with the margins.
+  own_blocks: Span,  // Of the board, without them.
+  board: Board,
+  stencil: Stencil,
+
+  // A strip writes its outermost blocks here, and swaps them for its neighbors'.
+  left_edge: List<Vector> = [],
+  right_edge: List<Vector> = [],
+}
+
+pub type Grid {
+  pub readonly columns: Size,
+  pub readonly rows: Size,
+  strip_columns: Size,  // Without the margins. The last strip may have fewer.
+  strips: List<Strip>,
+}
+
+// A strip should fit in a core's cache, but a narrow one would be mostly margins. This doesn't ask
+// how many cores there are, so that sums over the strips are rounded the same on every machine.
+pub fn strip_count(columns: Size, rows: Size) -> Size {
+  blocks = columns.ceil_div(block_columns)
+  wanted = max(blocks.ceil_div(40), (blocks * rows).ceil_div(12_000)).round_up(4)
+  worthwhile = min(blocks / 3, blocks * rows / 200)
+  max(min(wanted, worthwhile), 1)
+}
+
+// `first_guess` gives the warmths of some columns of a row.
+pub fn Grid.new(
+  wall: Wall,
+  max_strips: Size,
+  first_guess: pure fn(Size, Span) -> List<F64>,
+) -> Grid {
+  strip_columns = wall.columns.ceil_div(max_strips).round_up(block_columns)
+  strips = parallel.filled_by(wall.columns.ceil_div(strip_columns), index => {
+    own = Span { start: index * strip_columns, end: min((index + 1) * strip_columns, wall.columns) }
+    var strip = Strip(wall, own)
+    strip.board.set_row(-1, List.filled(strip.columns.size(), 1.0))
+    for row in 0..wall.rows { strip.board.set_row(row, first_guess(row, strip.columns)) }
+    strip
+  })
+
+  Grid { columns: wall.columns, rows: wall.rows, strip_columns, strips }
+}
+
+fn Strip.new(wall: Wall, own: Span) -> Strip {
+  start = max(own.start - block_columns, 0)
+  columns = Span { start, end: min(own.end + block_columns, wall.columns) }
+  own_blocks = Span {
+    start: (own.start - start) / block_columns,
+    end: (own.end - start).ceil_div(block_columns),
+  }
+
+  Strip {
+    columns,
+    own_blocks,
+    board: Board(columns.size(), wall.rows),
+    stencil: Stencil(wall, columns),
+  }
+}
+
+pub fn Grid.get(self, column: Size, row: Size) -> F64 {
+  strip = @strips[column / @strip_columns]
+  strip.board.get(column - strip.columns.start, row)
+}
+
+pub fn Grid.row(self, row: Size) -> List<F64> {
+  var cells = List<F64>()
+  cells.reserve(@columns.round_up(block_columns))
+  for strip in @strips { strip.board.read_row(row, strip.own_blocks, edit cells) }
+  cells.truncate(@columns)
+  cells
+}
+
+pub fn Grid.sweep(edit self, factor: F64, sweeps: Size) {
+  for done in 0..sweeps by sweeps_per_margin {
+    @strips.parallel_each((_, edit strip) => {
+      if done > 0 { strip.renew_margins() }
+      strip.stencil.sweep(edit strip.board, factor, min(sweeps_per_margin, sweeps - done))
+      strip.write_edges()
+    })
+
+    for i in 1..@strips.size {
+      swap(edit @strips[i - 1].right_edge, edit @strips[i].left_edge)
+    }
+  }
+
+  if sweeps > 0 {
+    @strips.parallel_each((_, edit strip) => strip.renew_margins())
+  }
+}
+
+fn Strip.write_edges(edit self) {
+  Span { start, end } = @own_blocks
+  if start > 0 { @board.read_block(start, edit @left_edge) }
+  if end < @board.blocks { @board.read_block(end - 1, edit @right_edge) }
+}
+
+fn Strip.renew_margins(edit self) {
+  Span { start, end } = @own_blocks
+  if start > 0 { @board.set_block(start - 1, @left_edge) }
+  if end < @board.blocks { @board.set_block(end, @right_edge) }
+}
+
+pub fn Grid.subtract(edit self, other: Grid) {
+  @strips.parallel_each((i, edit strip) => strip.board.subtract(other.strips[i].board))
+}
+
+// Returns the heat that cells are still gaining or losing, added up without letting the gains and
+// the losses cancel. It's in W/K for each meter of height, and is 0 for the exact solution.
+pub fn Grid.stray_heat(self) -> F64 {
+  parallel.map(@strips, strip => strip.stencil.stray_heat(strip.board, strip.own_blocks)).sum()
+}
+
+// Estimates the best relaxation factor, from a grid of how the warmths changed over some sweeps.
+//
+// By Young's formula, it's 2 / (1 + sqrt(1 - m²)), where m is the most of any error that can
+// survive plain averaging. The share of the change that survives is never more than m, and gets
+// close to it as the quicker errors die out. So the estimate approaches the best factor from below.
+pub fn Grid.estimate_factor(self) -> F64? {
+  tested claim if result is some(factor) { 1.0 <= factor <= 2.0 }
+
+  parts = parallel.map(@strips, strip => strip.stencil.squares(strip.board, strip.own_blocks))
+  survival = parts.sum(part => part.after) / parts.sum(part => part.before)
+  if not (0.0 <= survival < 1.0) { return none }  // Nothing changed, or only by rounding.
+  2.0 / (1.0 + (1.0 - survival).sqrt())
+}

@@ -1,0 +1,55 @@
+import ./example_walls { Sketch, bridged_wall }
+import ./plain_solver
+import ./wall_file
+
+fn plain_start(wall: Wall, max_strips: Size) -> Grid {
+  guess = plain_solver.first_guess(wall)
+  Grid(wall, max_strips, (row, columns) => guess[row][columns.start..columns.end])
+}
+
+// Compares the two solvers after each round of sweeps.
+fn expect_plain_answers(wall: Wall, max_strips: Size, factor: F64, rounds: [Size]) {
+  var warmth = plain_start(wall, max_strips), expected = plain_solver.first_guess(wall)
+  for sweeps in rounds {
+    warmth.sweep(factor, sweeps)
+    for _ in 0..sweeps { plain_solver.sweep(wall, edit expected, factor) }
+    expect plain_solver.matches(warmth, expected)
+  }
+}
+
+test "each sweep matches the plain solver's, bit for bit" (sketch: Sketch, boost: u8) {
+  expect_plain_answers(sketch.wall(56, 16), 1, 1.0 + F64(boost) / 256.0, [1, 2, 3])
+}
+
+test "they match at every width around a vector's" {
+  columns = each(2..70)
+  expect_plain_answers(bridged_wall(columns, columns - 2, "steel"), each(1, 3), 1.9, [1, 4])
+}
+
+test "they match in strips, however often the margins are renewed" (
+  sketch: Sketch,
+  strips: u8,
+  sweeps: u8,
+) {
+  expect_plain_answers(sketch.wall(100, 8), 2 + strips % 5, 1.95, [sweeps % 20, 9])
+}
+
+const sample: [u8] = embed "../walls/sample.wall"
+
+test "they match on the full-size sample" {
+  set_time_limit(120s)
+  expect_plain_answers(wall_file.parse(sample.utf8_lossy()).wall, 4, 1.98, [1, 9])
+}
+
+test "strips don't change the sums over a grid" (sketch: Sketch, strips: u8) {
+  wall = sketch.wall(100, 6)
+  var whole = plain_start(wall, 1), cut = plain_start(wall, 2 + strips % 5)
+  whole.sweep(1.9, 9)
+  cut.sweep(1.9, 9)
+  expect cut.stray_heat().is_near(whole.stray_heat(), 1e-12 * whole.stray_heat())
+  expect cut.row(0) == List.filled_by(wall.columns, column => whole.get(column, 0))
+
+  whole.subtract(plain_start(wall, 1))
+  cut.subtract(plain_start(wall, 2 + strips % 5))
+  expect (cut.estimate_factor() else 0.0).is_near(whole.estimate_factor() else 0.0, 1e-9)
+}
