@@ -15,8 +15,8 @@ pub type Temperatures {
 
 pub fn Temperatures.new(scene: Scene, solution: Solution) -> Temperatures {
   Scene { wall, climate } = scene
-  surface = List.filled_by(wall.columns, column => {
-    per_area = solver.heat_entering(wall, solution.warmth, column) / wall.cell_meters()
+  surface = solution.warmth.heat_entering().map(heat => {
+    per_area = heat / wall.cell_meters()
     climate.indoor - per_area * wall.films.indoor * climate.difference()
   })
 

@@ -1,4 +1,4 @@
-// The warmth of each cell in a wall, cut into strips that are swept side by side on all the cores.
+// The warmth of each cell in a mesh, cut into strips that are swept side by side on all the cores.
 //
 // Each strip also sweeps a copy of the nearest block of each neighbor, called a margin. The far
 // side of a margin has nothing to read, so it goes wrong, and that spreads by a column in each half
@@ -6,13 +6,14 @@
 // the answers that they would in one piece, on any number of cores.
 import parallel
 import ./checkerboard { Board, Vector, block_columns }
+import ./mesh { Mesh }
 import ./relaxation { Stencil }
-import ./wall { Span, Wall }
+import ./wall { Span }
 
 const sweeps_per_margin = block_columns / 2
 
 type Strip {
-  columns: Span,     // Of the wall, with the margins.
+  columns: Span,     // Of the mesh, with the margins.
   own_blocks: Span,  // Of the board, without them.
   board: Board,
   stencil: Stencil,
@@ -27,38 +28,47 @@ pub type Grid {
   pub readonly rows: Size,
   strip_columns: Size,  // Without the margins. The last strip may have fewer.
   strips: List<Strip>,
+  indoor_links: List<F64>,
+  outdoor_links: List<F64>,
 }
 
 // A strip should fit in a core's cache, but a narrow one would be mostly margins. This doesn't ask
 // how many cores there are, so that sums over the strips are rounded the same on every machine.
-pub fn strip_count(columns: Size, rows: Size) -> Size {
-  blocks = columns.ceil_div(block_columns)
+pub fn strip_count(mesh: Mesh) -> Size {
+  (blocks, rows) = (mesh.columns.size().ceil_div(block_columns), mesh.rows.size())
   wanted = max(blocks.ceil_div(40), (blocks * rows).ceil_div(12_000)).round_up(4)
   worthwhile = min(blocks / 3, blocks * rows / 200)
   max(min(wanted, worthwhile), 1)
 }
 
-// `first_guess` gives the warmths of some columns of a row.
-pub fn Grid.new(
-  wall: Wall,
-  max_strips: Size,
-  first_guess: pure fn(Size, Span) -> List<F64>,
-) -> Grid {
-  strip_columns = wall.columns.ceil_div(max_strips).round_up(block_columns)
-  strips = parallel.filled_by(wall.columns.ceil_div(strip_columns), index => {
-    own = Span { start: index * strip_columns, end: min((index + 1) * strip_columns, wall.columns) }
-    var strip = Strip(wall, own)
-    strip.board.set_row(-1, List.filled(strip.columns.size(), 1.0))
-    for row in 0..wall.rows { strip.board.set_row(row, first_guess(row, strip.columns)) }
-    strip
+// Makes a grid of zeros.
+pub fn Grid.new(mesh: Mesh, max_strips: Size) -> Grid {
+  (columns, rows) = (mesh.columns.size(), mesh.rows.size())
+  strip_columns = columns.ceil_div(max_strips).round_up(block_columns)
+  strips = parallel.filled_by(columns.ceil_div(strip_columns), index => {
+    Strip(mesh, Span {
+      start: index * strip_columns,
+      end: min((index + 1) * strip_columns, columns),
+    })
   })
 
-  Grid { columns: wall.columns, rows: wall.rows, strip_columns, strips }
+  whole = Span { start: 0, end: columns }
+  indoor_links = mesh.links_along(0, whole).map(links => links.inward)
+  outdoor_links = mesh.links_along(rows - 1, whole).map(links => links.outward)
+  Grid { columns, rows, strip_columns, strips, indoor_links, outdoor_links }
 }
 
-fn Strip.new(wall: Wall, own: Span) -> Strip {
+// Sets the room's warmth, and every cell's. `warmths_of` gives those of some columns of a row.
+pub fn Grid.fill(edit self, room: F64, warmths_of: pure fn(Size, Span) -> List<F64>) {
+  @strips.parallel_each((_, edit strip) => {
+    strip.board.set_row(-1, List.filled(strip.columns.size(), room))
+    for row in 0..strip.board.rows { strip.board.set_row(row, warmths_of(row, strip.columns)) }
+  })
+}
+
+fn Strip.new(mesh: Mesh, own: Span) -> Strip {
   start = max(own.start - block_columns, 0)
-  columns = Span { start, end: min(own.end + block_columns, wall.columns) }
+  columns = Span { start, end: min(own.end + block_columns, mesh.columns.size()) }
   own_blocks = Span {
     start: (own.start - start) / block_columns,
     end: (own.end - start).ceil_div(block_columns),
@@ -67,8 +77,8 @@ fn Strip.new(wall: Wall, own: Span) -> Strip {
   Strip {
     columns,
     own_blocks,
-    board: Board(columns.size(), wall.rows),
-    stencil: Stencil(wall, columns),
+    board: Board(columns.size(), mesh.rows.size()),
+    stencil: Stencil(mesh, columns),
   }
 }
 
@@ -119,8 +129,20 @@ pub fn Grid.subtract(edit self, other: Grid) {
   @strips.parallel_each((i, edit strip) => strip.board.subtract(other.strips[i].board))
 }
 
+// Returns the heat that the room gives each column. Like the other flows here, it's in W for each
+// meter of the wall's height, and each degree between indoors and outdoors.
+pub fn Grid.heat_entering(self) -> List<F64> {
+  surface = @row(0)
+  List.filled_by(@columns, column => @indoor_links[column] * (1.0 - surface[column]))
+}
+
+pub fn Grid.heat_leaving(self) -> List<F64> {
+  surface = @row(@rows - 1)
+  List.filled_by(@columns, column => @outdoor_links[column] * surface[column])
+}
+
 // Returns the heat that cells are still gaining or losing, added up without letting the gains and
-// the losses cancel. It's in W/K for each meter of height, and is 0 for the exact solution.
+// the losses cancel. It's 0 for the exact solution.
 pub fn Grid.stray_heat(self) -> F64 {
   parallel.map(@strips, strip => strip.stencil.stray_heat(strip.board, strip.own_blocks)).sum()
 }

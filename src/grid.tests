@@ -1,10 +1,13 @@
 import ./example_walls { Sketch, bridged_wall }
 import ./plain_solver
+import ./wall { Wall }
 import ./wall_file
 
 fn plain_start(wall: Wall, max_strips: Size) -> Grid {
   guess = plain_solver.first_guess(wall)
-  Grid(wall, max_strips, (row, columns) => guess[row][columns.start..columns.end])
+  var warmth = Grid(Mesh(wall, 1), max_strips)
+  warmth.fill(1.0, (row, columns) => guess[row][columns.start..columns.end])
+  warmth
 }
 
 // Compares the two solvers after each round of sweeps.

@@ -20,10 +20,7 @@ pub data Survey {
 }
 
 pub fn Survey.new(section: Wall, solution: Solution) -> Survey {
-  u_values = List.filled_by(section.columns, column => {
-    solver.heat_entering(section, solution.warmth, column) / section.cell_meters()
-  })
-
+  u_values = solution.warmth.heat_entering().map(heat => heat / section.cell_meters())
   best_column = u_values.find_min_by(u_value => u_value) else panic("a wall has columns")
   best = u_values[best_column]
   total = u_values.sum()

@@ -4,7 +4,8 @@
 // indoor one. It depends only on the wall, and is as precise on a mild day as on a cold one.
 import math
 import ./checkerboard { Board, Color, Parity, Vector, block_columns, lanes, parity_of }
-import ./wall { Span, Wall }
+import ./mesh { Links, Mesh }
+import ./wall { Span }
 
 // For a vector of cells, the share that each neighbor has in a cell's average. Unused lanes have 0.
 type Weights {
@@ -22,15 +23,13 @@ type Pattern = [List<Size>; 2]
 // share one copy, which stays in the cache, and only the warmths have to stream through it.
 pub type Stencil { weights: List<Weights>, patterns: List<Pattern>, pattern_by_row: List<Size> }
 
-// Makes the stencil for a board that holds some of the wall's columns, starting at an even one.
-pub fn Stencil.new(wall: Wall, columns: Span) -> Stencil {
+// Makes the stencil for a board that holds some of the mesh's columns, starting at an even one.
+pub fn Stencil.new(mesh: Mesh, columns: Span) -> Stencil {
   var weights = List<Weights>(), patterns = List<Pattern>(), pattern_by_row = List<Size>()
-  for row in 0..wall.rows {
-    if not repeats_previous_links(wall, row) {
-      patterns.push([
-        add_weights(edit weights, wall, columns, row, 0),
-        add_weights(edit weights, wall, columns, row, 1),
-      ])
+  for row in 0..mesh.rows.size() {
+    if not mesh.rows.repeats_previous_links(row) {
+      links = mesh.links_along(row, columns)
+      patterns.push([add_weights(edit weights, links, 0), add_weights(edit weights, links, 1)])
     }
 
     pattern_by_row.push(patterns.size - 1)
@@ -39,26 +38,13 @@ pub fn Stencil.new(wall: Wall, columns: Span) -> Stencil {
   Stencil { weights, patterns, pattern_by_row }
 }
 
-// A row's links depend on the rows on each side too, and the first and last rows touch the air.
-fn repeats_previous_links(wall: Wall, row: Size) -> Bool {
-  2 <= row < wall.rows - 1
-    and [row - 2, row - 1, row + 1].all(near => wall.row(near) == wall.row(row))
-}
-
 // Adds the weights for a row's columns of one parity, and returns where each block's are.
-fn add_weights(
-  edit known: List<Weights>,
-  wall: Wall,
-  columns: Span,
-  row: Size,
-  parity: Parity,
-) -> List<Size> {
+fn add_weights(edit known: List<Weights>, row: [Links], parity: Parity) -> List<Size> {
   var places = List<Size>()
-  for start in columns.start..columns.end by block_columns {
+  for block in row.chunks(block_columns) {
     var weights = Weights {}
-    for column in start + parity..min(start + block_columns, columns.end) by 2 {
-      lane = (column - start) / 2
-      links = wall.links(column, row)
+    for column in Int(parity)..block.size by 2 {
+      (lane, links) = (column / 2, block[column])
       total = links.total()
       weights.inward[lane] = links.inward / total
       weights.outward[lane] = links.outward / total

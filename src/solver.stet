@@ -1,5 +1,6 @@
 // Sweeps a wall until its temperatures settle, or the sweeps run out.
 import ./grid { Grid }
+import ./mesh { Mesh }
 import ./wall { Wall }
 
 // As a share of the heat that enters the wall.
@@ -40,12 +41,12 @@ pub fn solve(wall: Wall, max_sweeps: Size) -> Solution {
   tested claim result.sweeps() <= max_sweeps
   tested claim result.is_settled or result.sweeps() == max_sweeps
 
-  var warmth = first_guess(wall), factor = first_factor
+  var warmth = first_guess(Mesh(wall, 1)), factor = first_factor
   var rounds = List<Round>(), sweeps_left = max_sweeps
   loop {
     invariant rounds.sum(round => round.sweeps) + sweeps_left == max_sweeps
 
-    balance = balance_of(wall, warmth)
+    balance = balance_of(warmth)
     is_settled = balance.is_settled()
     if is_settled or sweeps_left == 0 { return Solution { warmth, balance, is_settled, rounds } }
 
@@ -61,23 +62,17 @@ pub fn solve(wall: Wall, max_sweeps: Size) -> Solution {
 }
 
 // Returns warmths that fall evenly through the wall.
-fn first_guess(wall: Wall) -> Grid {
-  Grid(wall, grid.strip_count(wall.columns, wall.rows), (row, columns) => {
-    List.filled(columns.size(), F64(wall.rows - row) / F64(wall.rows + 1))
-  })
+fn first_guess(mesh: Mesh) -> Grid {
+  rows = mesh.rows.size()
+  var warmth = Grid(mesh, grid.strip_count(mesh))
+  warmth.fill(1.0, (row, columns) => List.filled(columns.size(), F64(rows - row) / F64(rows + 1)))
+  warmth
 }
 
-// Returns the heat that the room gives one column, in the units of a Balance.
-pub fn heat_entering(wall: Wall, warmth: Grid, column: Size) -> F64 {
-  wall.links(column, 0).inward * (1.0 - warmth.get(column, 0))
-}
-
-fn balance_of(wall: Wall, warmth: Grid) -> Balance {
-  var heat_in = 0.0, heat_out = 0.0
-  for column in 0..wall.columns {
-    heat_in += heat_entering(wall, warmth, column)
-    heat_out += wall.links(column, wall.rows - 1).outward * warmth.get(column, wall.rows - 1)
+fn balance_of(warmth: Grid) -> Balance {
+  Balance {
+    heat_in: warmth.heat_entering().sum(),
+    heat_out: warmth.heat_leaving().sum(),
+    stray: warmth.stray_heat(),
   }
-
-  Balance { heat_in, heat_out, stray: warmth.stray_heat() }
 }

@@ -1,4 +1,4 @@
-// A wall's cross-section as a grid of square cells, and how well heat passes between them.
+// A wall's cross-section as a grid of square cells.
 //
 // Row 0 faces the room and the last row faces outdoors. Columns run along the wall. No heat
 // crosses the two cut ends, as if the wall went on in mirror image.
@@ -44,11 +44,6 @@ pub fn stretches(flags: [Bool]) -> List<Span> {
 
   found
 }
-
-// The conductances from a cell to its four neighbors, in W/K for each meter of the wall's height.
-pub data Links { inward: F64, outward: F64, left: F64, right: F64 }
-
-pub fn Links.total(self) -> F64 { (@inward + @outward) + (@left + @right) }
 
 // Makes a wall that's all of one material.
 pub fn Wall.new(
@@ -96,29 +91,15 @@ pub fn Wall.material(self, column: Size, row: Size) -> read Material {
 
 pub fn Wall.cell_meters(self) -> F64 { F64(@cell_size) / 1e6 }
 
-// The resistance from a cell's center to one of its faces. A square's size cancels out of it.
-fn Wall.half_resistance(self, column: Size, row: Size) -> F64 {
-  0.5 / @material(column, row).conductivity
-}
-
-// Resistances in series add up, so two cells always agree on the link between them.
-pub fn Wall.links(self, column: Size, row: Size) -> Links {
-  own = @half_resistance(column, row)
-  inward = if row == 0 { @films.indoor / @cell_meters() } else { @half_resistance(column, row - 1) }
-  outward = if row == @rows - 1 {
-    @films.outdoor / @cell_meters()
-  } else {
-    @half_resistance(column, row + 1)
+// Cuts the wall's width wherever the material changes in any row.
+pub fn Wall.column_spans(self) -> List<Span> {
+  var spans = List<Span>(), start: Size = 0
+  for end in 1..=@columns {
+    if end == @columns or @bands.any(band => band.cells[end] != band.cells[start]) {
+      spans.push(Span { start, end })
+      start = end
+    }
   }
 
-  Links {
-    inward: 1.0 / (own + inward),
-    outward: 1.0 / (own + outward),
-    left: if column == 0 { 0.0 } else { 1.0 / (own + @half_resistance(column - 1, row)) },
-    right: if column == @columns - 1 {
-      0.0
-    } else {
-      1.0 / (own + @half_resistance(column + 1, row))
-    },
-  }
+  spans
 }

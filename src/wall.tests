@@ -1,4 +1,4 @@
-import ./example_walls { Patch, Sketch, bridged_wall, material, span_within }
+import ./example_walls { Patch, material, span_within }
 
 test "a fill changes its rectangle and nothing else" {
   var wall = Wall(4, 3, 1000, Films {}, material("eps"))
@@ -21,32 +21,6 @@ test "fills match a plain grid's" (patches: List<Patch>) {
 
   for row in 0..9 {
     expect List.filled_by(7, column => wall.material(column, row).name) == names[row]
-  }
-}
-
-test "links, worked by hand" {
-  wall = bridged_wall(4, 2, "softwood")
-
-  // Plasterboard has 0.5 / 0.25 = 2 from center to face, and the film has 0.13 / 0.01 = 13.
-  corner = wall.links(0, 0)
-  expect corner.inward.is_near(1.0 / 15.0, 1e-15)
-  expect corner.left == 0.0 and corner.right == 0.25
-
-  // Where two materials meet, the link is the harmonic mean of their conductivities.
-  expect wall.links(1, 5).right.is_near(2.0 * 0.037 * 0.13 / (0.037 + 0.13), 1e-15)
-  expect wall.links(3, 13).outward.is_near(1.0 / (0.5 / 0.77 + 4.0), 1e-15)
-  expect wall.links(3, 13).right == 0.0
-}
-
-// Otherwise heat would appear or vanish between two cells.
-test "neighbors agree on the link between them" (sketch: Sketch) {
-  wall = sketch.wall(8, 8)
-  for row in 0..wall.rows {
-    for column in 0..wall.columns {
-      links = wall.links(column, row)
-      if column > 0 { expect links.left == wall.links(column - 1, row).right }
-      if row > 0 { expect links.inward == wall.links(column, row - 1).outward }
-    }
   }
 }
 

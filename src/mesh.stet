@@ -1,0 +1,98 @@
+// A wall cut into rectangles, and how well heat passes between them.
+//
+// At scale 1 those are the wall's own cells. At scale 2 each stands for about two by two of them,
+// and so on. A rectangle never has two materials in it, so no thin part is lost at any scale.
+import ./wall { Span, Wall }
+
+// Rows or columns of the wall that are all the same, and the equal pieces that they're cut into.
+pub data Stretch { cells: Span, pieces: Span }
+
+// In the wall's cells.
+pub fn Stretch.piece_size(self) -> F64 { F64(@cells.size()) / F64(@pieces.size()) }
+
+// How one direction of the wall is cut.
+pub type Axis { pub readonly stretches: List<Stretch>, stretch_by_piece: List<Size> }
+
+fn Axis.new(spans: [Span], scale: Size) -> Axis {
+  var stretches = List<Stretch>(), stretch_by_piece = List<Size>()
+  for index, cells in spans {
+    // It takes two pieces to show which way the temperature slopes.
+    count = min(max(cells.size().ceil_div(scale), 2), cells.size())
+    start = stretch_by_piece.size
+    stretches.push(Stretch { cells, pieces: Span { start, end: start + count } })
+    stretch_by_piece.grow_by(count, index)
+  }
+
+  Axis { stretches, stretch_by_piece }
+}
+
+pub fn Axis.size(self) -> Size { @stretch_by_piece.size }
+
+fn Axis.stretch_of(self, piece: Size) -> Stretch { @stretches[@stretch_by_piece[piece]] }
+
+// Links depend on the pieces on each side, so a stretch's first and last pieces have their own.
+pub fn Axis.repeats_previous_links(self, piece: Size) -> Bool {
+  Span { start, end } = @stretch_of(piece).pieces
+  start + 2 <= piece < end - 1
+}
+
+pub type Mesh { wall: read Wall, pub readonly columns: Axis, pub readonly rows: Axis }
+
+pub fn Mesh.new(wall: Wall, scale: Size) -> Mesh {
+  columns = Axis(wall.column_spans(), scale)
+  Mesh { wall, columns, rows: Axis(wall.bands.map(band => band.rows), scale) }
+}
+
+pub fn Mesh.size(self) -> Int { @columns.size() * @rows.size() }
+
+// The conductances from a rectangle to its four neighbors, in W/K for each meter of height.
+pub data Links { inward: F64, outward: F64, left: F64, right: F64 }
+
+pub fn Links.total(self) -> F64 { (@inward + @outward) + (@left + @right) }
+
+// The resistances from a rectangle's center to its faces, for each cell's length of those faces.
+// The size of the wall's cells cancels out of them.
+type Halves { through: F64, along: F64 }
+
+fn Mesh.halves(self, column: Size, row: Size) -> Halves {
+  (across, down) = (@columns.stretch_of(column), @rows.stretch_of(row))
+  material = @wall.bands[@rows.stretch_by_piece[row]].cells[across.cells.start]
+  half = 0.5 / @wall.materials[material].conductivity
+  Halves { through: half * down.piece_size(), along: half * across.piece_size() }
+}
+
+// Resistances in series add up, so two neighbors always agree on the link between them.
+pub fn Mesh.links(self, column: Size, row: Size) -> Links {
+  own = @halves(column, row)
+  (width, depth) = (@columns.stretch_of(column).piece_size(), @rows.stretch_of(row).piece_size())
+  (films, meters) = (@wall.films, @wall.cell_meters())
+  inward = if row == 0 { films.indoor / meters } else { @halves(column, row - 1).through }
+  outward = if row == @rows.size() - 1 {
+    films.outdoor / meters
+  } else {
+    @halves(column, row + 1).through
+  }
+
+  Links {
+    inward: width / (own.through + inward),
+    outward: width / (own.through + outward),
+    left: if column == 0 { 0.0 } else { depth / (own.along + @halves(column - 1, row).along) },
+    right: if column == @columns.size() - 1 {
+      0.0
+    } else {
+      depth / (own.along + @halves(column + 1, row).along)
+    },
+  }
+}
+
+// Returns the links of some columns of a row.
+pub fn Mesh.links_along(self, row: Size, columns: Span) -> List<Links> {
+  var found = List<Links>()
+  found.reserve(columns.size())
+  for column in columns.start..columns.end {
+    is_repeat = column > columns.start and @columns.repeats_previous_links(column)
+    found.push(if is_repeat { found[found.size - 1] } else { @links(column, row) })
+  }
+
+  found
+}
