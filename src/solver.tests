@@ -3,8 +3,12 @@ import ./plain_solver { conductance, directions }
 
 const plenty = 50_000
 
+// With the first, a wall is made as coarse as it can be. With the second, these are solved
+// directly.
+const small_meshes = [1, first_guess.small_mesh]
+
 test "a layered wall has the textbook's U-value" {
-  solution = solve(layered_wall(5), plenty)
+  solution = solve(layered_wall(5), plenty, each(small_meshes))
   resistance = 0.13 + 0.01 / 0.25 + 0.09 / 0.037 + 0.04 / 0.77 + 0.04
   expect solution.is_settled
   expect (solution.balance.heat_in / 0.05 * resistance).is_near(1.0, 1e-6)
@@ -22,9 +26,22 @@ test "a whole solve matches the plain solver's, bit for bit" {
   expect plain_solver.matches(solution.warmth, expected)
 }
 
+test "so does one that starts from coarser meshes, given the same start" {
+  wall = bridged_wall(each(12, 21), 3, each("softwood", "steel"))
+  solution = solve(wall, plenty, 1)
+  start = first_guess.for_wall(wall, plenty, 1)
+  var expected = List.filled_by(wall.rows, row => start.warmth.row(row))
+  for round in solution.rounds {
+    for _ in 0..round.sweeps { plain_solver.sweep(wall, edit expected, round.factor) }
+  }
+
+  expect solution.is_settled and start.factor is not none
+  expect plain_solver.matches(solution.warmth, expected)
+}
+
 test "a wall settles, and then what enters it leaves it" (sketch: Sketch) {
   wall = sketch.wall(10, 8)
-  solution = solve(wall, plenty)
+  solution = solve(wall, plenty, each(small_meshes))
   expect solution.is_settled
 
   var entering = 0.0, leaving = 0.0
@@ -68,7 +85,7 @@ fn exact_warmths(wall: Wall) -> List<F64> {
 
 test "settled temperatures agree with a direct solution" (sketch: Sketch) {
   wall = sketch.wall(6, 6)
-  solution = solve(wall, plenty)
+  solution = solve(wall, plenty, each(small_meshes))
   for cell, exact in exact_warmths(wall) {
     expect solution.warmth.get(cell % wall.columns, cell / wall.columns).is_near(exact, 1e-5)
   }
@@ -76,12 +93,33 @@ test "settled temperatures agree with a direct solution" (sketch: Sketch) {
 
 test "a solve that runs out of sweeps isn't settled" {
   limit = each(0, 1, 30, 101)
-  solution = solve(bridged_wall(20, 3, "aluminum"), limit)
+  solution = solve(bridged_wall(20, 3, "aluminum"), limit, each(small_meshes))
   expect not solution.is_settled and solution.sweeps() == limit
 }
 
 test "equal flows aren't enough to count as settled" {
-  expect Balance { heat_in: 1.0, heat_out: 1.0, stray: 0.0 }.is_settled()
-  expect not Balance { heat_in: 1.0, heat_out: 1.0, stray: 0.001 }.is_settled()
-  expect not Balance { heat_in: F64.nan(), heat_out: F64.nan(), stray: F64.nan() }.is_settled()
+  expect Balance { heat_in: 1.0, heat_out: 1.0, stray: 0.0 }.is_within(tolerance)
+  expect not Balance { heat_in: 1.0, heat_out: 1.0, stray: 0.001 }.is_within(tolerance)
+  expect not Balance { heat_in: F64.nan(), heat_out: F64.nan(), stray: F64.nan() }.is_within(
+    tolerance
+  )
+}
+
+test "coarser meshes don't change the answer" (sketch: Sketch) {
+  wall = sketch.wall(24, 16)
+  (direct, guessed) = (solve(wall, plenty), solve(wall, plenty, 1))
+  expect direct.is_settled and guessed.is_settled
+  expect guessed.balance.heat_in.is_near(direct.balance.heat_in, 2e-6 * direct.balance.heat_in)
+  for row in 0..wall.rows {
+    for column, warmth in direct.warmth.row(row) {
+      expect guessed.warmth.get(column, row).is_near(warmth, 1e-5)
+    }
+  }
+}
+
+test "a wall settles even if the estimate of its factor is far off" {
+  wall = bridged_wall(20, 3, "steel")
+  var start = first_guess.for_wall(wall, plenty, 1)
+  start.factor = each(1.0, 1.5, 1.99)
+  expect settling.settle(Mesh(wall, 1), start, tolerance, 3000).balance.is_within(tolerance)
 }
