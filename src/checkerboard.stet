@@ -114,6 +114,14 @@ pub simd fn Board.set_block(edit self, block: Size, vectors: [Vector]) {
   }
 }
 
+// Hints that these vectors of each parity will be needed soon.
+pub inline fn Board.prefetch(self, start: Int, count: Size) {
+  for at in start..min(start + count, @even.size) {
+    @even.prefetch(at)
+    @odd.prefetch(at)
+  }
+}
+
 pub simd fn Board.subtract(edit self, other: Board) {
   require other.even.size == @even.size, other.odd.size == @odd.size
 

@@ -24,6 +24,10 @@ test "each sweep matches the plain solver's, bit for bit" (sketch: Sketch, boost
   expect_plain_answers(sketch.wall(56, 16), 1, 1.0 + F64(boost) / 256.0, [1, 2, 3])
 }
 
+test "they match in a deep wall, which is swept a few rows at a time" (sketch: Sketch, sweeps: u8) {
+  expect_plain_answers(sketch.wall(5, 120), 1, 1.9, [sweeps % 10, 1])
+}
+
 test "they match at every width around a vector's" {
   columns = each(2..70)
   expect_plain_answers(bridged_wall(columns, columns - 2, "steel"), each(1, 3), 1.9, [1, 4])

@@ -2,6 +2,7 @@
 //
 // What's solved for is each cell's warmth, which is 0 at the outdoor temperature and 1 at the
 // indoor one. It depends only on the wall, and is as precise on a mild day as on a cold one.
+import arrays
 import math
 import ./checkerboard { Board, Color, Parity, Vector, block_columns, lanes, parity_of }
 import ./mesh { Links, Mesh }
@@ -16,31 +17,37 @@ type Weights {
   total_link: Vector = [0.0; lanes],  // What the shares are of. A sweep doesn't need it.
 }
 
-// For each parity, each block's place in the stencil's `weights`.
-type Pattern = [List<Size>; 2]
-
 // Most rows have the same weights as the row before, and most blocks as the block before. Those
 // share one copy, which stays in the cache, and only the warmths have to stream through it.
-pub type Stencil { weights: List<Weights>, patterns: List<Pattern>, pattern_by_row: List<Size> }
+pub type Stencil {
+  weights: List<Weights>,
+
+  // A pattern has the place in `weights` for each block's even columns, and then for its odd ones.
+  patterns: List<u32>,
+  pattern_by_row: List<Size>,  // Where each row's pattern starts.
+}
 
 // Makes the stencil for a board that holds some of the mesh's columns, starting at an even one.
 pub fn Stencil.new(mesh: Mesh, columns: Span) -> Stencil {
-  var weights = List<Weights>(), patterns = List<Pattern>(), pattern_by_row = List<Size>()
+  var weights = List<Weights>(), patterns = List<u32>(), pattern_by_row = List<Size>()
+  var start: Size = 0
   for row in 0..mesh.rows.size() {
     if not mesh.rows.repeats_previous_links(row) {
       links = mesh.links_along(row, columns)
-      patterns.push([add_weights(edit weights, links, 0), add_weights(edit weights, links, 1)])
+      start = patterns.size
+      patterns.append(add_weights(edit weights, links, 0))
+      patterns.append(add_weights(edit weights, links, 1))
     }
 
-    pattern_by_row.push(patterns.size - 1)
+    pattern_by_row.push(start)
   }
 
   Stencil { weights, patterns, pattern_by_row }
 }
 
 // Adds the weights for a row's columns of one parity, and returns where each block's are.
-fn add_weights(edit known: List<Weights>, row: [Links], parity: Parity) -> List<Size> {
-  var places = List<Size>()
+fn add_weights(edit known: List<Weights>, row: [Links], parity: Parity) -> List<u32> {
+  var places = List<u32>()
   for block in row.chunks(block_columns) {
     var weights = Weights {}
     for column in Int(parity)..block.size by 2 {
@@ -54,99 +61,116 @@ fn add_weights(edit known: List<Weights>, row: [Links], parity: Parity) -> List<
     }
 
     if known.last() != weights { known.push(weights) }
-    places.push(known.size - 1)
+    places.push(u32(known.size - 1))
   }
 
   places
 }
 
+inline fn Stencil.places(self, row: Size, parity: Parity, blocks: Size) -> [u32] {
+  @patterns[@pattern_by_row[row] + parity * blocks..][..blocks]
+}
+
 // How many rows are updated in one trip along the wall. Each is half a sweep behind the next.
 const stages = 4
+
+// All the sweeps go over this many rows before any goes further, while those are in the cache.
+const rows_per_turn = 32
 
 // In each sweep, updates every red cell and then every black one, moving each `factor` times as far
 // as it is from its neighbors' average.
 pub simd fn Stencil.sweep(self, edit warmth: Board, factor: F64, sweeps: Size) {
+  require warmth.rows == @pattern_by_row.size
+
+  blocks = warmth.blocks
+
   // A row only reads the rows beside it. So each half of a sweep can follow one row behind the half
-  // before, while those rows are in the cache, and get the same answers as a separate pass would.
-  for done in 0..2 * sweeps by stages {
-    halves = min(stages, 2 * sweeps - done)
-    for front in 0..warmth.rows + halves - 1 {
-      if parity_of(front, :red) == 0 {
-        @advance(edit warmth.even, warmth.odd, 0, front, halves, factor)
-      } else {
-        @advance(edit warmth.odd, warmth.even, 1, front, halves, factor)
+  // before, and get the same answers as a separate pass would.
+  for lead in 0..warmth.rows + 2 * sweeps by rows_per_turn {
+    var upcoming = (lead + rows_per_turn + 2) * blocks
+    for behind in 0..2 * sweeps by stages {
+      halves = min(stages, 2 * sweeps - behind)
+      start = lead - behind
+      for front in max(start, 0)..min(start + rows_per_turn, warmth.rows + halves - 1) {
+        // The next turn's rows may be in another core's cache, so they're fetched during this one.
+        warmth.prefetch(upcoming, blocks / 4 + 1)
+        upcoming += blocks / 4 + 1
+
+        if parity_of(front, :red) == 0 {
+          @step(edit warmth.even, warmth.odd, Trip { blocks, parity: 0, factor }, front, halves)
+        } else {
+          @step(edit warmth.odd, warmth.even, Trip { blocks, parity: 1, factor }, front, halves)
+        }
       }
     }
   }
 }
 
+// One trip along some rows, which updates their cells of one parity.
+type Trip { blocks: Size, parity: Parity, factor: F64 }
+
 // Updates the red cells of the row `front`, the black cells of the row before it, and so on for
 // `halves` rows. Since the colors alternate, all of those cells have the same parity.
-inline fn Stencil.advance(
+inline fn Stencil.step(
   self,
   edit own: [Vector],
   beside: [Vector],
-  parity: Parity,
+  trip: Trip,
   front: Size,
   halves: Size,
-  factor: F64,
 ) {
   rows = @pattern_by_row.size
   back = front + 1 - halves
-  if halves == stages
-      and back >= 0
-      and front < rows
-      and @pattern_by_row[back] == @pattern_by_row[front] {
-    @relax_rows<stages>(edit own, beside, parity, back, factor)
-  } else {
+  if halves < stages or back < 0 or front >= rows {
     for row in reverse max(back, 0)..min(front + 1, rows) {
-      @relax_rows<1>(edit own, beside, parity, row, factor)
+      places = @places(row, trip.parity, trip.blocks)
+      relax_rows<1>(edit own, beside, trip, row, (_, block) => @weights[places[block]])
     }
+  } else if @pattern_by_row[back] == @pattern_by_row[front] {
+    places = @places(back, trip.parity, trip.blocks)
+    relax_rows<stages>(edit own, beside, trip, back, (_, block) => @weights[places[block]])
+  } else {
+    places = arrays.map([0, 1, 2, 3], row => @places(back + row, trip.parity, trip.blocks))
+    relax_rows<stages>(edit own, beside, trip, back, (row, block) => @weights[places[row][block]])
   }
 }
 
-// Updates one parity of `height` rows that have the same weights, from the last row to the first.
-inline fn Stencil.relax_rows<height>(
-  self,
+// Updates `height` rows, from the last to the first. `weights_of` counts its rows from the first.
+inline fn relax_rows<height>(
   edit own: [Vector],
   beside: [Vector],
-  parity: Parity,
+  trip: Trip,
   first_row: Size,
-  factor: F64,
+  weights_of: fn(Size, Size) -> Weights,
 ) {
-  places = @patterns[@pattern_by_row[first_row]][parity][..]
-  blocks = places.size
-
-  // Each of these begins one row before the first.
-  edit own_rows = own[first_row * blocks..][..(height + 2) * blocks]
-  beside_rows = beside[first_row * blocks..][..(height + 2) * blocks]
+  // Each of these ranges begins one row before the first.
+  (start, size) = (first_row * trip.blocks, (height + 2) * trip.blocks)
+  beside_rows = beside[start..][..size]
 
   // A row has to wait for the row after it, so two blocks are needed to keep the processor busy.
   var block: Size = 0
-  while block + 2 <= blocks {
-    @relax_blocks<height, 2>(edit own_rows, beside_rows, places, parity, block, factor)
+  while block + 2 <= trip.blocks {
+    relax_blocks<height, 2>(edit own[start..][..size], beside_rows, trip, block, weights_of)
     block += 2
   }
 
-  if block < blocks {
-    @relax_blocks<height, 1>(edit own_rows, beside_rows, places, parity, block, factor)
+  if block < trip.blocks {
+    relax_blocks<height, 1>(edit own[start..][..size], beside_rows, trip, block, weights_of)
   }
 }
 
-// The rows share their weights, and each passes its cells to the next in registers.
-inline fn Stencil.relax_blocks<height, width>(
-  self,
+// Each row passes its cells to the next in registers.
+inline fn relax_blocks<height, width>(
   edit own: [Vector],
   beside: [Vector],
-  places: [Size],
-  parity: Parity,
+  trip: Trip,
   first_block: Size,
-  factor: F64,
+  weights_of: fn(Size, Size) -> Weights,
 ) {
-  require first_block + width <= places.size
-  require own.size == (height + 2) * places.size, beside.size == own.size
+  require first_block + width <= trip.blocks
+  require own.size == (height + 2) * trip.blocks, beside.size == own.size
 
-  blocks = places.size
+  Trip { blocks, parity, factor } = trip
   var cells = [[0.0; lanes]; width], outward = [[0.0; lanes]; width]
   for i in 0..width {
     cells[i] = own[height * blocks + first_block + i]
@@ -157,7 +181,7 @@ inline fn Stencil.relax_blocks<height, width>(
     for i in 0..width {
       at = (height - stage) * blocks + first_block + i
       near = neighbors_of(own[at - blocks], outward[i], beside, parity, at)
-      gap = near.gap(@weights[places[first_block + i]], cells[i])
+      gap = near.gap(weights_of(height - 1 - stage, first_block + i), cells[i])
       for lane in 0..lanes { outward[i][lane] = factor.mul_add(gap[lane], cells[i][lane]) }
       own[at] = outward[i]
       cells[i] = near.inward
@@ -237,7 +261,7 @@ inline fn Stencil.total(
       (board.odd[..], board.even[..])
     }
 
-    places = @patterns[@pattern_by_row[row]][parity][..]
+    places = @places(row, parity, board.blocks)
     for block in blocks.start..blocks.end {
       at = (row + 1) * board.blocks + block
       (weights, cells) = (@weights[places[block]], own[at])
