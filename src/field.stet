@@ -52,8 +52,8 @@ pub fn Field.spread(self, mesh: Mesh, edit target: Grid, room: F64) {
 }
 
 // Halving the scale changes the solution by a fraction of what the halving before did. That's a
-// quarter where it's smooth, and up to a half at sharp corners.
-const next_change: F32 = 0.375
+// quarter where it's smooth, and about a half at sharp corners, which usually matter most.
+const next_change: F32 = 0.45
 
 // Predicts the solution at half this scale, given the one at twice it (Richardson extrapolation).
 pub fn Field.extrapolated(take self, coarser: Field) -> Field {

@@ -41,5 +41,5 @@ test "straight slopes carry over exactly, with their bends" {
 test "extrapolation carries on a change" {
   wall = bridged_wall(37, 5, "steel")
   predicted = sloping_field(Mesh(wall, 2), 0.1).extrapolated(sloping_field(Mesh(wall, 4), 0.0))
-  expect_slope(predicted, Mesh(wall, 1), 0.1375)
+  expect_slope(predicted, Mesh(wall, 1), 0.145)
 }

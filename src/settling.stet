@@ -98,16 +98,16 @@ fn Forecast.new(factor: F64) -> Forecast { Forecast { damping: 0.9 * (2.0 / fact
 fn Forecast.is_overdue(self, done: Size) -> Bool { F64(done) * @damping > 10.0 }
 
 // `excess` is the imbalance, as a multiple of what's allowed. A check costs several sweeps, so the
-// next one comes when most of that should be gone. It falls faster at first, as rough errors go.
+// next one comes when half of that should be gone. It falls faster at first, as rough errors go.
 fn Forecast.sweeps_to_check(self, done: Size, excess: F64) -> Size {
   needed = excess.ln() / (2.0 * @damping)
-  wait = min(0.7 * needed, F64(done) + 1.0 / @damping)
+  wait = min(0.5 * needed, F64(done) + 1.0 / @damping)
   wait.to_int_clamped(8, 1 << 32).round_up(8)
 }
 
 // A factor near 2 is slow to remove the roughness of a first guess. So it starts low, and rises.
 fn Forecast.round(self, done: Size, most: Size) -> Round {
-  sweeps = min(max(done / 2, 2).round_up(2), most)
+  sweeps = min(max(done, 8), most)
   middle = F64(done) + F64(sweeps + 1) / 2.0
-  Round { sweeps, factor: 2.0 / (1.0 + min(@damping.hypot(1.0 / middle), 1.0)) }
+  Round { sweeps, factor: 2.0 / (1.0 + min(@damping.hypot(0.75 / middle), 1.0)) }
 }
