@@ -109,6 +109,7 @@ pub simd fn Board.set_block(edit self, block: Size, vectors: [Vector]) {
   require vectors.size == 2 * @rows
 
   for row in 0..@rows {
+    @prefetch((row + 9) * @blocks + block, 1)
     @even[(row + 1) * @blocks + block] = vectors[2 * row]
     @odd[(row + 1) * @blocks + block] = vectors[2 * row + 1]
   }

@@ -26,7 +26,6 @@ type Strip {
 pub type Grid {
   pub readonly columns: Size,
   pub readonly rows: Size,
-  strip_columns: Size,  // Without the margins. The last strip may have fewer.
   strips: List<Strip>,
   indoor_links: List<F64>,
   outdoor_links: List<F64>,
@@ -44,18 +43,22 @@ pub fn strip_count(mesh: Mesh) -> Size {
 // Makes a grid of zeros.
 pub fn Grid.new(mesh: Mesh, max_strips: Size) -> Grid {
   (columns, rows) = (mesh.columns.size(), mesh.rows.size())
-  strip_columns = columns.ceil_div(max_strips).round_up(block_columns)
-  strips = parallel.filled_by(columns.ceil_div(strip_columns), index => {
-    Strip(mesh, Span {
-      start: index * strip_columns,
-      end: min((index + 1) * strip_columns, columns),
-    })
+  blocks = columns.ceil_div(block_columns)
+  count = min(max_strips, max(blocks - 2, 1))
+  strips = parallel.filled_by(count, index => {
+    Strip(mesh, Span { start: cut(index, count, blocks), end: cut(index + 1, count, blocks) })
   })
 
   whole = Span { start: 0, end: columns }
   indoor_links = mesh.links_along(0, whole).map(links => links.inward)
   outdoor_links = mesh.links_along(rows - 1, whole).map(links => links.outward)
-  Grid { columns, rows, strip_columns, strips, indoor_links, outdoor_links }
+  Grid { columns, rows, strips, indoor_links, outdoor_links }
+}
+
+// Returns the block where a strip's own cells begin. The two outer strips have only one margin, so
+// they take an extra block.
+fn cut(index: Size, count: Size, blocks: Size) -> Size {
+  if index == 0 { 0 } else if index == count { blocks } else { 1 + index * (blocks - 2) / count }
 }
 
 // Sets the room's warmth, and every cell's. `warmths_of` gives those of some columns of a row.
@@ -66,24 +69,22 @@ pub fn Grid.fill(edit self, room: F64, warmths_of: pure fn(Size, Span) -> List<F
   })
 }
 
+// `own` is in the mesh's blocks.
 fn Strip.new(mesh: Mesh, own: Span) -> Strip {
-  start = max(own.start - block_columns, 0)
-  columns = Span { start, end: min(own.end + block_columns, mesh.columns.size()) }
-  own_blocks = Span {
-    start: (own.start - start) / block_columns,
-    end: (own.end - start).ceil_div(block_columns),
-  }
-
+  first = max(own.start - 1, 0)
+  end = min((own.end + 1) * block_columns, mesh.columns.size())
+  columns = Span { start: first * block_columns, end }
   Strip {
     columns,
-    own_blocks,
+    own_blocks: Span { start: own.start - first, end: own.end - first },
     board: Board(columns.size(), mesh.rows.size()),
     stencil: Stencil(mesh, columns),
   }
 }
 
 pub fn Grid.get(self, column: Size, row: Size) -> F64 {
-  strip = @strips[column / @strip_columns]
+  // A margin has the same values as the cells that it copies.
+  strip = @strips.first_where(strip => column < strip.columns.end) else panic("no such column")
   strip.board.get(column - strip.columns.start, row)
 }
 
