@@ -18,6 +18,7 @@ const coarse_tolerance = 1e-3
 // `max_sweeps` applies to each coarse mesh. None is made coarser once it's as small as
 // `small_enough`.
 pub fn for_wall(wall: Wall, max_sweeps: Size, small_enough: Size) -> Start {
+  require_room_for(wall)
   var scale = coarsest_scale(wall, small_enough)
   var start = even_fall(Mesh(wall, scale))
   var coarser: Field? = none, slowest_error: Field? = none
@@ -33,6 +34,13 @@ pub fn for_wall(wall: Wall, max_sweeps: Size, small_enough: Size) -> Start {
   }
 
   start
+}
+
+// A wall that's too large for memory should run out of it now, and not after hours on coarser
+// meshes. The memory is never touched, so this costs nothing.
+fn require_room_for(wall: Wall) {
+  var cells = List<F64>()
+  cells.reserve(wall.columns * wall.rows)
 }
 
 // A wall that's all thin parts can't be made much coarser.

@@ -16,7 +16,6 @@ type Strip {
   columns: Span,     // Of the mesh, with the margins.
   own_blocks: Span,  // Of the board, without them.
   board: Board,
-  stencil: Stencil,
 
   // A strip writes its outermost blocks here, and swaps them for its neighbors'.
   left_edge: List<Vector> = [],
@@ -27,6 +26,7 @@ pub type Grid {
   pub readonly columns: Size,
   pub readonly rows: Size,
   strips: List<Strip>,
+  stencils: Frozen<List<Stencil>>,  // One for each strip. A copy of the grid shares them.
   indoor_links: List<F64>,
   outdoor_links: List<F64>,
 }
@@ -49,10 +49,10 @@ pub fn Grid.new(mesh: Mesh, max_strips: Size) -> Grid {
     Strip(mesh, Span { start: cut(index, count, blocks), end: cut(index + 1, count, blocks) })
   })
 
-  whole = Span { start: 0, end: columns }
-  indoor_links = mesh.links_along(0, whole).map(links => links.inward)
-  outdoor_links = mesh.links_along(rows - 1, whole).map(links => links.outward)
-  Grid { columns, rows, strips, indoor_links, outdoor_links }
+  stencils = Frozen.of(parallel.map(strips, strip => Stencil(mesh, strip.columns)))
+  indoor_links = List.filled_by(columns, column => mesh.links(column, 0).inward)
+  outdoor_links = List.filled_by(columns, column => mesh.links(column, rows - 1).outward)
+  Grid { columns, rows, strips, stencils, indoor_links, outdoor_links }
 }
 
 // Returns the block where a strip's own cells begin. The two outer strips have only one margin, so
@@ -78,7 +78,6 @@ fn Strip.new(mesh: Mesh, own: Span) -> Strip {
     columns,
     own_blocks: Span { start: own.start - first, end: own.end - first },
     board: Board(columns.size(), mesh.rows.size()),
-    stencil: Stencil(mesh, columns),
   }
 }
 
@@ -98,9 +97,9 @@ pub fn Grid.row(self, row: Size) -> List<F64> {
 
 pub fn Grid.sweep(edit self, factor: F64, sweeps: Size) {
   for done in 0..sweeps by sweeps_per_margin {
-    @strips.parallel_each((_, edit strip) => {
+    @strips.parallel_each((i, edit strip) => {
       if done > 0 { strip.renew_margins() }
-      strip.stencil.sweep(edit strip.board, factor, min(sweeps_per_margin, sweeps - done))
+      @stencils[i].sweep(edit strip.board, factor, min(sweeps_per_margin, sweeps - done))
       strip.write_edges()
     })
 
@@ -145,7 +144,9 @@ pub fn Grid.heat_leaving(self) -> List<F64> {
 // Returns the heat that cells are still gaining or losing, added up without letting the gains and
 // the losses cancel. It's 0 for the exact solution.
 pub fn Grid.stray_heat(self) -> F64 {
-  parallel.map(@strips, strip => strip.stencil.stray_heat(strip.board, strip.own_blocks)).sum()
+  parallel
+    .filled_by(@strips.size, i => @stencils[i].stray_heat(@strips[i].board, @strips[i].own_blocks))
+    .sum()
 }
 
 // Estimates the best relaxation factor, from a grid of how the warmths changed over some sweeps.
@@ -156,7 +157,10 @@ pub fn Grid.stray_heat(self) -> F64 {
 pub fn Grid.estimate_factor(self) -> F64? {
   tested claim if result is some(factor) { 1.0 <= factor <= 2.0 }
 
-  parts = parallel.map(@strips, strip => strip.stencil.squares(strip.board, strip.own_blocks))
+  parts = parallel.filled_by(
+    @strips.size,
+    i => @stencils[i].squares(@strips[i].board, @strips[i].own_blocks),
+  )
   survival = parts.sum(part => part.after) / parts.sum(part => part.before)
   if not (0.0 <= survival < 1.0) { return none }  // Nothing changed, or only by rounding.
   2.0 / (1.0 + (1.0 - survival).sqrt())

@@ -41,6 +41,11 @@ expect_text out 'Its coldest spot is 16.8 °C'
 expect_exit 1 "$PROGRAM" solve "$here/../walls/sample.wall" --max-sweeps 500
 expect_text out 'NOT SETTLED after 500 sweeps'
 
+# A wall that's far too large for memory says so at once.
+sed 's/^cell 2/cell 0.001/' "$here/../walls/sample.wall" > huge.wall
+expect_exit 102 "$PROGRAM" solve huge.wall
+expect_text err 'out of memory'
+
 expect_exit 2 "$PROGRAM" solve missing.wall
 expect_text err 'no such file or folder'
 
