@@ -20,7 +20,7 @@ pub type Color = red | black
 // Says which of a row's columns have this color.
 pub fn parity_of(row: Size, color: Color) -> Parity {
   // A cell is red if its column and its row add up to an even number.
-  tested claim ((result + row) % 2 == 0) == (color is :red)
+  claim ((result + row) % 2 == 0) == (color is :red)
 
   if color is :red { row % 2 } else { (row + 1) % 2 }
 }

@@ -155,7 +155,7 @@ pub fn Grid.stray_heat(self) -> F64 {
 // survive plain averaging. The share of the change that survives is never more than m, and gets
 // close to it as the quicker errors die out. So the estimate approaches the best factor from below.
 pub fn Grid.estimate_factor(self) -> F64? {
-  tested claim if result is some(factor) { 1.0 <= factor <= 2.0 }
+  claim if result is some(factor) { 1.0 <= factor <= 2.0 }
 
   parts = parallel.filled_by(
     @strips.size,

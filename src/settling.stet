@@ -43,8 +43,8 @@ const sweeps_per_measurement = 100
 
 pub fn settle(mesh: Mesh, take start: Start, tolerance: F64, max_sweeps: Size) -> Outcome {
   // It only gives up once it has used every sweep that it was allowed.
-  tested claim result.rounds.sum(round => round.sweeps) <= max_sweeps
-  tested claim result.balance.is_within(tolerance)
+  claim result.rounds.sum(round => round.sweeps) <= max_sweeps
+  claim result.balance.is_within(tolerance)
     or result.rounds.sum(round => round.sweeps) == max_sweeps
 
   forecast = start.factor.map(factor => Forecast(factor))

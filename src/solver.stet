@@ -24,8 +24,8 @@ pub fn Solution.sweeps(self) -> Int { @rounds.sum(round => round.sweeps) }
 // Tests lower `small_mesh`, so that their small walls start from coarser meshes too.
 pub fn solve(wall: Wall, max_sweeps: Size, small_mesh: Size = first_guess.small_mesh) -> Solution {
   // It only gives up once it has used every sweep that it was allowed.
-  tested claim result.sweeps() <= max_sweeps
-  tested claim result.is_settled or result.sweeps() == max_sweeps
+  claim result.sweeps() <= max_sweeps
+  claim result.is_settled or result.sweeps() == max_sweeps
 
   start = first_guess.for_wall(wall, max_sweeps, small_mesh)
   Outcome { warmth, balance, rounds, .. } =
