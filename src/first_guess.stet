@@ -9,7 +9,8 @@ import ./mesh { Mesh }
 import ./settling { Start }
 import ./wall { Wall }
 
-// A mesh of this many cells settles in about a millisecond, so a coarser one wouldn't help.
+// A mesh of this many cells settles in a few milliseconds. A coarser one would save little, and
+// would give a worse estimate of the factor.
 pub const small_mesh = 8000
 
 // A coarse mesh's temperatures differ from the wall's anyway, so it only needs to settle roughly.

@@ -31,12 +31,21 @@ pub type Grid {
   outdoor_links: List<F64>,
 }
 
-// A strip should fit in a core's cache, but a narrow one would be mostly margins. This doesn't ask
-// how many cores there are, so that sums over the strips are rounded the same on every machine.
+// In blocks. The rows in hand should fit in a core's first cache, and the strip in its second.
+const max_strip_width = 40
+const max_strip_size = 12_000
+
+// A narrower strip would be mostly margins, and a smaller one isn't worth a thread.
+const min_strip_width = 3
+const min_strip_size = 200
+
+// A multiple of four shares out evenly. This doesn't ask how many cores there are, so that sums
+// over the strips are rounded the same on every machine.
 pub fn strip_count(mesh: Mesh) -> Size {
-  (blocks, rows) = (mesh.columns.size().ceil_div(block_columns), mesh.rows.size())
-  wanted = max(blocks.ceil_div(40), (blocks * rows).ceil_div(12_000)).round_up(4)
-  worthwhile = min(blocks / 3, blocks * rows / 200)
+  width = mesh.columns.size().ceil_div(block_columns)
+  size = width * mesh.rows.size()
+  wanted = max(width.ceil_div(max_strip_width), size.ceil_div(max_strip_size)).round_up(4)
+  worthwhile = min(width / min_strip_width, size / min_strip_size)
   max(min(wanted, worthwhile), 1)
 }
 
@@ -144,9 +153,11 @@ pub fn Grid.heat_leaving(self) -> List<F64> {
 // Returns the heat that cells are still gaining or losing, added up without letting the gains and
 // the losses cancel. It's 0 for the exact solution.
 pub fn Grid.stray_heat(self) -> F64 {
-  parallel
-    .filled_by(@strips.size, i => @stencils[i].stray_heat(@strips[i].board, @strips[i].own_blocks))
-    .sum()
+  parts = parallel.filled_by(@strips.size, i => {
+    @stencils[i].stray_heat(@strips[i].board, @strips[i].own_blocks)
+  })
+
+  parts.sum()
 }
 
 // Estimates the best relaxation factor, from a grid of how the warmths changed over some sweeps.
@@ -157,10 +168,10 @@ pub fn Grid.stray_heat(self) -> F64 {
 pub fn Grid.estimate_factor(self) -> F64? {
   claim if result is some(factor) { 1.0 <= factor <= 2.0 }
 
-  parts = parallel.filled_by(
-    @strips.size,
-    i => @stencils[i].squares(@strips[i].board, @strips[i].own_blocks),
-  )
+  parts = parallel.filled_by(@strips.size, i => {
+    @stencils[i].squares(@strips[i].board, @strips[i].own_blocks)
+  })
+
   survival = parts.sum(part => part.after) / parts.sum(part => part.before)
   if not (0.0 <= survival < 1.0) { return none }  // Nothing changed, or only by rounding.
   2.0 / (1.0 + (1.0 - survival).sqrt())

@@ -2,7 +2,6 @@
 //
 // What's solved for is each cell's warmth, which is 0 at the outdoor temperature and 1 at the
 // indoor one. It depends only on the wall, and is as precise on a mild day as on a cold one.
-import arrays
 import math
 import ./checkerboard { Board, Color, Parity, Vector, block_columns, lanes, parity_of }
 import ./mesh { Links, Mesh }
@@ -130,7 +129,13 @@ inline fn Stencil.step(
     places = @places(back, trip.parity, trip.blocks)
     relax_rows<stages>(edit own, beside, trip, back, (_, block) => @weights[places[block]])
   } else {
-    places = arrays.map([0, 1, 2, 3], row => @places(back + row, trip.parity, trip.blocks))
+    places = [
+      @places(back, trip.parity, trip.blocks),
+      @places(back + 1, trip.parity, trip.blocks),
+      @places(back + 2, trip.parity, trip.blocks),
+      @places(back + 3, trip.parity, trip.blocks),
+    ]
+
     relax_rows<stages>(edit own, beside, trip, back, (row, block) => @weights[places[row][block]])
   }
 }

@@ -32,6 +32,7 @@ pub proof fn no_cell_is_left_out(cell: Size, count: Size, cells: Size) {
 type Tally { sum: F64 = 0.0, cells: Int = 0, is_at_risk: Bool = false }
 
 fn Tally.add(edit self, temperatures: [F64], dew_point: F64) {
+  // A tile is at risk exactly when one of the cells that it's been given is.
   claim @is_at_risk == (old @is_at_risk or any cell in temperatures { cell < dew_point })
 
   @sum += math.sum(temperatures)

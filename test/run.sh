@@ -27,6 +27,13 @@ expect_text out '19%  air_void, softwood'
 expect_text out '29%  steel, air_void'
 expect_text out 'RISK from 1110 to 1210 mm'
 
+# The report is the same on any number of cores.
+cp out all_cores
+for cores in 1 3; do
+  expect_exit 0 env STET_CORES=$cores "$PROGRAM" solve "$here/../walls/sample.wall"
+  cmp all_cores out
+done
+
 # Four times as many cells give nearly the same answer.
 sed 's/^cell 2/cell 1/' "$here/../walls/sample.wall" > fine.wall
 expect_exit 0 "$PROGRAM" solve fine.wall --max-sweeps 6000
