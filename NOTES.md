@@ -5,6 +5,10 @@
   such places, so all of them are marked. The report lists the room's surface, where water will
   form, apart from the inside of the wall, where it forms only if indoor air gets in. Should a vapor
   barrier clear the marks behind it? For now it doesn't, since the spec has no moisture flow.
+- The spec calls for red-black over-relaxation. May it start from a coarser mesh's answer? For now it
+  does: every mesh is solved by that method, and once the sweeps of the wall's own cells begin,
+  nothing else changes them. Correcting them from coarser meshes along the way (multigrid) should be
+  faster still, but it's another method, so it isn't used.
 
 ## Rules that must always hold
 1. The temperatures are exactly those of a plain cell-by-cell solver that does the same arithmetic
@@ -26,6 +30,7 @@
   has at most 20 lines, so its depth isn't to the scale of its width.
 - A material's share below the dew point is rounded up, so a small risk never shows as none.
 - If it's warmer outdoors, the report gives a heat gain.
+- `--max-sweeps` limits the sweeps of the wall's own cells, and of each coarser mesh separately.
 - A wall that didn't settle still gets its whole report, with a warning at each end.
 - A repeated stud is cut off at the wall's end. The first stud, and every patch, has to fit.
 - A setting can't be given twice, and a material can't take a name that's in use or built in.

@@ -46,31 +46,47 @@ cold wall has some, means that it will if indoor air gets in. Only conduction is
 vapor barriers or sunshine. The built-in conductivities are typical values.
 
 ## How it solves
-It uses red-black over-relaxation, with the two colors in separate arrays, so that a row's cells of
-one color are updated in a vector loop (AVX2 on x86-64). It tunes the relaxation factor as it goes.
-A wall has settled when the heat entering and the heat leaving agree to **one part in a million**,
-and the imbalances of all the cells add up to no more than that.
+It uses red-black over-relaxation. Even and odd columns are stored apart, so that a row's cells of
+one color are updated in vector instructions (AVX-512 or AVX2 on x86-64). The wall is cut into strips
+that all the cores sweep side by side, with the same answer on any number of cores. A wall has
+settled when the heat entering and the heat leaving agree to **one part in a million**, and the
+imbalances of all the cells add up to no more than that.
 
-On one core of a recent Xeon, the sample's 100,000 cells take 2,200 sweeps and 0.16 s, where the
-tests' plain solver takes 4.6 s. Halving the cell takes eight to ten times as long: 1.6 million cells
-take 16 s, and 6.4 million take three minutes and 160 MB.
+A wall of over 8,000 cells is first relaxed roughly on coarser meshes, which give the starting
+temperatures and the relaxation factor. The report counts only the sweeps of the wall's own cells.
+
+These are whole runs on a Xeon with AVX-512. With only AVX2 they take about twice as long.
+
+| Wall | Cells | Sweeps | Four cores | One core | Memory |
+|-|-|-|-|-|-|
+| walls/sample.wall | 100,000 | 1,176 | 0.018 s | 0.04 s | 5 MB |
+| the same, in 1 mm cells | 400,000 | 2,584 | 0.10 s | 0.29 s | 8 MB |
+| walls/steel_frame.wall | 363,600 | 1,872 | 0.075 s | 0.20 s | 8 MB |
+| walls/timber_frame.wall | 1,396,800 | 1,320 | 0.17 s | 0.49 s | 18 MB |
+
+Halving the cell takes six to eight times as long. In 0.25 mm cells the sample has 6.4 million, and
+takes 6 s and 76 MB.
 
 ## What's proved, and what's tested
 Proved:
 - The solver never counts more sweeps than it's allowed, and only gives up after all of them.
 - The report on a wall that didn't settle begins with NOT SETTLED.
-- Each cell is under some tile of the map. A tile is at risk exactly when one of the cells that it's
-  given is below the dew point, and its character shows which. Putting the tiles together into the
-  printed map is only tested.
+- Each cell is under some tile of the map. Adding cells to a tile marks it as a risk if one of them
+  is below the dew point, and otherwise leaves it as it was. A tile's character shows whether it's
+  marked. Giving each tile its cells, and putting the tiles together into the map, are only tested.
 - Converting a length to cells never rounds it. The rest of reading a wall is only tested.
-- The formula for a cell's place in storage never gives two cells of one color the same place.
+- The formula for a cell's place in storage never gives two cells of a strip the same place. That
+  the vector loops follow it is only tested.
 
 Checked on every run: a wall is only called settled if the two heat flows agree within the tolerance.
 Working out those flows is only tested.
 
 Only tested:
-- Temperatures match a plain cell-by-cell solver bit for bit, given the same relaxation factors.
-  That's tried on generated walls, on whole solves and on the first sweeps of the sample.
+- Temperatures match a plain cell-by-cell solver bit for bit, given the same starting temperatures
+  and relaxation factors. That's tried on generated walls, in one strip and in several, on whole
+  solves and on the first sweeps of the sample.
+- Starting from coarser meshes doesn't change a settled answer beyond the tolerance. Five full-size
+  walls give the reports in test/reports, which were saved before the solver was tuned.
 - Settled answers agree with Gaussian elimination, with hand calculations for plain layers, and with
   a roof after ISO 10211's second test case.
 - The dew point, the list of leaks, and that walls do settle.
