@@ -19,6 +19,22 @@ pub type Wall {
   pub readonly materials: List<Material>,
   pub readonly bands: List<Band>,  // From the room outward. Each row is in just one.
 } where columns > 0 and rows > 0
+  claim are_stacked(@bands, @rows)
+  claim every band in @bands {
+    band.cells.size == @columns and every material in band.cells { material < @materials.size }
+  }
+
+// The bands hold all the rows, in order, with no gaps or overlaps.
+spec fn are_stacked(bands: [Band], rows: Int) -> Bool {
+  bands.size > 0
+    and bands[0].rows.start == 0
+    and bands[bands.size - 1].rows.end == rows
+    and (every band in bands { band.rows.start < band.rows.end <= rows })
+    and (every i in 1..bands.size { bands[i - 1].rows.end == bands[i].rows.start })
+    and every j in 0..bands.size {
+      every i in 0..j { bands[i].rows.end <= bands[j].rows.start }
+    }
+}
 
 // A wall is made of layers, so most rows are the same as the row before, and they share one copy.
 pub data Band {
@@ -30,6 +46,15 @@ pub data Band {
 pub data Span { start: Size, end: Size } where start <= end
 
 pub fn Span.size(self) -> Size { @end - @start }
+
+pub spec fn Span.has(self, cell: Int) -> Bool { @start <= cell < @end }
+
+// The spans follow each other from 0 to `size`, with no gaps, and none is empty.
+pub spec fn are_in_line(spans: [Span], size: Int) -> Bool {
+  size == (if spans.size == 0 { 0 } else { spans[spans.size - 1].end }) and every i, span in spans {
+    span.start < span.end <= size and span.start == if i == 0 { 0 } else { spans[i - 1].end }
+  }
+}
 
 // Returns each unbroken run of true flags, in order.
 pub fn stretches(flags: [Bool]) -> List<Span> {
@@ -53,6 +78,14 @@ pub fn Wall.new(
   films: Films,
   material: Material,
 ) -> Wall {
+  require columns > 0, rows > 0
+
+  claim result.columns == columns, result.rows == rows, result.cell_size == cell_size
+  claim identical(result.films, films)
+  claim every row in 0..rows {
+    every column in 0..columns { result.material(column, row) == material }
+  }
+
   band = Band { rows: Span { start: 0, end: rows }, cells: List.filled(columns, Size(0)) }
   Wall { columns, rows, cell_size, films, materials: [material], bands: [band] }
 }
@@ -60,6 +93,14 @@ pub fn Wall.new(
 // Replaces whatever is in a rectangle.
 pub fn Wall.fill(edit self, columns: Span, rows: Span, material: Material) {
   require columns.end <= @columns, rows.end <= @rows
+
+  claim identical(self, Wall { ..old self, materials: @materials, bands: @bands })
+  claim every row in 0..@rows {
+    every column in 0..@columns {
+      is_inside = columns.has(column) and rows.has(row)
+      @material(column, row) == if is_inside { material } else { (old self).material(column, row) }
+    }
+  }
 
   @materials.push_unique(material)
   index = @materials.find(material) else panic("the material was just added")
@@ -70,6 +111,23 @@ pub fn Wall.fill(edit self, columns: Span, rows: Span, material: Material) {
 
 // Splits a band if the row is inside it, and returns how many bands come before the row.
 fn Wall.start_band_at(edit self, row: Size) -> Size {
+  require row <= @rows
+
+  claim identical(self, Wall { ..old self, bands: @bands })
+  claim every other in 0..@rows { @row(other) == (old self).row(other) }
+  claim result <= @bands.size
+  claim every i, band in @bands {
+    if i < result { band.rows.end <= row } else { row <= band.rows.start }
+  }
+
+  claim every i, band in old @bands {
+    if band.rows.end <= row { @bands[i].rows == band.rows }
+  }
+
+  claim every i, band in old @bands {
+    if band.rows.start <= row { @bands[i].rows.start == band.rows.start }
+  }
+
   at = @band_of(row)
   if at == @bands.size or @bands[at].rows.start == row { return at }
 
@@ -80,7 +138,20 @@ fn Wall.start_band_at(edit self, row: Size) -> Size {
   at + 1
 }
 
-fn Wall.band_of(self, row: Size) -> Size { @bands.partition_point(band => band.rows.end <= row) }
+// Returns the number of bands if the row is past the last one.
+pub fn Wall.band_of(self, row: Size) -> Size {
+  claim if row < @rows {
+    result < @bands.size and @bands[result].rows.has(row)
+  } else {
+    result == @bands.size
+  }
+
+  claim every i, band in @bands {
+    if band.rows.has(row) { i == result }
+  }
+
+  @bands.partition_point(band => band.rows.end <= row)
+}
 
 // Returns the place in `materials` of each cell in a row.
 pub fn Wall.row(self, row: Size) -> [Size] { @bands[@band_of(row)].cells }
@@ -91,10 +162,27 @@ pub fn Wall.material(self, column: Size, row: Size) -> read Material {
 
 pub fn Wall.cell_meters(self) -> F64 { F64(@cell_size) / 1e6 }
 
+// No row changes its material within these columns.
+pub spec fn Wall.is_uniform(self, columns: Span) -> Bool {
+  columns.end <= @columns and every band in @bands {
+    every column in columns.start..columns.end { band.cells[column] == band.cells[columns.start] }
+  }
+}
+
 // Cuts the wall's width wherever the material changes in any row.
 pub fn Wall.column_spans(self) -> List<Span> {
+  claim are_in_line(result, @columns)
+  claim every span in result { @is_uniform(span) }
+
   var spans = List<Span>(), start: Size = 0
-  for end in 1..=@columns {
+  for end in 1..@columns + 1 {
+    invariant start < end and are_in_line(spans, start)
+    invariant if end > @columns { start == @columns }
+    invariant every span in spans { @is_uniform(span) }
+    invariant every band in @bands {
+      every column in start..min(end, @columns) { band.cells[column] == band.cells[start] }
+    }
+
     if end == @columns or @bands.any(band => band.cells[end] != band.cells[start]) {
       spans.push(Span { start, end })
       start = end
