@@ -90,11 +90,19 @@ pub fn Wall.new(
   Wall { columns, rows, cell_size, films, materials: [material], bands: [band] }
 }
 
+// Whether the two differ only in what they're made of.
+pub spec fn Wall.has_shape_of(self, other: Wall) -> Bool {
+  @columns == other.columns
+    and @rows == other.rows
+    and @cell_size == other.cell_size
+    and identical(@films, other.films)
+}
+
 // Replaces whatever is in a rectangle.
 pub fn Wall.fill(edit self, columns: Span, rows: Span, material: Material) {
   require columns.end <= @columns, rows.end <= @rows
 
-  claim identical(self, Wall { ..old self, materials: @materials, bands: @bands })
+  claim @has_shape_of(old self)
   claim every row in 0..@rows {
     every column in 0..@columns {
       is_inside = columns.has(column) and rows.has(row)

@@ -1,4 +1,6 @@
 // Reads the text that describes a wall and its climate. README.md gives the format.
+part wall_meaning
+
 import ./climate { Climate, Humidity, IndoorTemperature, OutdoorTemperature }
 import ./lengths { CellSize, Length }
 import ./materials { Conductivity, Material }
@@ -31,6 +33,15 @@ fn Line.invalid(self, problem: Text) -> Invalid { Invalid { line_number: @number
 fn Line.misused(self) -> Invalid { @invalid("expected: {@keyword.name} {@keyword.usage}") }
 
 pub fn parse(text: Str) -> Scene {
+  // The wall is the one that the file's lines describe, in the file's own cells and materials.
+  claim if succeeds {
+    split_lines(text) returns given
+      and read_cell_size(given) returns cell_size
+      and read_materials(given) returns custom
+      and read_layers(given, Catalog { cell_size, custom }) returns layers
+      and Catalog { cell_size, custom }.describes(given, layers, result.wall)
+  }
+
   lines = split_lines(text)
   climate = read_climate(lines)
   catalog = Catalog { cell_size: read_cell_size(lines), custom: read_materials(lines) }
@@ -56,6 +67,12 @@ fn split_lines(text: Str) -> List<Line> {
 
 // Finds a line that may be given only once, and has one word after its keyword.
 fn setting(lines: [Line], keyword: Keyword) -> Line? {
+  claim if succeeds {
+    every other in lines {
+      if other.keyword == keyword { result == other and other.words.size == 1 }
+    }
+  }
+
   found = lines.filter(line => line.keyword == keyword)
   line = try found.first()
   if found.get(1) is some(again) {
@@ -106,8 +123,14 @@ fn read_cell_size(lines: [Line]) -> CellSize {
 }
 
 fn read_materials(lines: [Line]) -> Map<Text, Material> {
+  // Each of the file's own materials has the conductivity on its line, and none hides a built-in
+  // one.
+  claim if succeeds { declares(lines, result) }
+
   var custom = Map<Text, Material>()
-  for line in lines {
+  for at, line in lines {
+    invariant declares(lines[..at], custom)
+
     if line.keyword is not :material { continue }
     [name, word] = line.words[..] else fail line.misused()
     number = word.to_float() else fail line.misused()
@@ -132,12 +155,16 @@ fn read_materials(lines: [Line]) -> Map<Text, Material> {
 type Catalog { cell_size: CellSize, custom: Map<Text, Material> }
 
 fn Catalog.material(self, line: Line, name: Str) -> Material {
+  claim if succeeds { @named(name) == result } else { @named(name) is none }
+
   if @custom.get(name) is some(material) { return material }
   materials.built_in(name) else fail line.invalid("there's no material named '{name}'")
 }
 
 // Rounding could drop a sheet of steel or double it, so a length that doesn't fit is refused.
 fn Catalog.cells(self, line: Line, word: Str) -> Size {
+  claim if succeeds { result == @cells_in(word) } else { @cells_in(word) < 0 }
+
   lengths.in_cells(line.length(word), @cell_size) else {
     cell = lengths.in_millimeters(@cell_size)
     fail line.invalid("{word} mm isn't a whole number of {cell} mm cells; change it or the cell")
@@ -145,6 +172,8 @@ fn Catalog.cells(self, line: Line, word: Str) -> Size {
 }
 
 fn Catalog.size(self, line: Line, word: Str) -> Size {
+  claim if succeeds { result == @cells_in(word) > 0 } else { @cells_in(word) <= 0 }
+
   cells = @cells(line, word)
   if cells == 0 { fail line.invalid("a size can't be 0") }
   cells
@@ -153,8 +182,15 @@ fn Catalog.size(self, line: Line, word: Str) -> Size {
 type Layer { line_number: Int, rows: Span, material: Material }
 
 fn read_layers(lines: [Line], catalog: Catalog) -> List<Layer> {
+  claim if succeeds {
+    catalog.gives_layers(lines.filter(line => line.keyword is :layer), result)
+  }
+
   var layers = List<Layer>(), depth: Size = 0
-  for line in lines {
+  for at, line in lines {
+    invariant catalog.gives_layers(lines[..at].filter(done => done.keyword is :layer), layers)
+    invariant depth == if layers.size == 0 { 0 } else { layers[layers.size - 1].rows.end }
+
     if line.keyword is not :layer { continue }
     [name, thickness] = line.words[..] else fail line.misused()
     material = catalog.material(line, name)
@@ -171,17 +207,40 @@ fn read_layers(lines: [Line], catalog: Catalog) -> List<Layer> {
 }
 
 fn build_wall(lines: [Line], catalog: Catalog) -> Wall {
+  claim if succeeds {
+    read_layers(lines, catalog) returns given and catalog.describes(lines, given, result)
+  }
+
   width = required(lines, :width)
   columns = catalog.size(width, width.words[0])
   layers = read_layers(lines, catalog)
   outermost = layers.last() else fail missing(:layer)
   var wall =
     Wall(columns, outermost.rows.end, catalog.cell_size, read_films(lines), layers[0].material)
-  for layer in layers {
+  spec blank = wall
+  for at, layer in layers {
+    invariant wall.has_shape_of(blank)
+    invariant every row in 0..wall.rows {
+      every column in 0..wall.columns {
+        if at > 0 and row < layers[at - 1].rows.end {
+          layer_material(layers[..at], row) == wall.material(column, row)
+        }
+      }
+    }
+
     wall.fill(Span { start: 0, end: columns }, layer.rows, layer.material)
   }
 
-  for line in lines {
+  for at, line in lines {
+    invariant wall.has_shape_of(blank)
+    invariant every row in 0..wall.rows {
+      every column in 0..wall.columns {
+        catalog.material_at(lines[..at], layers, column, row) == wall.material(column, row)
+      }
+    }
+
+    invariant catalog.all_fit(lines[..at], layers, wall.columns, wall.rows)
+
     if line.keyword is :stud { add_studs(edit wall, line, layers, catalog) }
     if line.keyword is :patch { add_patch(edit wall, line, catalog) }
   }
@@ -191,6 +250,20 @@ fn build_wall(lines: [Line], catalog: Catalog) -> Wall {
 
 // Studs go right through the layer whose line comes last before theirs.
 fn add_studs(edit wall: Wall, line: Line, layers: [Layer], catalog: Catalog) {
+  claim succeeds == catalog.stud_fits(line, layers, wall.columns)
+  claim wall.has_shape_of(old wall)
+  claim if succeeds {
+    line.words.size > 0 and every row in 0..wall.rows {
+      every column in 0..wall.columns {
+        if catalog.stud_covers(line, layers, column, row) {
+          catalog.named(line.words[0]) == wall.material(column, row)
+        } else {
+          wall.material(column, row) == (old wall).material(column, row)
+        }
+      }
+    }
+  }
+
   (name, width_word, start_word, spacing) = match line.words[..] {
     [name, width, "at", start] => (name, width, start, wall.columns)
     [name, width, "at", start, "every", step] => (name, width, start, catalog.size(line, step))
@@ -209,12 +282,40 @@ fn add_studs(edit wall: Wall, line: Line, layers: [Layer], catalog: Catalog) {
   if spacing < width { fail line.invalid("the studs would overlap") }
 
   // The cross-section may end partway through a later stud.
-  for start in first..wall.columns by spacing {
+  var start = first
+  while start < wall.columns {
+    invariant wall.has_shape_of(old wall)
+    invariant start >= first and (start - first) % spacing == 0
+    invariant every row in 0..wall.rows {
+      every column in 0..wall.columns {
+        is_done =
+          layer.rows.has(row) and column < start and is_in_stud(column, first, width, spacing)
+        wall.material(column, row)
+          == if is_done { material } else { (old wall).material(column, row) }
+      }
+    }
+
+    prove every column in start..start + spacing { (column - first) % spacing == column - start }
     wall.fill(Span { start, end: min(start + width, wall.columns) }, layer.rows, material)
+    start += spacing
   }
 }
 
 fn add_patch(edit wall: Wall, line: Line, catalog: Catalog) {
+  claim succeeds == catalog.patch_fits(line, wall.columns, wall.rows)
+  claim wall.has_shape_of(old wall)
+  claim if succeeds {
+    line.words.size > 0 and every row in 0..wall.rows {
+      every column in 0..wall.columns {
+        if catalog.patch_covers(line, column, row) {
+          catalog.named(line.words[0]) == wall.material(column, row)
+        } else {
+          wall.material(column, row) == (old wall).material(column, row)
+        }
+      }
+    }
+  }
+
   [name, "along", left, "to", right, "depth", near, "to", far] =
     line.words[..] else fail line.misused()
   material = catalog.material(line, name)
@@ -224,6 +325,11 @@ fn add_patch(edit wall: Wall, line: Line, catalog: Catalog) {
 }
 
 fn Catalog.span(self, line: Line, from: Str, to: Str, limit: Size) -> Span {
+  claim succeeds == (0 <= @cells_in(from) < @cells_in(to) <= limit)
+  claim if succeeds {
+    @cells_in(from) == result.start < result.end == @cells_in(to)
+  }
+
   (start, end) = (@cells(line, from), @cells(line, to))
   if start >= end {
     fail line.invalid("{from} to {to} has to go from less to more")
