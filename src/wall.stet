@@ -162,9 +162,21 @@ pub fn Wall.band_of(self, row: Size) -> Size {
 }
 
 // Returns the place in `materials` of each cell in a row.
-pub fn Wall.row(self, row: Size) -> [Size] { @bands[@band_of(row)].cells }
+pub fn Wall.row(self, row: Size) -> [Size] {
+  require row < @rows
+
+  claim never panics
+  claim terminates
+
+  @bands[@band_of(row)].cells
+}
 
 pub fn Wall.material(self, column: Size, row: Size) -> read Material {
+  require column < @columns, row < @rows
+
+  claim never panics
+  claim terminates
+
   @materials[@row(row)[column]]
 }
 
