@@ -46,8 +46,37 @@ pub type Board {
   pub odd: List<Vector>,
 }
 
+// Each list has a vector for every block of every row, and of the air.
+pub spec fn Board.is_whole(self) -> Bool {
+  @blocks == (@columns + block_columns - 1) / block_columns
+    and @even.size == (@rows + 2) * @blocks
+    and @odd.size == @even.size
+}
+
+pub spec fn Board.has_shape_of(self, other: Board) -> Bool {
+  @columns == other.columns
+    and @rows == other.rows
+    and @blocks == other.blocks
+    and @even.size == other.even.size
+    and @odd.size == other.odd.size
+}
+
+pub spec fn vector_at(vectors: [Vector], at: Int) -> Vector {
+  if 0 <= at < vectors.size { vectors[at] } else { [0.0; lanes] }
+}
+
+// A cell's number. The claims of all the loops that read and write a board are in terms of this.
+pub spec fn Board.at(self, column: Int, row: Int) -> F64 {
+  if column < 0 { return 0.0 }
+  place = (row + 1) * @blocks + column / block_columns
+  lane = column % block_columns / 2
+  if column % 2 == 0 { vector_at(@even, place)[lane] } else { vector_at(@odd, place)[lane] }
+}
+
 // Makes a board of zeros.
 pub fn Board.new(columns: Size, rows: Size) -> Board {
+  claim result.is_whole(), result.columns == columns, result.rows == rows
+
   blocks = columns.ceil_div(block_columns)
   size = (rows + 2) * blocks
   zeros = [0.0; lanes]
@@ -57,13 +86,27 @@ pub fn Board.new(columns: Size, rows: Size) -> Board {
 pub fn Board.get(self, column: Size, row: Int) -> F64 {
   require column < @columns, -1 <= row <= @rows
 
+  claim identical(result, @at(column, row))
+
   (parity, at, lane) = slot(@blocks, column, row)
   if parity == 0 { @even[at][lane] } else { @odd[at][lane] }
 }
 
 // Adds the cells in some blocks of a row to a list, in order, with any unused lanes.
 pub simd fn Board.read_row(self, row: Size, blocks: Span, edit cells: List<F64>) {
+  claim cells.size == old cells.size + blocks.size() * block_columns
+  claim every i in 0..old cells.size { identical(cells[i], (old cells)[i]) }
+  claim every i in old cells.size..cells.size {
+    identical(cells[i], @at(blocks.start * block_columns + i - old cells.size, row))
+  }
+
   for block in blocks.start..blocks.end {
+    invariant cells.size == old cells.size + (block - blocks.start) * block_columns
+    invariant every i in 0..old cells.size { identical(cells[i], (old cells)[i]) }
+    invariant every i in old cells.size..cells.size {
+      identical(cells[i], @at(blocks.start * block_columns + i - old cells.size, row))
+    }
+
     at = (row + 1) * @blocks + block
     (even, odd) = (@even[at], @odd[at])
     var both = [0.0; block_columns]
@@ -71,12 +114,15 @@ pub simd fn Board.read_row(self, row: Size, blocks: Span, edit cells: List<F64>)
       (both[2 * lane], both[2 * lane + 1]) = (even[lane], odd[lane])
     }
 
+    prove every i in 0..block_columns { identical(both[i], @at(block * block_columns + i, row)) }
     cells.extend(both)
   }
 }
 
 pub simd fn Board.set_row(edit self, row: Int, cells: [F64]) {
   require cells.size == @columns, -1 <= row <= @rows
+
+  claim @has_shape_of(old self)
 
   whole_blocks = @columns / block_columns
   for block in 0..whole_blocks {
@@ -108,6 +154,8 @@ pub simd fn Board.read_block(self, block: Size, edit vectors: List<Vector>) {
 pub simd fn Board.set_block(edit self, block: Size, vectors: [Vector]) {
   require vectors.size == 2 * @rows
 
+  claim @has_shape_of(old self)
+
   for row in 0..@rows {
     @prefetch((row + 9) * @blocks + block, 1)
     @even[(row + 1) * @blocks + block] = vectors[2 * row]
@@ -125,6 +173,8 @@ pub inline fn Board.prefetch(self, start: Int, count: Size) {
 
 pub simd fn Board.subtract(edit self, other: Board) {
   require other.even.size == @even.size, other.odd.size == @odd.size
+
+  claim @has_shape_of(old self)
 
   for at, edit vector in @even {
     for lane in 0..lanes { vector[lane] -= other.even[at][lane] }

@@ -7,8 +7,9 @@
 import parallel
 import ./checkerboard { Board, Vector, block_columns }
 import ./mesh { Mesh }
+import ./plain
 import ./relaxation { Stencil }
-import ./wall { Span }
+import ./wall { Span, Wall }
 
 const sweeps_per_margin = block_columns / 2
 
@@ -21,6 +22,17 @@ type Strip {
   left_edge: List<Vector> = [],
   right_edge: List<Vector> = [],
 }
+  claim @board.is_whole(), @board.columns == @columns.size()
+
+// The mesh's columns that a strip owns. The last strip's may go past the mesh's end.
+spec fn Strip.own_start(self) -> Int { @columns.start + @own_blocks.start * block_columns }
+spec fn Strip.own_end(self) -> Int { @columns.start + @own_blocks.end * block_columns }
+
+spec fn Strip.at(self, column: Int, row: Int) -> F64 { @board.at(column - @columns.start, row) }
+
+spec fn Strip.has_shape_of(self, other: Strip) -> Bool {
+  @columns == other.columns and @own_blocks == other.own_blocks and @board.has_shape_of(other.board)
+}
 
 pub type Grid {
   pub readonly columns: Size,
@@ -29,6 +41,50 @@ pub type Grid {
   stencils: Frozen<List<Stencil>>,  // One for each strip. A copy of the grid shares them.
   indoor_links: List<F64>,
   outdoor_links: List<F64>,
+  pub readonly wall: ProofOnly<Wall>,
+  pub readonly is_cell_by_cell: ProofOnly<Bool>,  // Whether the mesh is the wall's own cells.
+}
+  claim are_side_by_side(@strips, @columns, @rows)
+  claim if @is_cell_by_cell {
+    @columns == @wall.columns
+      and @rows == @wall.rows
+      and @indoor_links.size == @columns
+      and @outdoor_links.size == @columns
+      and every column in 0..@columns {
+        identical(@indoor_links[column], plain.links(@wall, column, 0).inward)
+          and identical(@outdoor_links[column], plain.links(@wall, column, @rows - 1).outward)
+      }
+  }
+
+// Each column is owned by just one strip, and a strip has a margin wherever it has a neighbor.
+spec fn are_side_by_side(strips: [Strip], columns: Int, rows: Int) -> Bool {
+  strips.size > 0
+    and (every i, strip in strips {
+      strip.board.rows == rows
+        and strip.own_start() < strip.own_end()
+        and strip.own_blocks.start == min(i, 1)
+        and strip.own_start() == (if i == 0 { 0 } else { strips[i - 1].own_end() })
+        and strip.columns.end == min(strip.own_end() + block_columns, columns)
+        and strip.own_end() - block_columns < columns
+        and (strip.own_end() >= columns) == (i == strips.size - 1)
+    })
+    and every j in 0..strips.size {
+      every i in 0..j { strips[i].own_end() <= strips[j].own_start() }
+    }
+}
+
+// A cell's warmth, in the strip that owns it.
+pub spec fn Grid.at(self, column: Int, row: Int) -> F64 {
+  owner = @strips.find_where(strip => column < strip.own_end()) else return 0.0
+  @strips[owner].at(column, row)
+}
+
+// Whether the two differ only in their warmths.
+pub spec fn Grid.has_shape_of(self, other: Grid) -> Bool {
+  identical(@wall, other.wall)
+    and @is_cell_by_cell == other.is_cell_by_cell
+    and @columns == other.columns
+    and @rows == other.rows
 }
 
 // In blocks. The rows in hand should fit in a core's first cache, and the strip in its second.
@@ -51,6 +107,10 @@ pub fn strip_count(mesh: Mesh) -> Size {
 
 // Makes a grid of zeros.
 pub fn Grid.new(mesh: Mesh, max_strips: Size) -> Grid {
+  require max_strips > 0, mesh.columns.size() > 0
+
+  claim identical(result.wall, mesh.wall), result.is_cell_by_cell == mesh.is_cell_by_cell()
+
   (columns, rows) = (mesh.columns.size(), mesh.rows.size())
   blocks = columns.ceil_div(block_columns)
   count = min(max_strips, max(blocks - 2, 1))
@@ -58,10 +118,25 @@ pub fn Grid.new(mesh: Mesh, max_strips: Size) -> Grid {
     Strip(mesh, Span { start: cut(index, count, blocks), end: cut(index + 1, count, blocks) })
   })
 
+  prove every j in 0..count + 1 {
+    every i in 0..j { cut(i, count, blocks) < cut(j, count, blocks) }
+  } by {
+    cuts_rise(i, j, count, blocks)
+  }
+
   stencils = Frozen.of(parallel.map(strips, strip => Stencil(mesh, strip.columns)))
   indoor_links = List.filled_by(columns, column => mesh.links(column, 0).inward)
   outdoor_links = List.filled_by(columns, column => mesh.links(column, rows - 1).outward)
-  Grid { columns, rows, strips, stencils, indoor_links, outdoor_links }
+  Grid {
+    columns,
+    rows,
+    strips,
+    stencils,
+    indoor_links,
+    outdoor_links,
+    wall: proof_only(mesh.wall),
+    is_cell_by_cell: proof_only(mesh.is_cell_by_cell()),
+  }
 }
 
 // Returns the block where a strip's own cells begin. The two outer strips have only one margin, so
@@ -70,8 +145,16 @@ fn cut(index: Size, count: Size, blocks: Size) -> Size {
   if index == 0 { 0 } else if index == count { blocks } else { 1 + index * (blocks - 2) / count }
 }
 
+proof fn cuts_rise(i: Size, j: Size, count: Size, blocks: Size) {
+  require i < j <= count <= max(blocks - 2, 1), blocks > 0
+
+  claim cut(i, count, blocks) < cut(j, count, blocks)
+}
+
 // Sets the room's warmth, and every cell's. `warmths_of` gives those of some columns of a row.
 pub fn Grid.fill(edit self, room: F64, warmths_of: pure fn(Size, Span) -> List<F64>) {
+  claim @has_shape_of(old self)
+
   @strips.parallel_each((_, edit strip) => {
     strip.board.set_row(-1, List.filled(strip.columns.size(), room))
     for row in 0..strip.board.rows { strip.board.set_row(row, warmths_of(row, strip.columns)) }
@@ -80,6 +163,10 @@ pub fn Grid.fill(edit self, room: F64, warmths_of: pure fn(Size, Span) -> List<F
 
 // `own` is in the mesh's blocks.
 fn Strip.new(mesh: Mesh, own: Span) -> Strip {
+  claim result.own_start() == own.start * block_columns, result.own_end() == own.end * block_columns
+  claim result.own_blocks.start == min(own.start, 1), result.board.rows == mesh.rows.size()
+  claim result.columns.end == min(result.own_end() + block_columns, mesh.columns.size())
+
   first = max(own.start - 1, 0)
   end = min((own.end + 1) * block_columns, mesh.columns.size())
   columns = Span { start: first * block_columns, end }
@@ -97,14 +184,29 @@ pub fn Grid.get(self, column: Size, row: Size) -> F64 {
 }
 
 pub fn Grid.row(self, row: Size) -> List<F64> {
+  claim result.size == @columns
+  claim every column, warmth in result { identical(warmth, @at(column, row)) }
+
   var cells = List<F64>()
   cells.reserve(@columns.round_up(block_columns))
-  for strip in @strips { strip.board.read_row(row, strip.own_blocks, edit cells) }
+  for i, strip in @strips {
+    invariant cells.size == if i == 0 { 0 } else { @strips[i - 1].own_end() }
+    invariant every column, warmth in cells { identical(warmth, @at(column, row)) }
+
+    prove every column in strip.own_start()..strip.own_end() {
+      identical(@at(column, row), strip.at(column, row))
+    }
+
+    strip.board.read_row(row, strip.own_blocks, edit cells)
+  }
+
   cells.truncate(@columns)
   cells
 }
 
 pub fn Grid.sweep(edit self, factor: F64, sweeps: Size) {
+  claim @has_shape_of(old self)
+
   for done in 0..sweeps by sweeps_per_margin {
     @strips.parallel_each((i, edit strip) => {
       if done > 0 { strip.renew_margins() }
@@ -123,12 +225,16 @@ pub fn Grid.sweep(edit self, factor: F64, sweeps: Size) {
 }
 
 fn Strip.write_edges(edit self) {
+  claim @has_shape_of(old self)
+
   Span { start, end } = @own_blocks
   if start > 0 { @board.read_block(start, edit @left_edge) }
   if end < @board.blocks { @board.read_block(end - 1, edit @right_edge) }
 }
 
 fn Strip.renew_margins(edit self) {
+  claim @has_shape_of(old self)
+
   Span { start, end } = @own_blocks
   if start > 0 { @board.set_block(start - 1, @left_edge) }
   if end < @board.blocks { @board.set_block(end, @right_edge) }

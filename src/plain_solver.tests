@@ -60,9 +60,14 @@ pub fn sweep(wall: Wall, edit cells: Cells, factor: F64) {
   }
 }
 
-// Whether every cell has the very same bits.
+// Whether every cell has the very same bits. The report reads a grid by `row`, and `get` also sees
+// the copies in the strips' margins.
 pub fn matches(actual: Grid, cells: Cells) -> Bool {
   for row, warmths in cells {
+    if actual.row(row).map(warmth => warmth.bits()) != warmths.map(warmth => warmth.bits()) {
+      return false
+    }
+
     for column, warmth in warmths {
       if actual.get(column, row).bits() != warmth.bits() { return false }
     }

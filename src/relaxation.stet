@@ -81,6 +81,8 @@ const rows_per_turn = 32
 pub simd fn Stencil.sweep(self, edit warmth: Board, factor: F64, sweeps: Size) {
   require warmth.rows == @pattern_by_row.size
 
+  claim warmth.has_shape_of(old warmth)
+
   blocks = warmth.blocks
 
   // A row only reads the rows beside it. So each half of a sweep can follow one row behind the half

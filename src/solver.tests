@@ -1,4 +1,5 @@
-import ./example_walls { Sketch, bridged_wall, layered_wall }
+import ./example_walls { Sketch, bridged_wall, layered_wall, material }
+import ./wall { Span }
 import ./plain_solver { conductance, directions }
 
 const plenty = 50_000
@@ -37,6 +38,24 @@ test "so does one that starts from coarser meshes, given the same start" {
 
   expect solution.is_settled and start.factor is not none
   expect plain_solver.matches(solution.warmth, expected)
+}
+
+test "so does one that's wide enough to be cut into strips" {
+  set_time_limit(120s)
+  var wall = bridged_wall(each(455, 912), 223, "steel")
+  wall.fill(Span { start: 100, end: 450 }, Span { start: 0, end: 4 }, material("aluminum"))
+  expect grid.strip_count(Mesh(wall, 1)) > 1
+
+  // The narrower wall measures its factor as it goes, and the wider starts from a coarser mesh.
+  limit = if wall.columns < 500 { 110 } else { 30 }
+  solution = solve(wall, limit)
+  start = first_guess.for_wall(wall, limit, first_guess.small_mesh)
+  var expected = List.filled_by(wall.rows, row => start.warmth.row(row))
+  for round in solution.rounds {
+    for _ in 0..round.sweeps { plain_solver.sweep(wall, edit expected, round.factor) }
+  }
+
+  expect solution.rounds.size > 1 and plain_solver.matches(solution.warmth, expected)
 }
 
 test "a wall settles, and then what enters it leaves it" (sketch: Sketch) {
