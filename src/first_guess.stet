@@ -19,11 +19,15 @@ const coarse_tolerance = 1e-3
 // `max_sweeps` applies to each coarse mesh. None is made coarser once it's as small as
 // `small_enough`.
 pub fn for_wall(wall: Wall, max_sweeps: Size, small_enough: Size) -> Start {
+  claim result.is_for(wall)
+
   require_room_for(wall)
   var scale = coarsest_scale(wall, small_enough)
   var start = even_fall(Mesh(wall, scale))
   var coarser: Field? = none, slowest_error: Field? = none
   while scale > 1 {
+    invariant scale >= 1 and if scale == 1 { start.is_for(wall) }
+
     (solved, measured) = settle_roughly(Mesh(wall, scale), start, max_sweeps)
     slowest_error = measured else slowest_error
     scale /= 2
@@ -46,6 +50,8 @@ fn require_room_for(wall: Wall) {
 
 // A wall that's all thin parts can't be made much coarser.
 fn coarsest_scale(wall: Wall, small_enough: Size) -> Size {
+  claim result >= 1
+
   var scale: Size = 1, size = wall.columns * wall.rows
   while size > small_enough {
     smaller = Mesh(wall, 2 * scale).size()
@@ -58,6 +64,8 @@ fn coarsest_scale(wall: Wall, small_enough: Size) -> Size {
 
 // Starts with warmths that fall evenly through the wall.
 fn even_fall(mesh: Mesh) -> Start {
+  claim if mesh.is_cell_by_cell() { result.is_for(mesh.wall) }
+
   rows = mesh.rows.size()
   var warmth = Grid(mesh, grid.strip_count(mesh))
   warmth.fill(1.0, (row, columns) => List.filled(columns.size(), F64(rows - row) / F64(rows + 1)))
@@ -71,6 +79,8 @@ fn settle_roughly(mesh: Mesh, take start: Start, max_sweeps: Size) -> (Field, Fi
 }
 
 fn refine(mesh: Mesh, guess: Field, slowest_error: Field?) -> Start {
+  claim if mesh.is_cell_by_cell() { result.is_for(mesh.wall) }
+
   var warmth = Grid(mesh, grid.strip_count(mesh)), factor: F64? = none
 
   // The error borrows the grid before the warmths go in, so that there's never a second one.

@@ -244,14 +244,31 @@ pub fn Grid.subtract(edit self, other: Grid) {
   @strips.parallel_each((i, edit strip) => strip.board.subtract(other.strips[i].board))
 }
 
+// The heat that crosses each surface at each column, from the wall's materials and these warmths.
+pub spec fn Grid.flows_in(self) -> [F64] {
+  range_list(0, @columns)
+    .map(column => plain.links(@wall, column, 0).inward * (1.0 - @at(column, 0)))
+}
+
+pub spec fn Grid.flows_out(self) -> [F64] {
+  last = @rows - 1
+  range_list(0, @columns)
+    .map(column => plain.links(@wall, column, last).outward * @at(column, last))
+}
+
 // Returns the heat that the room gives each column. Like the other flows here, it's in W for each
 // meter of the wall's height, and each degree between indoors and outdoors.
 pub fn Grid.heat_entering(self) -> List<F64> {
+  claim result.size == @columns
+  claim if @is_cell_by_cell { identical(result[..], @flows_in()) }
+
   surface = @row(0)
   List.filled_by(@columns, column => @indoor_links[column] * (1.0 - surface[column]))
 }
 
 pub fn Grid.heat_leaving(self) -> List<F64> {
+  claim if @is_cell_by_cell { identical(result[..], @flows_out()) }
+
   surface = @row(@rows - 1)
   List.filled_by(@columns, column => @outdoor_links[column] * surface[column])
 }

@@ -100,6 +100,16 @@ test "a wall that doesn't settle is reported as such" with scenarios {
   })
 }
 
+test "the balance gives each flow, when they differ" with scenarios {
+  // Before any sweep, the ten cells have warmths from 10/11 down to 1/11. Each surface's cell is
+  // 30/11 degrees from its air, through 0.125 m²·K/W of fiberglass and a film, over 0.1 m.
+  with_tool(() => {
+    expect run_command("solve plain.wall --max-sweeps 0").stdout
+      .lines()
+      .has("Balance    1.06952 W/m enters from the room, and 1.65289 W/m leaves outdoors")
+  })
+}
+
 test "a wall can be a single cell" with scenarios {
   with_tool(() => {
     solved = run_command("solve -", input: plain_wall.replace("cell 10", "cell 100"))

@@ -1,6 +1,7 @@
 // A plain cell-by-cell solver, for the real one to be compared with. It works from the wall's
 // conductivities, and shares none of the real one's links, weights, storage or loops.
 import ./grid { Grid }
+import ./settling { Balance }
 import ./wall { Wall }
 
 // Warmths, as `cells[row][column]`.
@@ -58,6 +59,27 @@ pub fn sweep(wall: Wall, edit cells: Cells, factor: F64) {
       }
     }
   }
+}
+
+pub fn balance(wall: Wall, cells: Cells) -> Balance {
+  var heat_in = 0.0, heat_out = 0.0, stray = 0.0
+  for row, warmths in cells {
+    for column, warmth in warmths {
+      var gain = 0.0
+      for (across, down) in directions {
+        (to_column, to_row) = (column + across, row + down)
+        flow = conductance(wall, column, row, to_column, to_row)
+          * (warmth_at(cells, to_column, to_row) - warmth)
+        gain += flow
+        if to_row < 0 { heat_in += flow }
+        if to_row == wall.rows { heat_out -= flow }
+      }
+
+      stray += gain.abs()
+    }
+  }
+
+  Balance { heat_in, heat_out, stray }
 }
 
 // Whether every cell has the very same bits. The report reads a grid by `row`, and `get` also sees

@@ -2,11 +2,19 @@
 import ./field { Field }
 import ./grid { Grid }
 import ./mesh { Mesh }
+import ./wall { Wall }
 
 // Each is in W for each meter of the wall's height, and each degree between indoors and outdoors.
 pub data Balance { heat_in: F64, heat_out: F64, stray: F64 }
 
+// Whether the two flows are those of these warmths.
+pub spec fn Balance.is_of(self, warmth: Grid) -> Bool {
+  identical(@heat_in, warmth.flows_in().sum()) and identical(@heat_out, warmth.flows_out().sum())
+}
+
 fn Balance.new(warmth: Grid) -> Balance {
+  claim if warmth.is_cell_by_cell { result.is_of(warmth) }
+
   Balance {
     heat_in: warmth.heat_entering().sum(),
     heat_out: warmth.heat_leaving().sum(),
@@ -28,6 +36,11 @@ pub data Start {
   factor: F64? = none,  // An estimate of the best one, if a coarser mesh has given one.
 }
 
+// Whether the grid is of this wall's own cells.
+pub spec fn Start.is_for(self, wall: Wall) -> Bool {
+  @warmth.is_cell_by_cell and identical(@warmth.wall, wall)
+}
+
 pub data Outcome {
   warmth: Grid,
   balance: Balance,
@@ -47,10 +60,18 @@ pub fn settle(mesh: Mesh, take start: Start, tolerance: F64, max_sweeps: Size) -
   claim result.balance.is_within(tolerance)
     or result.rounds.sum(round => round.sweeps) == max_sweeps
 
+  // The balance is that of the warmths that it returns, and not of earlier ones.
+  claim result.warmth.has_shape_of(start.warmth)
+  claim if result.warmth.is_cell_by_cell { result.balance.is_of(result.warmth) }
+
+  spec first = start.warmth
   forecast = start.factor.map(factor => Forecast(factor))
   var factor = start.factor else first_factor, warmth = take start.warmth
   var rounds = List<Round>(), done: Size = 0, slowest_error: Field? = none
   loop {
+    invariant warmth.has_shape_of(first)
+    invariant done == rounds.sum(round => round.sweeps) <= max_sweeps
+
     balance = Balance(warmth)
     if balance.is_within(tolerance) or done == max_sweeps {
       return Outcome { warmth, balance, rounds, slowest_error }
@@ -60,6 +81,9 @@ pub fn settle(mesh: Mesh, take start: Start, tolerance: F64, max_sweeps: Size) -
       excess = balance.stray / (tolerance * balance.heat_in.abs())
       next_check = done + min(trusted.sweeps_to_check(done, excess), max_sweeps - done)
       while done < next_check {
+        invariant warmth.has_shape_of(first)
+        invariant done == rounds.sum(round => round.sweeps) <= next_check
+
         round = trusted.round(done, next_check - done)
         warmth.sweep(round.factor, round.sweeps)
         rounds.push(round)
@@ -80,6 +104,8 @@ pub fn settle(mesh: Mesh, take start: Start, tolerance: F64, max_sweeps: Size) -
 
 // Returns the smooth part of how a round changes the warmths, which is what's slow to settle.
 fn sweep_and_compare(edit warmth: Grid, round: Round) -> Grid {
+  claim warmth.has_shape_of(old warmth)
+
   var change = copy warmth
   warmth.sweep(round.factor, round.sweeps)
   change.subtract(warmth)

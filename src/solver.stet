@@ -19,10 +19,15 @@ pub type Solution {
     (@balance.heat_in - @balance.heat_out).abs() <= 1e-6 * @balance.heat_in
   }
 
+  // Those two flows are what the wall's own materials pass at these warmths.
+  claim @warmth.is_cell_by_cell and @balance.is_of(@warmth)
+
 pub fn Solution.sweeps(self) -> Int { @rounds.sum(round => round.sweeps) }
 
 // Tests lower `small_mesh`, so that their small walls start from coarser meshes too.
 pub fn solve(wall: Wall, max_sweeps: Size, small_mesh: Size = first_guess.small_mesh) -> Solution {
+  claim identical(result.warmth.wall, wall)
+
   // It only gives up once it has used every sweep that it was allowed.
   claim result.sweeps() <= max_sweeps
   claim result.is_settled or result.sweeps() == max_sweeps

@@ -74,6 +74,19 @@ test "a wall settles, and then what enters it leaves it" (sketch: Sketch) {
   expect solution.balance.heat_in == entering and solution.balance.heat_out == leaving
 }
 
+test "the balance is that of the returned warmths, even if they haven't settled" (
+  sketch: Sketch,
+  sweeps: u8,
+) {
+  wall = sketch.wall(40, 8)
+  solution = solve(wall, sweeps % 12, each(small_meshes))
+  cells = List.filled_by(wall.rows, row => solution.warmth.row(row))
+  expected = plain_solver.balance(wall, cells)
+  expect solution.balance.heat_in == expected.heat_in
+    and solution.balance.heat_out == expected.heat_out
+  expect solution.balance.stray.is_near(expected.stray, 1e-9)
+}
+
 // Solves each cell's heat balance by Gaussian elimination, with no relaxation at all.
 fn exact_warmths(wall: Wall) -> List<F64> {
   size = wall.columns * wall.rows
