@@ -27,6 +27,37 @@ const exit_bad_input: u8 = 2
 const exit_output_lost: u8 = 3
 
 fn main() -> u8 {
+  // It exits with 1 exactly when the wall didn't settle, unless the report was lost.
+  claim if result == 1 {
+    any solver.solve returned solution { not solution.is_settled }
+  }
+
+  claim every solver.solve returned solution {
+    result == if io.with_stdout failed _ { 3 } else if solution.is_settled { 0 } else { 1 }
+  }
+
+  // What it prints of a wall that didn't settle begins by saying so.
+  claim every solver.solve returned solution {
+    solution.is_settled
+      or result == 3
+      or (io.printed() is some(output) and output.starts_with("NOT SETTLED"))
+  }
+
+  // The wall that's solved is the one that was read, and the report is on that solution.
+  claim before solver.solve(wall, _, _) {
+    last wall_file.parse returned scene and identical(scene.wall, wall)
+  }
+
+  claim before report.write(scene, solution, _) {
+    last wall_file.parse returned parsed
+      and identical(parsed, scene)
+      and last solver.solve returned solved
+      and identical(solved, solution)
+  }
+
+  claim wall_file.parse never returned _ or report.write returned _
+  claim every report.write returned text { result == 3 or io.printed() == text.bytes }
+
   command = cli.read<Command>("heatleak") catch e { return cli.report(e) }
   match command {
     :solve(file, options) => solve(file.path(), options)

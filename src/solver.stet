@@ -27,6 +27,7 @@ pub fn Solution.sweeps(self) -> Int { @rounds.sum(round => round.sweeps) }
 // Tests lower `small_mesh`, so that their small walls start from coarser meshes too.
 pub fn solve(wall: Wall, max_sweeps: Size, small_mesh: Size = first_guess.small_mesh) -> Solution {
   claim identical(result.warmth.wall, wall)
+  claim result.is_settled == result.balance.is_within(tolerance)
 
   // It only gives up once it has used every sweep that it was allowed.
   claim result.sweeps() <= max_sweeps
