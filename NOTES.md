@@ -28,6 +28,8 @@
   below freezing.
 - One cold cell marks its whole character on the map, whose shade is the mean of its cells. The map
   has at most 20 lines, so its depth isn't to the scale of its width.
+- A label never moves its line of the map. A depth drops the decimals that don't fit, and a heat flow
+  that's too long goes on the right.
 - A material's share below the dew point is rounded up, so a small risk never shows as none.
 - If it's warmer outdoors, the report gives a heat gain.
 - `--max-sweeps` limits the sweeps of the wall's own cells, and of each coarser mesh separately.

@@ -77,7 +77,17 @@ fn Look.strip(self, climate: Climate, line: [Tile]) -> Text {
   tui.format_runs(runs, @palette)
 }
 
+// Leaves out any decimals that don't fit.
+fn depth_label(depth: Int) -> Text {
+  claim result.size < margin
+
+  "{in_millimeters(depth).first_bytes(margin - 4).trim_suffix(".")} mm"
+}
+
 fn labeled(left: Str, middle: Str, right: Str = "") -> Text {
+  // A longer label would push its line's marks away from their places along the wall.
+  proved require left.size < margin
+
   whole = "{left.pad_start(margin - 1)} {middle} {right}"
   "{whole.trim_end()}\n"
 }
@@ -94,7 +104,7 @@ pub fn draw(scene: Scene, temperatures: Temperatures, survey: Survey, look: Look
   for index in 0..lines {
     rows = tiles.cells_under(index, lines, wall.rows)
     line = tiles.line(rows, look.width, dew_point, row => temperatures.row(row))
-    depth = "{in_millimeters(rows.start * wall.cell_size)} mm"
+    depth = depth_label(rows.start * wall.cell_size)
     name = main_material(wall, rows)
     output.add(
       labeled(depth, look.strip(climate, line), if name == previous_name { "" } else { name })
@@ -129,12 +139,11 @@ fn loss_bars(climate: Climate, survey: Survey, width: MapWidth) -> Text {
   })
 
   top = (survey.worst * climate.difference().abs()).to_fixed(1)
+  (left, right) = if top.size < margin { (top, "W/m² passing") } else { ("", "{top} W/m² passing") }
   var output = ""
   for level in reverse 0..bar_lines {
     bars = heights.map(height => eighths[(height - 8 * level).clamp(0, 8)]).join("")
-    output.add(
-      if level == bar_lines - 1 { labeled(top, bars, "W/m² passing") } else { labeled("", bars) }
-    )
+    output.add(if level == bar_lines - 1 { labeled(left, bars, right) } else { labeled("", bars) })
   }
 
   output

@@ -1,5 +1,6 @@
-import ./example_walls { Sketch, bridged_wall }
+import ./example_walls { Sketch, bridged_wall, material }
 import ./solver
+import ./wall { Films }
 
 const january = Climate { indoor: 20.0, outdoor: -10.0, humidity: 60.0 }
 
@@ -52,6 +53,20 @@ test "the printed map marks the places below the dew point, and no others" (
     }
   }
 }
+
+test "a long label doesn't push its line out of place" {
+  // The first has a line at a depth of 100.25 mm. The second passes over 100,000,000 W/m².
+  (rows, cell_size, name) = each((423, 250, "eps"), (20, 4, "aluminum"))
+  wall = Wall(2, rows, cell_size, Films { indoor: 0.0, outdoor: 0.0 }, material(name))
+  printed = drawn(wall, Look { width: 10, palette: :plain }, 0).0.lines().map(line => "{line}")
+  for line in printed[..bar_lines + 1 + max_lines] {
+    letters = line.char_list()
+    expect letters[margin - 1] == ' ' and letters[margin..margin + 10].all(letter => letter != ' ')
+  }
+}
+
+expect [0, 6_250, 100_750, 1_000_500, 99_999_999].map(depth => depth_label(depth))
+  == ["0 mm", "6.25 mm", "100.7 mm", "1000 mm", "99999 mm"]
 
 test "in color, the same places have stars" {
   wall = bridged_wall(20, 9, "steel")
