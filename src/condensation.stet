@@ -9,11 +9,26 @@ import ./wall_file { Scene }
 pub type Temperatures {
   pub readonly dew_point: F64,
   pub readonly surface: List<F64>,  // The face that the room touches, for each column.
-  climate: Climate,
-  warmth: read Grid,
+  pub readonly climate: Climate,
+  pub readonly warmth: read Grid,
+}
+  claim identical(@dew_point, @climate.dew_point()), @surface.size == @warmth.columns
+
+// Whether a cell is colder than the dew point.
+pub spec fn Temperatures.is_cold(self, column: Int, row: Int) -> Bool {
+  @climate.outdoor + @warmth.at(column, row) * (@climate.indoor - @climate.outdoor) < @dew_point
 }
 
 pub fn Temperatures.new(scene: Scene, solution: Solution) -> Temperatures {
+  claim identical(result.climate, scene.climate), identical(result.warmth, solution.warmth)
+
+  // The surface is colder than the room by the drop across the air's film.
+  claim every column, temperature in result.surface {
+    per_area = solution.warmth.flows_in()[column] / (F64(scene.wall.cell_size) / 1e6)
+    Climate { indoor, outdoor, .. } = scene.climate
+    identical(temperature, indoor - per_area * scene.wall.films.indoor * (indoor - outdoor))
+  }
+
   Scene { wall, climate } = scene
   surface = solution.warmth.heat_entering().map(heat => {
     per_area = heat / wall.cell_meters()
@@ -24,6 +39,9 @@ pub fn Temperatures.new(scene: Scene, solution: Solution) -> Temperatures {
 }
 
 pub fn Temperatures.row(self, row: Size) -> List<F64> {
+  claim result.size == @warmth.columns
+  claim every column, cell in result { (cell < @dew_point) == @is_cold(column, row) }
+
   var cells = @warmth.row(row)
   for edit cell in cells { cell = @climate.temperature(cell) }
   cells

@@ -51,7 +51,7 @@ fn shade_of(climate: Climate, temperature: F64) -> Shade {
   ((temperature - min(climate.indoor, climate.outdoor)) / span * 10.0).to_int_clamped(0, 9)
 }
 
-fn glyph(shade: Shade, is_at_risk: Bool, has_color: Bool) -> u8 {
+fn glyph(shade: Shade, is_at_risk: Bool, has_color: Bool) -> Ascii {
   // A reader can always tell a risk from the character alone.
   claim is_at_risk == (result is '*' | 'a'..='j')
 
@@ -68,13 +68,38 @@ fn Look.paint(self, text: Text, shade: Shade) -> Run {
   Run { text, style: Style { color: :black, background: :rgb(red, green, blue) } }
 }
 
-fn Look.strip(self, climate: Climate, line: [Tile]) -> Text {
-  runs = line.map(tile => {
-    shade = shade_of(climate, tile.temperature)
-    @paint("{Char(glyph(shade, tile.is_at_risk, @has_color()))}", shade)
-  })
+// Whether there's a character here that the legend gives for a risk.
+spec fn is_mark(text: [u8], at: Int) -> Bool { 0 <= at < text.size and text[at] is '*' | 'a'..='j' }
 
-  tui.format_runs(runs, @palette)
+fn Look.runs(self, climate: Climate, line: [Tile]) -> List<Run> {
+  claim result.size == line.size
+  claim every x, run in result {
+    run.text.size == 1 and is_mark(run.text.bytes, 0) == line[x].is_at_risk
+  }
+
+  line.map(tile => {
+    shade = shade_of(climate, tile.temperature)
+    @paint("{Char(glyph(shade, tile.is_at_risk, true))}", shade)
+  })
+}
+
+fn Look.strip(self, climate: Climate, line: [Tile]) -> Text {
+  claim if @has_color() {
+    result == tui.format_runs(@runs(climate, line), @palette)
+  } else {
+    result.size == line.size
+      and every x, tile in line { is_mark(result.bytes, x) == tile.is_at_risk }
+  }
+
+  if @has_color() { return tui.format_runs(@runs(climate, line), @palette) }
+  var text = ""
+  for at, tile in line {
+    invariant text.size == at and every x in 0..at { is_mark(text.bytes, x) == line[x].is_at_risk }
+
+    text.push(glyph(shade_of(climate, tile.temperature), tile.is_at_risk, false))
+  }
+
+  text
 }
 
 // Leaves out any decimals that don't fit.
@@ -88,33 +113,92 @@ fn labeled(left: Str, middle: Str, right: Str = "") -> Text {
   // A longer label would push its line's marks away from their places along the wall.
   proved require left.size < margin
 
-  whole = "{left.pad_start(margin - 1)} {middle} {right}"
-  "{whole.trim_end()}\n"
+  claim appears_at(result.bytes, middle.bytes, margin)
+
+  indent = " ".repeat(margin - 1 - left.size)
+  if right.is_empty() { "{indent}{left} {middle}\n" } else { "{indent}{left} {middle} {right}\n" }
 }
 
 pub fn draw(scene: Scene, temperatures: Temperatures, survey: Survey, look: Look) -> Text {
+  claim result.contains(picture(scene.wall, temperatures, look).join(""))
+
   Scene { wall, climate } = scene
   var output = loss_bars(climate, survey, look.width)
-  dew_point = temperatures.dew_point
-  surface = tiles.line(Span { start: 0, end: 1 }, look.width, dew_point, _ => temperatures.surface)
-  output.add(labeled("room", look.strip(climate, surface), "surface"))
+  output.add(picture(wall, temperatures, look).join(""))
+  output.add(ruler(wall, look.width))
+  output.add("\n{legend(climate, temperatures.dew_point, look)}")
+  output
+}
 
-  lines = min(max_lines, wall.rows)
-  var previous_name = ""
-  for index in 0..lines {
-    rows = tiles.cells_under(index, lines, wall.rows)
-    line = tiles.line(rows, look.width, dew_point, row => temperatures.row(row))
-    depth = depth_label(rows.start * wall.cell_size)
-    name = main_material(wall, rows)
-    output.add(
-      labeled(depth, look.strip(climate, line), if name == previous_name { "" } else { name })
+// Whether a place that this character stands for is below the dew point. Line 0 is the room's
+// surface.
+spec fn is_at_risk(temperatures: Temperatures, width: Int, x: Int, y: Int) -> Bool {
+  rows = temperatures.warmth.rows
+  if y == 0 { return tiles.is_wet(temperatures, x, width) }
+  any row in 0..rows {
+    tiles.stands_for(y - 1, min(max_lines, rows), row, rows)
+      and tiles.is_cold(temperatures, x, width, row)
+  }
+}
+
+fn line_count(temperatures: Temperatures) -> Size { min(max_lines, temperatures.warmth.rows) }
+
+// Line 0 is the room's surface, and the rest go through the wall.
+fn tile_line(temperatures: Temperatures, width: MapWidth, y: Size) -> List<Tile> {
+  require y <= line_count(temperatures)
+
+  claim result.size == width
+  claim every x, tile in result { tile.is_at_risk == is_at_risk(temperatures, width, x, y) }
+
+  if y == 0 { return tiles.surface(temperatures, width) }
+  rows = tiles.cells_under(y - 1, line_count(temperatures), temperatures.warmth.rows)
+  tiles.line(temperatures, rows, width)
+}
+
+// Returns the map's lines as they're printed.
+fn picture(wall: Wall, temperatures: Temperatures, look: Look) -> List<Text> {
+  claim result.size == 1 + line_count(temperatures)
+  claim every y, line in result {
+    appears_at(
+      line.bytes,
+      look.strip(temperatures.climate, tile_line(temperatures, look.width, y)).bytes,
+      margin,
     )
-    previous_name = name
   }
 
-  output.add(ruler(wall, look.width))
-  output.add("\n{legend(climate, dew_point, look)}")
-  output
+  claim if not look.has_color() {
+    every y, line in result {
+      every x in 0..look.width {
+        is_mark(line.bytes, margin + x) == is_at_risk(temperatures, look.width, x, y)
+      }
+    }
+  }
+
+  lines = line_count(temperatures)
+  var printed = List<Text>(), previous_name = ""
+  for y in 0..1 + lines {
+    invariant printed.size == y
+    invariant every done, line in printed {
+      appears_at(
+        line.bytes,
+        look.strip(temperatures.climate, tile_line(temperatures, look.width, done)).bytes,
+        margin,
+      )
+    }
+
+    strip = look.strip(temperatures.climate, tile_line(temperatures, look.width, y))
+    if y == 0 {
+      printed.push(labeled("room", strip, "surface"))
+    } else {
+      rows = tiles.cells_under(y - 1, lines, wall.rows)
+      name = main_material(wall, rows)
+      depth = depth_label(rows.start * wall.cell_size)
+      printed.push(labeled(depth, strip, if name == previous_name { "" } else { name }))
+      previous_name = name
+    }
+  }
+
+  printed
 }
 
 fn main_material(wall: Wall, rows: Span) -> Text {
@@ -143,7 +227,13 @@ fn loss_bars(climate: Climate, survey: Survey, width: MapWidth) -> Text {
   var output = ""
   for level in reverse 0..bar_lines {
     bars = heights.map(height => eighths[(height - 8 * level).clamp(0, 8)]).join("")
-    output.add(if level == bar_lines - 1 { labeled(left, bars, right) } else { labeled("", bars) })
+    output.add(
+      if level == bar_lines - 1 {
+        labeled(left, bars, right)
+      } else {
+        "{labeled("", bars).trim_end()}\n"
+      }
+    )
   }
 
   output

@@ -68,6 +68,12 @@ test "a long label doesn't push its line out of place" {
 expect [0, 6_250, 100_750, 1_000_500, 99_999_999].map(depth => depth_label(depth))
   == ["0 mm", "6.25 mm", "100.7 mm", "1000 mm", "99999 mm"]
 
+// A color's code runs from an escape to the next m.
+fn without_colors(line: Str) -> Text {
+  parts = line.split('\u{1b}').list()
+  "{parts[0]}{parts[1..].map(part => part.cut('m').1 else "").join("")}"
+}
+
 test "in color, the same places have stars" {
   wall = bridged_wall(20, 9, "steel")
   plain = drawn(wall, Look { width: 20, palette: :plain }).0.lines().map(line => "{line}")
@@ -75,7 +81,8 @@ test "in color, the same places have stars" {
   for i in bar_lines..=bar_lines + wall.rows {
     line = colored.lines()[i]
     expect line.contains("\u{1b}[")
-    expect line.count("*") == plain[i].bytes[margin..margin + 20].count(byte => byte.is_letter())
+    expect without_colors(line).bytes[margin..margin + 20].map(byte => byte == '*')
+      == plain[i].bytes[margin..margin + 20].map(byte => byte.is_letter())
   }
 }
 

@@ -1,14 +1,26 @@
 // Shrinks a wall's cells to the few characters that a map has room for.
 import math
 import ./wall { Span }
+import ./condensation
 
 pub data Tile { temperature: F64, is_at_risk: Bool }
+
+// Whether a tile stands for a cell. A cell goes in the tile where it ends. If the tiles are smaller
+// than the cells, a tile shows the cell where it begins.
+pub spec fn stands_for(index: Int, count: Int, cell: Int, cells: Int) -> Bool {
+  if count > cells {
+    cell * count <= index * cells < (cell + 1) * count
+  } else {
+    index * cells < (cell + 1) * count <= (index + 1) * cells
+  }
+}
 
 // Returns the cells that one of `count` tiles stands for. If tiles outnumber cells, they repeat.
 pub fn cells_under(index: Size, count: Size, cells: Size) -> Span {
   require index < count, cells > 0
 
   claim result.start < result.end <= cells
+  claim every cell in 0..cells { result.has(cell) == stands_for(index, count, cell, cells) }
 
   start = index * cells / count
   Span { start, end: max((index + 1) * cells / count, start + 1) }
@@ -24,7 +36,7 @@ pub proof fn no_cell_is_left_out(cell: Size, count: Size, cells: Size) {
 
   spec index = tile_over(cell, count, cells)
   claim 0 <= index < count
-  claim cells_under(index, count, cells).start <= cell < cells_under(index, count, cells).end
+  claim stands_for(index, count, cell, cells)
 }
 
 // Sums up the cells under a tile. Its temperature is their mean, but one cold cell is enough to
@@ -44,30 +56,86 @@ fn Tally.tile(self) -> Tile {
   Tile { temperature: @sum / F64(@cells), is_at_risk: @is_at_risk }
 }
 
-// Returns one line of a map, `count` tiles long, for these rows.
-pub fn line(
-  rows: Span,
-  count: Size,
-  dew_point: F64,
-  read_row: fn(Size) -> List<F64>,
-) -> List<Tile> {
+// Whether any of the room's surface that a tile stands for is below the dew point.
+pub spec fn is_wet(temperatures: condensation.Temperatures, index: Int, count: Int) -> Bool {
+  has_cold_cell(temperatures.surface, index, count, temperatures.dew_point)
+}
+
+// Whether any of the cells that a tile stands for in one row is.
+pub spec fn is_cold(
+  temperatures: condensation.Temperatures,
+  index: Int,
+  count: Int,
+  row: Int,
+) -> Bool {
+  columns = temperatures.warmth.columns
+  any column in 0..columns {
+    stands_for(index, count, column, columns) and temperatures.is_cold(column, row)
+  }
+}
+
+// Returns the map's line for the room's surface, `count` tiles long.
+pub fn surface(temperatures: condensation.Temperatures, count: Size) -> List<Tile> {
+  claim result.size == count
+  claim every index, tile in result { tile.is_at_risk == is_wet(temperatures, index, count) }
+
+  var tallies = List.filled(count, Tally {})
+  add_row(edit tallies, temperatures.surface, temperatures.dew_point)
+  tallies.map(tally => tally.tile())
+}
+
+// Returns the map's line for these rows of the wall.
+pub fn line(temperatures: condensation.Temperatures, rows: Span, count: Size) -> List<Tile> {
+  // A tile is marked exactly when a cell that it stands for is below the dew point.
+  claim result.size == count
+  claim every index, tile in result {
+    tile.is_at_risk == any row in rows.start..rows.end { is_cold(temperatures, index, count, row) }
+  }
+
   var tallies = List.filled(count, Tally {})
   for row in rows.start..rows.end {
-    temperatures = read_row(row)
-    for index, edit tally in tallies {
-      columns = cells_under(index, count, temperatures.size)
-      tally.add(temperatures[columns.start..columns.end], dew_point)
+    invariant tallies.size == count
+    invariant every i, tally in tallies {
+      tally.is_at_risk == any done in rows.start..row { is_cold(temperatures, i, count, done) }
     }
+
+    cells = temperatures.row(row)
+    prove every i in 0..count {
+      has_cold_cell(cells, i, count, temperatures.dew_point) == is_cold(temperatures, i, count, row)
+    }
+
+    add_row(edit tallies, cells, temperatures.dew_point)
   }
 
   tallies.map(tally => tally.tile())
+}
+
+spec fn has_cold_cell(row: [F64], index: Int, count: Int, dew_point: F64) -> Bool {
+  any column, cell in row {
+    stands_for(index, count, column, row.size) and cell < dew_point
+  }
+}
+
+fn add_row(edit tallies: [Tally], temperatures: [F64], dew_point: F64) {
+  claim every i, tally in tallies {
+    tally.is_at_risk
+      == ((old tallies)[i].is_at_risk or has_cold_cell(temperatures, i, tallies.size, dew_point))
+  }
+
+  count = tallies.size
+  for index, edit tally in tallies {
+    columns = cells_under(index, count, temperatures.size)
+    tally.add(temperatures[columns.start..columns.end], dew_point)
+  }
 }
 
 expect [0, 1, 2].map(index => cells_under(index, 3, 7).end) == [2, 4, 7]
 expect [0, 1, 2, 3].map(index => cells_under(index, 4, 2).start) == [0, 0, 1, 1]
 
 test "one cold cell marks a tile whose mean is warm" {
-  cells: List<List<F64>> = [[20.0, 20.0, 10.0, 10.0], [20.0, 8.0, 10.0, 10.0]]
-  expect line(Span { start: 0, end: 2 }, 2, 10.0, row => cells[row])
+  var tallies = [Tally {}, Tally {}]
+  add_row(edit tallies, [20.0, 20.0, 10.0, 10.0], 10.0)
+  add_row(edit tallies, [20.0, 8.0, 10.0, 10.0], 10.0)
+  expect tallies.map(tally => tally.tile())
     == [Tile { temperature: 17.0, is_at_risk: true }, Tile { temperature: 10.0, is_at_risk: false }]
 }
