@@ -51,35 +51,132 @@ pub fn Temperatures.is_at_risk(self, temperature: F64) -> Bool { temperature < @
 
 // Returns the stretches of the room's surface where water will form.
 pub fn Temperatures.wet_surface(self) -> List<Span> {
+  claim every span in result { span.start < span.end <= @surface.size }
+  claim every column, temperature in @surface {
+    (temperature < @dew_point) == any span in result { span.has(column) }
+  }
+
   wall.stretches(@surface.map(temperature => @is_at_risk(temperature)))
 }
 
 // How one material fares, over all the cells that are made of it.
 pub data Exposure { name: Text, cells: Int = 0, cells_at_risk: Int = 0, coldest: F64 }
 
+// Whether a cell is made of the material that has this place in the wall's list.
+spec fn is_made_of(section: Wall, material: Int, column: Int, row: Int) -> Bool {
+  0 <= column < section.columns and 0 <= row < section.rows and section.row(row)[column] == material
+}
+
+// How many cells of a material there are, before some column of a row.
+spec fn cells_in_row(section: Wall, material: Int, row: Int, end: Int) -> Int {
+  range_list(0, end).count(column => is_made_of(section, material, column, row))
+}
+
+// How many of those are below the dew point.
+spec fn Temperatures.cold_in_row(self, section: Wall, material: Int, row: Int, end: Int) -> Int {
+  range_list(0, end)
+    .count(column => is_made_of(section, material, column, row) and @is_cold(column, row))
+}
+
+// Whether an exposure has a material's name, and the counts of its cells in the first `rows` rows.
+pub spec fn Temperatures.counts(
+  self,
+  section: Wall,
+  material: Int,
+  rows: Int,
+  exposure: Exposure,
+) -> Bool {
+  0 <= material < section.materials.size
+    and exposure.name == section.materials[material].name
+    and exposure.cells
+      == range_list(0, rows).sum(row => cells_in_row(section, material, row, section.columns))
+    and exposure.cells_at_risk
+      == range_list(0, rows).sum(row => @cold_in_row(section, material, row, section.columns))
+}
+
 // Lists the materials in the order that they're met, going from the room outward.
 pub fn Temperatures.exposures(self, section: Wall) -> List<Exposure> {
-  var by_material = Map<Size, Exposure>()
-  for band in section.bands {
-    runs = band.cells.chunks_by(material => material)
-    for row in band.rows.start..band.rows.end {
-      temperatures = @row(row)
-      var column = 0
-      for run in runs {
-        edit exposure = by_material.get_or_insert_by(run[0], () => {
-          Exposure { name: section.materials[run[0]].name, coldest: temperatures[column] }
-        })
+  claim result.size == section.materials_in_use().size
+  claim every i, material in section.materials_in_use() {
+    @counts(section, material, section.rows, result[i])
+  }
 
-        exposure.add(temperatures[column..][..run.size], @dew_point)
-        column += run.size
+  spans = section.column_spans()
+  var by_material =
+    section.materials.map(material => Exposure { name: material.name, coldest: F64.infinity() })
+  for row in 0..section.rows {
+    invariant by_material.size == section.materials.size
+    invariant every material, exposure in by_material { @counts(section, material, row, exposure) }
+
+    @add_row(edit by_material, section, spans, row)
+  }
+
+  section.materials_in_use().map(material => by_material[material])
+}
+
+fn Temperatures.add_row(
+  self,
+  edit by_material: [Exposure],
+  section: Wall,
+  spans: [Span],
+  row: Size,
+) {
+  require row < section.rows
+  proved require wall.are_in_line(spans, section.columns)
+  proved require every span in spans { section.is_uniform(span) }
+
+  claim every material, exposure in by_material {
+    @adds_row(section, material, row, section.columns, (old by_material)[material], exposure)
+  }
+
+  (temperatures, cells) = (@row(row), section.row(row))
+  for i, span in spans {
+    invariant every material, exposure in by_material {
+      end = if i == 0 { 0 } else { spans[i - 1].end }
+      @adds_row(section, material, row, end, (old by_material)[material], exposure)
+    }
+
+    prove every column in span.start..span.end { cells[column] == cells[span.start] }
+    prove every material in 0..by_material.size {
+      every end in span.start..span.end + 1 {
+        cells_in_row(section, material, row, end) - cells_in_row(section, material, row, span.start)
+          == if material == cells[span.start] { end - span.start } else { 0 }
+      }
+    }
+
+    by_material[cells[span.start]].add(temperatures[span.start..span.end], @dew_point)
+    prove every material in 0..by_material.size {
+      every end in span.start..span.end + 1 {
+        @cold_in_row(section, material, row, end) - @cold_in_row(section, material, row, span.start)
+          == if material == cells[span.start] {
+            temperatures[span.start..end].count(cell => cell < @dew_point)
+          } else {
+            0
+          }
       }
     }
   }
+}
 
-  by_material.values()
+// Whether `after` counts a material's cells before some column of a row, on top of `before`.
+spec fn Temperatures.adds_row(
+  self,
+  section: Wall,
+  material: Int,
+  row: Int,
+  end: Int,
+  before: Exposure,
+  after: Exposure,
+) -> Bool {
+  after.name == before.name
+    and after.cells == before.cells + cells_in_row(section, material, row, end)
+    and after.cells_at_risk == before.cells_at_risk + @cold_in_row(section, material, row, end)
 }
 
 simd fn Exposure.add(edit self, temperatures: [F64], dew_point: F64) {
+  claim @name == old @name, @cells == old @cells + temperatures.size
+  claim @cells_at_risk == old @cells_at_risk + temperatures.count(cell => cell < dew_point)
+
   var at_risk = 0, coldest = @coldest
   for temperature in temperatures {
     at_risk += Int(temperature < dew_point)

@@ -58,8 +58,25 @@ pub spec fn are_in_line(spans: [Span], size: Int) -> Bool {
 
 // Returns each unbroken run of true flags, in order.
 pub fn stretches(flags: [Bool]) -> List<Span> {
+  claim every span in result { span.start < span.end <= flags.size }
+  claim every i, flag in flags {
+    flag == any span in result { span.has(i) }
+  }
+
   var found = List<Span>(), start: Size = 0
   for i, flag in flags {
+    invariant start <= i and every done in start..i { flags[done] }
+    invariant every span in found {
+      span.start < span.end <= i and every done in span.start..span.end { flags[done] }
+    }
+
+    invariant every done in 0..i {
+      is_in_open_run = start <= done and i < flags.size and flags[i]
+      if flags[done] and not is_in_open_run {
+        any span in found { span.has(done) }
+      }
+    }
+
     if not flag {
       start = i + 1
     } else if i + 1 == flags.size or not flags[i + 1] {
@@ -178,6 +195,36 @@ pub fn Wall.material(self, column: Size, row: Size) -> read Material {
   claim terminates
 
   @materials[@row(row)[column]]
+}
+
+// Returns the places in `materials` of those that aren't wholly covered by others, in the order
+// that they're met, going from the room outward.
+pub fn Wall.materials_in_use(self) -> List<Size> {
+  claim every material in result { material < @materials.size }
+  claim every row in 0..@rows {
+    every material in @row(row) { result.has(material) }
+  }
+
+  var found = List<Size>()
+  for i, band in @bands {
+    invariant every material in found { material < @materials.size }
+    invariant every done in @bands[..i] {
+      every material in done.cells { found.has(material) }
+    }
+
+    for column, material in band.cells {
+      invariant every known in found { known < @materials.size }
+      invariant every done in @bands[..i] {
+        every known in done.cells { found.has(known) }
+      }
+
+      invariant every known in band.cells[..column] { found.has(known) }
+
+      if column == 0 or material != band.cells[column - 1] { found.push_unique(material) }
+    }
+  }
+
+  found
 }
 
 pub fn Wall.cell_meters(self) -> F64 { F64(@cell_size) / 1e6 }
