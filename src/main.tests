@@ -90,6 +90,17 @@ test "condensation is reported on the surface and inside" with scenarios {
   })
 }
 
+test "each wet stretch is listed, and a material that's wholly covered isn't" with scenarios {
+  ends = "stud osb 10 at 0\nstud steel 10 at 0 every 390"
+  with_tool(() => {
+    solved = run_command("solve -", input: "{plain_wall.replace("width 100", "width 400")}\n{ends}")
+    risks = solved.stdout.lines().filter(line => line.starts_with("RISK"))
+    expect risks.map(line => line.cut_text(" along").0)
+      == ["RISK from 0 to 10 mm", "RISK from 390 to 400 mm"]
+    expect not solved.stdout.contains("osb")
+  })
+}
+
 test "a wall that doesn't settle is reported as such" with scenarios {
   with_tool(() => {
     solved = run_command("solve plain.wall --max-sweeps 3")

@@ -12,6 +12,12 @@ pub fn write(scene: Scene, solution: Solution, look: Look) -> Text {
   // A report on a wall that didn't settle begins by saying so.
   claim if not solution.is_settled { result.starts_with("NOT SETTLED") }
 
+  // It has the map and both lists of risks, for the temperatures of this solution.
+  spec solved = Temperatures(scene, solution)
+  claim result.contains(heat_map.draw(scene, solved, Survey(scene.wall, solution), look))
+  claim result.contains(surface_risks(scene.wall, solved))
+  claim result.contains(hidden_risks(scene.wall, solved))
+
   var output = ""
   if not solution.is_settled {
     output.add("NOT SETTLED after {sweep_count(solution)}, so don't rely on anything below.\n")
@@ -96,36 +102,74 @@ fn leak_list(scene: Scene, survey: Survey) -> Text {
 }
 
 fn surface_risks(wall: Wall, temperatures: Temperatures) -> Text {
-  var output = "Condensation on the room's surface\n"
+  claim result.ends_with(surface_lines(wall, temperatures).join(""))
+
+  "Condensation on the room's surface\n{surface_lines(wall, temperatures).join("")}"
+}
+
+fn surface_lines(wall: Wall, temperatures: Temperatures) -> List<Text> {
+  // It says "None" if no spot is below the dew point, and otherwise lists each stretch that is.
+  claim if every spot in temperatures.surface { not (spot < temperatures.dew_point) } {
+    result.size == 1 and result[0].starts_with("None.")
+  } else {
+    result.size == temperatures.wet_surface().size > 0
+      and every i, columns in temperatures.wet_surface() {
+        result[i].starts_with("RISK from {extent(wall, columns)}")
+      }
+  }
+
   wet = temperatures.wet_surface()
   if wet.is_empty() {
-    output.add("None. Its coldest spot is {celsius(coldest(temperatures.surface))}.\n")
+    return ["None. Its coldest spot is {celsius(coldest(temperatures.surface))}.\n"]
   }
 
-  for columns in wet {
+  prove wet[0].has(wet[0].start) and temperatures.surface[wet[0].start] < temperatures.dew_point
+  wet.map(columns => {
     lowest = celsius(coldest(temperatures.surface[columns.start..columns.end]))
-    output.add("RISK from {extent(wall, columns)} along the wall, which is as cold as {lowest}.\n")
-  }
-
-  output
+    "RISK from {extent(wall, columns)} along the wall, which is as cold as {lowest}.\n"
+  })
 }
 
 fn coldest(temperatures: [F64]) -> F64 {
   temperatures.min_by(temperature => temperature) else panic("a stretch is never empty")
 }
 
+const table_alignments: [unicode.Align; 3] = [:left, :right, :right]
+
 fn hidden_risks(wall: Wall, temperatures: Temperatures) -> Text {
-  var rows: List<List<Text>> = [["material", "coldest", "below the dew point"]]
-  for exposure in temperatures.exposures(wall) {
-    rows.push([exposure.name, celsius(exposure.coldest), share_at_risk(exposure)])
-  }
+  claim result.ends_with(unicode.format_table(risk_table(wall, temperatures), table_alignments))
 
   heading = "Condensation inside the wall, if indoor air gets in"
-  "{heading}\n{unicode.format_table(rows, [:left, :right, :right])}"
+  "{heading}\n{unicode.format_table(risk_table(wall, temperatures), table_alignments)}"
 }
 
-// It rounds up, so that a small risk doesn't show as none.
-fn share_at_risk(exposure: Exposure) -> Text {
-  if exposure.cells_at_risk == 0 { return "none" }
-  "{(100 * exposure.cells_at_risk).ceil_div(exposure.cells)}%"
+fn risk_table(wall: Wall, temperatures: Temperatures) -> List<List<Text>> {
+  // Each material has a row, which says "none" exactly when none of its cells is at risk.
+  claim result.size == 1 + temperatures.exposures(wall).size
+  claim every i, exposure in temperatures.exposures(wall) {
+    result[1 + i][..] is [name, _, share]
+      and name == exposure.name
+      and (share == "none") == (exposure.cells_at_risk == 0)
+  }
+
+  headings: List<List<Text>> = [["material", "coldest", "below the dew point"]]
+  headings + temperatures.exposures(wall).map(exposure => risk_row(exposure))
 }
+
+fn risk_row(exposure: Exposure) -> List<Text> {
+  share = if exposure.cells_at_risk == 0 { "none" } else { "{percent_at_risk(exposure)}%" }
+  [exposure.name, celsius(exposure.coldest), share]
+}
+
+fn percent_at_risk(exposure: Exposure) -> Int {
+  require exposure.cells > 0
+
+  // It rounds up, so that a small risk doesn't show as 0%.
+  claim (result - 1) * exposure.cells < 100 * exposure.cells_at_risk <= result * exposure.cells
+
+  (100 * exposure.cells_at_risk).ceil_div(exposure.cells)
+}
+
+expect [1, 10, 11, 1000].map(cells_at_risk => {
+  percent_at_risk(Exposure { name: "eps", cells: 1000, cells_at_risk, coldest: 0.0 })
+}) == [1, 1, 2, 100]
