@@ -187,7 +187,8 @@ inline fn relax_blocks<height, width>(
   for stage in 0..height {
     for i in 0..width {
       at = (height - stage) * blocks + first_block + i
-      near = neighbors_of(own[at - blocks], outward[i], beside, parity, at)
+      is_end = is_at_end(first_block + i, blocks, parity)
+      near = neighbors_of(own[at - blocks], outward[i], beside, parity, at, is_end)
       gap = near.gap(weights_of(height - 1 - stage, first_block + i), cells[i])
       for lane in 0..lanes { outward[i][lane] = factor.mul_add(gap[lane], cells[i][lane]) }
       own[at] = outward[i]
@@ -199,23 +200,30 @@ inline fn relax_blocks<height, width>(
 // The values next to a vector of cells, lined up with those cells.
 type Neighbors { inward: Vector, outward: Vector, left: Vector, right: Vector }
 
-// At a row's end this takes a lane from the next row or the one before. That does no harm, since
-// either the wall ends there and its weight is 0, or the cell is in a strip's margin.
+// Whether a block's first or last cell of this parity is at the very end of its row.
+inline fn is_at_end(block: Size, blocks: Size, parity: Parity) -> Bool {
+  if parity == 0 { block == 0 } else { block == blocks - 1 }
+}
+
+// Past a row's end there's a 0, and not the lane that the next row or the one before has there.
 inline fn neighbors_of(
   inward: Vector,
   outward: Vector,
   beside: [Vector],
   parity: Parity,
   at: Size,
+  is_end: Bool,
 ) -> Neighbors {
   require 1 <= at < beside.size - 1
 
   same = beside[at]
   if parity == 0 {
-    left = [beside[at - 1][7], same[0], same[1], same[2], same[3], same[4], same[5], same[6]]
+    before = if is_end { [0.0; lanes] } else { beside[at - 1] }
+    left = [before[7], same[0], same[1], same[2], same[3], same[4], same[5], same[6]]
     Neighbors { inward, outward, left, right: same }
   } else {
-    right = [same[1], same[2], same[3], same[4], same[5], same[6], same[7], beside[at + 1][0]]
+    after = if is_end { [0.0; lanes] } else { beside[at + 1] }
+    right = [same[1], same[2], same[3], same[4], same[5], same[6], same[7], after[0]]
     Neighbors { inward, outward, left: same, right }
   }
 }
@@ -272,7 +280,9 @@ inline fn Stencil.total(
     for block in blocks.start..blocks.end {
       at = (row + 1) * board.blocks + block
       (weights, cells) = (@weights[places[block]], own[at])
-      near = neighbors_of(own[at - board.blocks], own[at + board.blocks], beside, parity, at)
+      (inward, outward) = (own[at - board.blocks], own[at + board.blocks])
+      is_end = is_at_end(block, board.blocks, parity)
+      near = neighbors_of(inward, outward, beside, parity, at, is_end)
       gap = near.gap(weights, cells)
       for lane in 0..lanes {
         sums[lane] += weights.total_link[lane] * term(cells[lane], gap[lane])
