@@ -30,3 +30,23 @@ pub spec fn links(wall: Wall, column: Int, row: Int) -> Links {
     right: if column == wall.columns - 1 { 0.0 } else { 1.0 / (own + half(wall, column + 1, row)) },
   }
 }
+
+// The share that each neighbor has in a cell's average.
+pub spec data Shares { inward: F64, outward: F64, left: F64, right: F64 }
+
+pub spec fn no_shares() -> Shares { Shares { inward: 0.0, outward: 0.0, left: 0.0, right: 0.0 } }
+
+pub spec fn shares_of(given: Links) -> Shares {
+  total = (given.inward + given.outward) + (given.left + given.right)
+  Shares {
+    inward: given.inward / total,
+    outward: given.outward / total,
+    left: given.left / total,
+    right: given.right / total,
+  }
+}
+
+pub spec fn shares(wall: Wall, column: Int, row: Int) -> Shares {
+  opaque
+  if column < wall.columns { shares_of(links(wall, column, row)) } else { no_shares() }
+}

@@ -2,10 +2,13 @@
 //
 // What's solved for is each cell's warmth, which is 0 at the outdoor temperature and 1 at the
 // indoor one. It depends only on the wall, and is as precise on a mild day as on a cold one.
+part stencil_meaning
+
 import math
 import ./checkerboard { Board, Color, Parity, Vector, block_columns, lanes, parity_of }
 import ./mesh { Links, Mesh }
-import ./wall { Span }
+import ./plain { Shares }
+import ./wall { Span, Wall }
 
 // For a vector of cells, the share that each neighbor has in a cell's average. Unused lanes have 0.
 type Weights {
@@ -28,14 +31,59 @@ pub type Stencil {
 
 // Makes the stencil for a board that holds some of the mesh's columns, starting at an even one.
 pub fn Stencil.new(mesh: Mesh, columns: Span) -> Stencil {
+  // Sharing weights between rows and blocks changes no cell's shares.
+  spec blocks = (columns.size() + block_columns - 1) / block_columns
+  spec is_plain = mesh.is_cell_by_cell()
+    and columns.end == min(columns.start + blocks * block_columns, mesh.wall.columns)
+  claim if is_plain { result.is_for(mesh.wall, columns.start, blocks) }
+
   var weights = List<Weights>(), patterns = List<u32>(), pattern_by_row = List<Size>()
   var start: Size = 0
   for row in 0..mesh.rows.size() {
+    invariant pattern_by_row.size == row and if row > 0 { start == pattern_by_row[row - 1] }
+    invariant every place in patterns { place < weights.size }
+    invariant if is_plain {
+      every first in pattern_by_row { first + 2 * blocks <= patterns.size }
+    }
+
+    invariant if is_plain {
+      every done, first in pattern_by_row {
+        every column in 0..blocks * block_columns {
+          identical(
+            pattern_shares(weights, patterns, first, blocks, column),
+            plain.shares(mesh.wall, columns.start + column, done),
+          )
+        }
+      }
+    }
+
     if not mesh.rows.repeats_previous_links(row) {
-      links = mesh.links_along(row, columns)
       start = patterns.size
-      patterns.append(add_weights(edit weights, links, 0))
-      patterns.append(add_weights(edit weights, links, 1))
+      add_pattern(edit weights, edit patterns, mesh.links_along(row, columns))
+    } else {
+      prove if is_plain {
+        row > 0 and every column in 0..blocks * block_columns {
+          identical(
+            plain.shares(mesh.wall, columns.start + column, row),
+            plain.shares(mesh.wall, columns.start + column, row - 1),
+          )
+        }
+      } by {
+        prove every column in 0..mesh.wall.columns {
+          identical(plain.links(mesh.wall, column, row), plain.links(mesh.wall, column, row - 1))
+        } by {
+          mesh.rows_repeat(column, row)
+        }
+      }
+    }
+
+    prove if is_plain {
+      every column in 0..blocks * block_columns {
+        identical(
+          pattern_shares(weights, patterns, start, blocks, column),
+          plain.shares(mesh.wall, columns.start + column, row),
+        )
+      }
     }
 
     pattern_by_row.push(start)
@@ -44,26 +92,101 @@ pub fn Stencil.new(mesh: Mesh, columns: Span) -> Stencil {
   Stencil { weights, patterns, pattern_by_row }
 }
 
+fn add_pattern(edit weights: List<Weights>, edit patterns: List<u32>, row: [Links]) {
+  proved require every place in patterns { place < weights.size }
+
+  spec blocks = (row.size + block_columns - 1) / block_columns
+  claim patterns.size == old patterns.size + 2 * blocks
+  claim every place in patterns { place < weights.size }
+  claim every at in 0..old patterns.size {
+    every lane in 0..lanes {
+      identical(
+        shares_at(weights, patterns, at, lane),
+        shares_at(old weights, old patterns, at, lane),
+      )
+    }
+  }
+
+  claim every column in 0..blocks * block_columns {
+    identical(
+      pattern_shares(weights, patterns, old patterns.size, blocks, column),
+      shares_from(row, column),
+    )
+  }
+
+  patterns.append(add_weights(edit weights, row, 0))
+  patterns.append(add_weights(edit weights, row, 1))
+}
+
 // Adds the weights for a row's columns of one parity, and returns where each block's are.
 fn add_weights(edit known: List<Weights>, row: [Links], parity: Parity) -> List<u32> {
+  claim known.size >= old known.size
+    and every i in 0..old known.size { identical(known[i], (old known)[i]) }
+  claim result.size == (row.size + block_columns - 1) / block_columns
+  claim every block, place in result {
+    place < known.size and known[place].are_for(row, block, parity)
+  }
+
   var places = List<u32>()
-  for block in row.chunks(block_columns) {
-    var weights = Weights {}
-    for column in Int(parity)..block.size by 2 {
-      (lane, links) = (column / 2, block[column])
-      total = links.total()
-      weights.inward[lane] = links.inward / total
-      weights.outward[lane] = links.outward / total
-      weights.left[lane] = links.left / total
-      weights.right[lane] = links.right / total
-      weights.total_link[lane] = total
+  for block in 0..row.size.ceil_div(block_columns) {
+    invariant known.size >= old known.size
+      and every i in 0..old known.size { identical(known[i], (old known)[i]) }
+    invariant places.size == block
+    invariant every done, place in places {
+      place < known.size and known[place].are_for(row, done, parity)
     }
 
-    if known.last() != weights { known.push(weights) }
+    weights = Weights(row, block, parity)
+    is_repeat = known.last() is some(last) and last.has_bits_of(weights)
+    if not is_repeat { known.push(weights) }
     places.push(u32(known.size - 1))
   }
 
   places
+}
+
+fn Weights.new(row: [Links], block: Size, parity: Parity) -> Weights {
+  claim result.are_for(row, block, parity)
+
+  var weights = Weights {}
+  for lane in 0..lanes {
+    invariant every other in 0..lanes {
+      identical(
+        weights.in_lane(other),
+        if other < lane {
+          shares_from(row, block * block_columns + 2 * other + parity)
+        } else {
+          plain.no_shares()
+        },
+      )
+    }
+
+    links = row.get(block * block_columns + 2 * lane + parity) else continue
+    total = links.total()
+    weights.inward[lane] = links.inward / total
+    weights.outward[lane] = links.outward / total
+    weights.left[lane] = links.left / total
+    weights.right[lane] = links.right / total
+    weights.total_link[lane] = total
+  }
+
+  weights
+}
+
+fn Weights.has_bits_of(self, other: Weights) -> Bool {
+  claim if result { identical(self, other) }
+
+  have_same_bits(@inward, other.inward)
+    and have_same_bits(@outward, other.outward)
+    and have_same_bits(@left, other.left)
+    and have_same_bits(@right, other.right)
+    and have_same_bits(@total_link, other.total_link)
+}
+
+fn have_same_bits(a: Vector, b: Vector) -> Bool {
+  claim if result { identical(a, b) }
+
+  every lane in 0..lanes { a[lane].bits() == b[lane].bits() }
 }
 
 inline fn Stencil.places(self, row: Size, parity: Parity, blocks: Size) -> [u32] {
