@@ -50,3 +50,15 @@ pub spec fn shares(wall: Wall, column: Int, row: Int) -> Shares {
   opaque
   if column < wall.columns { shares_of(links(wall, column, row)) } else { no_shares() }
 }
+
+// The warmths around a cell.
+pub spec data Around { inward: F64, outward: F64, left: F64, right: F64 }
+
+// A cell's warmth, once it has moved `factor` times as far as it is from its neighbors' average.
+pub spec fn relaxed(own: F64, around: Around, share: Shares, factor: F64) -> F64 {
+  var gap = share.left.mul_add(around.left, -own)
+  gap = share.right.mul_add(around.right, gap)
+  gap = share.inward.mul_add(around.inward, gap)
+  gap = share.outward.mul_add(around.outward, gap)
+  factor.mul_add(gap, own)
+}

@@ -2,12 +2,12 @@
 //
 // What's solved for is each cell's warmth, which is 0 at the outdoor temperature and 1 at the
 // indoor one. It depends only on the wall, and is as precise on a mild day as on a cold one.
-part stencil_meaning
+part stencil_meaning, sweep_meaning
 
 import math
-import ./checkerboard { Board, Color, Parity, Vector, block_columns, lanes, parity_of }
+import ./checkerboard { Board, Color, Parity, Vector, block_columns, lanes, parity_of, vector_at }
 import ./mesh { Links, Mesh }
-import ./plain { Shares }
+import ./plain { Around, Shares }
 import ./wall { Span, Wall }
 
 // For a vector of cells, the share that each neighbor has in a cell's average. Unused lanes have 0.
@@ -207,6 +207,7 @@ pub simd fn Stencil.sweep(self, edit warmth: Board, factor: F64, sweeps: Size) {
   claim warmth.has_shape_of(old warmth)
 
   blocks = warmth.blocks
+  spec model = Sweeps { stencil: self, start: warmth, factor }
 
   // A row only reads the rows beside it. So each half of a sweep can follow one row behind the half
   // before, and get the same answers as a separate pass would.
@@ -220,10 +221,18 @@ pub simd fn Stencil.sweep(self, edit warmth: Board, factor: F64, sweeps: Size) {
         warmth.prefetch(upcoming, blocks / 4 + 1)
         upcoming += blocks / 4 + 1
 
+        trip = Trip {
+          blocks,
+          parity: 0,
+          factor,
+          sweeps: proof_only(model),
+          diagonal: proof_only(front + behind),
+        }
+
         if parity_of(front, :red) == 0 {
-          @step(edit warmth.even, warmth.odd, Trip { blocks, parity: 0, factor }, front, halves)
+          @step(edit warmth.even, warmth.odd, trip, front, halves)
         } else {
-          @step(edit warmth.odd, warmth.even, Trip { blocks, parity: 1, factor }, front, halves)
+          @step(edit warmth.odd, warmth.even, Trip { ..trip, parity: 1 }, front, halves)
         }
       }
     }
@@ -231,7 +240,13 @@ pub simd fn Stencil.sweep(self, edit warmth: Board, factor: F64, sweeps: Size) {
 }
 
 // One trip along some rows, which updates their cells of one parity.
-type Trip { blocks: Size, parity: Parity, factor: F64 }
+type Trip {
+  blocks: Size,
+  parity: Parity,
+  factor: F64,
+  sweeps: ProofOnly<Sweeps>,
+  diagonal: ProofOnly<Int>,  // Any of its rows, plus the halves of sweeps that the row has had.
+}
 
 // Updates the red cells of the row `front`, the black cells of the row before it, and so on for
 // `halves` rows. Since the colors alternate, all of those cells have the same parity.
@@ -248,11 +263,11 @@ inline fn Stencil.step(
   if halves < stages or back < 0 or front >= rows {
     for row in reverse max(back, 0)..min(front + 1, rows) {
       places = @places(row, trip.parity, trip.blocks)
-      relax_rows<1>(edit own, beside, trip, row, (_, block) => @weights[places[block]])
+      relax_rows<1>(edit own, beside, trip, row, @weights, [places])
     }
   } else if @pattern_by_row[back] == @pattern_by_row[front] {
     places = @places(back, trip.parity, trip.blocks)
-    relax_rows<stages>(edit own, beside, trip, back, (_, block) => @weights[places[block]])
+    relax_rows<stages>(edit own, beside, trip, back, @weights, [places, places, places, places])
   } else {
     places = [
       @places(back, trip.parity, trip.blocks),
@@ -261,63 +276,186 @@ inline fn Stencil.step(
       @places(back + 3, trip.parity, trip.blocks),
     ]
 
-    relax_rows<stages>(edit own, beside, trip, back, (row, block) => @weights[places[row][block]])
+    relax_rows<stages>(edit own, beside, trip, back, @weights, places)
   }
 }
 
-// Updates `height` rows, from the last to the first. `weights_of` counts its rows from the first.
+// Updates `height` rows, from the last to the first. `places` has those of each row's weights.
 inline fn relax_rows<height>(
   edit own: [Vector],
   beside: [Vector],
   trip: Trip,
   first_row: Size,
-  weights_of: fn(Size, Size) -> Weights,
+  weights: [Weights],
+  places: [[u32]; height],
 ) {
   // Each of these ranges begins one row before the first.
   (start, size) = (first_row * trip.blocks, (height + 2) * trip.blocks)
-  beside_rows = beside[start..][..size]
+  rows = Rows { first: proof_only(first_row), beside: beside[start..][..size], weights, places }
+  rows.relax(edit own[start..][..size], trip)
+}
+
+// What a trip reads as it updates some rows. Its cells begin one row before the first.
+type Rows<height> {
+  first: ProofOnly<Size>,
+  beside: [Vector],
+  weights: [Weights],
+  places: [[u32]; height],
+}
+
+inline fn Rows.relax(self, edit own: [Vector], trip: Trip) {
+  claim if @are_ready(old own, trip, 0) { @are_updated(old own, own, trip, 0, trip.blocks) }
 
   // A row has to wait for the row after it, so two blocks are needed to keep the processor busy.
   var block: Size = 0
   while block + 2 <= trip.blocks {
-    relax_blocks<height, 2>(edit own[start..][..size], beside_rows, trip, block, weights_of)
+    invariant block <= trip.blocks
+    invariant if @are_ready(old own, trip, 0) {
+      @are_updated(old own, own, trip, 0, block) and @are_ready(own, trip, block)
+    }
+
+    relax_blocks<height, 2>(edit own, self, trip, block)
     block += 2
   }
 
-  if block < trip.blocks {
-    relax_blocks<height, 1>(edit own[start..][..size], beside_rows, trip, block, weights_of)
-  }
+  if block < trip.blocks { relax_blocks<height, 1>(edit own, self, trip, block) }
 }
 
 // Each row passes its cells to the next in registers.
 inline fn relax_blocks<height, width>(
   edit own: [Vector],
-  beside: [Vector],
+  rows: Rows<height>,
   trip: Trip,
   first_block: Size,
-  weights_of: fn(Size, Size) -> Weights,
 ) {
   require first_block + width <= trip.blocks
-  require own.size == (height + 2) * trip.blocks, beside.size == own.size
+  require own.size == (height + 2) * trip.blocks, rows.beside.size == own.size
 
-  Trip { blocks, parity, factor } = trip
+  spec is_ready = rows.are_ready(old own, trip, first_block)
+  claim if is_ready {
+    rows.are_updated(old own, own, trip, first_block, first_block + width)
+  }
+
+  blocks = trip.blocks
   var cells = [[0.0; lanes]; width], outward = [[0.0; lanes]; width]
   for i in 0..width {
-    cells[i] = own[height * blocks + first_block + i]
-    outward[i] = own[(height + 1) * blocks + first_block + i]
+    invariant if is_ready {
+      every k in 0..i {
+        trip.are_in_hand(cells[k], outward[k], rows.first + height - 1, first_block + k)
+      }
+    }
+
+    cells[i] = load(own, blocks, height, first_block + i)
+    outward[i] = load(own, blocks, height + 1, first_block + i)
   }
 
   for stage in 0..height {
+    invariant if is_ready {
+      rows.are_partly_updated(
+        old own,
+        own,
+        trip,
+        first_block,
+        first_block + width,
+        height - stage,
+        first_block,
+      )
+    }
+
+    invariant if is_ready {
+      every k in 0..width {
+        trip.are_in_hand(cells[k], outward[k], rows.first + height - stage - 1, first_block + k)
+      }
+    }
+
+    line = height - stage
     for i in 0..width {
-      at = (height - stage) * blocks + first_block + i
-      is_end = is_at_end(first_block + i, blocks, parity)
-      near = neighbors_of(own[at - blocks], outward[i], beside, parity, at, is_end)
-      gap = near.gap(weights_of(height - 1 - stage, first_block + i), cells[i])
-      for lane in 0..lanes { outward[i][lane] = factor.mul_add(gap[lane], cells[i][lane]) }
-      own[at] = outward[i]
-      cells[i] = near.inward
+      invariant if is_ready {
+        rows.are_partly_updated(
+          old own,
+          own,
+          trip,
+          first_block,
+          first_block + width,
+          line,
+          first_block + i,
+        )
+      }
+
+      invariant if is_ready {
+        every k in 0..width {
+          trip.are_in_hand(
+            cells[k],
+            outward[k],
+            rows.first + line - (if k < i { 2 } else { 1 }),
+            first_block + k,
+          )
+        }
+      }
+
+      block = first_block + i
+      inward = load(own, blocks, line - 1, block)
+      outward[i] = rows.relaxed(trip, line, block, inward, cells[i], outward[i])
+      prove if is_ready { trip.is_new(outward[i], rows.first + line - 1, block) }
+      store(edit own, blocks, line, block, outward[i])
+      cells[i] = inward
     }
   }
+}
+
+inline fn load(vectors: [Vector], blocks: Size, line: Size, block: Size) -> Vector {
+  claim identical(result, stored(vectors, blocks, line, block))
+
+  vectors[line * blocks + block]
+}
+
+inline fn store(edit vectors: [Vector], blocks: Size, line: Size, block: Size, vector: Vector) {
+  proved require block < blocks
+
+  claim every other_line: Size {
+    every other in 0..blocks {
+      identical(
+        stored(vectors, blocks, other_line, other),
+        if other_line == line and other == block {
+          vector
+        } else {
+          stored(old vectors, blocks, other_line, other)
+        },
+      )
+    }
+  }
+
+  vectors[line * blocks + block] = vector
+}
+
+// Returns a block's new cells.
+inline fn Rows.relaxed(
+  self,
+  trip: Trip,
+  line: Size,
+  block: Size,
+  inward: Vector,
+  cells: Vector,
+  outward: Vector,
+) -> Vector {
+  proved require 1 <= line <= height, block < trip.blocks
+
+  spec row = @first + line - 1
+  spec is_ready = @are_for(trip)
+    and trip.is_old(inward, row - 1, block)
+    and trip.are_in_hand(cells, outward, row, block)
+  claim if is_ready { trip.is_new(result, row, block) }
+
+  is_end = is_at_end(block, trip.blocks, trip.parity)
+  near = neighbors_of(inward, outward, @beside, trip.parity, line * trip.blocks + block, is_end)
+  weights = @weights[@places[line - 1][block]]
+  moved = near.relaxed(weights, cells, trip.factor)
+  prove if is_ready { trip.is_new(moved, row, block) } by {
+    trip.sides_line_up(near, @beside, line, row, block)
+    trip.lanes_are_plain(near, weights, cells, moved, row, block)
+  }
+
+  moved
 }
 
 // The values next to a vector of cells, lined up with those cells.
@@ -338,6 +476,9 @@ inline fn neighbors_of(
   is_end: Bool,
 ) -> Neighbors {
   require 1 <= at < beside.size - 1
+
+  claim identical(result.inward, inward), identical(result.outward, outward)
+  claim result.are_shifted_from(beside, parity, at, is_end)
 
   same = beside[at]
   if parity == 0 {
@@ -363,6 +504,15 @@ inline fn Neighbors.gap(self, weights: Weights, cells: Vector) -> Vector {
   }
 
   gap
+}
+
+inline fn Neighbors.relaxed(self, weights: Weights, cells: Vector, factor: F64) -> Vector {
+  claim @relax_to(weights, cells, factor, result)
+
+  gap = @gap(weights, cells)
+  var moved = [0.0; lanes]
+  for lane in 0..lanes { moved[lane] = factor.mul_add(gap[lane], cells[lane]) }
+  moved
 }
 
 // Returns the heat that the cells in some blocks are gaining, plus the heat that they're losing.
