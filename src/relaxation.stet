@@ -2,7 +2,7 @@
 //
 // What's solved for is each cell's warmth, which is 0 at the outdoor temperature and 1 at the
 // indoor one. It depends only on the wall, and is as precise on a mild day as on a cold one.
-part stencil_meaning, sweep_meaning
+part stencil_meaning, sweep_meaning, sweep_order
 
 import math
 import ./checkerboard { Board, Color, Parity, Vector, block_columns, lanes, parity_of, vector_at }
@@ -28,6 +28,8 @@ pub type Stencil {
   patterns: List<u32>,
   pattern_by_row: List<Size>,  // Where each row's pattern starts.
 }
+  // So if two rows share a pattern, those between them do too.
+  claim @pattern_by_row.is_sorted()
 
 // Makes the stencil for a board that holds some of the mesh's columns, starting at an even one.
 pub fn Stencil.new(mesh: Mesh, columns: Span) -> Stencil {
@@ -42,6 +44,7 @@ pub fn Stencil.new(mesh: Mesh, columns: Span) -> Stencil {
   for row in 0..mesh.rows.size() {
     invariant pattern_by_row.size == row and if row > 0 { start == pattern_by_row[row - 1] }
     invariant every place in patterns { place < weights.size }
+    invariant pattern_by_row.is_sorted() and start <= patterns.size
     invariant if is_plain {
       every first in pattern_by_row { first + 2 * blocks <= patterns.size }
     }
@@ -206,17 +209,30 @@ pub simd fn Stencil.sweep(self, edit warmth: Board, factor: F64, sweeps: Size) {
 
   claim warmth.has_shape_of(old warmth)
 
+  // Each cell gets the very bits that whole sweeps would give it, a cell at a time.
+  spec model = Sweeps { stencil: self, start: old warmth, factor }
+  claim model.leave(warmth, 2 * sweeps)
+
   blocks = warmth.blocks
-  spec model = Sweeps { stencil: self, start: warmth, factor }
+  proof model.begin(Progress { total: 2 * sweeps, lead: 0 })
 
   // A row only reads the rows beside it. So each half of a sweep can follow one row behind the half
   // before, and get the same answers as a separate pass would.
   for lead in 0..warmth.rows + 2 * sweeps by rows_per_turn {
+    invariant warmth.has_shape_of(old warmth)
+    invariant model.reach(warmth, Progress { total: 2 * sweeps, lead })
+
     var upcoming = (lead + rows_per_turn + 2) * blocks
     for behind in 0..2 * sweeps by stages {
+      invariant warmth.has_shape_of(old warmth)
+      invariant model.reach(warmth, Progress { total: 2 * sweeps, lead, behind })
+
       halves = min(stages, 2 * sweeps - behind)
       start = lead - behind
       for front in max(start, 0)..min(start + rows_per_turn, warmth.rows + halves - 1) {
+        invariant warmth.has_shape_of(old warmth)
+        invariant model.reach(warmth, Progress { total: 2 * sweeps, lead, behind, halves, front })
+
         // The next turn's rows may be in another core's cache, so they're fetched during this one.
         warmth.prefetch(upcoming, blocks / 4 + 1)
         upcoming += blocks / 4 + 1
@@ -229,14 +245,24 @@ pub simd fn Stencil.sweep(self, edit warmth: Board, factor: F64, sweeps: Size) {
           diagonal: proof_only(front + behind),
         }
 
+        spec progress = Progress { total: 2 * sweeps, lead, behind, halves, front }
         if parity_of(front, :red) == 0 {
-          @step(edit warmth.even, warmth.odd, trip, front, halves)
+          @step(edit warmth.even, warmth.odd, trip, front, halves, proof_only(progress))
         } else {
-          @step(edit warmth.odd, warmth.even, Trip { ..trip, parity: 1 }, front, halves)
+          @step(
+            edit warmth.odd,
+            warmth.even,
+            Trip { ..trip, parity: 1 },
+            front,
+            halves,
+            proof_only(progress),
+          )
         }
       }
     }
   }
+
+  proof model.end(warmth, 2 * sweeps)
 }
 
 // One trip along some rows, which updates their cells of one parity.
@@ -257,27 +283,46 @@ inline fn Stencil.step(
   trip: Trip,
   front: Size,
   halves: Size,
+  progress: ProofOnly<Progress>,
 ) {
+  proved require identical(trip.sweeps.stencil, self),
+    trip.sweeps.start.rows == @pattern_by_row.size
+  proved require front == progress.front, halves == progress.halves <= stages
+  proved require trip.is_next(progress, own, beside)
+
+  claim trip.leaves(progress, own, beside)
+
   rows = @pattern_by_row.size
   back = front + 1 - halves
+  spec end = min(front + 1, rows)
+  proof trip.can_begin(progress, own, beside)
   if halves < stages or back < 0 or front >= rows {
     for row in reverse max(back, 0)..min(front + 1, rows) {
-      places = @places(row, trip.parity, trip.blocks)
-      relax_rows<1>(edit own, beside, trip, row, @weights, [places])
+      invariant trip.has_updated(old own, own, row, end)
+
+      relax_rows<1>(edit own, beside, trip, row, @weights, [@places_for(trip, row)])
     }
   } else if @pattern_by_row[back] == @pattern_by_row[front] {
-    places = @places(back, trip.parity, trip.blocks)
+    places = @places_for(trip, back)
     relax_rows<stages>(edit own, beside, trip, back, @weights, [places, places, places, places])
   } else {
     places = [
-      @places(back, trip.parity, trip.blocks),
-      @places(back + 1, trip.parity, trip.blocks),
-      @places(back + 2, trip.parity, trip.blocks),
-      @places(back + 3, trip.parity, trip.blocks),
+      @places_for(trip, back),
+      @places_for(trip, back + 1),
+      @places_for(trip, back + 2),
+      @places_for(trip, back + 3),
     ]
 
     relax_rows<stages>(edit own, beside, trip, back, @weights, places)
   }
+
+  proof trip.advances(progress, old own, own, beside)
+}
+
+inline fn Stencil.places_for(self, trip: Trip, row: Size) -> [u32] {
+  claim if identical(trip.sweeps.stencil, self) { trip.are_places(@weights, result, row) }
+
+  @places(row, trip.parity, trip.blocks)
 }
 
 // Updates `height` rows, from the last to the first. `places` has those of each row's weights.
@@ -289,10 +334,21 @@ inline fn relax_rows<height>(
   weights: [Weights],
   places: [[u32]; height],
 ) {
+  require first_row * trip.blocks + (height + 2) * trip.blocks <= min(own.size, beside.size)
+  proved require trip.is_ready(own, beside, first_row, first_row + height)
+  proved require every i in 0..height { trip.are_places(weights, places[i], first_row + i) }
+
+  claim trip.has_updated(old own, own, first_row, first_row + height)
+
   // Each of these ranges begins one row before the first.
   (start, size) = (first_row * trip.blocks, (height + 2) * trip.blocks)
   rows = Rows { first: proof_only(first_row), beside: beside[start..][..size], weights, places }
+  proof lines_of_range(own, trip.blocks, first_row, height + 2)
+  proof lines_of_range(beside, trip.blocks, first_row, height + 2)
+  prove rows.are_ready(own[start..][..size], trip, 0)
   rows.relax(edit own[start..][..size], trip)
+  proof lines_of_range(own, trip.blocks, first_row, height + 2)
+  proof lines_outside_range(old own, own, trip.blocks, first_row, height + 2)
 }
 
 // What a trip reads as it updates some rows. Its cells begin one row before the first.

@@ -22,6 +22,15 @@ pub spec fn Sweeps.at(self, halves: Int, column: Int, row: Int) -> F64 {
   plain.relaxed(own, around, @stencil.shares(@start.blocks, column, row), @factor)
 }
 
+// Whether a board is as some halves of sweeps leave it, with its air and its unused lanes.
+pub spec fn Sweeps.leave(self, board: Board, halves: Int) -> Bool {
+  every row in -1..@start.rows + 1 {
+    every column in 0..@start.blocks * block_columns {
+      identical(board.at(column, row), @at(halves, column, row))
+    }
+  }
+}
+
 // Whether a vector has what one parity of a block has after some halves of sweeps.
 spec fn Sweeps.gives(self, vector: Vector, halves: Int, parity: Int, row: Int, block: Int) -> Bool {
   opaque
