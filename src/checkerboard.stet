@@ -119,47 +119,142 @@ pub simd fn Board.read_row(self, row: Size, blocks: Span, edit cells: List<F64>)
   }
 }
 
+// The number of columns, with the unused lanes.
+pub spec fn Board.width(self) -> Int { @blocks * block_columns }
+
+// Sets a row's unused lanes to 0.
 pub simd fn Board.set_row(edit self, row: Int, cells: [F64]) {
   require cells.size == @columns, -1 <= row <= @rows
+  proved require @is_whole()
 
-  claim @has_shape_of(old self)
+  claim @has_row(old self, row, cells, @width())
 
   whole_blocks = @columns / block_columns
   for block in 0..whole_blocks {
-    both = cells[block * block_columns..][..block_columns]
-    var even = [0.0; lanes], odd = [0.0; lanes]
-    for lane in 0..lanes {
-      (even[lane], odd[lane]) = (both[2 * lane], both[2 * lane + 1])
-    }
+    invariant @has_row(old self, row, cells, block * block_columns)
 
-    @even[(row + 1) * @blocks + block] = even
-    @odd[(row + 1) * @blocks + block] = odd
+    @set_cells(row, block, cells[block * block_columns..][..block_columns])
   }
 
-  for column in whole_blocks * block_columns..@columns {
-    (parity, at, lane) = slot(@blocks, column, row)
-    if parity == 0 { @even[at][lane] = cells[column] } else { @odd[at][lane] = cells[column] }
+  if whole_blocks < @blocks {
+    var last = [0.0; block_columns]
+    for i, cell in cells[whole_blocks * block_columns..] { last[i] = cell }
+    @set_cells(row, whole_blocks, last)
+  }
+}
+
+// Whether a row has these cells as far as the column `end`, and the rest is as it was.
+pub spec fn Board.has_row(self, before: Board, row: Int, cells: [F64], end: Int) -> Bool {
+  @has_shape_of(before) and every other in -1..@rows + 1 {
+    every column in 0..@width() {
+      is_set = other == row and column < end
+      identical(
+        @at(column, other),
+        if is_set { cells.get(column) else 0.0 } else { before.at(column, other) },
+      )
+    }
+  }
+}
+
+inline fn Board.set_cells(edit self, row: Int, block: Size, cells: [F64]) {
+  require cells.size == block_columns
+  proved require block < @blocks
+
+  claim @has_shape_of(old self)
+  claim every other in -1..@rows + 1 {
+    every column in 0..@width() {
+      offset = column - block * block_columns
+      is_set = other == row and 0 <= offset < block_columns
+      identical(
+        @at(column, other),
+        if is_set { cells[offset] } else { (old self).at(column, other) },
+      )
+    }
+  }
+
+  var even = [0.0; lanes], odd = [0.0; lanes]
+  for lane in 0..lanes {
+    (even[lane], odd[lane]) = (cells[2 * lane], cells[2 * lane + 1])
+  }
+
+  @set_vectors(row, block, even, odd)
+}
+
+inline fn Board.set_vectors(edit self, row: Int, block: Size, even: Vector, odd: Vector) {
+  proved require block < @blocks
+
+  claim @has_shape_of(old self)
+  claim every other in -1..@rows + 1 {
+    every column in 0..@width() {
+      offset = column - block * block_columns
+      is_set = other == row and 0 <= offset < block_columns
+      identical(
+        @at(column, other),
+        if is_set { cell_of(even, odd, offset) } else { (old self).at(column, other) },
+      )
+    }
+  }
+
+  @even[(row + 1) * @blocks + block] = even
+  @odd[(row + 1) * @blocks + block] = odd
+}
+
+spec fn cell_of(even: Vector, odd: Vector, offset: Int) -> F64 {
+  if not (0 <= offset < block_columns) { return 0.0 }
+  if offset % 2 == 0 { even[offset / 2] } else { odd[offset / 2] }
+}
+
+// A cell of a block that has been copied out. `offset` counts columns from the block's first.
+pub spec fn copied_cell(vectors: [Vector], offset: Int, row: Int) -> F64 {
+  cell_of(vector_at(vectors, 2 * row), vector_at(vectors, 2 * row + 1), offset)
+}
+
+// Whether `vectors` has a copy of a block's first rows.
+pub spec fn Board.is_copied_to(self, vectors: [Vector], block: Int, rows: Int) -> Bool {
+  every row in 0..rows {
+    every offset in 0..block_columns {
+      identical(copied_cell(vectors, offset, row), @at(block * block_columns + offset, row))
+    }
   }
 }
 
 // Copies out one block of every row, in the form that `set_block` takes.
 pub simd fn Board.read_block(self, block: Size, edit vectors: List<Vector>) {
+  claim @is_copied_to(vectors, block, @rows)
+
   vectors.grow_to(2 * @rows, [0.0; lanes])
   for row in 0..@rows {
+    invariant vectors.size >= 2 * @rows and @is_copied_to(vectors, block, row)
+
     vectors[2 * row] = @even[(row + 1) * @blocks + block]
     vectors[2 * row + 1] = @odd[(row + 1) * @blocks + block]
   }
 }
 
-pub simd fn Board.set_block(edit self, block: Size, vectors: [Vector]) {
-  require vectors.size == 2 * @rows
+// Whether a block's first rows have the cells in `vectors`, and the rest is as it was.
+pub spec fn Board.has_block(self, before: Board, block: Int, vectors: [Vector], rows: Int) -> Bool {
+  @has_shape_of(before) and every row in -1..@rows + 1 {
+    every column in 0..@width() {
+      offset = column - block * block_columns
+      is_set = 0 <= row < rows and 0 <= offset < block_columns
+      identical(
+        @at(column, row),
+        if is_set { copied_cell(vectors, offset, row) } else { before.at(column, row) },
+      )
+    }
+  }
+}
 
-  claim @has_shape_of(old self)
+pub simd fn Board.set_block(edit self, block: Size, vectors: [Vector]) {
+  require vectors.size == 2 * @rows, block < @blocks
+
+  claim @has_block(old self, block, vectors, @rows)
 
   for row in 0..@rows {
+    invariant @has_block(old self, block, vectors, row)
+
     @prefetch((row + 9) * @blocks + block, 1)
-    @even[(row + 1) * @blocks + block] = vectors[2 * row]
-    @odd[(row + 1) * @blocks + block] = vectors[2 * row + 1]
+    @set_vectors(row, block, vectors[2 * row], vectors[2 * row + 1])
   }
 }
 
