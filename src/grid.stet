@@ -4,11 +4,13 @@
 // side of a margin has nothing to read, so it goes wrong, and that spreads by a column in each half
 // of a sweep. The margins are renewed before it reaches the strip's own cells. So those get exactly
 // the answers that they would in one piece, on any number of cores.
+part strip_meaning
+
 import parallel
 import ./checkerboard { Board, Vector, block_columns }
 import ./mesh { Mesh }
-import ./plain
-import ./relaxation { Stencil }
+import ./plain { Cells, Run }
+import ./relaxation { Stencil, Sweeps }
 import ./wall { Span, Wall }
 
 const sweeps_per_margin = block_columns / 2
@@ -23,6 +25,8 @@ type Strip {
   right_edge: List<Vector> = [],
 }
   claim @board.is_whole(), @board.columns == @columns.size()
+  claim @own_blocks.start <= 1,
+    @own_blocks.start < @own_blocks.end <= @board.blocks <= @own_blocks.end + 1
 
 // The mesh's columns that a strip owns. The last strip's may go past the mesh's end.
 spec fn Strip.own_start(self) -> Int { @columns.start + @own_blocks.start * block_columns }
@@ -45,6 +49,10 @@ pub type Grid {
   pub readonly is_cell_by_cell: ProofOnly<Bool>,  // Whether the mesh is the wall's own cells.
 }
   claim are_side_by_side(@strips, @columns, @rows)
+  claim @stencils.size == @strips.size
+  claim if @is_cell_by_cell {
+    every i, strip in @strips { strip.is_cut_from(@wall, @stencils[i]) }
+  }
   claim if @is_cell_by_cell {
     @columns == @wall.columns
       and @rows == @wall.rows
@@ -163,6 +171,8 @@ pub fn Grid.fill(edit self, room: F64, warmths_of: pure fn(Size, Span) -> List<F
 
 // `own` is in the mesh's blocks.
 fn Strip.new(mesh: Mesh, own: Span) -> Strip {
+  proved require own.start < own.end, (own.end - 1) * block_columns < mesh.columns.size()
+
   claim result.own_start() == own.start * block_columns, result.own_end() == own.end * block_columns
   claim result.own_blocks.start == min(own.start, 1), result.board.rows == mesh.rows.size()
   claim result.columns.end == min(result.own_end() + block_columns, mesh.columns.size())
@@ -207,33 +217,120 @@ pub fn Grid.row(self, row: Size) -> List<F64> {
 pub fn Grid.sweep(edit self, factor: F64, sweeps: Size) {
   claim @has_shape_of(old self)
 
-  for done in 0..sweeps by sweeps_per_margin {
-    @strips.parallel_each((i, edit strip) => {
-      if done > 0 { strip.renew_margins() }
-      @stencils[i].sweep(edit strip.board, factor, min(sweeps_per_margin, sweeps - done))
-      strip.write_edges()
-    })
+  // Every cell gets the very bits that this many of the plain solver's sweeps give it.
+  claim every start: Cells {
+    if (old self).holds(start) { @holds(Run { wall: @wall, start, factor }.after(sweeps)) }
+  }
 
-    for i in 1..@strips.size {
-      swap(edit @strips[i - 1].right_edge, edit @strips[i].left_edge)
+  spec first = self
+  var done: Size = 0
+  while done < sweeps {
+    invariant done <= sweeps and @has_shape_of(first)
+    invariant if done == 0 { identical(self, first) }
+    invariant every start: Cells {
+      if done > 0 and first.holds(start) {
+        @can_renew(Run { wall: @wall, start, factor }.after(done))
+      }
+    }
+
+    count = min(sweeps_per_margin, sweeps - done)
+    prove every start: Cells {
+      if first.holds(start) { @has_had(Run { wall: @wall, start, factor }, done) }
+    }
+
+    @sweep_strips(factor, done, count)
+    prove every start: Cells {
+      if first.holds(start) {
+        @offers(Run { wall: @wall, start, factor }.after(done + count))
+      }
+    }
+
+    @swap_edges()
+    done += count
+  }
+
+  if sweeps > 0 { @renew_margins() }
+}
+
+// Sweeps each strip by itself. If `done` isn't 0, the margins are renewed first.
+fn Grid.sweep_strips(edit self, factor: F64, done: Size, count: Size) {
+  proved require count <= sweeps_per_margin
+
+  claim @has_shape_of(old self)
+  claim every start: Cells {
+    run = Run { wall: @wall, start, factor }
+    if (old self).has_had(run, done) { @offers(run.after(done + count)) }
+  }
+
+  @strips.parallel_each((i, edit strip) => strip.sweep(@stencils[i], factor, done, count))
+}
+
+fn Strip.sweep(edit self, stencil: Stencil, factor: F64, done: Size, count: Size) {
+  proved require count <= sweeps_per_margin
+
+  claim @has_shape_of(old self)
+  claim every run: Run {
+    if identical(run.factor, factor)
+        and @is_cut_from(run.wall, stencil)
+        and (old self).has_had(run, done) {
+      @offers(run.after(done + count))
     }
   }
 
-  if sweeps > 0 {
-    @strips.parallel_each((_, edit strip) => strip.renew_margins())
+  if done > 0 { @renew_margins() }
+  spec renewed = self
+  stencil.sweep(edit @board, factor, count)
+  prove every run: Run {
+    if identical(run.factor, factor)
+        and renewed.is_cut_from(run.wall, stencil)
+        and renewed.holds(run.after(done)) {
+      @owns(run.after(done + count))
+    }
+  } by {
+    renewed.own_cells_are_plain(self, stencil, run, done, count)
   }
+
+  @write_edges()
 }
 
 fn Strip.write_edges(edit self) {
   claim @has_shape_of(old self)
+  claim every cells: Cells {
+    if (old self).owns(cells) { @offers(cells) }
+  }
 
   Span { start, end } = @own_blocks
   if start > 0 { @board.read_block(start, edit @left_edge) }
   if end < @board.blocks { @board.read_block(end - 1, edit @right_edge) }
 }
 
+fn Grid.swap_edges(edit self) {
+  claim @has_shape_of(old self)
+  claim every cells: Cells {
+    if (old self).offers(cells) { @can_renew(cells) }
+  }
+
+  for i in 1..@strips.size {
+    invariant are_swapped(@strips, old @strips, i)
+
+    swap(edit @strips[i - 1].right_edge, edit @strips[i].left_edge)
+  }
+}
+
+fn Grid.renew_margins(edit self) {
+  claim @has_shape_of(old self)
+  claim every cells: Cells {
+    if (old self).can_renew(cells) { @holds(cells) }
+  }
+
+  @strips.parallel_each((_, edit strip) => strip.renew_margins())
+}
+
 fn Strip.renew_margins(edit self) {
   claim @has_shape_of(old self)
+  claim every cells: Cells {
+    if (old self).can_renew(cells) { @holds(cells) }
+  }
 
   Span { start, end } = @own_blocks
   if start > 0 { @board.set_block(start - 1, @left_edge) }

@@ -1,5 +1,5 @@
-// The physics of one cell, with no meshes, strips or vectors. The solver's claims are in these
-// terms.
+// A plain cell-by-cell solver, with no meshes, strips or vectors. The real solver's claims are in
+// these terms.
 import ./mesh { Links }
 import ./wall { Wall }
 
@@ -61,4 +61,56 @@ pub spec fn relaxed(own: F64, around: Around, share: Shares, factor: F64) -> F64
   gap = share.inward.mul_add(around.inward, gap)
   gap = share.outward.mul_add(around.outward, gap)
   factor.mul_add(gap, own)
+}
+
+// Each row is filled up to a multiple of 16 with spare cells, which have no links.
+pub spec fn width(wall: Wall) -> Int { (wall.columns + 15) / 16 * 16 }
+
+// The warmth of each cell.
+pub spec data Cells { rows: List<List<F64>> }
+
+pub spec fn Cells.at(self, column: Int, row: Int) -> F64 {
+  opaque
+  if 0 <= row < @rows.size and 0 <= column < @rows[row].size { @rows[row][column] } else { 0.0 }
+}
+
+// Sweeps of a wall that all have the same relaxation factor.
+pub spec data Run { wall: Wall, start: Cells, factor: F64 }
+
+// A cell's warmth after some halves of sweeps. The first half moves the red cells, whose column and
+// row add up to an even number, and the second moves the black ones.
+pub spec fn Run.at(self, halves: Int, column: Int, row: Int) -> F64 {
+  opaque
+  if not (0 <= column < width(@wall)) or row >= @wall.rows { return 0.0 }
+  if row < 0 {
+    return if column < @wall.columns { 1.0 } else { 0.0 }
+  }
+
+  if halves <= 0 { return @start.at(column, row) }
+  before = halves - 1
+  own = @at(before, column, row)
+  if (column + row + before) % 2 != 0 { return own }
+  around = Around {
+    inward: @at(before, column, row - 1),
+    outward: @at(before, column, row + 1),
+    left: @at(before, column - 1, row),
+    right: @at(before, column + 1, row),
+  }
+
+  relaxed(own, around, shares(@wall, column, row), @factor)
+}
+
+pub spec fn Run.after(self, sweeps: Int) -> Cells {
+  opaque
+
+  claim every row in 0..@wall.rows {
+    every column in 0..width(@wall) {
+      identical(result.at(column, row), @at(2 * sweeps, column, row))
+    }
+  }
+
+  Cells {
+    rows: range_list(0, @wall.rows)
+      .map(row => range_list(0, width(@wall)).map(column => @at(2 * sweeps, column, row))),
+  }
 }
