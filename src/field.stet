@@ -48,6 +48,7 @@ fn Field.sample(self, row: Blend, columns: [Blend]) -> List<F64> {
 // Fills the grid of a mesh that's at least as fine.
 pub fn Field.spread(self, mesh: Mesh, edit target: Grid, room: F64) {
   claim target.has_shape_of(old target)
+  claim if target.is_cell_by_cell and room == 1.0 { target.holds(target.cells()) }
 
   (across, down) = (blends(@columns, mesh.columns), blends(@rows, mesh.rows))
   target.fill(room, (row, columns) => @sample(down[row], across[columns.start..columns.end]))

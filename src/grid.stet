@@ -162,11 +162,30 @@ proof fn cuts_rise(i: Size, j: Size, count: Size, blocks: Size) {
 // Sets the room's warmth, and every cell's. `warmths_of` gives those of some columns of a row.
 pub fn Grid.fill(edit self, room: F64, warmths_of: pure fn(Size, Span) -> List<F64>) {
   claim @has_shape_of(old self)
+  claim if @is_cell_by_cell and room == 1.0 { @holds(@cells()) }
 
-  @strips.parallel_each((_, edit strip) => {
-    strip.board.set_row(-1, List.filled(strip.columns.size(), room))
-    for row in 0..strip.board.rows { strip.board.set_row(row, warmths_of(row, strip.columns)) }
-  })
+  @strips.parallel_each((_, edit strip) => strip.fill(room, warmths_of))
+
+  // A margin has to match the cells that it copies, even if `warmths_of` rounded it differently.
+  spec filled = self
+  spec is_plain = @is_cell_by_cell and room == 1.0
+  prove if is_plain { @offers(filled.cells()) } by { @owners_have_cells() }
+  @swap_edges()
+  @renew_margins()
+  prove if is_plain { @holds(@cells()) } by { @reads_what_it_holds(filled.cells()) }
+}
+
+fn Strip.fill(edit self, room: F64, warmths_of: pure fn(Size, Span) -> List<F64>) {
+  claim @has_shape_of(old self)
+  claim if room == 1.0 { @has_air(1.0) }
+  claim every cells: Cells {
+    if @owns(cells) { @offers(cells) }
+  }
+
+  for row in 0..@board.rows { @board.set_row(row, warmths_of(row, @columns)) }
+  @board.set_row(-1, List.filled(@columns.size(), room))
+  @board.set_row(@board.rows, List.filled(@columns.size(), 0.0))
+  @write_edges()
 }
 
 // `own` is in the mesh's blocks.
@@ -294,7 +313,7 @@ fn Strip.sweep(edit self, stencil: Stencil, factor: F64, done: Size, count: Size
 }
 
 fn Strip.write_edges(edit self) {
-  claim @has_shape_of(old self)
+  claim @has_shape_of(old self), identical(@board, old @board)
   claim every cells: Cells {
     if (old self).owns(cells) { @offers(cells) }
   }

@@ -60,3 +60,20 @@ test "strips don't change the sums over a grid" (sketch: Sketch, strips: u8) {
   cut.subtract(plain_start(wall, 2 + strips % 5))
   expect (cut.estimate_factor() else 0.0).is_near(whole.estimate_factor() else 0.0, 1e-9)
 }
+
+test "the spare cells at the end of a row stay at 0" (sketch: Sketch, strips: u8, sweeps: u8) {
+  var warmth = plain_start(sketch.wall(100, 6), 1 + strips % 4)
+  warmth.sweep(1.95, sweeps % 20)
+  last = warmth.strips[warmth.strips.size - 1].board
+  for row in 0..last.rows {
+    var cells = List<F64>()
+    last.read_row(row, Span { start: 0, end: last.blocks }, edit cells)
+    expect cells[last.columns..].all(spare => spare.bits() == 0)
+  }
+}
+
+test "a fill gives each margin the warmths of the strip that owns those cells" {
+  var warmth = Grid(Mesh(bridged_wall(100, 4, "steel"), 1), 3)
+  warmth.fill(1.0, (_, columns) => List.filled(columns.size(), F64(columns.start)))
+  expect List.filled_by(100, column => warmth.get(column, 5)) == warmth.row(5)
+}

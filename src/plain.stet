@@ -1,6 +1,7 @@
 // A plain cell-by-cell solver, with no meshes, strips or vectors. The real solver's claims are in
 // these terms.
 import ./mesh { Links }
+import ./settling { Round }
 import ./wall { Wall }
 
 // The resistance from a cell's center to any of its faces.
@@ -113,4 +114,11 @@ pub spec fn Run.after(self, sweeps: Int) -> Cells {
     rows: range_list(0, @wall.rows)
       .map(row => range_list(0, width(@wall)).map(column => @at(2 * sweeps, column, row))),
   }
+}
+
+// The warmths after some rounds of sweeps, one after the other.
+pub spec fn solve(wall: Wall, start: Cells, rounds: [Round]) -> Cells {
+  last = rounds.last() else return start
+  before = solve(wall, start, rounds[..rounds.size - 1])
+  Run { wall, start: before, factor: last.factor }.after(last.sweeps)
 }

@@ -2,6 +2,7 @@
 import ./field { Field }
 import ./grid { Grid }
 import ./mesh { Mesh }
+import ./plain { Cells, Run }
 import ./wall { Wall }
 
 // Each is in W for each meter of the wall's height, and each degree between indoors and outdoors.
@@ -36,9 +37,9 @@ pub data Start {
   factor: F64? = none,  // An estimate of the best one, if a coarser mesh has given one.
 }
 
-// Whether the grid is of this wall's own cells.
+// Whether the grid is of this wall's own cells, and ready to be swept.
 pub spec fn Start.is_for(self, wall: Wall) -> Bool {
-  @warmth.is_cell_by_cell and identical(@warmth.wall, wall)
+  @warmth.holds(@warmth.cells()) and identical(@warmth.wall, wall)
 }
 
 pub data Outcome {
@@ -54,6 +55,11 @@ const first_factor = 1.5
 // A measurement costs as much as many sweeps, so it only comes after a round of them.
 const sweeps_per_measurement = 100
 
+// Whether these are the warmths that the plain solver gets from the first ones, in these rounds.
+pub spec fn follows(warmth: Grid, first: Grid, rounds: [Round]) -> Bool {
+  if first.holds(first.cells()) { warmth.holds(plain.solve(first.wall, first.cells(), rounds)) }
+}
+
 pub fn settle(mesh: Mesh, take start: Start, tolerance: F64, max_sweeps: Size) -> Outcome {
   // It only gives up once it has used every sweep that it was allowed.
   claim result.rounds.sum(round => round.sweeps) <= max_sweeps
@@ -64,12 +70,15 @@ pub fn settle(mesh: Mesh, take start: Start, tolerance: F64, max_sweeps: Size) -
   claim result.warmth.has_shape_of(start.warmth)
   claim if result.warmth.is_cell_by_cell { result.balance.is_of(result.warmth) }
 
+  // The rounds that it lists are those that it did, no more and no fewer.
+  claim follows(result.warmth, start.warmth, result.rounds)
+
   spec first = start.warmth
   forecast = start.factor.map(factor => Forecast(factor))
   var factor = start.factor else first_factor, warmth = take start.warmth
   var rounds = List<Round>(), done: Size = 0, slowest_error: Field? = none
   loop {
-    invariant warmth.has_shape_of(first)
+    invariant warmth.has_shape_of(first) and follows(warmth, first, rounds)
     invariant done == rounds.sum(round => round.sweeps) <= max_sweeps
 
     balance = Balance(warmth)
@@ -81,7 +90,7 @@ pub fn settle(mesh: Mesh, take start: Start, tolerance: F64, max_sweeps: Size) -
       excess = balance.stray / (tolerance * balance.heat_in.abs())
       next_check = done + min(trusted.sweeps_to_check(done, excess), max_sweeps - done)
       while done < next_check {
-        invariant warmth.has_shape_of(first)
+        invariant warmth.has_shape_of(first) and follows(warmth, first, rounds)
         invariant done == rounds.sum(round => round.sweeps) <= next_check
 
         round = trusted.round(done, next_check - done)
@@ -105,6 +114,11 @@ pub fn settle(mesh: Mesh, take start: Start, tolerance: F64, max_sweeps: Size) -
 // Returns the smooth part of how a round changes the warmths, which is what's slow to settle.
 fn sweep_and_compare(edit warmth: Grid, round: Round) -> Grid {
   claim warmth.has_shape_of(old warmth)
+  claim every start: Cells {
+    if (old warmth).holds(start) {
+      warmth.holds(Run { wall: warmth.wall, start, factor: round.factor }.after(round.sweeps))
+    }
+  }
 
   var change = copy warmth
   warmth.sweep(round.factor, round.sweeps)

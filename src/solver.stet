@@ -2,6 +2,7 @@
 import ./first_guess
 import ./grid { Grid }
 import ./mesh { Mesh }
+import ./plain
 import ./settling { Balance, Outcome, Round }
 import ./wall { Wall }
 
@@ -29,6 +30,18 @@ pub fn solve(wall: Wall, max_sweeps: Size, small_mesh: Size = first_guess.small_
   claim identical(result.warmth.wall, wall)
   claim result.is_settled == result.balance.is_within(tolerance)
 
+  // Each cell has the very bits that the plain solver gets, from the same first guess, in the very
+  // sweeps that are counted.
+  spec guess = first_guess.for_wall(wall, max_sweeps, small_mesh).warmth.cells()
+  claim every row in 0..wall.rows {
+    every column in 0..wall.columns {
+      identical(
+        result.warmth.at(column, row),
+        plain.solve(wall, guess, result.rounds).at(column, row),
+      )
+    }
+  }
+
   // It only gives up once it has used every sweep that it was allowed.
   claim result.sweeps() <= max_sweeps
   claim result.is_settled or result.sweeps() == max_sweeps
@@ -36,5 +49,6 @@ pub fn solve(wall: Wall, max_sweeps: Size, small_mesh: Size = first_guess.small_
   start = first_guess.for_wall(wall, max_sweeps, small_mesh)
   Outcome { warmth, balance, rounds, .. } =
     settling.settle(Mesh(wall, 1), start, tolerance, max_sweeps)
+  proof warmth.reads_what_it_holds(plain.solve(wall, guess, rounds))
   Solution { warmth, balance, is_settled: balance.is_within(tolerance), rounds }
 }

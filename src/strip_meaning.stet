@@ -6,6 +6,19 @@ pub spec fn Grid.holds(self, cells: Cells) -> Bool {
   @is_cell_by_cell and every strip in @strips { strip.holds(cells) }
 }
 
+pub spec fn Grid.cells(self) -> Cells {
+  opaque
+
+  claim every row in 0..@rows {
+    every column in 0..plain.width(@wall) { identical(result.at(column, row), @at(column, row)) }
+  }
+
+  Cells {
+    rows: range_list(0, @rows)
+      .map(row => range_list(0, plain.width(@wall)).map(column => @at(column, row))),
+  }
+}
+
 spec fn Strip.holds(self, cells: Cells) -> Bool {
   @has_air(1.0) and @holds_part(cells, 0, @board.width())
 }
@@ -158,5 +171,28 @@ proof fn Strip.own_cells_are_plain(
     }
   } by {
     @errors_spread_slowly(stencil, run, done, 2 * count, column, row)
+  }
+}
+
+proof fn Grid.owners_have_cells(self) {
+  require @is_cell_by_cell, every strip in @strips { strip.has_air(1.0) }
+
+  claim every strip in @strips { strip.owns(@cells()) }
+
+  prove every strip in @strips {
+    every row in 0..@rows {
+      every column in strip.own_start()..strip.own_end() {
+        identical(@at(column, row), strip.at(column, row))
+      }
+    }
+  }
+}
+
+// What the strips hold is what `Grid.row` reads.
+pub proof fn Grid.reads_what_it_holds(self, cells: Cells) {
+  require @holds(cells)
+
+  claim every row in 0..@rows {
+    every column in 0..plain.width(@wall) { identical(@at(column, row), cells.at(column, row)) }
   }
 }
