@@ -157,7 +157,7 @@ fn tile_line(temperatures: Temperatures, width: MapWidth, y: Size) -> List<Tile>
 
 // Returns the map's lines as they're printed.
 fn picture(wall: Wall, temperatures: Temperatures, look: Look) -> List<Text> {
-  claim result.size == 1 + line_count(temperatures)
+  claim result.size == 1 + min(max_lines, temperatures.warmth.rows)
   claim every y, line in result {
     appears_at(
       line.bytes,

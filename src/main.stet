@@ -36,6 +36,11 @@ fn main() -> u8 {
     result == if io.with_stdout failed _ { 3 } else if solution.is_settled { 0 } else { 1 }
   }
 
+  // It can't succeed by doing nothing.
+  claim if result == 0 {
+    solver.solve returned _ or materials.listing called or cli.report called
+  }
+
   // What it prints of a wall that didn't settle begins by saying so.
   claim every solver.solve returned solution {
     solution.is_settled

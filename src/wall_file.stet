@@ -42,6 +42,13 @@ pub fn parse(text: Str) -> Scene {
       and Catalog { cell_size, custom }.describes(given, layers, result.wall)
   }
 
+  // So are the air on each side, and its films.
+  claim if succeeds {
+    split_lines(text) returns given
+      and gives_climate(given, result.climate)
+      and gives_films(given, result.wall.films)
+  }
+
   lines = split_lines(text)
   climate = read_climate(lines)
   catalog = Catalog { cell_size: read_cell_size(lines), custom: read_materials(lines) }
@@ -73,6 +80,8 @@ fn setting(lines: [Line], keyword: Keyword) -> Line? {
     }
   }
 
+  claim if succeeds and result is some(given) { given.keyword == keyword and lines.has(given) }
+
   found = lines.filter(line => line.keyword == keyword)
   line = try found.first()
   if found.get(1) is some(again) {
@@ -98,6 +107,8 @@ fn Line.value<T>(self, check: fn(F64) -> T?) -> T {
 }
 
 fn read_climate(lines: [Line]) -> Climate {
+  claim if succeeds { gives_climate(lines, result) }
+
   Climate {
     indoor: required(lines, :indoor).value(number => IndoorTemperature.of(number)),
     outdoor: required(lines, :outdoor).value(number => OutdoorTemperature.of(number)),
@@ -106,6 +117,8 @@ fn read_climate(lines: [Line]) -> Climate {
 }
 
 fn read_films(lines: [Line]) -> Films {
+  claim if succeeds { gives_films(lines, result) }
+
   var films = Films {}
   if setting(lines, :indoor_film) is some(line) { films.indoor = line.value(n => Film.of(n)) }
   if setting(lines, :outdoor_film) is some(line) { films.outdoor = line.value(n => Film.of(n)) }
@@ -210,6 +223,8 @@ fn build_wall(lines: [Line], catalog: Catalog) -> Wall {
   claim if succeeds {
     read_layers(lines, catalog) returns given and catalog.describes(lines, given, result)
   }
+
+  claim if succeeds { gives_films(lines, result.films) }
 
   width = required(lines, :width)
   columns = catalog.size(width, width.words[0])
