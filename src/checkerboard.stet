@@ -101,12 +101,6 @@ pub simd fn Board.read_row(self, row: Size, blocks: Span, edit cells: List<F64>)
   }
 
   for block in blocks.start..blocks.end {
-    invariant cells.size == old cells.size + (block - blocks.start) * block_columns
-    invariant every i in 0..old cells.size { identical(cells[i], (old cells)[i]) }
-    invariant every i in old cells.size..cells.size {
-      identical(cells[i], @at(blocks.start * block_columns + i - old cells.size, row))
-    }
-
     at = (row + 1) * @blocks + block
     (even, odd) = (@even[at], @odd[at])
     var both = [0.0; block_columns]
@@ -224,8 +218,6 @@ pub simd fn Board.read_block(self, block: Size, edit vectors: List<Vector>) {
 
   vectors.grow_to(2 * @rows, [0.0; lanes])
   for row in 0..@rows {
-    invariant vectors.size >= 2 * @rows and @is_copied_to(vectors, block, row)
-
     vectors[2 * row] = @even[(row + 1) * @blocks + block]
     vectors[2 * row + 1] = @odd[(row + 1) * @blocks + block]
   }
@@ -251,8 +243,6 @@ pub simd fn Board.set_block(edit self, block: Size, vectors: [Vector]) {
   claim @has_block(old self, block, vectors, @rows)
 
   for row in 0..@rows {
-    invariant @has_block(old self, block, vectors, row)
-
     @prefetch((row + 9) * @blocks + block, 1)
     @set_vectors(row, block, vectors[2 * row], vectors[2 * row + 1])
   }

@@ -105,7 +105,6 @@ pub fn Temperatures.exposures(self, section: Wall) -> List<Exposure> {
   var by_material =
     section.materials.map(material => Exposure { name: material.name, coldest: F64.infinity() })
   for row in 0..section.rows {
-    invariant by_material.size == section.materials.size
     invariant every material, exposure in by_material { @counts(section, material, row, exposure) }
 
     @add_row(edit by_material, section, spans, row)

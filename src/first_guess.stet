@@ -26,8 +26,6 @@ pub fn for_wall(wall: Wall, max_sweeps: Size, small_enough: Size) -> Start {
   var start = even_fall(Mesh(wall, scale))
   var coarser: Field? = none, slowest_error: Field? = none
   while scale > 1 {
-    invariant scale >= 1 and if scale == 1 { start.is_for(wall) }
-
     (solved, measured) = settle_roughly(Mesh(wall, scale), start, max_sweeps)
     slowest_error = measured else slowest_error
     scale /= 2

@@ -132,6 +132,15 @@ pub fn Grid.new(mesh: Mesh, max_strips: Size) -> Grid {
     cuts_rise(i, j, count, blocks)
   }
 
+  // Each strip ends at the cut where the next begins.
+  prove every i, strip in strips {
+    strip.own_start() == cut(i, count, blocks) * block_columns
+      and strip.own_end() == cut(i + 1, count, blocks) * block_columns
+  }
+
+  // So they own each column once.
+  prove are_side_by_side(strips, columns, rows)
+
   stencils = Frozen.of(parallel.map(strips, strip => Stencil(mesh, strip.columns)))
   indoor_links = List.filled_by(columns, column => mesh.links(column, 0).inward)
   outdoor_links = List.filled_by(columns, column => mesh.links(column, rows - 1).outward)
@@ -221,10 +230,6 @@ pub fn Grid.row(self, row: Size) -> List<F64> {
   for i, strip in @strips {
     invariant cells.size == if i == 0 { 0 } else { @strips[i - 1].own_end() }
     invariant every column, warmth in cells { identical(warmth, @at(column, row)) }
-
-    prove every column in strip.own_start()..strip.own_end() {
-      identical(@at(column, row), strip.at(column, row))
-    }
 
     strip.board.read_row(row, strip.own_blocks, edit cells)
   }

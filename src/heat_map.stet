@@ -93,9 +93,7 @@ fn Look.strip(self, climate: Climate, line: [Tile]) -> Text {
 
   if @has_color() { return tui.format_runs(@runs(climate, line), @palette) }
   var text = ""
-  for at, tile in line {
-    invariant text.size == at and every x in 0..at { is_mark(text.bytes, x) == line[x].is_at_risk }
-
+  for tile in line {
     text.push(glyph(shade_of(climate, tile.temperature), tile.is_at_risk, false))
   }
 
@@ -178,13 +176,6 @@ fn picture(wall: Wall, temperatures: Temperatures, look: Look) -> List<Text> {
   var printed = List<Text>(), previous_name = ""
   for y in 0..1 + lines {
     invariant printed.size == y
-    invariant every done, line in printed {
-      appears_at(
-        line.bytes,
-        look.strip(temperatures.climate, tile_line(temperatures, look.width, done)).bytes,
-        margin,
-      )
-    }
 
     strip = look.strip(temperatures.climate, tile_line(temperatures, look.width, y))
     if y == 0 {

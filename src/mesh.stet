@@ -45,8 +45,6 @@ fn Axis.new(spans: [Span], scale: Size) -> Axis {
 
   var stretches = List<Stretch>(), stretch_by_piece = List<Size>()
   for index, cells in spans {
-    invariant stretches.size == index and are_indexed(stretches, stretch_by_piece)
-    invariant every i, stretch in stretches { stretch.cells == spans[i] }
     invariant if scale == 1 and spans.size > 0 and are_in_line(spans, spans[spans.size - 1].end) {
       stretch_by_piece.size == (if index == 0 { 0 } else { spans[index - 1].end })
         and every stretch in stretches { stretch.pieces == stretch.cells }
@@ -110,21 +108,7 @@ fn Mesh.halves(self, column: Size, row: Size) -> Halves {
 
   (across, down) = (@columns.stretch_of(column), @rows.stretch_of(row))
   material = @wall.bands[@rows.stretch_by_piece[row]].cells[across.cells.start]
-  prove if @is_cell_by_cell() and column < @wall.columns and row < @wall.rows {
-    across.cells.has(column)
-      and @rows.stretch_by_piece[row] == @wall.band_of(row)
-      and material == @wall.row(row)[column]
-  }
-
   half = 0.5 / @wall.materials[material].conductivity
-  prove if @is_cell_by_cell() and column < @wall.columns and row < @wall.rows {
-    identical(half, plain.half(@wall, column, row))
-  }
-
-  prove if @is_cell_by_cell() and column < @wall.columns and row < @wall.rows {
-    identical(down.piece_size(), 1.0)
-  }
-
   prove identical(half * 1.0, half)
   Halves { through: half * down.piece_size(), along: half * across.piece_size() }
 }
@@ -168,11 +152,6 @@ pub fn Mesh.links_along(self, row: Size, columns: Span) -> List<Links> {
   var found = List<Links>()
   found.reserve(columns.size())
   for column in columns.start..columns.end {
-    invariant found.size == column - columns.start
-    invariant if @is_cell_by_cell() and columns.end <= @wall.columns and row < @wall.rows {
-      every i, links in found { identical(links, plain.links(@wall, columns.start + i, row)) }
-    }
-
     proof @columns_repeat(column, row)
     is_repeat = column > columns.start and @columns.repeats_previous_links(column)
     found.push(if is_repeat { found[found.size - 1] } else { @links(column, row) })

@@ -132,13 +132,6 @@ fn add_weights(edit known: List<Weights>, row: [Links], parity: Parity) -> List<
 
   var places = List<u32>()
   for block in 0..row.size.ceil_div(block_columns) {
-    invariant known.size >= old known.size
-      and every i in 0..old known.size { identical(known[i], (old known)[i]) }
-    invariant places.size == block
-    invariant every done, place in places {
-      place < known.size and known[place].are_for(row, done, parity)
-    }
-
     weights = Weights(row, block, parity)
     is_repeat = known.last() is some(last) and last.has_bits_of(weights)
     if not is_repeat { known.push(weights) }
@@ -153,17 +146,6 @@ fn Weights.new(row: [Links], block: Size, parity: Parity) -> Weights {
 
   var weights = Weights {}
   for lane in 0..lanes {
-    invariant every other in 0..lanes {
-      identical(
-        weights.in_lane(other),
-        if other < lane {
-          shares_from(row, block * block_columns + 2 * other + parity)
-        } else {
-          plain.no_shares()
-        },
-      )
-    }
-
     links = row.get(block * block_columns + 2 * lane + parity) else continue
     total = links.total()
     weights.inward[lane] = links.inward / total
@@ -219,18 +201,16 @@ pub simd fn Stencil.sweep(self, edit warmth: Board, factor: F64, sweeps: Size) {
   // A row only reads the rows beside it. So each half of a sweep can follow one row behind the half
   // before, and get the same answers as a separate pass would.
   for lead in 0..warmth.rows + 2 * sweeps by rows_per_turn {
-    invariant warmth.has_shape_of(old warmth)
+    // Between turns, a row has had `lead - row` halves of sweeps, or all or none of them.
     invariant model.reach(warmth, Progress { total: 2 * sweeps, lead })
 
     var upcoming = (lead + rows_per_turn + 2) * blocks
     for behind in 0..2 * sweeps by stages {
-      invariant warmth.has_shape_of(old warmth)
       invariant model.reach(warmth, Progress { total: 2 * sweeps, lead, behind })
 
       halves = min(stages, 2 * sweeps - behind)
       start = lead - behind
       for front in max(start, 0)..min(start + rows_per_turn, warmth.rows + halves - 1) {
-        invariant warmth.has_shape_of(old warmth)
         invariant model.reach(warmth, Progress { total: 2 * sweeps, lead, behind, halves, front })
 
         // The next turn's rows may be in another core's cache, so they're fetched during this one.
@@ -345,10 +325,7 @@ inline fn relax_rows<height>(
   rows = Rows { first: proof_only(first_row), beside: beside[start..][..size], weights, places }
   proof lines_of_range(own, trip.blocks, first_row, height + 2)
   proof lines_of_range(beside, trip.blocks, first_row, height + 2)
-  prove rows.are_ready(own[start..][..size], trip, 0)
   rows.relax(edit own[start..][..size], trip)
-  proof lines_of_range(own, trip.blocks, first_row, height + 2)
-  proof lines_outside_range(old own, own, trip.blocks, first_row, height + 2)
 }
 
 // What a trip reads as it updates some rows. Its cells begin one row before the first.
@@ -365,7 +342,6 @@ inline fn Rows.relax(self, edit own: [Vector], trip: Trip) {
   // A row has to wait for the row after it, so two blocks are needed to keep the processor busy.
   var block: Size = 0
   while block + 2 <= trip.blocks {
-    invariant block <= trip.blocks
     invariant if @are_ready(old own, trip, 0) {
       @are_updated(old own, own, trip, 0, block) and @are_ready(own, trip, block)
     }
@@ -406,24 +382,6 @@ inline fn relax_blocks<height, width>(
   }
 
   for stage in 0..height {
-    invariant if is_ready {
-      rows.are_partly_updated(
-        old own,
-        own,
-        trip,
-        first_block,
-        first_block + width,
-        height - stage,
-        first_block,
-      )
-    }
-
-    invariant if is_ready {
-      every k in 0..width {
-        trip.are_in_hand(cells[k], outward[k], rows.first + height - stage - 1, first_block + k)
-      }
-    }
-
     line = height - stage
     for i in 0..width {
       invariant if is_ready {
@@ -452,7 +410,6 @@ inline fn relax_blocks<height, width>(
       block = first_block + i
       inward = load(own, blocks, line - 1, block)
       outward[i] = rows.relaxed(trip, line, block, inward, cells[i], outward[i])
-      prove if is_ready { trip.is_new(outward[i], rows.first + line - 1, block) }
       store(edit own, blocks, line, block, outward[i])
       cells[i] = inward
     }

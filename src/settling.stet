@@ -90,7 +90,6 @@ pub fn settle(mesh: Mesh, take start: Start, tolerance: F64, max_sweeps: Size) -
       excess = balance.stray / (tolerance * balance.heat_in.abs())
       next_check = done + min(trusted.sweeps_to_check(done, excess), max_sweeps - done)
       while done < next_check {
-        invariant warmth.has_shape_of(first) and follows(warmth, first, rounds)
         invariant done == rounds.sum(round => round.sweeps) <= next_check
 
         round = trusted.round(done, next_check - done)

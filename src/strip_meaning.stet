@@ -178,14 +178,6 @@ proof fn Grid.owners_have_cells(self) {
   require @is_cell_by_cell, every strip in @strips { strip.has_air(1.0) }
 
   claim every strip in @strips { strip.owns(@cells()) }
-
-  prove every strip in @strips {
-    every row in 0..@rows {
-      every column in strip.own_start()..strip.own_end() {
-        identical(@at(column, row), strip.at(column, row))
-      }
-    }
-  }
 }
 
 // What the strips hold is what `Grid.row` reads.

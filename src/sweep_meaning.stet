@@ -104,11 +104,6 @@ proof fn Sweeps.other_color_stays(
   require halves < 0 or not (0 <= row < @start.rows) or (parity + row + halves) % 2 != 0
 
   claim @gives(vector, halves + 1, parity, row, block) == @gives(vector, halves, parity, row, block)
-
-  prove every lane in 0..lanes {
-    column = block * block_columns + 2 * lane + parity
-    identical(@at(halves + 1, column, row), @at(halves, column, row))
-  }
 }
 
 spec fn Trip.are_in_hand(self, cells: Vector, outward: Vector, row: Int, block: Int) -> Bool {
@@ -227,16 +222,6 @@ proof fn Trip.sides_line_up(
   )
 
   claim @are_sides(near, row, block)
-
-  spec (at, halves) = (line * @blocks + block, @diagonal - row)
-  prove @sweeps.gives(stored(beside, @blocks, line, block), halves, 1 - @parity, row, block)
-  prove if block > 0 {
-    @sweeps.gives(stored(beside, @blocks, line, block - 1), halves, 1 - @parity, row, block - 1)
-  }
-
-  prove if block + 1 < @blocks {
-    @sweeps.gives(stored(beside, @blocks, line, block + 1), halves, 1 - @parity, row, block + 1)
-  }
 }
 
 proof fn Trip.lanes_are_plain(
@@ -256,12 +241,4 @@ proof fn Trip.lanes_are_plain(
   claim @is_new(moved, row, block)
 
   @sweeps.other_color_stays(near.inward, @diagonal - row, @parity, row - 1, block)
-  prove every lane in 0..lanes {
-    identical(
-      moved[lane],
-      @sweeps.at(@diagonal - row + 1, block * block_columns + 2 * lane + @parity, row),
-    )
-  } by {
-    unfold @sweeps.at(@diagonal - row + 1, block * block_columns + 2 * lane + @parity, row)
-  }
 }

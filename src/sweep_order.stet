@@ -72,12 +72,6 @@ spec fn Trip.has_updated(self, before: [Vector], own: [Vector], first: Int, end:
   }
 }
 
-proof fn Sweeps.air_stays(self, vectors: [Vector], halves: Int, parity: Int, row: Int) {
-  claim if not (0 <= row < @start.rows) and @give_row(vectors, 0, parity, row) {
-    @give_row(vectors, halves, parity, row)
-  }
-}
-
 proof fn Trip.can_begin(self, progress: Progress, own: [Vector], beside: [Vector]) {
   require @is_next(progress, own, beside)
 
@@ -85,11 +79,7 @@ proof fn Trip.can_begin(self, progress: Progress, own: [Vector], beside: [Vector
   spec end = min(progress.front + 1, @sweeps.start.rows)
   claim @is_ready(own, beside, first, end)
 
-  @sweeps.air_stays(own, @diagonal + 1, @parity, -1)
-  @sweeps.air_stays(own, @diagonal - end + 1, @parity, end)
-  prove every row in first..end { @sweeps.give_row(beside, @diagonal - row, 1 - @parity, row) }
   prove every row in first - 1..end { @sweeps.give_row(own, @diagonal - row, @parity, row) }
-  prove @sweeps.give_row(own, @diagonal - end + 1, @parity, end)
 }
 
 proof fn Trip.advances(
@@ -106,6 +96,8 @@ proof fn Trip.advances(
 
   claim @leaves(progress, own, beside)
 
+  // Each of the trip's rows gets the very half of a sweep that it was due, and no other row gets
+  // any.
   spec next = Progress { ..progress, front: progress.front + 1 }
   prove every row in 0..@sweeps.start.rows {
     if first <= row < end {
@@ -114,39 +106,12 @@ proof fn Trip.advances(
       next.done(row) == progress.done(row)
     }
   }
-
-  prove every row in first..end { @sweeps.give_row(own, @diagonal - row + 1, @parity, row) }
-  prove every row in first..end {
-    @sweeps.give_row(beside, @diagonal - row + 1, 1 - @parity, row)
-  } by {
-    prove @sweeps.give_row(beside, @diagonal - row, 1 - @parity, row)
-    prove every block in 0..@blocks {
-      @sweeps.gives(
-        stored(beside, @blocks, row + 1, block),
-        @diagonal - row + 1,
-        1 - @parity,
-        row,
-        block,
-      )
-    } by {
-      @sweeps.other_color_stays(
-        stored(beside, @blocks, row + 1, block),
-        @diagonal - row,
-        1 - @parity,
-        row,
-        block,
-      )
-    }
-  }
 }
 
 proof fn Sweeps.begin(self, progress: Progress) {
   require every row in 0..@start.rows { progress.done(row) == 0 }
 
   claim @reach(@start, progress)
-
-  prove every row in -1..@start.rows + 1 { @give_row(@start.even, 0, 0, row) }
-  prove every row in -1..@start.rows + 1 { @give_row(@start.odd, 0, 1, row) }
 }
 
 proof fn Sweeps.end(self, board: Board, total: Int) {
@@ -157,19 +122,6 @@ proof fn Sweeps.end(self, board: Board, total: Int) {
 
   prove every row in -1..@start.rows + 1 {
     @give_row(board.even, total, 0, row) and @give_row(board.odd, total, 1, row)
-  } by {
-    @air_stays(board.even, total, 0, row)
-    @air_stays(board.odd, total, 1, row)
-  }
-
-  prove every row in -1..@start.rows + 1 {
-    every column in 0..@start.blocks * block_columns {
-      identical(board.at(column, row), @at(total, column, row))
-    }
-  } by {
-    spec block = column / block_columns
-    prove @gives(stored(board.even, board.blocks, row + 1, block), total, 0, row, block)
-    prove @gives(stored(board.odd, board.blocks, row + 1, block), total, 1, row, block)
   }
 }
 
@@ -180,26 +132,6 @@ proof fn lines_of_range(vectors: [Vector], blocks: Size, first: Size, count: Siz
   claim every line in 0..count {
     every block in 0..blocks {
       identical(stored(range, blocks, line, block), stored(vectors, blocks, first + line, block))
-    }
-  }
-}
-
-proof fn lines_outside_range(
-  before: [Vector],
-  after: [Vector],
-  blocks: Size,
-  first: Size,
-  count: Size,
-) {
-  require before.size == after.size
-  require every at in 0..after.size {
-    first * blocks <= at < first * blocks + count * blocks or identical(after[at], before[at])
-  }
-
-  claim every line: Int {
-    every block in 0..blocks {
-      first <= line < first + count
-        or identical(stored(after, blocks, line, block), stored(before, blocks, line, block))
     }
   }
 }

@@ -1,7 +1,7 @@
 // Shrinks a wall's cells to the few characters that a map has room for.
 import math
 import ./wall { Span }
-import ./condensation
+import ./condensation { Temperatures }
 
 pub data Tile { temperature: F64, is_at_risk: Bool }
 
@@ -57,17 +57,12 @@ fn Tally.tile(self) -> Tile {
 }
 
 // Whether any of the room's surface that a tile stands for is below the dew point.
-pub spec fn is_wet(temperatures: condensation.Temperatures, index: Int, count: Int) -> Bool {
+pub spec fn is_wet(temperatures: Temperatures, index: Int, count: Int) -> Bool {
   has_cold_cell(temperatures.surface, index, count, temperatures.dew_point)
 }
 
 // Whether any of the cells that a tile stands for in one row is.
-pub spec fn is_cold(
-  temperatures: condensation.Temperatures,
-  index: Int,
-  count: Int,
-  row: Int,
-) -> Bool {
+pub spec fn is_cold(temperatures: Temperatures, index: Int, count: Int, row: Int) -> Bool {
   columns = temperatures.warmth.columns
   any column in 0..columns {
     stands_for(index, count, column, columns) and temperatures.is_cold(column, row)
@@ -75,7 +70,7 @@ pub spec fn is_cold(
 }
 
 // Returns the map's line for the room's surface, `count` tiles long.
-pub fn surface(temperatures: condensation.Temperatures, count: Size) -> List<Tile> {
+pub fn surface(temperatures: Temperatures, count: Size) -> List<Tile> {
   claim result.size == count
   claim every index, tile in result { tile.is_at_risk == is_wet(temperatures, index, count) }
 
@@ -85,7 +80,7 @@ pub fn surface(temperatures: condensation.Temperatures, count: Size) -> List<Til
 }
 
 // Returns the map's line for these rows of the wall.
-pub fn line(temperatures: condensation.Temperatures, rows: Span, count: Size) -> List<Tile> {
+pub fn line(temperatures: Temperatures, rows: Span, count: Size) -> List<Tile> {
   // A tile is marked exactly when a cell that it stands for is below the dew point.
   claim result.size == count
   claim every index, tile in result {
@@ -94,7 +89,6 @@ pub fn line(temperatures: condensation.Temperatures, rows: Span, count: Size) ->
 
   var tallies = List.filled(count, Tally {})
   for row in rows.start..rows.end {
-    invariant tallies.size == count
     invariant every i, tally in tallies {
       tally.is_at_risk == any done in rows.start..row { is_cold(temperatures, i, count, done) }
     }

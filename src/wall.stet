@@ -66,9 +66,6 @@ pub fn stretches(flags: [Bool]) -> List<Span> {
   var found = List<Span>(), start: Size = 0
   for i, flag in flags {
     invariant start <= i and every done in start..i { flags[done] }
-    invariant every span in found {
-      span.start < span.end <= i and every done in span.start..span.end { flags[done] }
-    }
 
     invariant every done in 0..i {
       is_in_open_run = start <= done and i < flags.size and flags[i]
@@ -207,11 +204,6 @@ pub fn Wall.materials_in_use(self) -> List<Size> {
 
   var found = List<Size>()
   for i, band in @bands {
-    invariant every material in found { material < @materials.size }
-    invariant every done in @bands[..i] {
-      every material in done.cells { found.has(material) }
-    }
-
     for column, material in band.cells {
       invariant every known in found { known < @materials.size }
       invariant every done in @bands[..i] {
@@ -244,8 +236,6 @@ pub fn Wall.column_spans(self) -> List<Span> {
   var spans = List<Span>(), start: Size = 0
   for end in 1..@columns + 1 {
     invariant start < end and are_in_line(spans, start)
-    invariant if end > @columns { start == @columns }
-    invariant every span in spans { @is_uniform(span) }
     invariant every band in @bands {
       every column in start..min(end, @columns) { band.cells[column] == band.cells[start] }
     }

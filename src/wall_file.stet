@@ -232,9 +232,7 @@ fn build_wall(lines: [Line], catalog: Catalog) -> Wall {
   outermost = layers.last() else fail missing(:layer)
   var wall =
     Wall(columns, outermost.rows.end, catalog.cell_size, read_films(lines), layers[0].material)
-  spec blank = wall
   for at, layer in layers {
-    invariant wall.has_shape_of(blank)
     invariant every row in 0..wall.rows {
       every column in 0..wall.columns {
         if at > 0 and row < layers[at - 1].rows.end {
@@ -247,7 +245,6 @@ fn build_wall(lines: [Line], catalog: Catalog) -> Wall {
   }
 
   for at, line in lines {
-    invariant wall.has_shape_of(blank)
     invariant every row in 0..wall.rows {
       every column in 0..wall.columns {
         catalog.material_at(lines[..at], layers, column, row) == wall.material(column, row)
