@@ -68,25 +68,50 @@ Halving the cell takes six to eight times as long. In 0.25 mm cells the sample h
 takes 6 s and 76 MB.
 
 ## What's proved, and what's tested
-Proved:
-- The solver never counts more sweeps than it's allowed, and only gives up after all of them.
-- The report on a wall that didn't settle begins with NOT SETTLED.
-- Each cell is under some tile of the map. Adding cells to a tile marks it as a risk if one of them
-  is below the dew point, and otherwise leaves it as it was. A tile's character shows whether it's
-  marked. Giving each tile its cells, and putting the tiles together into the map, are only tested.
-- Converting a length to cells never rounds it. The rest of reading a wall is only tested.
-- The formula for a cell's place in storage never gives two cells of a strip the same place. That
-  the vector loops follow it is only tested.
+**The temperatures.** Proved: every cell ends with the very bits that the plain cell-by-cell solver
+in src/plain.stet gives it, from the same first guess and with the same relaxation factors. That
+covers the shared weights, the vector loops, the order of the sweeps, the strips and their margins,
+and reading the rows for the report.
+- That plain solver fills each row up to a multiple of 16 with spare cells that have no links. That
+  they stay at 0, and so change nothing, is only tested.
+- The first guess and the factors are only tested, and so is that walls do settle.
+- Tests also compare the bits with a second plain solver's, which has no spare cells.
 
-Checked on every run: a wall is only called settled if the two heat flows agree within the tolerance.
-Working out those flows is only tested.
+**The balance.** Checked on every run: a wall is only called settled if the two heat flows agree to
+one part in a million. Proved: those flows are what the wall's own materials and films pass, at the
+temperatures that are reported. Adding up the cells' own imbalances, and printing the flows, are only
+tested.
 
-Only tested:
-- Temperatures match a plain cell-by-cell solver bit for bit, given the same starting temperatures
-  and relaxation factors. That's tried on generated walls, in one strip and in several, on whole
-  solves and on the first sweeps of the sample.
+**A wall that doesn't settle.** Proved: what's printed begins with NOT SETTLED, and the exit code is
+1 exactly when the wall didn't settle, unless the output was lost. The solver never does more sweeps
+of the wall's own cells than it's allowed, and only gives up after all of them. The temperatures come
+from just the sweeps that it counts. The coarser meshes, and the scratch copy that it sweeps to
+measure the factor, aren't in that count.
+
+**The risks.** Proved:
+- Each cell is under some character of the map, at any width. In plain text, a character is a mark
+  exactly when a place that it stands for is below the dew point. In color, the same holds of the
+  characters that go to the library that colors them. What that library prints is only tested.
+- The list for the room's surface says "None" exactly when no spot is below the dew point. Otherwise
+  it has a line for each wet stretch, and those hold just the spots that are.
+- Each material in the wall has a row in the table, which says "none" exactly when none of its cells
+  is below the dew point. Its cells and its cold cells are counted exactly.
+- The printed report has that map and both lists, for the solution that was found.
+
+The dew point's formula, the map's shades and labels, the coldest temperatures, writing figures as
+text and laying out the table are only tested.
+
+**The wall that's solved.** Proved: it has the size, the films and the climate that the file's lines
+give, and each cell has the material of the last stud or patch that covers it, or else of its layer.
+No length is rounded. A stud or a patch is refused exactly when it can't be followed. The solver's
+links come from those cells' materials. Splitting the text into lines and words, reading a number,
+the built-in conductivities, the messages, and that a whole valid file is accepted are only tested.
+
+**Also only tested:**
 - Starting from coarser meshes doesn't change a settled answer beyond the tolerance. Five full-size
   walls give the reports in test/reports, which were saved before the solver was tuned.
 - Settled answers agree with Gaussian elimination, with hand calculations for plain layers, and with
   a roof after ISO 10211's second test case.
-- The dew point, the list of leaks, and that walls do settle.
+- The heat loss, the U-value and the list of leaks.
+
+The proofs are about runs that finish. They don't rule out a panic, or running out of memory.
