@@ -46,6 +46,10 @@ test "settings and materials can come anywhere, among comments and blank lines" 
   expect scene.wall.material(7, 1) == Material { name: "hemp", conductivity: 0.07 }
 }
 
+test "a comment ends at a carriage return" {
+  expect picture("{settings}layer eps 2.5 # foam\rlayer brick 2.5\n") == "eeeeeeee bbbbbbbb"
+}
+
 test "the air films can be changed" {
   expect parse("{settings}layer eps 5\nindoor_film 0.25\noutdoor_film 0").wall.films
     == Films { indoor: 0.25, outdoor: 0.0 }
