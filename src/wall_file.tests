@@ -50,6 +50,39 @@ test "a comment ends at a carriage return" {
   expect picture("{settings}layer eps 2.5 # foam\rlayer brick 2.5\n") == "eeeeeeee bbbbbbbb"
 }
 
+// Every way that Unicode has to end a line.
+table LineEnd         | characters: Str {
+  lf                  | "\n"
+  cr_lf               | "\r\n"
+  cr                  | "\r"
+  vertical_tab        | "\u{b}"
+  form_feed           | "\u{c}"
+  next_line           | "\u{85}"
+  line_separator      | "\u{2028}"
+  paragraph_separator | "\u{2029}"
+}
+
+data WrittenLayer { is_brick: Bool, comment: Text?, end: LineEnd }
+
+fn WrittenLayer.line(self) -> Text {
+  var line = "layer {if @is_brick { "brick" } else { "eps" }} 2.5"
+  if @comment is some(comment) {
+    line.add("#{comment}")
+    for end in LineEnd.all { line = line.replace(end.characters, " ") }
+  }
+
+  "{line}{@end.characters}"
+}
+
+test "every line is followed or refused, however it ends and whatever its comment says" (
+  layers: List<WrittenLayer>,
+) {
+  text = "{settings}layer osb 2.5\n{layers.map(layer => layer.line()).join("")}"
+  rows = layers.map(layer => if layer.is_brick { " bbbbbbbb" } else { " eeeeeeee" })
+  expect picture(text) == "oooooooo{rows.join("")}"
+  expect refusal("{text}layer tin 5") == "{7 + layers.size}: there's no material named 'tin'"
+}
+
 test "the air films can be changed" {
   expect parse("{settings}layer eps 5\nindoor_film 0.25\noutdoor_film 0").wall.films
     == Films { indoor: 0.25, outdoor: 0.0 }
