@@ -35,6 +35,7 @@
 - `--max-sweeps` limits the sweeps of the wall's own cells, and of each coarser mesh separately.
 - A wall that didn't settle still gets its whole report, with a warning at each end.
 - A repeated stud is cut off at the wall's end. The first stud, and every patch, has to fit.
+- A line, and its comment, ends at any of Unicode's line endings, such as a carriage return alone.
 - A setting can't be given twice, and a material can't take a name that's in use or built in.
 - Numbers outside these ranges are refused: indoors -45 to 60 °C (where the dew point's formula
   holds), outdoors -273.15 to 1000 °C, humidity 0.01 to 100%, conductivity 0.0001 to 10,000, films

@@ -55,10 +55,20 @@ pub fn parse(text: Str) -> Scene {
   Scene { wall: build_wall(lines, catalog), climate }
 }
 
+// Besides LF and CR LF. An editor may show any of these as the end of a line, and a comment that
+// ran on past one would hide the next line.
+const other_line_ends: [Str; 6] = ["\r", "\u{b}", "\u{c}", "\u{85}", "\u{2028}", "\u{2029}"]
+
+fn with_line_feeds(text: Str) -> Text {
+  var uniform = text.replace("\r\n", "\n")
+  for line_end in other_line_ends { uniform = uniform.replace(line_end, "\n") }
+  uniform
+}
+
 // Leaves out comments and blank lines.
 fn split_lines(text: Str) -> List<Line> {
   var lines = List<Line>()
-  for index, line in text.trim_prefix("\u{feff}").lines() {
+  for index, line in with_line_feeds(text).lines() {
     words = line.cut('#').0.words().map(word => "{word}")
     first = words.first() else continue
     keyword = Keyword.from_name(first) else {
