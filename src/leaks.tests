@@ -1,4 +1,5 @@
 import ./example_walls { bridged_wall, layered_wall, material }
+import ./wall_file
 
 fn survey(section: Wall) -> Survey { Survey(section, solver.solve(section, 50_000)) }
 
@@ -19,4 +20,20 @@ test "each bridge is found and named, and the steel one is worse" {
   // A leak has more than its width's share of the loss.
   expect wood.share > F64(wood.columns.end - wood.columns.start) / 70.0
   expect wood.share + steel.share < 1.0
+}
+
+test "the sound wall on each side of a bare post isn't a leak" {
+  scene = wall_file.parse("""
+    indoor 20
+    outdoor -10
+    humidity 50
+    width 1200
+    cell 10
+    layer mineral_wool 100
+    stud steel 100 at 550
+    layer polyiso 100
+    layer brick 100
+    """)
+
+  expect survey(scene.wall).leaks.map(leak => leak.causes) == [["steel"]]
 }
