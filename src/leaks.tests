@@ -1,4 +1,5 @@
-import ./example_walls { bridged_wall, layered_wall, material }
+import ./example_walls { Stuff, bridged_wall, layered_wall, material, span_within }
+import ./wall { Films }
 import ./wall_file
 
 fn survey(section: Wall) -> Survey { Survey(section, solver.solve(section, 50_000)) }
@@ -36,4 +37,26 @@ test "the sound wall on each side of a bare post isn't a leak" {
     """)
 
   expect survey(scene.wall).leaks.map(leak => leak.causes) == [["steel"]]
+}
+
+test "a bridge makes a leak just where much more heat passes than did without it" (
+  has_films: Bool,
+  layer: Stuff,
+  layer_rows: (u8, u8),
+  bridge_columns: (u8, u8),
+  bridge_rows: (u8, u8),
+) {
+  films = if has_films { Films {} } else { Films { indoor: 0.0, outdoor: 0.0 } }
+  var section = Wall(24, 8, 20_000, films, material("polyiso"))
+  section.fill(Span { start: 0, end: 24 }, span_within(layer_rows, 8), material(layer.name))
+  sound = survey(section).worst
+
+  section.fill(span_within(bridge_columns, 12), span_within(bridge_rows, 8), material("aluminum"))
+  found = survey(section)
+  far_end = found.u_values[23]
+  for column, u_value in found.u_values {
+    is_listed = found.leaks.any(leak => leak.columns.start <= column < leak.columns.end)
+    if u_value < 1.499 * sound { expect not is_listed }
+    if u_value > 1.501 * max(sound, far_end) { expect is_listed }
+  }
 }
