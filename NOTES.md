@@ -24,6 +24,9 @@
 ## Other rules
 - No heat crosses the two cut ends of the cross-section, as if the wall went on in mirror image.
 - A leak is a stretch of the room's surface that passes over 1.5 times the heat of its best spot.
+  A bridge can warm the wall beside it, so no spot counts as better than the best-insulated path
+  straight through the wall would be on its own. A leak's materials are those that differ from that
+  path's.
 - A place that's exactly at the dew point isn't a risk. The dew point is over liquid water, even
   below freezing.
 - One cold cell marks its whole character on the map, whose shade is the mean of its cells. The map

@@ -109,7 +109,7 @@ the built-in conductivities, the messages, and that a whole valid file is accept
 
 **Also only tested:**
 - Starting from coarser meshes doesn't change a settled answer beyond the tolerance. Five full-size
-  walls give the reports in test/reports, which were saved before the solver was tuned.
+  walls give the reports in test/reports, whose temperatures were saved before the solver was tuned.
 - Settled answers agree with Gaussian elimination, with hand calculations for plain layers, and with
   a roof after ISO 10211's second test case.
 - The heat loss, the U-value and the list of leaks.

@@ -2,14 +2,15 @@
 import ./solver { Solution }
 import ./wall { Span, Wall }
 
-// A column leaks if it takes more than this many times the heat that the best column takes.
+// A column leaks if it takes more than this many times the heat that the best spot takes.
 pub const threshold = 1.5
 
 pub data Leak {
   columns: Span,
-  share: F64,          // Of all the heat that the wall loses.
-  peak: F64,           // Its worst column's U-value, in W/(m²·K).
-  causes: List<Text>,  // The materials that it has where the best column has something else.
+  share: F64,  // Of all the heat that the wall loses.
+  peak: F64,   // Its worst column's U-value, in W/(m²·K).
+  // The materials that it has where the best-insulated column has something else.
+  causes: List<Text>,
 }
 
 pub data Survey {
@@ -21,8 +22,13 @@ pub data Survey {
 
 pub fn Survey.new(section: Wall, solution: Solution) -> Survey {
   u_values = solution.warmth.heat_entering().map(heat => heat / section.cell_meters())
-  best_column = u_values.find_min_by(u_value => u_value) else panic("a wall has columns")
-  best = u_values[best_column]
+  resistances = resistances_through(section)
+  best_column = resistances.find_max_by(resistance => resistance) else panic("a wall has columns")
+
+  // A bridge can warm the wall beside it, which then takes little from the room without being any
+  // better. So no spot counts as better than the best column would be on its own.
+  lowest = u_values.min_by(u_value => u_value) else panic("a wall has columns")
+  best = max(lowest, 1.0 / resistances[best_column])
   total = u_values.sum()
   leaks = wall.stretches(u_values.map(u_value => u_value > threshold * best)).map(columns => {
     inside = u_values[columns.start..columns.end]
@@ -31,6 +37,19 @@ pub fn Survey.new(section: Wall, solution: Solution) -> Survey {
   })
 
   Survey { u_values, best, worst: highest(u_values), leaks }
+}
+
+// Returns each column's resistance from air to air, in m²·K/W, as if no heat moved along the wall.
+fn resistances_through(section: Wall) -> List<F64> {
+  var resistances = List.filled(section.columns, section.films.indoor + section.films.outdoor)
+  for band in section.bands {
+    meters = F64(band.rows.size()) * section.cell_meters()
+    for column, material in band.cells {
+      resistances[column] += meters / section.materials[material].conductivity
+    }
+  }
+
+  resistances
 }
 
 pub fn highest(u_values: [F64]) -> F64 {

@@ -34,13 +34,13 @@ outdoors ^0                ^500              ^1000                  mm
          -15.0 °C 0123456789 20.0 °C
          a to j, in place of 0 to 9, mark a place below the dew point of 13.2 °C.
 
-Leaks, which pass over 1.5 times the 10.3 W/m² of the best spot
+Leaks, which pass over 1.5 times the 10.6 W/m² of the best spot
 along the wall   peak W/m²  share of the heat  through
-129 to 189 mm         20.8                 4%  softwood
-426 to 595 mm         45.7                19%  air_void, softwood
-931 to 987 mm         20.3                 4%  softwood
-1065 to 1255 mm       61.6                29%  steel, air_void
-1331 to 1387 mm       20.3                 4%  softwood
+131 to 187 mm         20.8                 4%  softwood
+427 to 594 mm         45.7                19%  air_void, softwood
+933 to 985 mm         20.3                 3%  softwood
+1066 to 1254 mm       61.6                29%  steel, air_void
+1333 to 1385 mm       20.3                 3%  softwood
 
 Condensation on the room's surface
 RISK from 1110 to 1210 mm along the wall, which is as cold as 12.0 °C.

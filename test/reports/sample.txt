@@ -34,13 +34,13 @@ outdoors ^0                ^500              ^1000                  mm
          -15.0 °C 0123456789 20.0 °C
          a to j, in place of 0 to 9, mark a place below the dew point of 13.2 °C.
 
-Leaks, which pass over 1.5 times the 10.3 W/m² of the best spot
+Leaks, which pass over 1.5 times the 10.6 W/m² of the best spot
 along the wall   peak W/m²  share of the heat  through
-130 to 188 mm         20.9                 4%  softwood
-426 to 596 mm         45.7                19%  air_void, softwood
-930 to 986 mm         20.3                 4%  softwood
+132 to 186 mm         20.9                 3%  softwood
+428 to 594 mm         45.7                19%  air_void, softwood
+932 to 986 mm         20.3                 3%  softwood
 1066 to 1254 mm       61.6                29%  steel, air_void
-1332 to 1388 mm       20.3                 4%  softwood
+1332 to 1386 mm       20.3                 3%  softwood
 
 Condensation on the room's surface
 RISK from 1110 to 1210 mm along the wall, which is as cold as 12.0 °C.

@@ -34,10 +34,10 @@ outdoors ^0                      ^500                    ^1000      mm
          -15.0 °C 0123456789 20.0 °C
          a to j, in place of 0 to 9, mark a place below the dew point of 9.3 °C.
 
-Leaks, which pass over 1.5 times the 7.9 W/m² of the best spot
-along the wall   peak W/m²  share of the heat  through
-260.5 to 368 mm       26.4                18%  softwood, air_void
-869 to 931 mm         16.2                 8%  softwood
+Leaks, which pass over 1.5 times the 8.0 W/m² of the best spot
+along the wall     peak W/m²  share of the heat  through
+261.5 to 367.5 mm       26.4                18%  softwood, air_void
+869.5 to 930.5 mm       16.2                 8%  softwood
 
 Condensation on the room's surface
 None. Its coldest spot is 16.6 °C.
