@@ -73,6 +73,15 @@ test "leaks are listed" with scenarios {
   })
 }
 
+test "a leak that goes around a covered post says so" with scenarios {
+  post = "stud steel 20 at 0\npatch polyiso along 0 to 20 depth 0 to 40"
+  with_tool(() => {
+    solved = run_command("solve -", input: "{plain_wall.replace("width 100", "width 400")}\n{post}")
+    leak = solved.stdout.lines().first_where(line => line.starts_with("20 to "))
+    expect leak is some(line) and line.ends_with("%  what's beside it")
+  })
+}
+
 test "condensation is reported on the surface and inside" with scenarios {
   (humidity, surface, inside) = each(
     ("50", "None. Its coldest spot is 18.5 °C.", "fiberglass  -8.1 °C                  70%"),
