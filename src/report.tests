@@ -1,0 +1,26 @@
+import ./climate { Climate }
+import ./example_walls { Stuff, material, span_within }
+import ./wall { Films }
+
+const january = Climate { indoor: 20.0, outdoor: -10.0, humidity: 50.0 }
+
+test "every leak's line says what it goes through" (
+  has_films: Bool,
+  base: Stuff,
+  post_columns: (u8, u8),
+  cover: Stuff,
+  cover_rows: (u8, u8),
+) {
+  films = if has_films { Films {} } else { Films { indoor: 0.0, outdoor: 0.0 } }
+  var wall = Wall(24, 8, 20_000, films, material(base.name))
+  post = span_within(post_columns, 24)
+  wall.fill(post, Span { start: 0, end: 8 }, material("steel"))
+  wall.fill(post, span_within(cover_rows, 8), material(cover.name))
+  survey = Survey(wall, solver.solve(wall, 50_000))
+  listed = leak_list(Scene { wall, climate: january }, survey)
+  rows = listed.lines().filter(line => line.contains(" mm "))
+  expect rows.size == survey.leaks.size
+  for row in rows {
+    expect row.cut('%').1 is some(through) and not through.is_blank()
+  }
+}
