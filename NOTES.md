@@ -26,7 +26,7 @@
 - A leak is a stretch of the room's surface that passes over 1.5 times the heat of its best spot.
   A bridge can warm the wall beside it, so no spot counts as better than the best-insulated path
   straight through the wall would be on its own. A leak's materials are those that differ from that
-  path's.
+  path's. If none does, the heat is moving sideways, and it's listed as through "what's beside it".
 - A place that's exactly at the dew point isn't a risk. The dew point is over liquid water, even
   below freezing.
 - One cold cell marks its whole character on the map, whose shade is the mean of its cells. The map

@@ -95,7 +95,10 @@ fn leak_list(scene: Scene, survey: Survey) -> Text {
   for leak in survey.leaks {
     peak = (leak.peak * degrees).to_fixed(1)
     share = "{(leak.share * 100.0).to_fixed(0)}%"
-    rows.push([extent(scene.wall, leak.columns), peak, share, leak.causes.join(", ")])
+
+    // If it's as well insulated as any part of the wall, its extra heat must be moving sideways.
+    through = if leak.causes.is_empty() { "what's beside it" } else { leak.causes.join(", ") }
+    rows.push([extent(scene.wall, leak.columns), peak, share, through])
   }
 
   "Leaks, which pass {rule}\n{unicode.format_table(rows, [:left, :right, :right, :left])}"
