@@ -48,6 +48,17 @@ fn main() -> u8 {
       or (io.printed() is some(output) and output.starts_with("NOT SETTLED"))
   }
 
+  // All of the input is parsed, and the limit on sweeps is the one on the command line.
+  claim before wall_file.parse(text) {
+    last io.Reader.read_all returned input and text.bytes == input
+  }
+
+  claim before solver.solve(_, max_sweeps, _) {
+    last cli.read<Command> returned given
+      and given is :solve(_, options)
+      and max_sweeps == options.max_sweeps
+  }
+
   // The wall that's solved is the one that was read, and the report is on that solution.
   claim before solver.solve(wall, _, _) {
     last wall_file.parse returned scene and identical(scene.wall, wall)

@@ -37,7 +37,9 @@ pub fn parse(text: Str) -> Scene {
   claim if succeeds {
     split_lines(text) returns given
       and read_cell_size(given) returns cell_size
+      and gives_cell_size(given, cell_size)
       and read_materials(given) returns custom
+      and declares(given, custom)
       and read_layers(given, Catalog { cell_size, custom }) returns layers
       and Catalog { cell_size, custom }.describes(given, layers, result.wall)
   }
@@ -141,13 +143,15 @@ fn Line.length(self, word: Str) -> Length {
 }
 
 fn read_cell_size(lines: [Line]) -> CellSize {
+  claim if succeeds { gives_cell_size(lines, result) }
+
   line = required(lines, :cell)
   CellSize.of(line.length(line.words[0])) else fail line.invalid("a size can't be 0")
 }
 
 fn read_materials(lines: [Line]) -> Map<Text, Material> {
-  // Each of the file's own materials has the conductivity on its line, and none hides a built-in
-  // one.
+  // These are just the file's own materials. Each has the conductivity on its line, and none hides
+  // a built-in one.
   claim if succeeds { declares(lines, result) }
 
   var custom = Map<Text, Material>()

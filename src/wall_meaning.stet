@@ -29,15 +29,32 @@ spec fn gives_films(lines: [Line], films: Films) -> Bool {
     and is_set_to(lines, :outdoor_film, films.outdoor, 0.04)
 }
 
-spec fn declares(lines: [Line], custom: Map<Text, Material>) -> Bool {
-  (every name, _ in custom { materials.built_in(name) is none }) and every line in lines {
-    if line.keyword is :material {
-      line.words[..] is [name, number]
-        and custom.get(name) is some(material)
-        and material.name == name
-        and number.to_float() == material.conductivity
+spec fn gives_cell_size(lines: [Line], cell_size: Int) -> Bool {
+  (any line in lines { line.keyword is :cell }) and every line in lines {
+    if line.keyword is :cell {
+      line.words[..] is [word] and lengths.parse(word) == cell_size
     }
   }
+}
+
+spec fn is_declared(lines: [Line], name: Str) -> Bool {
+  any line in lines {
+    line.keyword is :material and line.words[..] is [given, _] and given == name
+  }
+}
+
+spec fn declares(lines: [Line], custom: Map<Text, Material>) -> Bool {
+  (every name, _ in custom {
+    is_declared(lines, name) and materials.built_in(name) is none
+  })
+    and every line in lines {
+      if line.keyword is :material {
+        line.words[..] is [name, number]
+          and custom.get(name) is some(material)
+          and material.name == name
+          and number.to_float() == material.conductivity
+      }
+    }
 }
 
 spec fn Catalog.named(self, name: Str) -> Material? {
@@ -131,6 +148,7 @@ spec fn Catalog.all_fit(self, lines: [Line], layers: [Layer], columns: Int, rows
 // the material that the lines put there.
 spec fn Catalog.describes(self, lines: [Line], layers: [Layer], wall: Wall) -> Bool {
   wall.cell_size == @cell_size
+    and (any line in lines { line.keyword is :width })
     and (every line in lines {
       if line.keyword is :width {
         line.words[..] is [width] and wall.columns == @cells_in(width)
