@@ -53,6 +53,11 @@ sed 's/^cell 2/cell 0.001/' "$here/../walls/sample.wall" > huge.wall
 expect_exit 102 "$PROGRAM" solve huge.wall
 expect_text err 'out of memory'
 
+if [ -w /dev/full ]; then
+  expect_exit 3 sh -c '"$PROGRAM" solve "$1" > /dev/full' sh "$here/../walls/sample.wall"
+  expect_text err 'output was lost'
+fi
+
 expect_exit 2 "$PROGRAM" solve missing.wall
 expect_text err 'no such file or folder'
 
