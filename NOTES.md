@@ -1,6 +1,11 @@
 # Notes
 
 ## Open questions about the spec
+- Is a cell's face a "place"? For now only the room's surface and the cells' centers are, so large
+  cells can miss a risk on a layer's outer face. Take 60 mm of mineral_wool and then 120 mm of eps,
+  with 20 °C and 50% indoors and -15 °C outdoors. The wool's outer face is at 8.0 °C, below the dew
+  point of 9.3 °C. With 10 mm cells it's marked, but with 20 mm cells the wool says "none". Judging
+  the faces too would catch that, but would mark some cells whose own temperatures are safe.
 - In January the outer part of any wall is colder than the indoor dew point. The spec says to mark
   such places, so all of them are marked. The report lists the room's surface, where water will
   form, apart from the inside of the wall, where it forms only if indoor air gets in. Should a vapor
@@ -17,7 +22,7 @@
    leaving outdoors, to within one part in a million.
 3. If my wall didn't settle, the report says so before it gives any figure.
 4. Every place that's colder than the indoor dew point is marked, however small the map is drawn,
-   and no other place is.
+   and no other place is. A place is a spot on the room's surface, or a cell's center.
 5. The wall that's solved is the wall that I described. No thin part is rounded away, and a line
    that can't be followed is refused.
 

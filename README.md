@@ -9,7 +9,8 @@ the heat loss and where it leaks, and marks every place that's colder than the i
 
 `solve` takes a file, or `-` for standard input. `--max-sweeps N` sets when it gives up (50,000 by
 default), and `--map-width N` sets the map's width in characters. It exits with 0 if the wall
-settled, 1 if it didn't, 2 for input that it can't use and 3 if its output was lost.
+settled, 1 if it didn't, 2 for input that it can't use, 3 if its output was lost and 102 if memory
+ran out. A closed pipe, as with `| head`, ends it quietly with 141.
 
 ## Describing a wall
 The wall is seen from above, with the room at the top. Lengths are in mm and temperatures in °C.
@@ -45,6 +46,10 @@ A mark on the room's surface means that water will form there. A mark inside the
 cold wall has some, means that it will if indoor air gets in. Only conduction is modeled: no drafts,
 vapor barriers or sunshine. The built-in conductivities are typical values.
 
+Inside the wall, each cell is judged at its center, so a layer's outer face is a little colder than
+the report says. In insulation that's about 0.2 °C with 2 mm cells, and 2 °C with 20 mm ones. If a
+material says "none" but is close to the dew point, try smaller cells.
+
 ## How it solves
 It uses red-black over-relaxation. Even and odd columns are stored apart, so that a row's cells of
 one color are updated in vector instructions (AVX-512 or AVX2 on x86-64). The wall is cut into strips
@@ -65,7 +70,7 @@ These are whole runs on a Xeon with AVX-512. With only AVX2 they take about twic
 | walls/timber_frame.wall | 1,396,800 | 1,320 | 0.17 s | 0.49 s | 18 MB |
 
 Halving the cell takes six to eight times as long. In 0.25 mm cells the sample has 6.4 million, and
-takes 6 s and 76 MB.
+takes 6 s and 76 MB. Thick metal with insulation on both sides can need over 50,000 sweeps.
 
 ## What's proved, and what's tested
 **The temperatures.** Proved: every cell ends with the very bits that the plain cell-by-cell solver
@@ -84,11 +89,11 @@ tested.
 
 **A wall that doesn't settle.** Proved: what's printed begins with NOT SETTLED, and the exit code is
 1 exactly when the wall didn't settle, unless the output was lost. The solver never does more sweeps
-of the wall's own cells than it's allowed, and only gives up after all of them. The temperatures come
-from just the sweeps that it counts. The coarser meshes, and the scratch copy that it sweeps to
-measure the factor, aren't in that count.
+of the wall's own cells than `--max-sweeps` allows, and only gives up after all of them. The
+temperatures come from just the sweeps that it counts. The coarser meshes, and the scratch copy that
+it sweeps to measure the factor, aren't in that count.
 
-**The risks.** Proved:
+**The risks.** A place here is a spot on the room's surface, or a cell's center. Proved:
 - Each cell is under some character of the map, at any width. In plain text, a character is a mark
   exactly when a place that it stands for is below the dew point. In color, the same holds of the
   characters that go to the library that colors them. What that library prints is only tested.
@@ -101,15 +106,17 @@ measure the factor, aren't in that count.
 The dew point's formula, the map's shades and labels, the coldest temperatures, writing figures as
 text and laying out the table are only tested.
 
-**The wall that's solved.** Proved: it has the size, the films and the climate that the file's lines
-give, and each cell has the material of the last stud or patch that covers it, or else of its layer.
-No length is rounded. A stud or a patch is refused exactly when it can't be followed. The solver's
-links come from those cells' materials. Splitting the text into lines and words, reading a number,
-the built-in conductivities, the messages, and that a whole valid file is accepted are only tested.
+**The wall that's solved.** Proved: it has the size, the cell, the films and the climate that the
+file's lines give, and each cell has the material of the last stud or patch that covers it, or else
+of its layer. No length is rounded. A stud or a patch is refused exactly when it can't be followed.
+The solver's links come from those cells' materials. Splitting the text into lines and words,
+reading a number, the built-in conductivities, the messages, and that a whole valid file is accepted
+are only tested.
 
 **Also only tested:**
 - Starting from coarser meshes doesn't change a settled answer beyond the tolerance. Five full-size
-  walls give the reports in test/reports, whose temperatures were saved before the solver was tuned.
+  walls give the reports in test/reports, whose figures, apart from the leaks, were saved before the
+  solver was tuned.
 - Settled answers agree with Gaussian elimination, with hand calculations for plain layers, and with
   a roof after ISO 10211's second test case.
 - The heat loss, the U-value and the list of leaks.
