@@ -10,6 +10,7 @@ pub type Temperatures {
   pub readonly dew_point: F64,
   pub readonly surface: List<F64>,  // The face that the room touches, for each column.
   pub readonly climate: Climate,
+  pub readonly wall: read Wall,
   pub readonly warmth: read Grid,
 }
   claim identical(@dew_point, @climate.dew_point()), @surface.size == @warmth.columns
@@ -35,7 +36,7 @@ pub fn Temperatures.new(scene: Scene, solution: Solution) -> Temperatures {
     climate.indoor - per_area * wall.films.indoor * climate.difference()
   })
 
-  Temperatures { dew_point: climate.dew_point(), surface, climate, warmth: solution.warmth }
+  Temperatures { dew_point: climate.dew_point(), surface, climate, wall, warmth: solution.warmth }
 }
 
 pub fn Temperatures.row(self, row: Size) -> List<F64> {
@@ -73,72 +74,58 @@ spec fn cells_in_row(section: Wall, material: Int, row: Int, end: Int) -> Int {
 }
 
 // How many of those are below the dew point.
-spec fn Temperatures.cold_in_row(self, section: Wall, material: Int, row: Int, end: Int) -> Int {
+spec fn Temperatures.cold_in_row(self, material: Int, row: Int, end: Int) -> Int {
   range_list(0, end)
-    .count(column => is_made_of(section, material, column, row) and @is_cold(column, row))
+    .count(column => is_made_of(@wall, material, column, row) and @is_cold(column, row))
 }
 
 // Whether an exposure has a material's name, and the counts of its cells in the first `rows` rows.
-pub spec fn Temperatures.counts(
-  self,
-  section: Wall,
-  material: Int,
-  rows: Int,
-  exposure: Exposure,
-) -> Bool {
-  0 <= material < section.materials.size
-    and exposure.name == section.materials[material].name
+pub spec fn Temperatures.counts(self, material: Int, rows: Int, exposure: Exposure) -> Bool {
+  0 <= material < @wall.materials.size
+    and exposure.name == @wall.materials[material].name
     and exposure.cells
-      == range_list(0, rows).sum(row => cells_in_row(section, material, row, section.columns))
+      == range_list(0, rows).sum(row => cells_in_row(@wall, material, row, @wall.columns))
     and exposure.cells_at_risk
-      == range_list(0, rows).sum(row => @cold_in_row(section, material, row, section.columns))
+      == range_list(0, rows).sum(row => @cold_in_row(material, row, @wall.columns))
 }
 
 // Lists the materials in the order that they're met, going from the room outward.
-pub fn Temperatures.exposures(self, section: Wall) -> List<Exposure> {
-  claim result.size == section.materials_in_use().size
-  claim every i, material in section.materials_in_use() {
-    @counts(section, material, section.rows, result[i])
-  }
+pub fn Temperatures.exposures(self) -> List<Exposure> {
+  claim result.size == @wall.materials_in_use().size
+  claim every i, material in @wall.materials_in_use() { @counts(material, @wall.rows, result[i]) }
 
-  spans = section.column_spans()
+  spans = @wall.column_spans()
   var by_material =
-    section.materials.map(material => Exposure { name: material.name, coldest: F64.infinity() })
-  for row in 0..section.rows {
-    invariant every material, exposure in by_material { @counts(section, material, row, exposure) }
+    @wall.materials.map(material => Exposure { name: material.name, coldest: F64.infinity() })
+  for row in 0..@wall.rows {
+    invariant every material, exposure in by_material { @counts(material, row, exposure) }
 
-    @add_row(edit by_material, section, spans, row)
+    @add_row(edit by_material, spans, row)
   }
 
-  section.materials_in_use().map(material => by_material[material])
+  @wall.materials_in_use().map(material => by_material[material])
 }
 
-fn Temperatures.add_row(
-  self,
-  edit by_material: [Exposure],
-  section: Wall,
-  spans: [Span],
-  row: Size,
-) {
-  require row < section.rows
-  proved require wall.are_in_line(spans, section.columns)
-  proved require every span in spans { section.is_uniform(span) }
+fn Temperatures.add_row(self, edit by_material: [Exposure], spans: [Span], row: Size) {
+  require row < @wall.rows
+  proved require wall.are_in_line(spans, @wall.columns)
+  proved require every span in spans { @wall.is_uniform(span) }
 
   claim every material, exposure in by_material {
-    @adds_row(section, material, row, section.columns, (old by_material)[material], exposure)
+    @adds_row(material, row, @wall.columns, (old by_material)[material], exposure)
   }
 
-  (temperatures, cells) = (@row(row), section.row(row))
+  (temperatures, cells) = (@row(row), @wall.row(row))
   for i, span in spans {
     invariant every material, exposure in by_material {
       end = if i == 0 { 0 } else { spans[i - 1].end }
-      @adds_row(section, material, row, end, (old by_material)[material], exposure)
+      @adds_row(material, row, end, (old by_material)[material], exposure)
     }
 
     prove every column in span.start..span.end { cells[column] == cells[span.start] }
     prove every material in 0..by_material.size {
       every end in span.start..span.end + 1 {
-        cells_in_row(section, material, row, end) - cells_in_row(section, material, row, span.start)
+        cells_in_row(@wall, material, row, end) - cells_in_row(@wall, material, row, span.start)
           == if material == cells[span.start] { end - span.start } else { 0 }
       }
     }
@@ -146,7 +133,7 @@ fn Temperatures.add_row(
     by_material[cells[span.start]].add(temperatures[span.start..span.end], @dew_point)
     prove every material in 0..by_material.size {
       every end in span.start..span.end + 1 {
-        @cold_in_row(section, material, row, end) - @cold_in_row(section, material, row, span.start)
+        @cold_in_row(material, row, end) - @cold_in_row(material, row, span.start)
           == if material == cells[span.start] {
             temperatures[span.start..end].count(cell => cell < @dew_point)
           } else {
@@ -160,7 +147,6 @@ fn Temperatures.add_row(
 // Whether `after` counts a material's cells before some column of a row, on top of `before`.
 spec fn Temperatures.adds_row(
   self,
-  section: Wall,
   material: Int,
   row: Int,
   end: Int,
@@ -168,8 +154,8 @@ spec fn Temperatures.adds_row(
   after: Exposure,
 ) -> Bool {
   after.name == before.name
-    and after.cells == before.cells + cells_in_row(section, material, row, end)
-    and after.cells_at_risk == before.cells_at_risk + @cold_in_row(section, material, row, end)
+    and after.cells == before.cells + cells_in_row(@wall, material, row, end)
+    and after.cells_at_risk == before.cells_at_risk + @cold_in_row(material, row, end)
 }
 
 simd fn Exposure.add(edit self, temperatures: [F64], dew_point: F64) {

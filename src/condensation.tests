@@ -15,7 +15,7 @@ test "a layered wall, worked by hand" {
   expect temperatures.wet_surface() == []
 
   // The wool passes the dew point of 9.3 °C at 29 mm, so six of its nine rows are colder.
-  exposures = temperatures.exposures(section)
+  exposures = temperatures.exposures()
   expect exposures.map(found => (found.name, found.cells_at_risk, found.cells))
     == [("plasterboard", 0, 3), ("mineral_wool", 18, 27), ("brick", 12, 12)]
   expect exposures[1].coldest.is_near(20.0 - flow * (0.17 + 0.085 / 0.037), 1e-4)
@@ -41,13 +41,13 @@ test "nothing is at risk when it's no colder outdoors, even in saturated air" (
   solution = solved(section)
   temperatures = Temperatures(Scene { wall: section, climate }, solution)
   expect temperatures.wet_surface() == []
-  expect temperatures.exposures(section).all(found => found.cells_at_risk == 0)
+  expect temperatures.exposures().all(found => found.cells_at_risk == 0)
 }
 
 test "each material's figures match a count of its cells" (sketch: Sketch, sweeps: u8) {
   section = sketch.wall(40, 8)
   solution = solver.solve(section, sweeps)
-  exposures = Temperatures(Scene { wall: section, climate: january }, solution).exposures(section)
+  exposures = Temperatures(Scene { wall: section, climate: january }, solution).exposures()
   var by_name = Map<Text, List<F64>>()
   for row in 0..section.rows {
     for column in 0..section.columns {

@@ -16,7 +16,7 @@ pub fn write(scene: Scene, solution: Solution, look: Look) -> Text {
   spec solved = Temperatures(scene, solution)
   claim result.contains(heat_map.draw(scene, solved, Survey(scene.wall, solution), look))
   claim result.contains(surface_risks(scene.wall, solved))
-  claim result.contains(hidden_risks(scene.wall, solved))
+  claim result.contains(hidden_risks(solved))
 
   var output = ""
   if not solution.is_settled {
@@ -30,7 +30,7 @@ pub fn write(scene: Scene, solution: Solution, look: Look) -> Text {
   output.add("\n{heat_map.draw(scene, temperatures, survey, look)}")
   output.add("\n{leak_list(scene, survey)}")
   output.add("\n{surface_risks(scene.wall, temperatures)}")
-  output.add("\n{hidden_risks(scene.wall, temperatures)}")
+  output.add("\n{hidden_risks(temperatures)}")
 
   // By now the first warning may have scrolled away, and "None" above could be believed.
   if not solution.is_settled {
@@ -139,24 +139,24 @@ fn coldest(temperatures: [F64]) -> F64 {
 
 const table_alignments: [unicode.Align; 3] = [:left, :right, :right]
 
-fn hidden_risks(wall: Wall, temperatures: Temperatures) -> Text {
-  claim result.ends_with(unicode.format_table(risk_table(wall, temperatures), table_alignments))
+fn hidden_risks(temperatures: Temperatures) -> Text {
+  claim result.ends_with(unicode.format_table(risk_table(temperatures), table_alignments))
 
   heading = "Condensation inside the wall, if indoor air gets in"
-  "{heading}\n{unicode.format_table(risk_table(wall, temperatures), table_alignments)}"
+  "{heading}\n{unicode.format_table(risk_table(temperatures), table_alignments)}"
 }
 
-fn risk_table(wall: Wall, temperatures: Temperatures) -> List<List<Text>> {
+fn risk_table(temperatures: Temperatures) -> List<List<Text>> {
   // Each material has a row, which says "none" exactly when none of its cells is at risk.
-  claim result.size == 1 + temperatures.exposures(wall).size
-  claim every i, exposure in temperatures.exposures(wall) {
+  claim result.size == 1 + temperatures.exposures().size
+  claim every i, exposure in temperatures.exposures() {
     result[1 + i][..] is [name, _, share]
       and name == exposure.name
       and (share == "none") == (exposure.cells_at_risk == 0)
   }
 
   headings: List<List<Text>> = [["material", "coldest", "below the dew point"]]
-  headings + temperatures.exposures(wall).map(exposure => risk_row(exposure))
+  headings + temperatures.exposures().map(exposure => risk_row(exposure))
 }
 
 fn risk_row(exposure: Exposure) -> List<Text> {
