@@ -99,6 +99,66 @@ test "condensation is reported on the surface and inside" with scenarios {
   })
 }
 
+// Solves a wall that's 200 mm wide. Returns the map's lines inside it, and the table of materials.
+fn risks_inside(lines: [Str]) -> (Text, List<Text>) {
+  solved = run_command("solve - --map-width 10", input: "width 200\n{lines.join("\n")}")
+  expect solved.exit_code == 0
+  below_surface = solved.stdout.cut_text(" surface\n").1 else panic("expected a map")
+  map = below_surface.cut_text("outdoors").0.lines().map(line => "{line[9..19]}")
+  rows = solved.stdout.cut_text("  below the dew point\n").1 else panic("expected a table")
+  (map.join(" "), rows.lines().map(row => row.words().list().join(" ")))
+}
+
+// The map of plain layers, from one character for each of its lines.
+fn layered_map(column: Str) -> Text { column.char_list().map(c => "{c}".repeat(10)).join(" ") }
+
+test "wool is at risk if it's below the dew point where it meets the foam" with scenarios {
+  (humidity, cell, column, wool) = each(
+    ("humidity 50", "cell 20", "98hgedcba", "mineral_wool 8.0 °C 34%"),
+    ("humidity 47", "cell 5", "998877ggffeeddccbbaa", "mineral_wool 8.0 °C 9%"),
+    ("humidity 45", "cell 20", "987gedcba", "mineral_wool 8.0 °C none"),
+  )
+
+  layers = "layer mineral_wool 60\nlayer eps 120"
+  with_tool(() => {
+    (map, rows) = risks_inside(["indoor 20", "outdoor -15", humidity, cell, layers])
+    expect rows == [wool, "eps -14.7 °C 100%"]
+    expect map == layered_map(column)
+  })
+}
+
+test "wool is at risk beside a cold stud" with scenarios {
+  layers = "layer mineral_wool 100\nstud concrete 40 at 80"
+  with_tool(() => {
+    (map, rows) = risks_inside(["indoor 20", "outdoor -5", "humidity 50", "cell 20", layers])
+    expect rows == ["mineral_wool -4.7 °C 75%", "concrete 0.0 °C 100%"]
+    expect map == "887geeg788 66feddef66 eeeddddeee cccccccccc aabbccbbaa"
+  })
+}
+
+test "a material's sides against the air are places, but one against itself isn't" with scenarios {
+  (air, layers, column, row) = each(
+    ("indoor 20\noutdoor 8\nhumidity 50", "layer eps 60", "74b", "eps 8.3 °C 34%"),
+    ("indoor 24\noutdoor 38\nhumidity 60", "layer eps 60", "258", "eps 25.0 °C none"),
+    ("indoor 20\noutdoor 2\nhumidity 50", "layer eps 40\nlayer eps 20", "74b", "eps 2.4 °C 34%"),
+  )
+
+  with_tool(() => {
+    (map, rows) = risks_inside([air, "cell 20", layers])
+    expect rows == [row]
+    expect map == layered_map(column)
+  })
+}
+
+test "a joint that's exactly at the dew point isn't a risk" with scenarios {
+  layers = "layer mineral_wool 60\nlayer softwood 40"
+  with_tool(() => {
+    (map, rows) = risks_inside(["indoor 20", "outdoor 20", "humidity 100", "cell 20", layers])
+    expect rows == ["mineral_wool 20.0 °C none", "softwood 20.0 °C none"]
+    expect map == layered_map("99999")
+  })
+}
+
 test "each wet stretch is listed, and a material that's wholly covered isn't" with scenarios {
   ends = "stud osb 10 at 0\nstud steel 10 at 0 every 390"
   with_tool(() => {
