@@ -15,13 +15,53 @@ pub type Temperatures {
 }
   claim identical(@dew_point, @climate.dew_point()), @surface.size == @warmth.columns
 
-// Whether a cell is colder than the dew point.
+// Whether any of a cell's places is colder than the dew point. Those are its center, and the middle
+// of each side where its material ends.
 pub spec fn Temperatures.is_cold(self, column: Int, row: Int) -> Bool {
-  @climate.outdoor + @warmth.at(column, row) * (@climate.indoor - @climate.outdoor) < @dew_point
+  opaque
+  @celsius(@warmth.at(column, row)) < @dew_point
+    or @is_cold_joint(column, row, column - 1, row)
+    or @is_cold_joint(column, row, column + 1, row)
+    or @is_cold_joint(column, row, column, row - 1)
+    or @is_cold_joint(column, row, column, row + 1)
+    or (row == 0 and 0 <= column < @surface.size and @surface[column] < @dew_point)
+    or (row == @wall.rows - 1 and @outdoor_side(column) < @dew_point)
+}
+
+// The temperature that a warmth stands for.
+spec fn Temperatures.celsius(self, warmth: F64) -> F64 {
+  @climate.outdoor + warmth * (@climate.indoor - @climate.outdoor)
+}
+
+spec fn has_cell(section: Wall, column: Int, row: Int) -> Bool {
+  0 <= column < section.columns and 0 <= row < section.rows
+}
+
+// Whether a cell's neighbor is of another material, and the side between them is below the dew
+// point. That side is at the mean of the two centers, weighted by their conductivities.
+spec fn Temperatures.is_cold_joint(
+  self,
+  column: Int,
+  row: Int,
+  to_column: Int,
+  to_row: Int,
+) -> Bool {
+  if not (has_cell(@wall, column, row) and has_cell(@wall, to_column, to_row)) { return false }
+  (own, other) = (@wall.material(column, row), @wall.material(to_column, to_row))
+  sum = own.conductivity * @warmth.at(column, row)
+    + other.conductivity * @warmth.at(to_column, to_row)
+  own.name != other.name and @celsius(sum / (own.conductivity + other.conductivity)) < @dew_point
+}
+
+// The outdoor surface is warmer than the air by the drop across the air's film.
+spec fn Temperatures.outdoor_side(self, column: Int) -> F64 {
+  per_area = (@warmth.flows_out().get(column) else 0.0) / (F64(@wall.cell_size) / 1e6)
+  @celsius(per_area * @wall.films.outdoor)
 }
 
 pub fn Temperatures.new(scene: Scene, solution: Solution) -> Temperatures {
   claim identical(result.climate, scene.climate), identical(result.warmth, solution.warmth)
+  claim identical(result.wall, scene.wall)
 
   // The surface is colder than the room by the drop across the air's film.
   claim every column, temperature in result.surface {
@@ -65,7 +105,7 @@ pub data Exposure { name: Text, cells: Int = 0, cells_at_risk: Int = 0, coldest:
 
 // Whether a cell is made of the material that has this place in the wall's list.
 spec fn is_made_of(section: Wall, material: Int, column: Int, row: Int) -> Bool {
-  0 <= column < section.columns and 0 <= row < section.rows and section.row(row)[column] == material
+  has_cell(section, column, row) and section.row(row)[column] == material
 }
 
 // How many cells of a material there are, before some column of a row.
@@ -73,7 +113,7 @@ spec fn cells_in_row(section: Wall, material: Int, row: Int, end: Int) -> Int {
   range_list(0, end).count(column => is_made_of(section, material, column, row))
 }
 
-// How many of those are below the dew point.
+// How many of those have a place that's below the dew point.
 spec fn Temperatures.cold_in_row(self, material: Int, row: Int, end: Int) -> Int {
   range_list(0, end)
     .count(column => is_made_of(@wall, material, column, row) and @is_cold(column, row))

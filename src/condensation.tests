@@ -1,5 +1,6 @@
 import ./climate { Climate }
-import ./example_walls { Sketch, bridged_wall, layered_wall }
+import ./example_walls { Sketch, Stuff, bridged_wall, layered_wall, material }
+import ./wall { Films }
 
 const january = Climate { indoor: 20.0, outdoor: -10.0, humidity: 50.0 }
 
@@ -19,6 +20,38 @@ test "a layered wall, worked by hand" {
   expect exposures.map(found => (found.name, found.cells_at_risk, found.cells))
     == [("plasterboard", 0, 3), ("mineral_wool", 18, 27), ("brick", 12, 12)]
   expect exposures[1].coldest.is_near(20.0 - flow * (0.17 + 0.085 / 0.037), 1e-4)
+}
+
+test "plain layers are as cold as they are by hand, whatever the size of the cells" (
+  first: Stuff,
+  others: List<Stuff>,
+  has_films: Bool,
+  is_hot: Bool,
+) {
+  // Each layer is 20 mm deep.
+  layers = [material(first.name)] + others.first_items(5).map(stuff => material(stuff.name))
+  films = if has_films { Films {} } else { Films { indoor: 0.0, outdoor: 0.0 } }
+  climate = if is_hot { Climate { ..january, outdoor: 38.0 } } else { january }
+  resistance = films.indoor + layers.sum(layer => 0.02 / layer.conductivity) + films.outdoor
+  flow = climate.difference() / resistance
+  depth = each(1, 2, 5)
+  var section = Wall(2, depth * layers.size, 20_000 / depth, films, layers[0])
+  var by_hand = Map<Text, F64>(), face: F64 = climate.indoor - flow * films.indoor
+  for i, layer in layers {
+    section.fill(Span { start: 0, end: 2 }, Span { start: i * depth, end: (i + 1) * depth }, layer)
+    next_face = face - flow * 0.02 / layer.conductivity
+    edit coldest = by_hand.get_or_insert(layer.name, face)
+    coldest = min(coldest, min(face, next_face))
+    face = next_face
+  }
+
+  solution = solved(section)
+  exposures = Temperatures(Scene { wall: section, climate }, solution).exposures()
+  expect solution.is_settled and exposures.map(found => found.name) == by_hand.keys()
+  for found in exposures {
+    expect found.coldest.is_near(by_hand[found.name], solver.tolerance * climate.difference().abs())
+    expect (found.cells_at_risk > 0) == (by_hand[found.name] < climate.dew_point())
+  }
 }
 
 test "the surface is wet over a steel bridge, and dry away from it" {
