@@ -1,11 +1,6 @@
 # Notes
 
 ## Open questions about the spec
-- Is a cell's face a "place"? For now only the room's surface and the cells' centers are, so large
-  cells can miss a risk on a layer's outer face. Take 60 mm of mineral_wool and then 120 mm of eps,
-  with 20 °C and 50% indoors and -15 °C outdoors. The wool's outer face is at 8.0 °C, below the dew
-  point of 9.3 °C. With 10 mm cells it's marked, but with 20 mm cells the wool says "none". Judging
-  the faces too would catch that, but would mark some cells whose own temperatures are safe.
 - In January the outer part of any wall is colder than the indoor dew point. The spec says to mark
   such places, so all of them are marked. The report lists the room's surface, where water will
   form, apart from the inside of the wall, where it forms only if indoor air gets in. Should a vapor
@@ -22,9 +17,14 @@
    leaving outdoors, to within one part in a million.
 3. If my wall didn't settle, the report says so before it gives any figure.
 4. Every place that's colder than the indoor dew point is marked, however small the map is drawn,
-   and no other place is. A place is a spot on the room's surface, or a cell's center.
+   and a character with no such place isn't. A cell's places are its center and the middle of each
+   side where its material ends, as README.md says.
 5. The wall that's solved is the wall that I described. No thin part is rounded away, and a line
    that can't be followed is refused.
+6. A material says "none" exactly when neither its cells' centers nor its faces are below the dew
+   point.
+7. In a settled wall of plain layers, each material's coldest temperature is the one that I'd work
+   out by hand, to within the solver's tolerance, whatever the size of the cells.
 
 ## Other rules
 - No heat crosses the two cut ends of the cross-section, as if the wall went on in mirror image.
@@ -34,8 +34,8 @@
   path's. If none does, the heat is moving sideways, and it's listed as through "what's beside it".
 - A place that's exactly at the dew point isn't a risk. The dew point is over liquid water, even
   below freezing.
-- One cold cell marks its whole character on the map, whose shade is the mean of its cells. The map
-  has at most 20 lines, so its depth isn't to the scale of its width.
+- One cell at risk marks its whole character on the map, whose shade is the mean of its cells'
+  centers. The map has at most 20 lines, so its depth isn't to the scale of its width.
 - A label never moves its line of the map. A depth drops the decimals that don't fit, and a heat flow
   that's too long goes on the right.
 - A material's share below the dew point is rounded up, so a small risk never shows as none.

@@ -46,9 +46,15 @@ A mark on the room's surface means that water will form there. A mark inside the
 cold wall has some, means that it will if indoor air gets in. Only conduction is modeled: no drafts,
 vapor barriers or sunshine. The built-in conductivities are typical values.
 
-Inside the wall, each cell is judged at its center, so a layer's outer face is a little colder than
-the report says. In insulation that's about 0.2 °C with 2 mm cells, and 2 °C with 20 mm ones. If a
-material says "none" but is close to the dew point, try smaller cells.
+A cell's **places** are its center, and the middle of each side where its material ends:
+- Against a cell whose material has another name, in any of the four directions. That side is at the
+  mean of the two centers' temperatures, weighted by their conductivities, and belongs to both cells.
+- Against the room or outdoors. That side differs from the air by the drop across the air's film.
+
+A side between two cells of the same material isn't a place, even between two layers, and nor are the
+section's two cut ends. A cell is at risk if any of its places is below the dew point, even if its
+center isn't. The map's marks and each material's share count those cells, and a material's "coldest"
+is the coldest of its places. The map's shades inside the wall come from the centers alone.
 
 ## How it solves
 It uses red-black over-relaxation. Even and odd columns are stored apart, so that a row's cells of
@@ -93,14 +99,14 @@ of the wall's own cells than `--max-sweeps` allows, and only gives up after all 
 temperatures come from just the sweeps that it counts. The coarser meshes, and the scratch copy that
 it sweeps to measure the factor, aren't in that count.
 
-**The risks.** A place here is a spot on the room's surface, or a cell's center. Proved:
+**The risks.** Proved, of the cells' centers and of the sides where their materials end:
 - Each cell is under some character of the map, at any width. In plain text, a character is a mark
   exactly when a place that it stands for is below the dew point. In color, the same holds of the
   characters that go to the library that colors them. What that library prints is only tested.
 - The list for the room's surface says "None" exactly when no spot is below the dew point. Otherwise
   it has a line for each wet stretch, and those hold just the spots that are.
-- Each material in the wall has a row in the table, which says "none" exactly when none of its cells
-  is below the dew point. Its cells and its cold cells are counted exactly.
+- Each material in the wall has a row in the table, which says "none" exactly when none of its places
+  is below the dew point. Its cells and its cells at risk are counted exactly.
 - The printed report has that map and both lists, for the solution that was found.
 
 The dew point's formula, the map's shades and labels, the coldest temperatures, writing figures as
@@ -115,10 +121,12 @@ are only tested.
 
 **Also only tested:**
 - Starting from coarser meshes doesn't change a settled answer beyond the tolerance. Five full-size
-  walls give the reports in test/reports, whose figures, apart from the leaks, were saved before the
-  solver was tuned.
+  walls give the reports in test/reports, whose figures, apart from the leaks and the materials'
+  coldest temperatures, were saved before the solver was tuned.
 - Settled answers agree with Gaussian elimination, with hand calculations for plain layers, and with
   a roof after ISO 10211's second test case.
+- In plain layers, each material's coldest temperature is the hand calculation's, in large cells or
+  small ones.
 - The heat loss, the U-value and the list of leaks.
 
 The proofs are about runs that finish. They don't rule out a panic, or running out of memory.

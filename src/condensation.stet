@@ -12,8 +12,9 @@ pub type Temperatures {
   pub readonly climate: Climate,
   pub readonly wall: read Wall,
   pub readonly warmth: read Grid,
-}
+} where wall.columns == warmth.columns and wall.rows == warmth.rows
   claim identical(@dew_point, @climate.dew_point()), @surface.size == @warmth.columns
+  claim @warmth.is_cell_by_cell
 
 // Whether any of a cell's places is colder than the dew point. Those are its center, and the middle
 // of each side where its material ends.
@@ -46,6 +47,7 @@ spec fn Temperatures.is_cold_joint(
   to_column: Int,
   to_row: Int,
 ) -> Bool {
+  opaque
   if not (has_cell(@wall, column, row) and has_cell(@wall, to_column, to_row)) { return false }
   (own, other) = (@wall.material(column, row), @wall.material(to_column, to_row))
   sum = own.conductivity * @warmth.at(column, row)
@@ -79,13 +81,117 @@ pub fn Temperatures.new(scene: Scene, solution: Solution) -> Temperatures {
   Temperatures { dew_point: climate.dew_point(), surface, climate, wall, warmth: solution.warmth }
 }
 
-pub fn Temperatures.row(self, row: Size) -> List<F64> {
+pub fn Temperatures.centers(self, row: Size) -> List<F64> {
   claim result.size == @warmth.columns
-  claim every column, cell in result { (cell < @dew_point) == @is_cold(column, row) }
 
   var cells = @warmth.row(row)
   for edit cell in cells { cell = @climate.temperature(cell) }
   cells
+}
+
+// Returns the temperature of each cell's coldest place.
+pub fn Temperatures.coldest_places(self, row: Size) -> List<F64> {
+  claim result.size == @warmth.columns
+  claim every column, place in result { (place < @dew_point) == @is_cold(column, row) }
+
+  var coldest = @coldest_along(row)
+  if row == 0 {
+    keep_colder(edit coldest, @surface)
+  } else {
+    @add_joints(edit coldest, row, row - 1)
+  }
+
+  if row == @wall.rows - 1 {
+    keep_colder(edit coldest, @outdoor_surface())
+  } else {
+    @add_joints(edit coldest, row, row + 1)
+  }
+
+  coldest
+}
+
+// Returns the coldest of each cell's center and its joints with the cells on its left and right.
+fn Temperatures.coldest_along(self, row: Size) -> List<F64> {
+  claim result.size == @warmth.columns
+  claim every column, place in result {
+    (place < @dew_point)
+      == (@celsius(@warmth.at(column, row)) < @dew_point
+        or @is_cold_joint(column, row, column - 1, row)
+        or @is_cold_joint(column, row, column + 1, row))
+  }
+
+  (cells, warmths) = (@wall.row(row), @warmth.row(row))
+  var coldest = warmths.map(warmth => @climate.temperature(warmth))
+  for right in 1..cells.size {
+    invariant every column, place in coldest {
+      (place < @dew_point)
+        == (@celsius(@warmth.at(column, row)) < @dew_point
+          or (column < right and @is_cold_joint(column, row, column - 1, row))
+          or (column + 1 < right and @is_cold_joint(column, row, column + 1, row)))
+    }
+
+    left = right - 1
+    if cells[left] == cells[right] { continue }  // This is only for speed.
+    joint = @joint(cells[left], warmths[left], cells[right], warmths[right]) else continue
+
+    // The place belongs to both cells.
+    prove (joint < @dew_point) == @is_cold_joint(left, row, right, row)
+    prove (joint < @dew_point) == @is_cold_joint(right, row, left, row)
+    coldest[left] = coldest[left].min_ignoring_nan(joint)
+    coldest[right] = coldest[right].min_ignoring_nan(joint)
+  }
+
+  coldest
+}
+
+// Takes in the joints that a row's cells have with those of a row beside it.
+fn Temperatures.add_joints(self, edit coldest: [F64], row: Size, to_row: Size) {
+  require coldest.size == @wall.columns, row < @wall.rows, to_row < @wall.rows
+
+  claim every column, place in coldest {
+    (place < @dew_point)
+      == ((old coldest)[column] < @dew_point or @is_cold_joint(column, row, column, to_row))
+  }
+
+  // A band's rows are all alike, so most rows have no such joints.
+  if @wall.band_of(row) == @wall.band_of(to_row) { return }
+
+  (cells, warmths) = (@wall.row(row), @warmth.row(row))
+  (to_cells, to_warmths) = (@wall.row(to_row), @warmth.row(to_row))
+  for column, edit place in coldest {
+    joint =
+      @joint(cells[column], warmths[column], to_cells[column], to_warmths[column]) else continue
+    place = place.min_ignoring_nan(joint)
+  }
+}
+
+// Returns the temperature of the side between two neighbors, if their materials differ. `own` and
+// `other` are indexes in the wall's list of materials.
+fn Temperatures.joint(self, own: Size, own_warmth: F64, other: Size, other_warmth: F64) -> F64? {
+  (near, far) = (@wall.materials[own], @wall.materials[other])
+  if near.name == far.name { return none }
+
+  // A mean of the temperatures themselves could round to below a dew point that both are at.
+  sum = near.conductivity * own_warmth + far.conductivity * other_warmth
+  @climate.temperature(sum / (near.conductivity + far.conductivity))
+}
+
+fn Temperatures.outdoor_surface(self) -> List<F64> {
+  claim result.size == @warmth.columns
+  claim every column, side in result { identical(side, @outdoor_side(column)) }
+
+  @warmth.heat_leaving()
+    .map(heat => @climate.temperature(heat / @wall.cell_meters() * @wall.films.outdoor))
+}
+
+fn keep_colder(edit coldest: [F64], sides: [F64]) {
+  require sides.size == coldest.size
+
+  claim every column, place in coldest {
+    identical(place, (old coldest)[column].min_ignoring_nan(sides[column]))
+  }
+
+  for column, edit place in coldest { place = place.min_ignoring_nan(sides[column]) }
 }
 
 pub fn Temperatures.is_at_risk(self, temperature: F64) -> Bool { temperature < @dew_point }
@@ -155,7 +261,7 @@ fn Temperatures.add_row(self, edit by_material: [Exposure], spans: [Span], row: 
     @adds_row(material, row, @wall.columns, (old by_material)[material], exposure)
   }
 
-  (temperatures, cells) = (@row(row), @wall.row(row))
+  (temperatures, cells) = (@coldest_places(row), @wall.row(row))
   for i, span in spans {
     invariant every material, exposure in by_material {
       end = if i == 0 { 0 } else { spans[i - 1].end }

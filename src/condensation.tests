@@ -1,5 +1,7 @@
 import ./climate { Climate }
 import ./example_walls { Sketch, Stuff, bridged_wall, layered_wall, material }
+import ./materials { Material }
+import ./plain_places
 import ./wall { Films }
 
 const january = Climate { indoor: 20.0, outdoor: -10.0, humidity: 50.0 }
@@ -12,14 +14,14 @@ test "a layered wall, worked by hand" {
   temperatures = Temperatures(Scene { wall: section, climate: january }, solution)
   flow = 30.0 / (0.13 + 0.01 / 0.25 + 0.09 / 0.037 + 0.04 / 0.77 + 0.04)
   expect temperatures.surface[1].is_near(20.0 - flow * 0.13, 1e-4)
-  expect temperatures.row(13)[1].is_near(-10.0 + flow * (0.04 + 0.005 / 0.77), 1e-4)
+  expect temperatures.centers(13)[1].is_near(-10.0 + flow * (0.04 + 0.005 / 0.77), 1e-4)
   expect temperatures.wet_surface() == []
 
   // The wool passes the dew point of 9.3 °C at 29 mm, so six of its nine rows are colder.
   exposures = temperatures.exposures()
   expect exposures.map(found => (found.name, found.cells_at_risk, found.cells))
     == [("plasterboard", 0, 3), ("mineral_wool", 18, 27), ("brick", 12, 12)]
-  expect exposures[1].coldest.is_near(20.0 - flow * (0.17 + 0.085 / 0.037), 1e-4)
+  expect exposures[1].coldest.is_near(20.0 - flow * (0.17 + 0.09 / 0.037), 1e-4)
 }
 
 test "plain layers are as cold as they are by hand, whatever the size of the cells" (
@@ -77,19 +79,42 @@ test "nothing is at risk when it's no colder outdoors, even in saturated air" (
   expect temperatures.exposures().all(found => found.cells_at_risk == 0)
 }
 
+test "each cell's coldest place is the slow model's" (sketch: Sketch, sweeps: u8, is_hot: Bool) {
+  section = sketch.wall(20, 8)
+  climate = if is_hot { Climate { ..january, outdoor: 38.0 } } else { january }
+  solution = solver.solve(section, sweeps)
+  temperatures = Temperatures(Scene { wall: section, climate }, solution)
+  for row in 0..section.rows {
+    for column, found in temperatures.coldest_places(row) {
+      expect found.is_near(plain_places.coldest(section, climate, solution, column, row), 1e-9)
+    }
+  }
+}
+
+test "materials that differ only in name have a joint" {
+  var section = Wall(1, 2, 20_000, Films { indoor: 0.0, outdoor: 0.0 }, material("softwood"))
+  section.fill(
+    Span { start: 0, end: 1 },
+    Span { start: 1, end: 2 },
+    Material { ..material("softwood"), name: "pine" },
+  )
+  solution = solved(section)
+  inner = Temperatures(Scene { wall: section, climate: january }, solution).exposures()[0]
+  expect inner.coldest.is_near(5.0, 1e-4) and inner.cells_at_risk == 1
+}
+
 test "each material's figures match a count of its cells" (sketch: Sketch, sweeps: u8) {
   section = sketch.wall(40, 8)
   solution = solver.solve(section, sweeps)
-  exposures = Temperatures(Scene { wall: section, climate: january }, solution).exposures()
+  temperatures = Temperatures(Scene { wall: section, climate: january }, solution)
   var by_name = Map<Text, List<F64>>()
   for row in 0..section.rows {
-    for column in 0..section.columns {
-      temperature = january.temperature(solution.warmth.get(column, row))
+    for column, temperature in temperatures.coldest_places(row) {
       by_name.get_or_insert(section.material(column, row).name, []).push(temperature)
     }
   }
 
-  expect exposures == by_name.map((name, cells) => {
+  expect temperatures.exposures() == by_name.map((name, cells) => {
     cells_at_risk = cells.count(cell => cell < january.dew_point())
     Exposure { name, cells: cells.size, cells_at_risk, coldest: cells.min() else F64.nan() }
   })

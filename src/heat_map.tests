@@ -1,10 +1,11 @@
 import ./example_walls { Sketch, bridged_wall, material }
+import ./plain_places
 import ./solver
 import ./wall { Films }
 
 const january = Climate { indoor: 20.0, outdoor: -10.0, humidity: 60.0 }
 
-// The temperatures that a map was drawn from.
+// The temperatures that a map's marks stand for: the room's surface, and each cell's coldest place.
 data Drawn { surface: List<F64>, cells: List<List<F64>> }
 
 fn drawn(wall: Wall, look: Look, max_sweeps: Size = 50_000) -> (Text, Drawn) {
@@ -12,7 +13,10 @@ fn drawn(wall: Wall, look: Look, max_sweeps: Size = 50_000) -> (Text, Drawn) {
   solution = solver.solve(wall, max_sweeps)
   temperatures = Temperatures(scene, solution)
   cells = List.filled_by(wall.rows, row => {
-    List.filled_by(wall.columns, column => january.temperature(solution.warmth.get(column, row)))
+    List.filled_by(
+      wall.columns,
+      column => plain_places.coldest(wall, january, solution, column, row),
+    )
   })
 
   text = draw(scene, temperatures, Survey(wall, solution), look)

@@ -84,13 +84,13 @@ test "a leak that goes around a covered post says so" with scenarios {
 
 test "condensation is reported on the surface and inside" with scenarios {
   (humidity, surface, inside) = each(
-    ("50", "None. Its coldest spot is 18.5 °C.", "fiberglass  -8.1 °C                  70%"),
+    ("50", "None. Its coldest spot is 18.5 °C.", "fiberglass  -9.6 °C                  70%"),
     (
       "95",
       "RISK from 0 to 100 mm along the wall, which is as cold as 18.5 °C.",
-      "fiberglass  -8.1 °C                 100%",
+      "fiberglass  -9.6 °C                 100%",
     ),
-    ("5", "None. Its coldest spot is 18.5 °C.", "fiberglass  -8.1 °C                 none"),
+    ("5", "None. Its coldest spot is 18.5 °C.", "fiberglass  -9.6 °C                 none"),
   )
 
   with_tool(() => {

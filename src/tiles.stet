@@ -39,17 +39,17 @@ pub proof fn no_cell_is_left_out(cell: Size, count: Size, cells: Size) {
   claim stands_for(index, count, cell, cells)
 }
 
-// Sums up the cells under a tile. Its temperature is their mean, but one cold cell is enough to
-// mark it, so that a thin cold bridge can't be averaged away.
+// Sums up the cells under a tile. Its temperature is the mean of their centers, but one cold place
+// is enough to mark it, so that a thin cold bridge can't be averaged away.
 type Tally { sum: F64 = 0.0, cells: Int = 0, is_at_risk: Bool = false }
 
-fn Tally.add(edit self, temperatures: [F64], dew_point: F64) {
+fn Tally.add(edit self, centers: [F64], coldest: [F64], dew_point: F64) {
   // A tile is at risk exactly when one of the cells that it's been given is.
-  claim @is_at_risk == (old @is_at_risk or any cell in temperatures { cell < dew_point })
+  claim @is_at_risk == (old @is_at_risk or any cell in coldest { cell < dew_point })
 
-  @sum += math.sum(temperatures)
-  @cells += temperatures.size
-  @is_at_risk = @is_at_risk or temperatures.any(cell => cell < dew_point)
+  @sum += math.sum(centers)
+  @cells += centers.size
+  @is_at_risk = @is_at_risk or coldest.any(cell => cell < dew_point)
 }
 
 fn Tally.tile(self) -> Tile {
@@ -61,7 +61,7 @@ pub spec fn is_wet(temperatures: Temperatures, index: Int, count: Int) -> Bool {
   has_cold_cell(temperatures.surface, index, count, temperatures.dew_point)
 }
 
-// Whether any of the cells that a tile stands for in one row is.
+// Whether any of the cells that a tile stands for in one row has a place that is.
 pub spec fn is_cold(temperatures: Temperatures, index: Int, count: Int, row: Int) -> Bool {
   columns = temperatures.warmth.columns
   any column in 0..columns {
@@ -75,13 +75,13 @@ pub fn surface(temperatures: Temperatures, count: Size) -> List<Tile> {
   claim every index, tile in result { tile.is_at_risk == is_wet(temperatures, index, count) }
 
   var tallies = List.filled(count, Tally {})
-  add_row(edit tallies, temperatures.surface, temperatures.dew_point)
+  add_row(edit tallies, temperatures.surface, temperatures.surface, temperatures.dew_point)
   tallies.map(tally => tally.tile())
 }
 
 // Returns the map's line for these rows of the wall.
 pub fn line(temperatures: Temperatures, rows: Span, count: Size) -> List<Tile> {
-  // A tile is marked exactly when a cell that it stands for is below the dew point.
+  // A tile is marked exactly when a cell that it stands for has a place below the dew point.
   claim result.size == count
   claim every index, tile in result {
     tile.is_at_risk == any row in rows.start..rows.end { is_cold(temperatures, index, count, row) }
@@ -93,12 +93,13 @@ pub fn line(temperatures: Temperatures, rows: Span, count: Size) -> List<Tile> {
       tally.is_at_risk == any done in rows.start..row { is_cold(temperatures, i, count, done) }
     }
 
-    cells = temperatures.row(row)
+    coldest = temperatures.coldest_places(row)
     prove every i in 0..count {
-      has_cold_cell(cells, i, count, temperatures.dew_point) == is_cold(temperatures, i, count, row)
+      has_cold_cell(coldest, i, count, temperatures.dew_point)
+        == is_cold(temperatures, i, count, row)
     }
 
-    add_row(edit tallies, cells, temperatures.dew_point)
+    add_row(edit tallies, temperatures.centers(row), coldest, temperatures.dew_point)
   }
 
   tallies.map(tally => tally.tile())
@@ -110,16 +111,16 @@ spec fn has_cold_cell(row: [F64], index: Int, count: Int, dew_point: F64) -> Boo
   }
 }
 
-fn add_row(edit tallies: [Tally], temperatures: [F64], dew_point: F64) {
+fn add_row(edit tallies: [Tally], centers: [F64], coldest: [F64], dew_point: F64) {
   claim every i, tally in tallies {
     tally.is_at_risk
-      == ((old tallies)[i].is_at_risk or has_cold_cell(temperatures, i, tallies.size, dew_point))
+      == ((old tallies)[i].is_at_risk or has_cold_cell(coldest, i, tallies.size, dew_point))
   }
 
   count = tallies.size
   for index, edit tally in tallies {
-    columns = cells_under(index, count, temperatures.size)
-    tally.add(temperatures[columns.start..columns.end], dew_point)
+    Span { start, end } = cells_under(index, count, coldest.size)
+    tally.add(centers[start..end], coldest[start..end], dew_point)
   }
 }
 
@@ -128,8 +129,8 @@ expect [0, 1, 2, 3].map(index => cells_under(index, 4, 2).start) == [0, 0, 1, 1]
 
 test "one cold cell marks a tile whose mean is warm" {
   var tallies = [Tally {}, Tally {}]
-  add_row(edit tallies, [20.0, 20.0, 10.0, 10.0], 10.0)
-  add_row(edit tallies, [20.0, 8.0, 10.0, 10.0], 10.0)
+  add_row(edit tallies, [20.0, 20.0, 10.0, 10.0], [19.0, 20.0, 10.0, 10.0], 10.0)
+  add_row(edit tallies, [20.0, 8.0, 10.0, 10.0], [20.0, 7.0, 10.0, 10.0], 10.0)
   expect tallies.map(tally => tally.tile())
     == [Tile { temperature: 17.0, is_at_risk: true }, Tile { temperature: 10.0, is_at_risk: false }]
 }

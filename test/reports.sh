@@ -1,7 +1,7 @@
 #!/bin/sh
-# Compares whole reports on full-size walls with those in reports/. Apart from their lists of leaks,
-# those were saved before the solver was tuned. They leave out the line that counts the sweeps,
-# since tuning changes that.
+# Compares whole reports on full-size walls with those in reports/. Apart from their lists of leaks
+# and their materials' coldest temperatures, those were saved before the solver was tuned. They leave
+# out the line that counts the sweeps, since tuning changes that.
 set -eu
 here=$(dirname "$0")
 

@@ -44,6 +44,6 @@ None. Its coldest spot is 16.8 °C.
 Condensation inside the wall, if indoor air gets in
 material  coldest  below the dew point
 metal     16.3 °C                 none
-foam       0.9 °C                  47%
-wood       6.9 °C                  22%
+foam       0.8 °C                  47%
+wood       6.4 °C                  22%
 slab       0.7 °C                 100%

@@ -47,11 +47,11 @@ RISK from 1110 to 1210 mm along the wall, which is as cold as 12.0 °C.
 
 Condensation inside the wall, if indoor air gets in
 material       coldest  below the dew point
-plasterboard    9.2 °C                  10%
-mineral_wool   -9.9 °C                  84%
-softwood       -7.3 °C                  88%
-air_void       -0.3 °C                 100%
+plasterboard    8.8 °C                  10%
+mineral_wool  -10.2 °C                  84%
+softwood       -7.6 °C                  88%
+air_void       -0.5 °C                 100%
 steel           6.8 °C                 100%
-osb           -11.1 °C                 100%
-air_gap       -12.9 °C                 100%
+osb           -11.2 °C                 100%
+air_gap       -13.0 °C                 100%
 brick         -14.5 °C                 100%

@@ -43,9 +43,9 @@ None. Its coldest spot is 15.1 °C.
 
 Condensation inside the wall, if indoor air gets in
 material       coldest  below the dew point
-plasterboard   12.8 °C                 none
-fiberglass     -5.7 °C                  59%
+plasterboard   12.6 °C                 none
+fiberglass     -5.8 °C                  59%
 steel           7.0 °C                  40%
 plywood        -6.5 °C                 100%
-xps           -14.4 °C                 100%
+xps           -14.5 °C                 100%
 render        -14.6 °C                 100%

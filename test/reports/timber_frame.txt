@@ -45,9 +45,9 @@ None. Its coldest spot is 16.6 °C.
 Condensation inside the wall, if indoor air gets in
 material       coldest  below the dew point
 plasterboard   14.8 °C                 none
-mineral_wool  -11.4 °C                  69%
-softwood       -9.3 °C                  71%
+mineral_wool  -11.5 °C                  69%
+softwood       -9.4 °C                  71%
 air_void       -5.8 °C                  72%
-osb           -12.1 °C                 100%
+osb           -12.2 °C                 100%
 air_gap       -13.6 °C                 100%
 brick         -14.7 °C                 100%
