@@ -1,14 +1,7 @@
 # Notes
 
 ## Open questions about the spec
-- In January the outer part of any wall is colder than the indoor dew point. The spec says to mark
-  such places, so all of them are marked. The report lists the room's surface, where water will
-  form, apart from the inside of the wall, where it forms only if indoor air gets in. Should a vapor
-  barrier clear the marks behind it? For now it doesn't, since the spec has no moisture flow.
-- The spec calls for red-black over-relaxation. May it start from a coarser mesh's answer? For now it
-  does: every mesh is solved by that method, and once the sweeps of the wall's own cells begin,
-  nothing else changes them. Correcting them from coarser meshes along the way (multigrid) should be
-  faster still, but it's another method, so it isn't used.
+None.
 
 ## Rules that must always hold
 1. The temperatures are exactly those of a plain cell-by-cell solver that does the same arithmetic
@@ -34,12 +27,15 @@
   path's. If none does, the heat is moving sideways, and it's listed as through "what's beside it".
 - A place that's exactly at the dew point isn't a risk. The dew point is over liquid water, even
   below freezing.
+- A vapor barrier clears no marks behind it.
 - One cell at risk marks its whole character on the map, whose shade is the mean of its cells'
   centers. The map has at most 20 lines, so its depth isn't to the scale of its width.
 - A label never moves its line of the map. A depth drops the decimals that don't fit, and a heat flow
   that's too long goes on the right.
 - A material's share below the dew point is rounded up, so a small risk never shows as none.
 - If it's warmer outdoors, the report gives a heat gain.
+- The sweeps may start from a coarser mesh's answer. Every mesh is solved by red-black
+  over-relaxation, and once the sweeps of the wall's own cells begin, nothing else changes them.
 - `--max-sweeps` limits the sweeps of the wall's own cells, and of each coarser mesh separately.
 - A wall that didn't settle still gets its whole report, with a warning at each end.
 - A repeated stud is cut off at the wall's end. The first stud, and every patch, has to fit.
