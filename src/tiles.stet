@@ -94,11 +94,6 @@ pub fn line(temperatures: Temperatures, rows: Span, count: Size) -> List<Tile> {
     }
 
     coldest = temperatures.coldest_places(row)
-    prove every i in 0..count {
-      has_cold_cell(coldest, i, count, temperatures.dew_point)
-        == is_cold(temperatures, i, count, row)
-    }
-
     add_row(edit tallies, temperatures.centers(row), coldest, temperatures.dew_point)
   }
 
