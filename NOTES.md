@@ -18,6 +18,10 @@ None.
    point.
 7. In a settled wall of plain layers, each material's coldest temperature is the one that I'd work
    out by hand, to within the solver's tolerance, whatever the size of the cells.
+8. In `bridges`, each row's U-value, surface and risk are exactly what `solve` finds for my file with
+   that part's lines deleted.
+9. `bridges` gives no figure from a wall that didn't settle, and says NOT SETTLED first if any didn't.
+10. Names change nothing in `solve`'s report.
 
 ## Other rules
 - No heat crosses the two cut ends of the cross-section, as if the wall went on in mirror image.
@@ -37,7 +41,11 @@ None.
 - The sweeps may start from a coarser mesh's answer. Every mesh is solved by red-black
   over-relaxation, and once the sweeps of the wall's own cells begin, nothing else changes them.
 - `--max-sweeps` limits the sweeps of the wall's own cells, and of each coarser mesh separately.
-- A wall that didn't settle still gets its whole report, with a warning at each end.
+- In `solve`, a wall that didn't settle still gets its whole report, with a warning at each end.
+- In `bridges`, if the layers alone don't settle, `all parts` is still last, and its psi is `?` too.
+- The marks that change the direction of text count as control characters, in a part's name as in a
+  material's.
+- A table's entries are measured in a terminal's columns, so a wide character counts as two.
 - A repeated stud is cut off at the wall's end. The first stud, and every patch, has to fit.
 - A line, and its comment, ends at any of Unicode's line endings, such as a carriage return alone.
 - A setting can't be given twice, and a material can't take a name that's in use or built in.
