@@ -25,7 +25,7 @@ The wall is seen from above, with the room at the top. Lengths are in mm and tem
 
     layer plasterboard 12   # layers go from the room outward
     layer hemp 140
-    stud softwood 38 at 180 every 400
+    stud softwood 38 at 180 every 400 as studs
     layer osb 12
     patch air_void along 218 to 258 depth 12 to 152
 
@@ -33,6 +33,8 @@ The wall is seen from above, with the room at the top. Lengths are in mm and tem
   Without `every`, there's just one.
 - A `patch` is any rectangle, with its depth measured from the room's surface. Later studs and
   patches cover earlier ones.
+- A `stud` or a `patch` may end with `as NAME`. A name is any one word without control characters,
+  and case matters. Names change nothing in `solve`'s report.
 - Every length has to be a whole number of cells, so a 12.5 mm board needs a cell such as 2.5 or 0.5.
 - `indoor_film` and `outdoor_film` set the surface resistances, which are 0.13 and 0.04 m²·K/W by
   default. Try `indoor_film 0.25` for a wall behind furniture.

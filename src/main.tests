@@ -209,6 +209,80 @@ test "it can be as warm outdoors, or warmer" with scenarios {
   })
 }
 
+test "names change nothing in the report" with scenarios {
+  named = """
+    indoor 20
+    outdoor -10
+    humidity 50
+    width 600
+    cell 10
+    layer concrete 200
+    layer mineral_wool 150
+    layer render 10
+    patch steel along 300 to 310 depth 200 to 350 as bracket
+    patch steel along 310 to 360 depth 200 to 210 as bracket
+    """
+
+  expected = """
+    Wall       600 mm wide and 360 mm deep, in 2,160 cells of 10 mm
+    Indoors    20.0 °C at 50% humidity, so the dew point is 9.3 °C
+    Outdoors   -10.0 °C
+    Heat loss  15.33 W per meter of height, or 25.55 W/m²
+    U-value    0.852 W/(m²·K)
+    Balance    15.33204 W/m enters from the room, and 15.33204 W/m leaves outdoors
+    Solver     settled after 600 sweeps, with the two flows equal to within 0.0001%
+
+        28.4 ▃▄▅▆███▇▆▅ W/m² passing
+             ██████████
+             ██████████
+        room 9988888888 surface
+        0 mm 9988888888 concrete
+       10 mm 8888888888
+       30 mm 8888888888
+       50 mm 8888888888
+       70 mm 8888888888
+       90 mm 8888888888
+      100 mm 8888888888
+      120 mm 8888878888
+      140 mm 8888777888
+      160 mm 8888777888
+      180 mm 8888777888
+      190 mm 8888767788
+      210 mm 7777666777 mineral_wool
+      230 mm gggggggggg
+      250 mm ffffffffff
+      270 mm eeeeffeeee
+      280 mm ddddefdddd
+      300 mm cccceecccc
+      320 mm bbbbddbbbb
+      340 mm aaaabcaaaa render
+    outdoors ^0         mm
+
+             -10.0 °C 0123456789 20.0 °C
+             a to j, in place of 0 to 9, mark a place below the dew point of 9.3 °C.
+
+    Leaks
+    None. No part of the wall passes over 1.5 times the 21.8 W/m² of the best spot.
+
+    Condensation on the room's surface
+    None. Its coldest spot is 16.3 °C.
+
+    Condensation inside the wall, if indoor air gets in
+    material      coldest  below the dew point
+    concrete      10.0 °C                 none
+    mineral_wool  -9.7 °C                  77%
+    steel          6.5 °C                  55%
+    render        -9.8 °C                 100%
+    """
+
+  with_tool(() => {
+    for input in [named, named.replace(" as bracket", "")] {
+      expect run_command("solve - --map-width 10", input: input)
+        == CommandResult { exit_code: 0, stdout: "{expected}\n" }
+    }
+  })
+}
+
 fn refusal(message: Str) -> CommandResult {
   CommandResult { exit_code: 2, stderr: "heatleak: {message}\n" }
 }

@@ -22,11 +22,33 @@ table Keyword  | usage: Str {
   cell         | "MM"
   material     | "NAME CONDUCTIVITY, from 0.0001 to 10000"
   layer        | "MATERIAL MM"
-  stud         | "MATERIAL MM at MM [every MM]"
-  patch        | "MATERIAL along MM to MM depth MM to MM"
+  stud         | "MATERIAL MM at MM [every MM] [as NAME]"
+  patch        | "MATERIAL along MM to MM depth MM to MM [as NAME]"
 }
 
-type Line { number: Int, keyword: Keyword, words: List<Text> }
+type Line {
+  number: Int,
+  keyword: Keyword,
+  words: List<Text>,  // Those after the keyword, and before any `as NAME`.
+  part_name: Text?,   // Every stud and patch has one, and no other line does.
+}
+
+fn Line.new(number: Int, keyword: Keyword, words: [Text]) -> Line {
+  if keyword is not (:stud | :patch) { return Line { number, keyword, words, part_name: none } }
+
+  // A material may be called "as" too, so only the end of the line counts.
+  [.., "as", name] = words else return Line { number, keyword, words, part_name: "line {number}" }
+  if has_control_characters(name) {
+    fail Invalid { line_number: number, problem: "a part's name can't have control characters" }
+  }
+
+  Line { number, keyword, words: words[..words.size - 2], part_name: name }
+}
+
+// A name goes in a report, where a control character could garble the terminal.
+fn has_control_characters(name: Str) -> Bool {
+  name.char_list().any(letter => letter.is_unsafe_to_print())
+}
 
 fn Line.invalid(self, problem: Text) -> Invalid { Invalid { line_number: @number, problem } }
 
@@ -78,7 +100,7 @@ fn split_lines(text: Str) -> List<Line> {
       fail Invalid { line_number: index + 1, problem: "'{first}' isn't one of {known}" }
     }
 
-    lines.push(Line { number: index + 1, keyword, words: words[1..] })
+    lines.push(Line(index + 1, keyword, words[1..]))
   }
 
   lines
@@ -162,9 +184,7 @@ fn read_materials(lines: [Line]) -> Map<Text, Material> {
     [name, word] = line.words[..] else fail line.misused()
     number = word.to_float() else fail line.misused()
     conductivity = Conductivity.of(number) else fail line.misused()
-
-    // The name goes in the report, where a control character could garble the terminal.
-    if name.char_list().any(letter => letter.is_unsafe_to_print()) {
+    if has_control_characters(name) {
       fail line.invalid("a material's name can't have control characters")
     }
 

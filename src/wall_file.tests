@@ -39,6 +39,14 @@ test "patches can cross layers, and a later one covers an earlier one" {
     == "eessssss eesoosss bbssssss bbbbbbbb"
 }
 
+test "a stud or a patch may have a name, and a material may be called as" {
+  name = each("", " as post", " as steel", " as as", " as every", " as 5", " as 柱 # as said")
+  stud = "stud as 2.5 at 0 every 10{name}\nstud steel 2.5 at 5{name}"
+  patch = "patch as along 15 to 20 depth 0 to 2.5{name}"
+  expect picture("{settings}material as 1\nlayer eps 2.5\n{stud}\n{patch}\nlayer as 2.5")
+    == "aeseaeaa aaaaaaaa"
+}
+
 test "settings and materials can come anywhere, among comments and blank lines" {
   scene = parse("\u{feff}# A hut\r\n\r\n\tlayer  hemp 5 # cozy\r\n{settings}material hemp 0.07\r\n")
   expect scene.climate == Climate { indoor: 20.0, outdoor: -10.0, humidity: 50.0 }
@@ -103,11 +111,17 @@ test "a wrong line is refused, with its number and the reason" {
     ("stud steel 5 at 0 every 2.5", "the studs would overlap"),
     ("stud steel 5 at 0 every 0", "a size can't be 0"),
     ("stud steel 5 at 1", "1 mm isn't a whole number of 2.5 mm cells; change it or the cell"),
-    ("stud steel 5 every 10", "expected: stud MATERIAL MM at MM [every MM]"),
+    ("stud steel 5 every 10", "expected: stud MATERIAL MM at MM [every MM] [as NAME]"),
+    ("stud steel 5 at 0 as", "expected: stud MATERIAL MM at MM [every MM] [as NAME]"),
+    ("stud steel 5 at 0 as steel post", "expected: stud MATERIAL MM at MM [every MM] [as NAME]"),
+    ("stud steel 5 at 0 as a as b", "expected: stud MATERIAL MM at MM [every MM] [as NAME]"),
+    ("stud steel 5 at 0 as a every 10", "expected: stud MATERIAL MM at MM [every MM] [as NAME]"),
+    ("stud steel 5 at 0 as a\u{1b}b", "a part's name can't have control characters"),
+    ("layer steel 5 as skin", "expected: layer MATERIAL MM"),
     ("patch osb along 5 to 5 depth 0 to 5", "5 to 5 has to go from less to more"),
     ("patch osb along 0 to 25 depth 0 to 5", "0 to 25 goes past the wall's edge at 20 mm"),
     ("patch osb along 0 to 5 depth 0 to 7.5", "0 to 7.5 goes past the wall's edge at 5 mm"),
-    ("patch osb 0 5 0 5", "expected: patch MATERIAL along MM to MM depth MM to MM"),
+    ("patch osb 0 5 0 5", "expected: patch MATERIAL along MM to MM depth MM to MM [as NAME]"),
     ("indoor 21", "indoor was already given on line 1"),
     ("indoor_film -1", "expected: indoor_film RESISTANCE, from 0 to 10"),
   )
@@ -146,6 +160,7 @@ const every_kind_of_line = """
   layer hemp 10
   stud steel 2.5 at 5 every 10
   patch osb along 0 to 15 depth 2.5 to 10
+  stud osb 5 at 0 as post
   """
 
 test "damaged text is read or refused, and never panics" (position: u16, new_byte: u8?) {
