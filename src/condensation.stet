@@ -72,7 +72,7 @@ pub fn Temperatures.new(scene: Scene, solution: Solution) -> Temperatures {
     identical(temperature, indoor - per_area * scene.wall.films.indoor * (indoor - outdoor))
   }
 
-  Scene { wall, climate } = scene
+  Scene { wall, climate, .. } = scene
   surface = solution.warmth.heat_entering().map(heat => {
     per_area = heat / wall.cell_meters()
     climate.indoor - per_area * wall.films.indoor * climate.difference()

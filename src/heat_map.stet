@@ -120,7 +120,7 @@ fn labeled(left: Str, middle: Str, right: Str = "") -> Text {
 pub fn draw(scene: Scene, temperatures: Temperatures, survey: Survey, look: Look) -> Text {
   claim result.contains(picture(scene.wall, temperatures, look).join(""))
 
-  Scene { wall, climate } = scene
+  Scene { wall, climate, .. } = scene
   var output = loss_bars(climate, survey, look.width)
   output.add(picture(wall, temperatures, look).join(""))
   output.add(ruler(wall, look.width))

@@ -55,7 +55,7 @@ fn extent(wall: Wall, columns: Span) -> Text {
 fn celsius(temperature: F64) -> Text { "{temperature.to_fixed(1)} °C" }
 
 fn summary(scene: Scene, solution: Solution) -> Text {
-  Scene { wall, climate } = scene
+  Scene { wall, climate, .. } = scene
   balance = solution.balance
   u_value = balance.heat_in / (F64(wall.columns) * wall.cell_meters())
   difference = climate.difference()

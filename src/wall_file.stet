@@ -6,7 +6,13 @@ import ./lengths { CellSize, Length }
 import ./materials { Conductivity, Material }
 import ./wall { Film, Films, Span, Wall }
 
-pub data Scene { wall: Wall, climate: Climate }
+pub data Scene { wall: Wall, climate: Climate, parts: Parts = Map() }
+
+// The columns that each part's lines cover, by its name, in the order of the parts' first lines.
+pub type Parts = Map<Text, List<Span>>
+
+// Which of a file's studs and patches to leave out.
+pub type Omission = nothing | one_part(Text) | all_parts
 
 // There's no line number if the problem is that a line is missing.
 pub data Invalid { line_number: Int?, problem: Text }
@@ -54,10 +60,11 @@ fn Line.invalid(self, problem: Text) -> Invalid { Invalid { line_number: @number
 
 fn Line.misused(self) -> Invalid { @invalid("expected: {@keyword.name} {@keyword.usage}") }
 
-pub fn parse(text: Str) -> Scene {
+// Reads the file as if the lines that `without` names were deleted. The others keep their numbers.
+pub fn parse(text: Str, without: Omission = :nothing) -> Scene {
   // The wall is the one that the file's lines describe, in the file's own cells and materials.
   claim if succeeds {
-    split_lines(text) returns given
+    kept_lines(text, without) returns given
       and read_cell_size(given) returns cell_size
       and gives_cell_size(given, cell_size)
       and read_materials(given) returns custom
@@ -68,15 +75,27 @@ pub fn parse(text: Str) -> Scene {
 
   // So are the air on each side, and its films.
   claim if succeeds {
-    split_lines(text) returns given
+    kept_lines(text, without) returns given
       and gives_climate(given, result.climate)
       and gives_films(given, result.wall.films)
   }
 
-  lines = split_lines(text)
+  lines = kept_lines(text, without)
   climate = read_climate(lines)
   catalog = Catalog { cell_size: read_cell_size(lines), custom: read_materials(lines) }
-  Scene { wall: build_wall(lines, catalog), climate }
+  (wall, parts) = build_wall(lines, catalog)
+  Scene { wall, climate, parts }
+}
+
+fn kept_lines(text: Str, without: Omission) -> List<Line> {
+  var lines = split_lines(text)
+  match without {
+    :nothing => {}
+    :one_part(name) => lines.retain(line => line.part_name != name)
+    :all_parts => lines.retain(line => line.part_name is none)
+  }
+
+  lines
 }
 
 // Besides LF and CR LF. An editor may show any of these as the end of a line, and a comment that
@@ -253,12 +272,12 @@ fn read_layers(lines: [Line], catalog: Catalog) -> List<Layer> {
   layers
 }
 
-fn build_wall(lines: [Line], catalog: Catalog) -> Wall {
+fn build_wall(lines: [Line], catalog: Catalog) -> (Wall, Parts) {
   claim if succeeds {
-    read_layers(lines, catalog) returns given and catalog.describes(lines, given, result)
+    read_layers(lines, catalog) returns given and catalog.describes(lines, given, result.0)
   }
 
-  claim if succeeds { gives_films(lines, result.films) }
+  claim if succeeds { gives_films(lines, result.0.films) }
 
   width = required(lines, :width)
   columns = catalog.size(width, width.words[0])
@@ -278,6 +297,7 @@ fn build_wall(lines: [Line], catalog: Catalog) -> Wall {
     wall.fill(Span { start: 0, end: columns }, layer.rows, layer.material)
   }
 
+  var parts: Parts = Map()
   for at, line in lines {
     invariant every row in 0..wall.rows {
       every column in 0..wall.columns {
@@ -287,15 +307,21 @@ fn build_wall(lines: [Line], catalog: Catalog) -> Wall {
 
     invariant catalog.all_fit(lines[..at], layers, wall.columns, wall.rows)
 
-    if line.keyword is :stud { add_studs(edit wall, line, layers, catalog) }
-    if line.keyword is :patch { add_patch(edit wall, line, catalog) }
+    covered: List<Span> = match line.keyword {
+      :stud => add_studs(edit wall, line, layers, catalog)
+      :patch => [add_patch(edit wall, line, catalog)]
+      else => continue
+    }
+
+    name = line.part_name else panic("every stud and patch is in a part")
+    parts.get_or_insert(name, []).append(covered)
   }
 
-  wall
+  (wall, parts)
 }
 
-// Studs go right through the layer whose line comes last before theirs.
-fn add_studs(edit wall: Wall, line: Line, layers: [Layer], catalog: Catalog) {
+// Studs go right through the layer whose line comes last before theirs. Returns their columns.
+fn add_studs(edit wall: Wall, line: Line, layers: [Layer], catalog: Catalog) -> List<Span> {
   claim succeeds == catalog.stud_fits(line, layers, wall.columns)
   claim wall.has_shape_of(old wall)
   claim if succeeds {
@@ -328,7 +354,7 @@ fn add_studs(edit wall: Wall, line: Line, layers: [Layer], catalog: Catalog) {
   if spacing < width { fail line.invalid("the studs would overlap") }
 
   // The cross-section may end partway through a later stud.
-  var start = first
+  var start = first, studs = List<Span>()
   while start < wall.columns {
     invariant wall.has_shape_of(old wall)
     invariant start >= first and (start - first) % spacing == 0
@@ -342,12 +368,17 @@ fn add_studs(edit wall: Wall, line: Line, layers: [Layer], catalog: Catalog) {
     }
 
     prove every column in start..start + spacing { (column - first) % spacing == column - start }
-    wall.fill(Span { start, end: min(start + width, wall.columns) }, layer.rows, material)
+    stud = Span { start, end: min(start + width, wall.columns) }
+    wall.fill(stud, layer.rows, material)
+    studs.push(stud)
     start += spacing
   }
+
+  studs
 }
 
-fn add_patch(edit wall: Wall, line: Line, catalog: Catalog) {
+// Returns the patch's columns.
+fn add_patch(edit wall: Wall, line: Line, catalog: Catalog) -> Span {
   claim succeeds == catalog.patch_fits(line, wall.columns, wall.rows)
   claim wall.has_shape_of(old wall)
   claim if succeeds {
@@ -368,6 +399,7 @@ fn add_patch(edit wall: Wall, line: Line, catalog: Catalog) {
   columns = catalog.span(line, left, right, wall.columns)
   rows = catalog.span(line, near, far, wall.rows)
   wall.fill(columns, rows, material)
+  columns
 }
 
 fn Catalog.span(self, line: Line, from: Str, to: Str, limit: Size) -> Span {

@@ -1,3 +1,5 @@
+import ./example_files { Draft }
+
 // These take up the first five lines.
 const settings = "indoor 20\noutdoor -10\nhumidity 50\nwidth 20\ncell 2.5\n"
 
@@ -45,6 +47,39 @@ test "a stud or a patch may have a name, and a material may be called as" {
   patch = "patch as along 15 to 20 depth 0 to 2.5{name}"
   expect picture("{settings}material as 1\nlayer eps 2.5\n{stud}\n{patch}\nlayer as 2.5")
     == "aeseaeaa aaaaaaaa"
+}
+
+// This compares the walls' bands too, since those decide the coarser meshes.
+fn expect_same_wall(found: Scene, expected: Scene) {
+  expect found.wall == expected.wall and found.climate == expected.climate
+}
+
+test "names change nothing in the wall" (draft: Draft) {
+  expect_same_wall(parse(draft.text()), parse(draft.unnamed().text()))
+}
+
+test "leaving parts out is just like deleting their lines" (draft: Draft) {
+  expect_same_wall(parse(draft.text(), :all_parts), parse(draft.layers_alone().text()))
+  for name in draft.parts() {
+    expect_same_wall(parse(draft.text(), :one_part(name)), parse(draft.without(name).text()))
+  }
+}
+
+test "each part has the columns that its lines cover, even if they're hidden" (draft: Draft) {
+  scene = parse(draft.text())
+  expect scene.parts.keys() == draft.parts()
+  for name, covered in scene.parts {
+    for column in 0..scene.wall.columns {
+      expect covered.any(span => span.start <= column < span.end) == draft.covers(name, column)
+    }
+  }
+}
+
+test "case matters in a name, and an unnamed line is numbered as in a message" {
+  stud = "stud steel 5 at 0"
+  text =
+    "{settings}layer eps 5\r\n{stud} as a\r# note\u{2028}{stud} # as b\n{stud} as A\n{stud} as a"
+  expect parse(text).parts.keys() == ["a", "line 9", "A"]
 }
 
 test "settings and materials can come anywhere, among comments and blank lines" {
