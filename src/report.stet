@@ -57,7 +57,7 @@ fn celsius(temperature: F64) -> Text { "{temperature.to_fixed(1)} °C" }
 fn summary(scene: Scene, solution: Solution) -> Text {
   Scene { wall, climate, .. } = scene
   balance = solution.balance
-  u_value = balance.heat_in / (F64(wall.columns) * wall.cell_meters())
+  u_value = solution.u_value(wall)
   difference = climate.difference()
   heat_flow = if difference < 0.0 { "Heat gain" } else { "Heat loss" }
   per_meter = (balance.heat_in * difference.abs()).to_fixed(2)

@@ -25,6 +25,9 @@ pub type Solution {
 
 pub fn Solution.sweeps(self) -> Int { @rounds.sum(round => round.sweeps) }
 
+// In W/(m²·K).
+pub fn Solution.u_value(self, wall: Wall) -> F64 { @balance.heat_in / wall.width_meters() }
+
 // Tests lower `small_mesh`, so that their small walls start from coarser meshes too.
 pub fn solve(wall: Wall, max_sweeps: Size, small_mesh: Size = first_guess.small_mesh) -> Solution {
   claim identical(result.warmth.wall, wall)

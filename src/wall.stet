@@ -221,6 +221,8 @@ pub fn Wall.materials_in_use(self) -> List<Size> {
 
 pub fn Wall.cell_meters(self) -> F64 { F64(@cell_size) / 1e6 }
 
+pub fn Wall.width_meters(self) -> F64 { F64(@columns) * @cell_meters() }
+
 // No row changes its material within these columns.
 pub spec fn Wall.is_uniform(self, columns: Span) -> Bool {
   columns.end <= @columns and every band in @bands {

@@ -1,0 +1,77 @@
+// Finds what each part of a wall costs, by solving the wall again without it.
+import ./climate { Climate }
+import ./condensation { Temperatures }
+import ./solver
+import ./wall { Span }
+import ./wall_file { Omission, Scene }
+
+// What's kept of a wall that settled.
+pub data Figures {
+  heat: F64,  // Lost, or gained if it's warmer outdoors, in W for each meter of height.
+  u_value: F64,
+  coldest: F64,  // On the room's surface.
+  is_at_risk: Bool,
+}
+
+pub data Part {
+  name: Text,
+  pieces: Size,
+  without: Figures?,  // None if the wall didn't settle without it.
+}
+
+pub data Comparison {
+  climate: Climate,
+  width_meters: F64,
+  whole: Figures,
+  parts: List<Part>,       // In the order of their first lines.
+  layers_alone: Figures?,  // None if they didn't settle.
+}
+
+pub fn Comparison.is_settled(self) -> Bool {
+  @layers_alone is not none and @parts.all(part => part.without is not none)
+}
+
+// `scene` is what the whole of `text` describes. Returns none if that wall doesn't settle.
+pub fn compare(text: Str, scene: Scene, max_sweeps: Size) -> Comparison? {
+  whole = try measure(scene, max_sweeps)
+  var parts = List<Part>()
+  for name, covered in scene.parts {
+    without = measure_without(text, :one_part(name), max_sweeps)
+    parts.push(Part { name, pieces: count_pieces(covered, scene.wall.columns), without })
+  }
+
+  layers_alone: Figures? = if parts.is_empty() {
+    whole
+  } else {
+    measure_without(text, :all_parts, max_sweeps)
+  }
+
+  width_meters = scene.wall.width_meters()
+  Comparison { climate: scene.climate, width_meters, whole, parts, layers_alone }
+}
+
+fn measure_without(text: Str, omission: Omission, max_sweeps: Size) -> Figures? {
+  scene = wall_file.parse(text, omission) catch _ { panic("no line depends on a stud or a patch") }
+  measure(scene, max_sweeps)
+}
+
+// The solution is dropped here, so only one wall's temperatures are in memory at a time.
+fn measure(scene: Scene, max_sweeps: Size) -> Figures? {
+  solution = solver.solve(scene.wall, max_sweeps)
+  if not solution.is_settled { return none }
+
+  temperatures = Temperatures(scene, solution)
+  Figures {
+    heat: solution.balance.heat_in * scene.climate.difference().abs(),
+    u_value: solution.u_value(scene.wall),
+    coldest: temperatures.surface.min_by(spot => spot) else panic("a wall has a surface"),
+    is_at_risk: temperatures.surface.any(spot => temperatures.is_at_risk(spot)),
+  }
+}
+
+// Spans that touch or overlap are one piece.
+fn count_pieces(covered: [Span], columns: Size) -> Size {
+  var is_covered = List.filled(columns, false)
+  for span in covered { is_covered[span.start..span.end].fill(true) }
+  wall.stretches(is_covered).size
+}
