@@ -1,5 +1,6 @@
 // Puts a solution into words.
 import unicode
+import ./climate { Climate }
 import ./condensation { Exposure, Temperatures }
 import ./heat_map { Look }
 import ./leaks { Survey }
@@ -54,12 +55,15 @@ fn extent(wall: Wall, columns: Span) -> Text {
 
 fn celsius(temperature: F64) -> Text { "{temperature.to_fixed(1)} °C" }
 
+pub fn heat_label(air: Climate) -> Str {
+  if air.difference() < 0.0 { "Heat gain" } else { "Heat loss" }
+}
+
 fn summary(scene: Scene, solution: Solution) -> Text {
   Scene { wall, climate, .. } = scene
   balance = solution.balance
   u_value = solution.u_value(wall)
   difference = climate.difference()
-  heat_flow = if difference < 0.0 { "Heat gain" } else { "Heat loss" }
   per_meter = (balance.heat_in * difference.abs()).to_fixed(2)
   per_area = (u_value * difference.abs()).to_fixed(2)
   size = "{millimeters(wall, wall.columns)} mm wide and {millimeters(wall, wall.rows)} mm deep"
@@ -71,7 +75,7 @@ fn summary(scene: Scene, solution: Solution) -> Text {
     Wall       {size}, in {cells}
     Indoors    {indoors}, so the dew point is {celsius(climate.dew_point())}
     Outdoors   {celsius(climate.outdoor)}
-    {heat_flow}  {per_meter} W per meter of height, or {per_area} W/m²
+    {heat_label(climate)}  {per_meter} W per meter of height, or {per_area} W/m²
     U-value    {u_value.to_fixed(3)} W/(m²·K)
     Balance    {entering} W/m enters from the room, and {leaving} W/m leaves outdoors
     Solver     {verdict(solution)}

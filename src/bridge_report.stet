@@ -1,0 +1,91 @@
+// Puts what each part of a wall costs into words.
+import unicode
+import ./bridges { Comparison, Figures, Part }
+import ./report
+
+const advice = "Allow more with --max-sweeps."
+
+// There's no comparison if the whole wall didn't settle.
+pub fn write(found: Comparison?) -> Text {
+  comparison = found else return "NOT SETTLED, so there are no figures. {advice}\n"
+  body = "{summary(comparison)}\n{savings_table(comparison)}"
+  if comparison.is_settled() {
+    body
+  } else {
+    "NOT SETTLED in the rows marked ?. {advice}\n\n{body}"
+  }
+}
+
+fn summary(comparison: Comparison) -> Text {
+  Comparison { climate, whole, .. } = comparison
+  (surface, dew_point) = (celsius(whole.coldest), celsius(climate.dew_point()))
+  """
+    {report.heat_label(climate)}  {rounded(whole.heat, 2)} W per meter of height
+    U-value    {rounded(whole.u_value, 3)} W/(m²·K)
+    Surface    {surface} at its coldest, and the dew point is {dew_point}: {risk(whole)}
+
+    """
+}
+
+fn savings_table(comparison: Comparison) -> Text {
+  if comparison.parts.is_empty() { return "The wall has no studs or patches.\n" }
+
+  var rows: List<List<Text>> = [
+    ["without", "pieces", "saves W/m", "share", "psi each", "U-value", "surface", "risk"],
+  ]
+  for part in ranked(comparison) {
+    rows.push(row(comparison, part.name, part.pieces, part.without))
+  }
+
+  rows.push(row(comparison, "all parts", none, comparison.layers_alone))
+  unicode.format_table(rows, [:left, :right, :right, :right, :right, :right, :right, :right])
+}
+
+// Parts go by their savings as printed, so that what's left of the solver's error can't break a
+// tie. The sort is stable, and those that didn't settle come last.
+fn ranked(comparison: Comparison) -> List<Part> {
+  comparison.parts.sorted_by(part => {
+    without = part.without else return F64.infinity()
+    printed = saving(comparison.whole, without).to_float() else panic("a saving is a number")
+    -printed
+  })
+}
+
+// `pieces` is none in the row for all the parts.
+fn row(comparison: Comparison, name: Str, pieces: Size?, found: Figures?) -> List<Text> {
+  count = if pieces is some(number) { "{number}" } else { "-" }
+  without = found else return [name, count, "?", "?", "?", "?", "?", "?"]
+
+  Comparison { whole, width_meters, .. } = comparison
+  fall = whole.u_value - without.u_value
+  share = "{rounded(fall / whole.u_value * 100.0, 0)}%"
+  psi = if pieces is some(number) { rounded(fall * width_meters / F64(number), 3) } else { "-" }
+  u_value = rounded(without.u_value, 3)
+  [
+    name,
+    count,
+    saving(whole, without),
+    share,
+    psi,
+    u_value,
+    celsius(without.coldest),
+    risk(without),
+  ]
+}
+
+fn saving(whole: Figures, without: Figures) -> Text { rounded(whole.heat - without.heat, 2) }
+
+fn risk(figures: Figures) -> Str {
+  if figures.is_at_risk { "RISK" } else { "dry" }
+}
+
+fn celsius(temperature: F64) -> Text { "{rounded(temperature, 1)} °C" }
+
+// Unlike in solve's report, a figure that rounds to zero has no minus sign.
+fn rounded(figure: F64, places: Int) -> Text {
+  (text, zero) = (figure.to_fixed(places), 0.0.to_fixed(places))
+  if text == "-{zero}" { zero } else { text }
+}
+
+expect [-0.0, -0.004, -0.006, 2.675].map(figure => rounded(figure, 2))
+  == ["0.00", "0.00", "-0.01", "2.67"]
