@@ -5,6 +5,7 @@ the heat loss and where it leaks, and marks every place that's colder than the i
 
     stet build -o tmp/heatleak
     tmp/heatleak solve walls/sample.wall
+    tmp/heatleak bridges walls/sample.wall
     tmp/heatleak materials
 
 `solve` takes a file, or `-` for standard input. `--max-sweeps N` sets when it gives up (50,000 by
@@ -57,6 +58,40 @@ A side between two cells of the same material isn't a place, even between two la
 section's two cut ends. A cell is at risk if any of its places is below the dew point, even if its
 center isn't. The map's marks and each material's share count those cells, and a material's "coldest"
 is the coldest of its places. The map's shades inside the wall come from the centers alone.
+
+## What each stud and patch costs
+`heatleak bridges WALL [--max-sweeps N]` says what to fix first. It reads and refuses input as `solve`
+does, with the same exit codes. Lines with the same name are one **part**, such as a steel stud's web
+and flanges. An unnamed stud or patch is a part of its own, called `line N`.
+
+    Heat loss  30.36 W per meter of height
+    U-value    0.723 W/(m²·K)
+    Surface    8.2 °C at its coldest, and the dew point is 13.2 °C: RISK
+
+    without    pieces  saves W/m  share  psi each  U-value  surface  risk
+    post            1       9.94    33%     0.284    0.486  12.5 °C  RISK
+    line 13         1       4.34    14%     0.124    0.620   8.1 °C  RISK
+    studs           3       2.23     7%     0.021    0.670   8.2 °C  RISK
+    all parts       -      16.89    56%         -    0.321  18.5 °C   dry
+
+Each row is the wall with that part's lines deleted, so whatever they covered shows again. The highest
+saving comes first, and `all parts` is the layers alone. **The savings needn't add up,** since parts
+affect each other.
+
+- **pieces** counts the separate stretches along the wall that the part's lines cover, at any depth,
+  even where later lines hide them. Stretches that touch or overlap are one.
+- **saves** is the whole wall's heat loss minus this row's, and can be negative. If it's warmer
+  outdoors, savings are of the heat gain.
+- **share** is the fall in U-value, as a percentage of the whole wall's.
+- **psi each**, in W/(m·K), is the fall in U-value, times the wall's width in meters, divided by the
+  pieces.
+- **surface** is the coldest spot on the room's surface, and **risk** says whether that's below the dew
+  point.
+
+`--max-sweeps` applies to each wall separately. If any doesn't settle, the report begins with NOT
+SETTLED and the exit code is 1. Such a row has `?` for its figures, and if it's the whole wall, there
+are none at all. The walls are solved one at a time, so each part adds about the time of a `solve`, but
+not its memory.
 
 ## How it solves
 It uses red-black over-relaxation. Even and odd columns are stored apart, so that a row's cells of

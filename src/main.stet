@@ -3,24 +3,35 @@ import cli
 import io
 import system
 import terminal
+import ./bridge_report
+import ./bridges
 import ./heat_map { Look, MapWidth }
 import ./materials
 import ./report
 import ./solver
-import ./wall_file
+import ./wall_file { Scene }
 
 // Shows where heat escapes through a wall, and where water may condense.
 type Command =
-  | solve(wall: cli.FileOrDash, Options)  // report on the wall that a file describes
-  | materials                             // list the built-in materials
+  | solve(wall: cli.FileOrDash, Options)          // report on the wall that a file describes
+  | bridges(wall: cli.FileOrDash, BridgeOptions)  // say what each stud and patch costs
+  | materials                                     // list the built-in materials
+
+const default_max_sweeps = 50_000
 
 data Options {
-  max_sweeps: Size = 50_000,  // give up if the wall hasn't settled after this many
-  map_width: MapWidth?,       // in characters; fits the terminal by default
+  max_sweeps: Size = default_max_sweeps,  // give up if the wall hasn't settled after this many
+  map_width: MapWidth?,                   // in characters; fits the terminal by default
+}
+
+data BridgeOptions {
+  // give up on each wall that hasn't settled after this many
+  max_sweeps: Size = default_max_sweeps,
 }
 
 Command is cli.Cli
 Options is cli.Cli { max_sweeps as "--max-sweeps N", map_width as "--map-width N" }
+BridgeOptions is cli.Cli { max_sweeps as "--max-sweeps N" }
 
 const exit_unsettled: u8 = 1
 const exit_bad_input: u8 = 2
@@ -76,21 +87,34 @@ fn main() -> u8 {
 
   command = cli.read<Command>("heatleak") catch e { return cli.report(e) }
   match command {
-    :solve(file, options) => solve(file.path(), options)
+    :solve(file, options) => with_wall(file.path(), (_, scene) => solve(scene, options))
+    :bridges(file, options) =>
+      with_wall(file.path(), (text, scene) => compare(text, scene, options))
     :materials => print(materials.listing(), 0)
   }
 }
 
-fn solve(path: Path?, options: Options) -> u8 {
+// Runs a command on a wall's text and what it describes, unless the input is refused.
+fn with_wall(path: Path?, run: fn(Str, Scene) -> u8) -> u8 {
   input = io.reader_or_stdin(path).read_all() catch e { return refuse("{e}") }
   text = input.utf8() else return refuse("the wall's file isn't UTF-8 text")
   scene = wall_file.parse(text) catch e {
     return refuse(if e.line_number is some(line) { "line {line}: {e.problem}" } else { e.problem })
   }
 
+  run(text, scene)
+}
+
+fn solve(scene: Scene, options: Options) -> u8 {
   solution = solver.solve(scene.wall, options.max_sweeps)
   look = Look { width: options.map_width else fitting_width(), palette: terminal.palette(:output) }
   print(report.write(scene, solution, look), if solution.is_settled { 0 } else { exit_unsettled })
+}
+
+fn compare(text: Str, scene: Scene, options: BridgeOptions) -> u8 {
+  found = bridges.compare(text, scene, options.max_sweeps)
+  is_settled = found is some(comparison) and comparison.is_settled()
+  print(bridge_report.write(found), if is_settled { 0 } else { exit_unsettled })
 }
 
 // A pipe, or a terminal that's too narrow for any map, is treated as 80 columns wide.

@@ -288,11 +288,13 @@ fn refusal(message: Str) -> CommandResult {
 }
 
 test "input that can't be used is refused" with scenarios {
+  command = each("solve", "bridges")
   with_tool(() => {
-    expect run_command("solve x") == refusal("\"x\": no such file or folder")
-    expect run_command("solve -", input: [0xff]) == refusal("the wall's file isn't UTF-8 text")
-    expect run_command("solve -") == refusal("a line is missing: indoor CELSIUS, from -45 to 60")
-    expect run_command("solve -", input: "{plain_wall}\nlayer tin 10")
+    expect run_command("{command} x") == refusal("\"x\": no such file or folder")
+    expect run_command("{command} -", input: [0xff]) == refusal("the wall's file isn't UTF-8 text")
+    expect run_command("{command} -")
+      == refusal("a line is missing: indoor CELSIUS, from -45 to 60")
+    expect run_command("{command} -", input: "{plain_wall}\nlayer tin 10")
       == refusal("line 7: there's no material named 'tin'")
   })
 }
@@ -309,6 +311,190 @@ test "a wrong command line is refused" with scenarios {
   with_tool(() => {
     expect run_command("melt").exit_code == 2
     expect run_command("solve plain.wall --max-sweeps=-1").exit_code == 2
+    expect run_command("bridges plain.wall --max-sweeps=-1").exit_code == 2
+    expect run_command("bridges plain.wall --map-width 20").exit_code == 2
     expect run_command("--help").stdout.contains("usage")
+  })
+}
+
+const timber_wall = """
+  indoor 20
+  outdoor -15
+  humidity 65
+  width 1200
+  cell 10
+  layer plasterboard 10
+  layer mineral_wool 100
+  stud softwood 40 at 140 every 400 as studs
+  layer osb 10
+  layer brick 100
+
+  # A batt was cut short.
+  patch air_void along 460 to 540 depth 10 to 110
+  patch steel along 700 to 800 depth 10 to 110 as post
+  patch air_void along 710 to 790 depth 20 to 100 as post  # It's hollow.
+  """
+
+fn expect_bridges(options: Str, input: Str, exit_code: u8, lines: Str) {
+  expected = CommandResult { exit_code, stdout: "{lines}\n" }
+  scenarios.run(main, autostart: false, files: [("given.wall", input)], () => {
+    expect run_command("bridges given.wall{options}") == expected
+    expect run_command("bridges -{options}", input: input) == expected
+  })
+}
+
+test "bridges says what each part costs" with scenarios {
+  expected = """
+    Heat loss  30.36 W per meter of height
+    U-value    0.723 W/(m²·K)
+    Surface    8.2 °C at its coldest, and the dew point is 13.2 °C: RISK
+
+    without    pieces  saves W/m  share  psi each  U-value  surface  risk
+    post            1       9.94    33%     0.284    0.486  12.5 °C  RISK
+    line 13         1       4.34    14%     0.124    0.620   8.1 °C  RISK
+    studs           3       2.23     7%     0.021    0.670   8.2 °C  RISK
+    all parts       -      16.89    56%         -    0.321  18.5 °C   dry
+    """
+
+  expect_bridges("", timber_wall, 0, expected)
+}
+
+test "savings are of a gain in summer, and a hidden part saves nothing" with scenarios {
+  input = """
+    indoor 24
+    outdoor 38
+    humidity 50
+    width 620
+    cell 10
+    material as 0.015
+    layer plasterboard 10
+    layer cellulose 90
+    stud steel 10 at 10 as hidden
+    stud softwood 40 at 0 every 300 as softwood
+    layer plywood 20
+    patch as along 100 to 250 depth 10 to 50 as as
+    patch cellulose along 400 to 450 depth 20 to 60 as Hidden
+    patch cellulose along 460 to 500 depth 20 to 60 as Hidden
+    """
+
+  expected = """
+    Heat gain  3.91 W per meter of height
+    U-value    0.451 W/(m²·K)
+    Surface    24.4 °C at its coldest, and the dew point is 12.9 °C: dry
+
+    without    pieces  saves W/m  share  psi each  U-value  surface  risk
+    hidden          1       0.00     0%     0.000    0.451  24.4 °C   dry
+    Hidden          2       0.00     0%     0.000    0.451  24.4 °C   dry
+    softwood        3      -0.10    -2%    -0.002    0.462  24.4 °C   dry
+    as              1      -0.28    -7%    -0.020    0.484  24.7 °C   dry
+    all parts       -       0.62    16%         -    0.379  24.7 °C   dry
+    """
+
+  expect_bridges("", input, 0, expected)
+}
+
+test "parts have shares even if it's as warm outdoors" with scenarios {
+  input = """
+    indoor 20
+    outdoor 20
+    humidity 50
+    width 400
+    cell 10
+    layer plaster 10
+    layer eps 100
+    stud softwood 40 at 40
+    stud concrete 100 at 200
+    layer render 10
+    """
+
+  expected = """
+    Heat loss  0.00 W per meter of height
+    U-value    1.587 W/(m²·K)
+    Surface    20.0 °C at its coldest, and the dew point is 9.3 °C: dry
+
+    without    pieces  saves W/m  share  psi each  U-value  surface  risk
+    line 8          1       0.00     5%     0.030    1.513  20.0 °C   dry
+    line 9          1       0.00    74%     0.470    0.411  20.0 °C   dry
+    all parts       -       0.00    79%         -    0.336  20.0 °C   dry
+    """
+
+  expect_bridges("", input, 0, expected)
+}
+
+test "a wall with no parts has no table" with scenarios {
+  input = """
+    indoor 20
+    outdoor -15
+    humidity 60
+    width 200
+    cell 10
+    layer plaster 10
+    layer brick 220
+    """
+
+  expected = """
+    Heat loss  14.79 W per meter of height
+    U-value    2.113 W/(m²·K)
+    Surface    10.4 °C at its coldest, and the dew point is 12.0 °C: RISK
+
+    The wall has no studs or patches.
+    """
+
+  expect_bridges("", input, 0, expected)
+}
+
+test "a row that doesn't settle has no figures" with scenarios {
+  input = """
+    indoor 20
+    outdoor -15
+    humidity 50
+    width 400
+    cell 10
+    layer plasterboard 10
+    layer eps 200
+    stud softwood 40 at 340 as stud
+    patch aluminum along 50 to 250 depth 60 to 160 as block
+    patch eps along 50 to 250 depth 60 to 160 as cover
+    patch polyiso along 260 to 330 depth 10 to 210
+    """
+
+  expected = """
+    NOT SETTLED in the rows marked ?. Allow more with --max-sweeps.
+
+    Heat loss  2.85 W per meter of height
+    U-value    0.204 W/(m²·K)
+    Surface    18.1 °C at its coldest, and the dew point is 9.3 °C: dry
+
+    without    pieces  saves W/m  share  psi each  U-value  surface  risk
+    stud            1       0.58    20%     0.016    0.163  19.2 °C   dry
+    block           1       0.00     0%     0.000    0.204  18.1 °C   dry
+    line 11         1      -0.15    -5%    -0.004    0.214  18.1 °C   dry
+    cover           1          ?      ?         ?        ?        ?     ?
+    all parts       -       0.43    15%         -    0.173  19.2 °C   dry
+    """
+
+  expect_bridges(" --max-sweeps 1000", input, 1, expected)
+}
+
+test "there are no figures if the whole wall doesn't settle" with scenarios {
+  expected = "NOT SETTLED, so there are no figures. Allow more with --max-sweeps."
+  expect_bridges(" --max-sweeps 20", timber_wall, 1, expected)
+}
+
+test "a name is one word" with scenarios {
+  input = """
+    indoor 20
+    outdoor -15
+    humidity 60
+    width 200
+    cell 10
+    layer plaster 10
+    layer brick 220
+    stud steel 10 at 50 as steel post
+    """
+
+  with_tool(() => {
+    expect run_command("bridges -", input: input)
+      == refusal("line 8: expected: stud MATERIAL MM at MM [every MM] [as NAME]")
   })
 }
