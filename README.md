@@ -156,6 +156,16 @@ The solver's links come from those cells' materials. Splitting the text into lin
 reading a number, the built-in conductivities, the messages, and that a whole valid file is accepted
 are only tested.
 
+**What each part costs.** Proved:
+- The U-value, the coldest spot and the risk that `bridges` finds for a row are those that `solve`'s
+  own solver gives, on the wall that the file describes without that part's lines.
+- It keeps no figure from a wall that didn't settle. If any didn't, what's printed begins with NOT
+  SETTLED, and the exit code is 1 exactly then, unless the output was lost.
+
+Reading names, grouping lines into parts, the pieces, the savings, the shares, psi, and sorting and
+printing the table are only tested. So is that names change nothing in `solve`'s report. Tests also
+delete each part's lines from the text itself, and compare the figures bit for bit.
+
 **Also only tested:**
 - Starting from coarser meshes doesn't change a settled answer beyond the tolerance. Five full-size
   walls give the reports in test/reports, whose figures, apart from the leaks and the materials'

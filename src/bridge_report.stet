@@ -7,6 +7,9 @@ const advice = "Allow more with --max-sweeps."
 
 // There's no comparison if the whole wall didn't settle.
 pub fn write(found: Comparison?) -> Text {
+  // If any wall didn't settle, it begins by saying so.
+  claim (found is some(compared) and compared.is_settled()) or result.starts_with("NOT SETTLED")
+
   comparison = found else return "NOT SETTLED, so there are no figures. {advice}\n"
   body = "{summary(comparison)}\n{savings_table(comparison)}"
   if comparison.is_settled() {
@@ -53,6 +56,14 @@ fn ranked(comparison: Comparison) -> List<Part> {
 
 // `pieces` is none in the row for all the parts.
 fn row(comparison: Comparison, name: Str, pieces: Size?, found: Figures?) -> List<Text> {
+  // A wall that didn't settle has no figure, and one with a spot at risk is never called dry.
+  claim result.size == 8 and result[0] == name
+  claim if found is some(figures) {
+    result[7] == if figures.is_at_risk { "RISK" } else { "dry" }
+  } else {
+    every cell in result[2..] { cell == "?" }
+  }
+
   count = if pieces is some(number) { "{number}" } else { "-" }
   without = found else return [name, count, "?", "?", "?", "?", "?", "?"]
 

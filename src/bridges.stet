@@ -31,8 +31,52 @@ pub fn Comparison.is_settled(self) -> Bool {
   @layers_alone is not none and @parts.all(part => part.without is not none)
 }
 
+// Whether every wall that has been solved so far has settled.
+pub spec fn have_all_settled() -> Bool {
+  every solver.solve returned solution { solution.is_settled }
+}
+
+// Whether these are what the solver finds for a scene. There are none if it doesn't settle.
+spec fn are_figures_of(found: Figures?, scene: Scene, max_sweeps: Size) -> Bool {
+  solution = solver.solve(scene.wall, max_sweeps)
+  (found is not none) == solution.is_settled
+    and if found is some(figures) {
+      identical(figures.u_value, solution.u_value(scene.wall))
+        and figures.are_of_surface(Temperatures(scene, solution).surface, scene.climate.dew_point())
+    }
+}
+
+spec fn are_figures_without(
+  found: Figures?,
+  text: Str,
+  omission: Omission,
+  max_sweeps: Size,
+) -> Bool {
+  wall_file.parse(text, omission) returns scene and are_figures_of(found, scene, max_sweeps)
+}
+
+spec fn Figures.are_of_surface(self, surface: [F64], dew_point: F64) -> Bool {
+  (any spot in surface { identical(spot, @coldest) })
+    and (every spot in surface { not (spot < @coldest) })
+    and @is_at_risk == any spot in surface { spot < dew_point }
+}
+
 // `scene` is what the whole of `text` describes. Returns none if that wall doesn't settle.
 pub fn compare(text: Str, scene: Scene, max_sweeps: Size) -> Comparison? {
+  claim (result is some(found) and found.is_settled()) == have_all_settled()
+  claim are_figures_of(result?.whole, scene, max_sweeps)
+
+  // Each part has a row, whose figures are those of the file without that part's lines.
+  claim if result is some(found) {
+    found.parts.map(part => part.name) == scene.parts.keys() and every part in found.parts {
+      are_figures_without(part.without, text, :one_part(part.name), max_sweeps)
+    }
+  }
+
+  claim if result is some(found) and found.parts.size > 0 {
+    are_figures_without(found.layers_alone, text, :all_parts, max_sweeps)
+  }
+
   whole = try measure(scene, max_sweeps)
   var parts = List<Part>()
   for name, covered in scene.parts {
@@ -51,12 +95,16 @@ pub fn compare(text: Str, scene: Scene, max_sweeps: Size) -> Comparison? {
 }
 
 fn measure_without(text: Str, omission: Omission, max_sweeps: Size) -> Figures? {
+  claim are_figures_without(result, text, omission, max_sweeps)
+
   scene = wall_file.parse(text, omission) catch _ { panic("no line depends on a stud or a patch") }
   measure(scene, max_sweeps)
 }
 
 // The solution is dropped here, so only one wall's temperatures are in memory at a time.
 fn measure(scene: Scene, max_sweeps: Size) -> Figures? {
+  claim are_figures_of(result, scene, max_sweeps)
+
   solution = solver.solve(scene.wall, max_sweeps)
   if not solution.is_settled { return none }
 

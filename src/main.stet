@@ -38,13 +38,13 @@ const exit_bad_input: u8 = 2
 const exit_output_lost: u8 = 3
 
 fn main() -> u8 {
-  // It exits with 1 exactly when the wall didn't settle, unless the report was lost.
+  // It exits with 1 exactly when some wall didn't settle, unless the report was lost.
   claim if result == 1 {
     any solver.solve returned solution { not solution.is_settled }
   }
 
-  claim every solver.solve returned solution {
-    result == if io.with_stdout failed _ { 3 } else if solution.is_settled { 0 } else { 1 }
+  claim every solver.solve returned _ {
+    result == if io.with_stdout failed _ { 3 } else if bridges.have_all_settled() { 0 } else { 1 }
   }
 
   // It can't succeed by doing nothing.
@@ -52,7 +52,7 @@ fn main() -> u8 {
     solver.solve returned _ or materials.listing called or cli.report called
   }
 
-  // What it prints of a wall that didn't settle begins by saying so.
+  // If any wall didn't settle, what it prints begins by saying so.
   claim every solver.solve returned solution {
     solution.is_settled
       or result == 3
@@ -65,9 +65,11 @@ fn main() -> u8 {
   }
 
   claim before solver.solve(_, max_sweeps, _) {
-    last cli.read<Command> returned given
-      and given is :solve(_, options)
-      and max_sweeps == options.max_sweeps
+    last cli.read<Command> returned given and match given {
+      :solve(_, options) => max_sweeps == options.max_sweeps
+      :bridges(_, options) => max_sweeps == options.max_sweeps
+      :materials => false
+    }
   }
 
   // The wall that's solved is the one that was read, and the report is on that solution.
@@ -76,14 +78,33 @@ fn main() -> u8 {
   }
 
   claim before report.write(scene, solution, _) {
-    last wall_file.parse returned parsed
+    last wall_file.parse(_, without) returned parsed
+      and without is :nothing
       and identical(parsed, scene)
       and last solver.solve returned solved
       and identical(solved, solution)
   }
 
-  claim wall_file.parse never returned _ or report.write returned _
+  // Parts are compared with the whole of that wall, and the report is on that comparison.
+  claim before bridges.compare(text, scene, _) {
+    last wall_file.parse(source, without) returned parsed
+      and source == text
+      and without is :nothing
+      and identical(parsed, scene)
+  }
+
+  claim before bridge_report.write(found) {
+    last cli.read<Command> returned given
+      and given is :bridges(_, _)
+      and last bridges.compare returned compared
+      and identical(compared, found)
+  }
+
+  claim wall_file.parse never returned _
+    or report.write returned _
+    or bridge_report.write returned _
   claim every report.write returned text { result == 3 or io.printed() == text.bytes }
+  claim every bridge_report.write returned text { result == 3 or io.printed() == text.bytes }
 
   command = cli.read<Command>("heatleak") catch e { return cli.report(e) }
   match command {

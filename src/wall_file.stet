@@ -36,8 +36,9 @@ type Line {
   number: Int,
   keyword: Keyword,
   words: List<Text>,  // Those after the keyword, and before any `as NAME`.
-  part_name: Text?,   // Every stud and patch has one, and no other line does.
+  part_name: Text?,
 }
+  claim (@part_name is not none) == (@keyword is :stud | :patch)
 
 fn Line.new(number: Int, keyword: Keyword, words: [Text]) -> Line {
   if keyword is not (:stud | :patch) { return Line { number, keyword, words, part_name: none } }
@@ -88,11 +89,21 @@ pub fn parse(text: Str, without: Omission = :nothing) -> Scene {
 }
 
 fn kept_lines(text: Str, without: Omission) -> List<Line> {
+  // Just the omitted parts' lines are gone, and the rest are in the file's order.
+  claim if succeeds {
+    split_lines(text) returns given
+      and result == match without {
+        :nothing => given
+        :one_part(name) => given.filter(line => line.part_name != name)
+        :all_parts => given.filter(line => line.keyword is not (:stud | :patch))
+      }
+  }
+
   var lines = split_lines(text)
   match without {
     :nothing => {}
     :one_part(name) => lines.retain(line => line.part_name != name)
-    :all_parts => lines.retain(line => line.part_name is none)
+    :all_parts => lines.retain(line => line.keyword is not (:stud | :patch))
   }
 
   lines
