@@ -34,6 +34,22 @@ for cores in 1 3; do
   cmp all_cores out
 done
 
+# Each row of bridges is what solve says without that part's lines, on a wall that's large enough to
+# start from coarser meshes.
+expect_exit 0 "$PROGRAM" bridges "$here/../walls/sample.wall"
+expect_text out '29.54 W per meter'
+cp out costs
+for part in studs gap post 'all parts'; do
+  if [ "$part" = 'all parts' ]; then lines='^(stud|patch) '; else lines=" as $part\$"; fi
+  grep -Ev "$lines" "$here/../walls/sample.wall" > shorter.wall
+  expect_exit 0 "$PROGRAM" solve shorter.wall
+  u_value=$(awk '/^U-value/ { print $2 }' out)
+  coldest=$(awk '/^RISK|^None. Its coldest/ { print $(NF - 1) }' out | LC_ALL=C sort -n | head -n 1)
+  if grep -q '^RISK' out; then risk=RISK; else risk=dry; fi
+  grep "^$part " costs | tr -s ' ' > row
+  expect_text row " $u_value $coldest °C $risk"
+done
+
 # Four times as many cells give nearly the same answer.
 sed 's/^cell 2/cell 1/' "$here/../walls/sample.wall" > fine.wall
 expect_exit 0 "$PROGRAM" solve fine.wall --max-sweeps 6000
@@ -50,12 +66,16 @@ expect_text out 'NOT SETTLED after 500 sweeps'
 
 # A wall that's far too large for memory says so at once.
 sed 's/^cell 2/cell 0.001/' "$here/../walls/sample.wall" > huge.wall
-expect_exit 102 "$PROGRAM" solve huge.wall
-expect_text err 'out of memory'
+for command in solve bridges; do
+  expect_exit 102 "$PROGRAM" $command huge.wall
+  expect_text err 'out of memory'
+done
 
 if [ -w /dev/full ]; then
-  expect_exit 3 sh -c '"$PROGRAM" solve "$1" > /dev/full' sh "$here/../walls/sample.wall"
-  expect_text err 'output was lost'
+  for command in solve bridges; do
+    expect_exit 3 sh -c '"$PROGRAM" "$@" > /dev/full' sh $command "$here/../walls/sample.wall"
+    expect_text err 'output was lost'
+  done
 fi
 
 expect_exit 2 "$PROGRAM" solve missing.wall
