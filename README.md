@@ -62,7 +62,8 @@ is the coldest of its places. The map's shades inside the wall come from the cen
 ## What each stud and patch costs
 `heatleak bridges WALL [--max-sweeps N]` says what to fix first. It reads and refuses input as `solve`
 does, with the same exit codes. Lines with the same name are one **part**, such as a steel stud's web
-and flanges. An unnamed stud or patch is a part of its own, called `line N`.
+and flanges. An unnamed stud or patch is a part of its own, called `line N`. This is the report
+on a small timber wall with a steel post.
 
     Heat loss  30.36 W per meter of height
     U-value    0.723 W/(m²·K)
@@ -90,8 +91,11 @@ affect each other.
 
 `--max-sweeps` applies to each wall separately. If any doesn't settle, the report begins with NOT
 SETTLED and the exit code is 1. Such a row has `?` for its figures, and if it's the whole wall, there
-are none at all. The walls are solved one at a time, so each part adds about the time of a `solve`, but
-not its memory.
+are none at all.
+
+The walls are solved one at a time, so each part adds about the time of a `solve`, and little memory.
+On four cores, 6.4 million cells take 83 MB with one part and 86 MB with twenty, and 400,000 cells
+take 10 MB and 13 MB.
 
 ## How it solves
 It uses red-black over-relaxation. Even and odd columns are stored apart, so that a row's cells of
