@@ -1,7 +1,8 @@
 # Notes
 
 ## Open questions about the spec
-None.
+- What should `solve --brief` print for a wall that didn't settle? Its ticket doesn't say, and the
+  usual line would break rule 3. For now the line says NOT SETTLED and has no figures, as in `bridges`.
 
 ## Rules that must always hold
 1. The temperatures are exactly those of a plain cell-by-cell solver that does the same arithmetic
@@ -22,6 +23,8 @@ None.
    that part's lines deleted.
 9. `bridges` gives no figure from a wall that didn't settle, and says NOT SETTLED first if any didn't.
 10. Names change nothing in `solve`'s report.
+11. With `humidity` set to `--brief`'s humidity limit, if that's 1% or more, the full report finds no
+    condensation on the room's surface. At every higher whole percentage, it finds some.
 
 ## Other rules
 - No heat crosses the two cut ends of the cross-section, as if the wall went on in mirror image.
@@ -41,7 +44,8 @@ None.
 - The sweeps may start from a coarser mesh's answer. Every mesh is solved by red-black
   over-relaxation, and once the sweeps of the wall's own cells begin, nothing else changes them.
 - `--max-sweeps` limits the sweeps of the wall's own cells, and of each coarser mesh separately.
-- In `solve`, a wall that didn't settle still gets its whole report, with a warning at each end.
+- In `solve`, a wall that didn't settle still gets its whole report, with a warning at each end. With
+  `--brief`, it gets one line that says NOT SETTLED and has no figures. Both exit with 1.
 - In `bridges`, if the layers alone don't settle, `all parts` is still last, and its psi is `?` too.
 - The marks that change the direction of text count as control characters, in a part's name as in a
   material's.
