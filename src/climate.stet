@@ -23,6 +23,18 @@ pub fn Climate.dew_point(self) -> F64 {
   @indoor - dryness * (magnus_offset + @indoor) / (magnus_scale - saturation + dryness)
 }
 
+// Returns the highest whole percentage of humidity at which a surface of this temperature isn't
+// below the dew point, or 0 if there's none. It tries each one, since the formula's inverse would
+// round differently, and could disagree with the full report.
+pub fn Climate.humidity_limit(self, surface: F64) -> Int {
+  for percent in reverse 1..101 {
+    is_wet = surface < Climate { ..self, humidity: F64(percent) }.dew_point()
+    if not is_wet { return percent }
+  }
+
+  0
+}
+
 pub fn Climate.difference(self) -> F64 { @indoor - @outdoor }
 
 // Converts a warmth, which is 0 outdoors and 1 indoors.

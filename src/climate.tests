@@ -9,3 +9,21 @@ test "the room's air is saturated at its dew point, even below freezing" {
   vapor = saturation_pressure(indoor) * humidity / 100.0
   expect saturation_pressure(dew_point - 0.1) < vapor < saturation_pressure(dew_point + 0.1)
 }
+
+test "a surface at the dew point can take that humidity, and a colder one can't" (
+  indoor: IndoorTemperature,
+  humidity: Humidity,
+) {
+  room = Climate { indoor, outdoor: 0.0, humidity }
+  for percent in 1..=100 {
+    dew_point = Climate { ..room, humidity: F64(percent) }.dew_point()
+    expect room.humidity_limit(dew_point) == percent
+    expect room.humidity_limit(dew_point - 1e-13) == percent - 1
+  }
+}
+
+test "the humidity limit runs from 0 to 100" (room: Climate) {
+  expect room.humidity_limit(-273.15) == 0
+  expect room.humidity_limit(room.indoor) == 100
+  expect room.humidity_limit(1000.0) == 100
+}
