@@ -5,6 +5,7 @@ the heat loss and where it leaks, and marks every place that's colder than the i
 
     stet build -o tmp/heatleak
     tmp/heatleak solve walls/sample.wall
+    tmp/heatleak solve walls/sample.wall --brief
     tmp/heatleak bridges walls/sample.wall
     tmp/heatleak materials
 
@@ -58,6 +59,22 @@ A side between two cells of the same material isn't a place, even between two la
 section's two cut ends. A cell is at risk if any of its places is below the dew point, even if its
 center isn't. The map's marks and each material's share count those cells, and a material's "coldest"
 is the coldest of its places. The map's shades inside the wall come from the centers alone.
+
+## The answer in one line
+`heatleak solve WALL --brief` prints one line, without color, in place of the report.
+
+    Heat loss 30.36 W/m, U-value 0.723, surface 8.2 °C, humidity limit 46%: RISK
+
+- **Heat loss** is per meter of height. If it's warmer outdoors, the line says `Heat gain`.
+- **surface** is the coldest spot on the room's surface.
+- **humidity limit** is the highest whole percentage, from 1 to 100, at which no spot on that surface
+  would be below the dew point, at the file's temperatures. It's 0% if there's none. **The limit is for
+  water on the room's surface, not for mold or for the inside of the wall.**
+- The last word is `RISK` if a spot on that surface is below the dew point at the file's own humidity,
+  and otherwise `dry`. So a file with `humidity 46.2` can be dry with a limit of 46%.
+
+The exit codes are the same, and a risk doesn't change them. `--map-width` has no effect on the line.
+If the wall doesn't settle, the line says NOT SETTLED and has no figures.
 
 ## What each stud and patch costs
 `heatleak bridges WALL [--max-sweeps N]` says what to fix first. It reads and refuses input as `solve`

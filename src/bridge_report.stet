@@ -4,13 +4,14 @@ import ./bridges { Comparison, Figures, Part }
 import ./report
 
 const advice = "Allow more with --max-sweeps."
+pub const no_figures = "NOT SETTLED, so there are no figures. {advice}\n"
 
 // There's no comparison if the whole wall didn't settle.
 pub fn write(found: Comparison?) -> Text {
   // If any wall didn't settle, it begins by saying so.
   claim (found is some(compared) and compared.is_settled()) or result.starts_with("NOT SETTLED")
 
-  comparison = found else return "NOT SETTLED, so there are no figures. {advice}\n"
+  comparison = found else return no_figures
   body = "{summary(comparison)}\n{savings_table(comparison)}"
   if comparison.is_settled() {
     body
@@ -86,14 +87,14 @@ fn row(comparison: Comparison, name: Str, pieces: Size?, found: Figures?) -> Lis
 
 fn saving(whole: Figures, without: Figures) -> Text { rounded(whole.heat - without.heat, 2) }
 
-fn risk(figures: Figures) -> Str {
+pub fn risk(figures: Figures) -> Str {
   if figures.is_at_risk { "RISK" } else { "dry" }
 }
 
-fn celsius(temperature: F64) -> Text { "{rounded(temperature, 1)} °C" }
+pub fn celsius(temperature: F64) -> Text { "{rounded(temperature, 1)} °C" }
 
-// Unlike in solve's report, a figure that rounds to zero has no minus sign.
-fn rounded(figure: F64, places: Int) -> Text {
+// Unlike in solve's full report, a figure that rounds to zero has no minus sign.
+pub fn rounded(figure: F64, places: Int) -> Text {
   (text, zero) = (figure.to_fixed(places), 0.0.to_fixed(places))
   if text == "-{zero}" { zero } else { text }
 }

@@ -102,7 +102,7 @@ fn measure_without(text: Str, omission: Omission, max_sweeps: Size) -> Figures? 
 }
 
 // The solution is dropped here, so only one wall's temperatures are in memory at a time.
-fn measure(scene: Scene, max_sweeps: Size) -> Figures? {
+pub fn measure(scene: Scene, max_sweeps: Size) -> Figures? {
   claim are_figures_of(result, scene, max_sweeps)
 
   solution = solver.solve(scene.wall, max_sweeps)

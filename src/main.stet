@@ -5,6 +5,7 @@ import system
 import terminal
 import ./bridge_report
 import ./bridges
+import ./brief_report
 import ./heat_map { Look, MapWidth }
 import ./materials
 import ./report
@@ -22,6 +23,7 @@ const default_max_sweeps = 50_000
 data Options {
   max_sweeps: Size = default_max_sweeps,  // give up if the wall hasn't settled after this many
   map_width: MapWidth?,                   // in characters; fits the terminal by default
+  brief: Bool,                            // print just one line, with the humidity limit
 }
 
 data BridgeOptions {
@@ -108,6 +110,8 @@ fn main() -> u8 {
 
   command = cli.read<Command>("heatleak") catch e { return cli.report(e) }
   match command {
+    :solve(file, options) if options.brief =>
+      with_wall(file.path(), (_, scene) => solve_briefly(scene, options))
     :solve(file, options) => with_wall(file.path(), (_, scene) => solve(scene, options))
     :bridges(file, options) =>
       with_wall(file.path(), (text, scene) => compare(text, scene, options))
@@ -130,6 +134,11 @@ fn solve(scene: Scene, options: Options) -> u8 {
   solution = solver.solve(scene.wall, options.max_sweeps)
   look = Look { width: options.map_width else fitting_width(), palette: terminal.palette(:output) }
   print(report.write(scene, solution, look), if solution.is_settled { 0 } else { exit_unsettled })
+}
+
+fn solve_briefly(scene: Scene, options: Options) -> u8 {
+  found = bridges.measure(scene, options.max_sweeps)
+  print(brief_report.write(scene.climate, found), if found is none { exit_unsettled } else { 0 })
 }
 
 fn compare(text: Str, scene: Scene, options: BridgeOptions) -> u8 {

@@ -288,7 +288,7 @@ fn refusal(message: Str) -> CommandResult {
 }
 
 test "input that can't be used is refused" with scenarios {
-  command = each("solve", "bridges")
+  command = each("solve", "solve --brief", "bridges")
   with_tool(() => {
     expect run_command("{command} x") == refusal("\"x\": no such file or folder")
     expect run_command("{command} -", input: [0xff]) == refusal("the wall's file isn't UTF-8 text")
@@ -313,6 +313,8 @@ test "a wrong command line is refused" with scenarios {
     expect run_command("solve plain.wall --max-sweeps=-1").exit_code == 2
     expect run_command("bridges plain.wall --max-sweeps=-1").exit_code == 2
     expect run_command("bridges plain.wall --map-width 20").exit_code == 2
+    expect run_command("bridges plain.wall --brief").exit_code == 2
+    expect run_command("solve plain.wall --brief --map-width 0").exit_code == 2
     expect run_command("--help").stdout.contains("usage")
   })
 }
@@ -496,5 +498,86 @@ test "a name is one word" with scenarios {
   with_tool(() => {
     expect run_command("bridges -", input: input)
       == refusal("line 8: expected: stud MATERIAL MM at MM [every MM] [as NAME]")
+  })
+}
+
+fn expect_brief(command: Str, input: Str, line: Str) {
+  scenarios.run(main, autostart: false, files: [("a.wall", input)], () => {
+    expect run_command(command, input: input) == CommandResult { exit_code: 0, stdout: "{line}\n" }
+  })
+}
+
+test "--brief prints one line, whose last word goes by the file's own humidity" with scenarios {
+  (humidity, word) = each(("65", "RISK"), ("46.2", "dry"))
+  expect_brief(
+    "solve a.wall --brief",
+    timber_wall.replace("humidity 65", "humidity {humidity}"),
+    "Heat loss 30.36 W/m, U-value 0.723, surface 8.2 °C, humidity limit 46%: {word}",
+  )
+}
+
+test "--brief's limit is from the unrounded surface, and --map-width is ignored" with scenarios {
+  expect_brief(
+    "solve - --brief --map-width 40",
+    "indoor 20\noutdoor -14\nhumidity 40\nwidth 100\ncell 10\nlayer plaster 10\nlayer brick 220\n",
+    "Heat loss 7.18 W/m, U-value 2.113, surface 10.7 °C, humidity limit 54%: dry",
+  )
+}
+
+test "--brief gives a heat gain in summer" with scenarios {
+  input = """
+    indoor 24
+    outdoor 38
+    humidity 55
+    width 400
+    cell 10
+    layer plasterboard 10
+    layer mineral_wool 90
+    stud softwood 40 at 180 as stud
+    layer osb 10
+    """
+
+  expected = "Heat gain 2.45 W/m, U-value 0.438, surface 24.7 °C, humidity limit 100%: dry"
+  expect_brief("solve --brief a.wall", input, expected)
+}
+
+test "--brief's limit is 0% if even 1% is too humid" with scenarios {
+  expect_brief(
+    "solve a.wall --brief",
+    "indoor 20\noutdoor -80\nhumidity 30\nwidth 100\ncell 10\nlayer steel 10\n",
+    "Heat loss 58.75 W/m, U-value 5.875, surface -56.4 °C, humidity limit 0%: RISK",
+  )
+}
+
+test "--brief puts no minus sign on a zero" with scenarios {
+  expect_brief(
+    "solve a.wall --brief",
+    "indoor 20\noutdoor -13.9\nhumidity 45\nwidth 100\ncell 10\nlayer concrete 100\n",
+    "Heat loss 15.41 W/m, U-value 4.545, surface 0.0 °C, humidity limit 26%: RISK",
+  )
+}
+
+test "--brief calls a surface dry if it's exactly at the dew point" with scenarios {
+  expect_brief(
+    "solve a.wall --brief",
+    plain_wall.replace("-10", "20").replace("humidity 50", "humidity 100"),
+    "Heat loss 0.00 W/m, U-value 0.375, surface 20.0 °C, humidity limit 100%: dry",
+  )
+}
+
+test "--brief refuses a layer that isn't a whole number of cells" with scenarios {
+  input = "indoor 20\noutdoor -10\nhumidity 50\nwidth 100\ncell 10\nlayer plasterboard 12\n"
+  with_tool(() => {
+    refused = run_command("solve - --brief", input: input)
+    expect refused.exit_code == 2 and refused.stdout == "" and refused.stderr.contains("line 6")
+    expect refused == run_command("solve -", input: input)
+  })
+}
+
+test "--brief has no figures if the wall doesn't settle" with scenarios {
+  stdout = "NOT SETTLED, so there are no figures. Allow more with --max-sweeps.\n"
+  with_tool(() => {
+    expect run_command("solve plain.wall --brief --max-sweeps 3")
+      == CommandResult { exit_code: 1, stdout }
   })
 }
