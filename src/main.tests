@@ -1,5 +1,6 @@
 // These tests run the real main on a simulated machine.
 import server/scenarios { CommandResult, run_command }
+import ./example_files { Draft }
 
 // Its resistance is 0.13 + 0.1 / 0.04 + 0.04 = 2.67, so 30 degrees drive 11.236 W/m² through it.
 const plain_wall = """
@@ -579,5 +580,25 @@ test "--brief has no figures if the wall doesn't settle" with scenarios {
   with_tool(() => {
     expect run_command("solve plain.wall --brief --max-sweeps 3")
       == CommandResult { exit_code: 1, stdout }
+  })
+}
+
+fn finds_wet_surface(draft: Draft, humidity: Int) -> Bool {
+  input = draft.text().replace("humidity 60", "humidity {humidity}")
+  solved = run_command("solve - --map-width 10", input: input)
+  expect solved.exit_code == 0
+  not solved.stdout.contains("Condensation on the room's surface\nNone.")
+}
+
+test "the full report is dry at the humidity limit, and wet above it" (draft: Draft)
+    with scenarios {
+  with_tool(() => {
+    line = run_command("solve - --brief", input: draft.text()).stdout
+    ending = line.cut_text("humidity limit ").1 else panic("expected a limit")
+    limit = ending.cut('%').0.to_int() else panic("expected a whole percentage")
+    expect line.ends_with(": RISK\n") == finds_wet_surface(draft, 60)
+    for humidity in max(limit, 1)..=100 {
+      expect finds_wet_surface(draft, humidity) == (humidity > limit)
+    }
   })
 }

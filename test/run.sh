@@ -50,6 +50,17 @@ for part in studs gap post 'all parts'; do
   expect_text row " $u_value $coldest °C $risk"
 done
 
+# The sample's surface is dry at its humidity limit, and wet just above it.
+expect_exit 0 "$PROGRAM" solve "$here/../walls/sample.wall" --brief
+expect_text out 'Heat loss 29.54 W/m, '
+limit=$(sed 's/.*humidity limit \([0-9]*\)%: RISK$/\1/' out)
+sed "s/^humidity .*/humidity $limit/" "$here/../walls/sample.wall" > humid.wall
+expect_exit 0 "$PROGRAM" solve humid.wall
+expect_text out 'None. Its coldest spot'
+sed "s/^humidity .*/humidity $((limit + 1))/" "$here/../walls/sample.wall" > humid.wall
+expect_exit 0 "$PROGRAM" solve humid.wall
+expect_text out 'RISK from'
+
 # Four times as many cells give nearly the same answer.
 sed 's/^cell 2/cell 1/' "$here/../walls/sample.wall" > fine.wall
 expect_exit 0 "$PROGRAM" solve fine.wall --max-sweeps 6000
@@ -66,13 +77,13 @@ expect_text out 'NOT SETTLED after 500 sweeps'
 
 # A wall that's far too large for memory says so at once.
 sed 's/^cell 2/cell 0.001/' "$here/../walls/sample.wall" > huge.wall
-for command in solve bridges; do
+for command in solve 'solve --brief' bridges; do
   expect_exit 102 "$PROGRAM" $command huge.wall
   expect_text err 'out of memory'
 done
 
 if [ -w /dev/full ]; then
-  for command in solve bridges; do
+  for command in solve 'solve --brief' bridges; do
     expect_exit 3 sh -c '"$PROGRAM" "$@" > /dev/full' sh $command "$here/../walls/sample.wall"
     expect_text err 'output was lost'
   done
