@@ -187,6 +187,17 @@ Reading names, grouping lines into parts, the pieces, the savings, the shares, p
 printing the table are only tested. So is that names change nothing in `solve`'s report. Tests also
 delete each part's lines from the text itself, and compare the figures bit for bit.
 
+**The answer in one line.** Proved:
+- With the humidity set to a limit of 1% or more, the full report has no wet stretch on the room's
+  surface, and at every higher whole percentage it has one. That's for the same wall, temperatures and
+  `--max-sweeps`. That editing a file's `humidity` line changes nothing else is only tested.
+- The printed line ends with that limit, and then with `RISK` exactly when a spot on that surface is
+  below the dew point at the file's own humidity.
+- If the wall didn't settle, the line begins with NOT SETTLED, and the exit code is 1 exactly then,
+  unless the output was lost.
+
+The line's heat loss, U-value and surface, their rounding and the dew point's formula are only tested.
+
 **Also only tested:**
 - Starting from coarser meshes doesn't change a settled answer beyond the tolerance. Five full-size
   walls give the reports in test/reports, whose figures, apart from the leaks and the materials'

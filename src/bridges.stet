@@ -58,6 +58,7 @@ spec fn are_figures_without(
 spec fn Figures.are_of_surface(self, surface: [F64], dew_point: F64) -> Bool {
   (any spot in surface { identical(spot, @coldest) })
     and (every spot in surface { not (spot < @coldest) })
+    and (not @coldest.is_nan() or every spot in surface { spot.is_nan() })
     and @is_at_risk == any spot in surface { spot < dew_point }
 }
 

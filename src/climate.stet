@@ -27,6 +27,15 @@ pub fn Climate.dew_point(self) -> F64 {
 // below the dew point, or 0 if there's none. It tries each one, since the formula's inverse would
 // round differently, and could disagree with the full report.
 pub fn Climate.humidity_limit(self, surface: F64) -> Int {
+  claim 0 <= result <= 100
+  claim if result >= 1 {
+    not (surface < Climate { ..self, humidity: F64(result) }.dew_point())
+  }
+
+  claim every higher in result + 1..101 {
+    surface < Climate { ..self, humidity: F64(higher) }.dew_point()
+  }
+
   for percent in reverse 1..101 {
     is_wet = surface < Climate { ..self, humidity: F64(percent) }.dew_point()
     if not is_wet { return percent }

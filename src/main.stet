@@ -87,6 +87,25 @@ fn main() -> u8 {
       and identical(solved, solution)
   }
 
+  // The line for --brief has the figures and the climate of the wall that was read.
+  claim before brief_report.write(air, found) {
+    last wall_file.parse(_, without) returned parsed
+      and without is :nothing
+      and identical(parsed.climate, air)
+      and last bridges.measure(scene, _) returned measured
+      and identical(parsed, scene)
+      and identical(measured, found)
+  }
+
+  // That line takes the report's place exactly when it's asked for.
+  claim before brief_report.write(_, _) {
+    last cli.read<Command> returned given and given is :solve(_, options) and options.brief
+  }
+
+  claim before report.write(_, _, _) {
+    last cli.read<Command> returned given and given is :solve(_, options) and not options.brief
+  }
+
   // Parts are compared with the whole of that wall, and the report is on that comparison.
   claim before bridges.compare(text, scene, _) {
     last wall_file.parse(source, without) returned parsed
@@ -104,8 +123,10 @@ fn main() -> u8 {
 
   claim wall_file.parse never returned _
     or report.write returned _
+    or brief_report.write returned _
     or bridge_report.write returned _
   claim every report.write returned text { result == 3 or io.printed() == text.bytes }
+  claim every brief_report.write returned text { result == 3 or io.printed() == text.bytes }
   claim every bridge_report.write returned text { result == 3 or io.printed() == text.bytes }
 
   command = cli.read<Command>("heatleak") catch e { return cli.report(e) }
