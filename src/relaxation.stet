@@ -196,7 +196,6 @@ pub simd fn Stencil.sweep(self, edit warmth: Board, factor: F64, sweeps: Size) {
   claim model.leave(warmth, 2 * sweeps)
 
   blocks = warmth.blocks
-  proof model.begin(Progress { total: 2 * sweeps, lead: 0 })
 
   // A row only reads the rows beside it. So each half of a sweep can follow one row behind the half
   // before, and get the same answers as a separate pass would.
@@ -206,6 +205,7 @@ pub simd fn Stencil.sweep(self, edit warmth: Board, factor: F64, sweeps: Size) {
 
     var upcoming = (lead + rows_per_turn + 2) * blocks
     for behind in 0..2 * sweeps by stages {
+      // Each row is as the plain solver has it, after the halves that have reached that row so far.
       invariant model.reach(warmth, Progress { total: 2 * sweeps, lead, behind })
 
       halves = min(stages, 2 * sweeps - behind)
@@ -342,6 +342,7 @@ inline fn Rows.relax(self, edit own: [Vector], trip: Trip) {
   // A row has to wait for the row after it, so two blocks are needed to keep the processor busy.
   var block: Size = 0
   while block + 2 <= trip.blocks {
+    // The blocks before this one are updated, and the rest are still ready to be.
     invariant if @are_ready(old own, trip, 0) {
       @are_updated(old own, own, trip, 0, block) and @are_ready(own, trip, block)
     }

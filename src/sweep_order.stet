@@ -78,8 +78,6 @@ proof fn Trip.can_begin(self, progress: Progress, own: [Vector], beside: [Vector
   spec first = progress.first_row()
   spec end = min(progress.front + 1, @sweeps.start.rows)
   claim @is_ready(own, beside, first, end)
-
-  prove every row in first - 1..end { @sweeps.give_row(own, @diagonal - row, @parity, row) }
 }
 
 proof fn Trip.advances(
@@ -96,9 +94,10 @@ proof fn Trip.advances(
 
   claim @leaves(progress, own, beside)
 
+  spec next = Progress { ..progress, front: progress.front + 1 }
+
   // Each of the trip's rows gets the very half of a sweep that it was due, and no other row gets
   // any.
-  spec next = Progress { ..progress, front: progress.front + 1 }
   prove every row in 0..@sweeps.start.rows {
     if first <= row < end {
       progress.done(row) == @diagonal - row and next.done(row) == @diagonal - row + 1
@@ -106,12 +105,6 @@ proof fn Trip.advances(
       next.done(row) == progress.done(row)
     }
   }
-}
-
-proof fn Sweeps.begin(self, progress: Progress) {
-  require every row in 0..@start.rows { progress.done(row) == 0 }
-
-  claim @reach(@start, progress)
 }
 
 proof fn Sweeps.end(self, board: Board, total: Int) {
