@@ -1,0 +1,43 @@
+# Reviews
+
+## 2027-01-07, at a2da52f
+**No bug found.**
+
+### What I tried
+- 3,000 random walls against a direct solver written for this review. The U-value, the wet stretches,
+  each material's coldest place and share, and the `--brief` line all agreed. So did every row of
+  `bridges`, which I ran on about a third of them.
+- 700 plausible walls with metal studs, sheets and posts, and 2,000 of plain layers. All settled, the
+  slowest in 44,208 sweeps. A foil in 0.01 mm cells didn't, and its report said so.
+- 1,500 walls at the ends of the ranges for conductivity, films, humidity, `--max-sweeps` and
+  `--map-width`. There was no panic and no NaN, and NOT SETTLED always went with exit code 1.
+- Odd numbers, names and encodings, an empty file, the same wall twice, a report piped back in, equal
+  temperatures, and terminals of five kinds, whose marks matched the plain map's.
+- One cell, a wall 100 m wide, 5,000 patches of 5,000 materials (0.6 s) and 6.4 million cells (9 s).
+
+### For the owner to decide
+Each of these could be what you want, but could mislead a user, and the report gives no warning. The
+walls have `indoor 20`, `outdoor -15` and `humidity 50` unless they say otherwise, and a `;` here
+stands for a new line.
+
+1. **Large cells can call a wet wall dry.** Take `width 600; layer plasterboard 10;
+   layer mineral_wool 100; stud steel 10 at 300; layer osb 10`. With `cell 10`, `--brief` gives U-value
+   0.482, 9.7 °C, a limit of 51% and `dry`. With `cell 1` it gives 0.514, 9.2 °C, 49% and `RISK`. Both
+   have settled. Should the report advise smaller cells when a metal part is only a cell or two wide?
+2. **A stud `at 0` is solved as one of twice the width, at twice the spacing,** if the section holds
+   one bay. Take `width 400; cell 1; layer plasterboard 12; layer mineral_wool 100;
+   stud steel 2 at 0 every 400; layer osb 12`. It gives U-value 0.432 and 12.1 °C. The same studs
+   `at 200` give 0.501 and 13.1 °C, so the first has 14% less heat loss. That follows from the mirrored
+   ends in NOTES.md, but README.md doesn't mention them, and `at 0` is a natural thing to write.
+3. **A `#` inside a name begins a comment, so two parts become one.** Take `width 800; cell 10;
+   layer plasterboard 10; layer mineral_wool 100; stud steel 10 at 200 as post#1;
+   stud softwood 40 at 600 as post#2; layer osb 10`. `bridges` gives one row, `post`, with 2 pieces,
+   which saves 4.01 W/m. As `post1` and `post2` they save 3.10 and 0.92. README.md says that a name is
+   "any one word without control characters", and never says where a comment may begin.
+4. **A surface below freezing is called dry where frost would form.** Take `outdoor -25;
+   humidity 15.5; width 100; cell 10; layer concrete 100`. It gives -6.6 °C and `dry`. The dew point is
+   -7.0 °C, but the frost point is -6.2 °C. NOTES.md chooses liquid water, and README.md doesn't say so.
+5. **`solve` can list no leak where one part costs most of the heat.** Take `width 600; cell 2;
+   layer concrete 200; layer eps 200; stud steel 10 at 300; layer render 10`. Its leaks are "None",
+   while `bridges` gives the steel 78%. You asked for `bridges` for this reason, but neither the report
+   nor README.md's account of the leaks sends a user there.
