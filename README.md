@@ -137,75 +137,80 @@ Halving the cell takes six to eight times as long. In 0.25 mm cells the sample h
 takes 6 s and 76 MB. Thick metal with insulation on both sides can need over 50,000 sweeps.
 
 ## What's proved, and what's tested
-**The temperatures.** Proved: every cell ends with the very bits that the plain cell-by-cell solver
-in src/plain.stet gives it, from the same first guess and with the same relaxation factors. That
-covers the shared weights, the vector loops, the order of the sweeps, the strips and their margins,
-and reading the rows for the report.
-- That plain solver fills each row up to a multiple of 16 with spare cells that have no links. That
-  they stay at 0, and so change nothing, is only tested.
-- The first guess and the factors are only tested, and so is that walls do settle.
-- Tests also compare the bits with a second plain solver's, which has no spare cells.
+The proofs are about the wall as it's cut into cells. **They don't say that your cells are small
+enough.** Around a thin metal part, large cells can understate the heat loss and call a wet surface
+dry, so check a close result with smaller ones. Nor do the proofs rule out a panic, or running out of
+memory.
 
-**The balance.** Checked on every run: a wall is only called settled if the two heat flows agree to
-one part in a million. Proved: those flows are what the wall's own materials and films pass, at the
-temperatures that are reported. Adding up the cells' own imbalances, and printing the flows, are only
+In every command, these are only tested: the dew point's formula, the formulas for the heat loss and
+the U-value, and rounding and printing the figures.
+
+**The wall that's solved.** Proved:
+- It has the size, the cell, the films and the climate that the file's lines give. No length is
+  rounded to fit the cells.
+- Each cell has the material of the last stud or patch that covers it, or else of its layer. The solver
+  uses those materials.
+- A stud or a patch is refused exactly when it can't be followed.
+
+Splitting the text into lines and words, reading numbers and names, the built-in conductivities, the
+messages, and that a whole valid file is accepted are only tested.
+
+**The temperatures.** Proved: every cell ends with exactly the value, bit for bit, that the plain
+cell-by-cell solver in src/plain.stet gives it, from the same first guess and with the same relaxation
+factors. So the vector loops and the use of several cores change nothing.
+
+That plain solver pads each row with spare cells, up to a multiple of 16. That they change nothing is
+only tested, against a second plain solver that has none. The first guess and the factors are only
+tested, and so is that walls do settle.
+
+**The balance.** Checked on every run: a wall is only called settled if the heat entering and the heat
+leaving agree to one part in a million. Proved: those two flows are what the wall's own materials and
+films pass, at the temperatures that were found. The further check on each cell's own balance is only
 tested.
 
-**A wall that doesn't settle.** Proved: what's printed begins with NOT SETTLED, and the exit code is
-1 exactly when the wall didn't settle, unless the output was lost. The solver never does more sweeps
-of the wall's own cells than `--max-sweeps` allows, and only gives up after all of them. The
-temperatures come from just the sweeps that it counts. The coarser meshes, and the scratch copy that
-it sweeps to measure the factor, aren't in that count.
+**A wall that doesn't settle.** Proved, for `solve`, `--brief` and `bridges`:
+- If any wall didn't settle, what's printed begins with NOT SETTLED. The exit code is 1 exactly then,
+  unless the output was lost.
+- `bridges` keeps no figure from a wall that didn't settle.
+- The temperatures come from no more sweeps than `--max-sweeps` allows, and the solver only gives up
+  after all of them. The extra sweeps that find the first guess and the factors aren't counted.
 
-**The risks.** Proved, of the cells' centers and of the sides where their materials end:
-- Each cell is under some character of the map, at any width. In plain text, a character is a mark
-  exactly when a place that it stands for is below the dew point. In color, the same holds of the
-  characters that go to the library that colors them. What that library prints is only tested.
+**The risks.** Proved, of each cell's places, which are its center and the sides where its material
+ends:
+- Every cell is under some character of the map, at any width. In plain text, a character is a mark
+  exactly when a place that it stands for is below the dew point. In color, that's proved up to the
+  library that adds the colors, and what that library prints is only tested.
 - The list for the room's surface says "None" exactly when no spot is below the dew point. Otherwise
-  it has a line for each wet stretch, and those hold just the spots that are.
+  it has a line for each wet stretch, and those stretches hold just the spots that are.
 - Each material in the wall has a row in the table, which says "none" exactly when none of its places
-  is below the dew point. Its cells and its cells at risk are counted exactly.
-- The printed report has that map and both lists, for the solution that was found.
+  is below the dew point. Its cells, and those at risk, are counted exactly.
+- The printed report has that map and both lists, for the temperatures that were found.
 
-The dew point's formula, the map's shades and labels, the coldest temperatures, writing figures as
-text and laying out the table are only tested.
+The map's shades and labels, the millimeters given for a wet stretch, the coldest temperatures, and the
+table's printed percentages and layout are only tested.
 
-**The wall that's solved.** Proved: it has the size, the cell, the films and the climate that the
-file's lines give, and each cell has the material of the last stud or patch that covers it, or else
-of its layer. No length is rounded. A stud or a patch is refused exactly when it can't be followed.
-The solver's links come from those cells' materials. Splitting the text into lines and words,
-reading a number, the built-in conductivities, the messages, and that a whole valid file is accepted
-are only tested.
+**What each part costs.** Proved: the U-value, the coldest spot and the risk that `bridges` finds for a
+row are those that `solve`'s own solver gives for the file without that part's lines.
 
-**What each part costs.** Proved:
-- The U-value, the coldest spot and the risk that `bridges` finds for a row are those that `solve`'s
-  own solver gives, on the wall that the file describes without that part's lines.
-- It keeps no figure from a wall that didn't settle. If any didn't, what's printed begins with NOT
-  SETTLED, and the exit code is 1 exactly then, unless the output was lost.
+Grouping lines into parts, the pieces, the savings, the shares, psi, and sorting and printing the
+report are only tested. So is that names change nothing in `solve`'s report. Tests also delete each
+part's lines from the text itself, and compare the figures bit for bit.
 
-Reading names, grouping lines into parts, the pieces, the savings, the shares, psi, and sorting and
-printing the table are only tested. So is that names change nothing in `solve`'s report. Tests also
-delete each part's lines from the text itself, and compare the figures bit for bit.
-
-**The answer in one line.** Proved:
+**The answer in one line.** Proved, for a wall that settled:
 - With the humidity set to a limit of 1% or more, the full report has no wet stretch on the room's
   surface, and at every higher whole percentage it has one. That's for the same wall, temperatures and
   `--max-sweeps`. That editing a file's `humidity` line changes nothing else is only tested.
 - The printed line ends with that limit, and then with `RISK` exactly when a spot on that surface is
   below the dew point at the file's own humidity.
-- If the wall didn't settle, the line begins with NOT SETTLED, and the exit code is 1 exactly then,
-  unless the output was lost.
 
-The line's heat loss, U-value and surface, their rounding and the dew point's formula are only tested.
+The three figures before the limit are only tested.
 
 **Also only tested:**
-- Starting from coarser meshes doesn't change a settled answer beyond the tolerance. Five full-size
-  walls give the reports in test/reports, whose figures, apart from the leaks and the materials'
-  coldest temperatures, were saved before the solver was tuned.
 - Settled answers agree with Gaussian elimination, with hand calculations for plain layers, and with
   a roof after ISO 10211's second test case.
 - In plain layers, each material's coldest temperature is the hand calculation's, in large cells or
   small ones.
-- The heat loss, the U-value and the list of leaks.
-
-The proofs are about runs that finish. They don't rule out a panic, or running out of memory.
+- Starting from coarser meshes doesn't change a settled answer beyond the tolerance.
+- Five full-size walls give the reports in test/reports. Their figures were saved before the solver
+  was tuned, apart from the leaks and the materials' coldest temperatures.
+- The list of leaks.
