@@ -41,3 +41,43 @@ stands for a new line.
    layer concrete 200; layer eps 200; stud steel 10 at 300; layer render 10`. Its leaks are "None",
    while `bridges` gives the steel 78%. You asked for `bridges` for this reason, but neither the report
    nor README.md's account of the leaks sends a user there.
+
+## 2027-01-07, a second review, at 2e1887d
+**No bug found.** I looked where the review above didn't, and its five cases are still open.
+
+### What I tried
+- 2,000 random walls against a new direct solver, 428 of them with over 8,000 cells. At widths from 10
+  to 1,000, the map's shades, marks, labels, bars and ruler all agreed, and so did the list of leaks.
+  The sample's colored shades matched its plain ones in terminals of six widths.
+- 600 walls, many with metal in them, each in cells of 2, 1 and 0.5 mm. All settled, the slowest in
+  45,268 sweeps. Also 70 narrow walls in cells down to 0.01 mm, which led to case 8.
+- A wall read through a link, a slow pipe and `/dev/stdin`, odd paths, closed input and output, and
+  repeated or malformed options.
+- The sample cut short at each byte. It's refused or solved as far as it goes, since a file has no last
+  line that could be missed.
+- Saturated air on a hot day, parts that hide or repeat each other, names that look alike, a slanting
+  brace of 200 patches (1.6 s), `bridges` on 200 parts (14 s) and 4 billion cells (out of memory at once).
+
+### For the owner to decide
+The walls are written as above. Each answer follows NOTES.md or README.md, but could mislead a user.
+
+6. **Adding insulation can turn nearly the whole wall into a leak.** Take `width 1200; cell 2;
+   layer plasterboard 12; layer mineral_wool 100; stud softwood 38 at 280 every 600; layer osb 12`.
+   Its leaks are the two studs. Add a small vacuum panel, with `material vip 0.007;
+   patch vip along 50 to 150 depth 12 to 52`. The heat loss falls, but the leaks are now 0 to 60 mm and
+   142 to 1200 mm, through `mineral_wool`, and the studs can't be picked out. Should a leak be judged
+   against the wall's usual spot, and not its best one?
+7. **A leak can be blamed on a material that has no part in it.** Take `width 1200; cell 2;
+   layer plasterboard 12; layer mineral_wool 100; stud steel 2 at 280 every 600; layer osb 12;
+   layer air_gap 24; stud softwood 50 at 0 every 400; layer brick 102`. Both leaks are through
+   `steel, air_gap`. Without the softwood battens they have the same places and figures, and are through
+   `steel` alone. So a renovator could fill a drainage gap that isn't at fault.
+8. **More sweeps don't always help, though the report advises them.** Take `width 0.4; cell 0.1;
+   layer polyiso 100; layer aluminum 20; layer polyiso 100`. With `--max-sweeps 5000000` it's still NOT
+   SETTLED after 86 s, though its two printed flows are equal and its U-value, 0.113, is right by hand.
+   With `width 10; cell 0.5` it settles in 0.3 s. I only saw this in cells of 0.1 mm or less. `--brief`
+   and `bridges` advise only more sweeps, and not larger cells.
+9. **A stud that's cut off by the wall's end lowers `psi each`.** Take `width 400; cell 1;
+   layer plasterboard 12; layer mineral_wool 100; stud softwood 38 at 181 every 400; layer osb 12`.
+   It gives 0.025. With `width 600`, the same studs give 0.018, since half a stud counts as a whole
+   piece. Your ticket asked for that count, but README.md doesn't warn that it changes psi.
