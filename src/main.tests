@@ -74,6 +74,102 @@ test "leaks are listed" with scenarios {
   })
 }
 
+// Solves a wall in 10 mm cells, with 35 degrees across it, and compares its list of leaks.
+fn expect_leaks(wall: Str, expected: Str) {
+  input = "indoor 20\noutdoor -15\nhumidity 50\ncell 10\n{wall}"
+  with_tool(() => {
+    solved = run_command("solve - --map-width 10", input: input)
+    expect solved.exit_code == 0
+    expect solved.stdout.split_text("\n\n").filter(part => part.starts_with("Leaks")) == [expected]
+  })
+}
+
+test "a steel stud is a leak, even if concrete spreads it over the whole width" with scenarios {
+  wall = """
+    width 600
+    layer concrete 200
+    layer eps 200
+    stud steel 10 at 300
+    layer render 10
+    """
+
+  expected = """
+    Leaks, which pass over 1.5 times the 6.0 W/m² of the sound wall
+    along the wall  peak W/m²  share of the heat  through
+    0 to 600 mm          27.4               100%  steel
+    """
+
+  expect_leaks(wall, expected)
+}
+
+test "a whole bay with no insulation is a leak" with scenarios {
+  wall = """
+    width 600
+    layer plasterboard 10
+    layer mineral_wool 100
+    stud softwood 40 at 280
+    layer osb 10
+    patch air_void along 0 to 280 depth 10 to 110
+    patch air_void along 320 to 600 depth 10 to 110
+    """
+
+  expected = """
+    Leaks, which pass over 1.5 times the 11.7 W/m² of the sound wall
+    along the wall  peak W/m²  share of the heat  through
+    0 to 600 mm          71.8               100%  air_void, softwood
+    """
+
+  expect_leaks(wall, expected)
+}
+
+test "a small vacuum panel doesn't make a leak of the rest" with scenarios {
+  wall = """
+    width 1200
+    material vip 0.007
+    layer plasterboard 10
+    layer mineral_wool 100
+    stud softwood 40 at 280 every 600
+    layer osb 10
+    patch vip along 50 to 150 depth 10 to 50
+    """
+
+  expected = """
+    Leaks, which pass over 1.5 times the 11.7 W/m² of the sound wall
+    along the wall  peak W/m²  share of the heat  through
+    270 to 330 mm        25.4                 9%  softwood
+    870 to 930 mm        25.3                 9%  softwood
+    """
+
+  expect_leaks(wall, expected)
+}
+
+test "insulation that's patched over half of the width is the sound wall" with scenarios {
+  wall = """
+    width 400
+    layer plasterboard 10
+    layer air_void 100
+    layer osb 10
+    patch mineral_wool along 0 to 200 depth 10 to 110
+    """
+
+  expected = """
+    Leaks, which pass over 1.5 times the 11.7 W/m² of the sound wall
+    along the wall  peak W/m²  share of the heat  through
+    160 to 400 mm        71.6                88%  air_void
+    """
+
+  expect_leaks(wall, expected)
+}
+
+test "with equal temperatures, even a steel stud isn't a leak" with scenarios {
+  with_tool(() => {
+    input = "{plain_wall.replace("-10", "20")}\nstud steel 10 at 0"
+    expect run_command("solve -", input: input).stdout
+      .lines()
+      .has("None. No part of the wall passes over 1.5 times the 0.0 W/m² of the sound wall.")
+  })
+}
+
 test "a leak that goes around a covered post says so" with scenarios {
   post = "stud steel 20 at 0\npatch polyiso along 0 to 20 depth 0 to 40"
   with_tool(() => {
