@@ -1,4 +1,5 @@
 import ./example_walls { Stuff, bridged_wall, layered_wall, material, span_within }
+import ./plain_leaks { Design }
 import ./wall { Films }
 import ./wall_file
 
@@ -58,5 +59,28 @@ test "a bridge makes a leak just where much more heat passes than did without it
     is_listed = found.leaks.any(leak => leak.columns.start <= column < leak.columns.end)
     if u_value < 1.499 * sound { expect not is_listed }
     if u_value > 1.501 * max(sound, far_end) { expect is_listed }
+  }
+}
+
+test "the leaks are just the stretches that pass over 1.5 times the sound wall's heat" (
+  design: Design,
+) {
+  scene = wall_file.parse(design.text())
+  found = survey(scene.wall)
+  sound = design.sound_u_value()
+  degrees = scene.climate.difference().abs()
+  is_leaking = found.u_values.map(u_value => u_value * degrees > 1.5 * sound * degrees)
+  expect found.leaks.map(leak => leak.columns) == wall.stretches(is_leaking)
+  expect found.best.is_near(sound, 1e-9)
+}
+
+test "a wall that loses over 1.5 times what its layers would is never free of leaks" (
+  design: Design,
+) {
+  text = Design { ..design, outdoor: 18 }.text()
+  (whole, layers) = (wall_file.parse(text).wall, wall_file.parse(text, :all_parts).wall)
+  (loss, layers_loss) = (solver.solve(whole, 50_000), solver.solve(layers, 50_000))
+  if loss.u_value(whole) > 1.501 * layers_loss.u_value(layers) {
+    expect not survey(whole).leaks.is_empty()
   }
 }
