@@ -42,9 +42,8 @@ pub fn Sketch.wall(self, max_columns: Size, max_rows: Size) -> Wall {
 // Plasterboard, wool and brick in cells of 10 mm, 140 mm deep.
 pub fn layered_wall(columns: Size) -> Wall {
   var built = Wall(columns, 14, 10_000, Films {}, material("mineral_wool"))
-  across = Span { start: 0, end: columns }
-  built.fill(across, Span { start: 0, end: 1 }, material("plasterboard"))
-  built.fill(across, Span { start: 10, end: 14 }, material("brick"))
+  built.set_layer(Span { start: 0, end: 1 }, material("plasterboard"))
+  built.set_layer(Span { start: 10, end: 14 }, material("brick"))
   built
 }
 

@@ -24,6 +24,8 @@ pub type Wall {
     band.cells.size == @columns and every material in band.cells { material < @materials.size }
   }
 
+  claim every band in @bands { band.layer < @materials.size }
+
 // The bands hold all the rows, in order, with no gaps or overlaps.
 spec fn are_stacked(bands: [Band], rows: Int) -> Bool {
   bands.size > 0
@@ -40,6 +42,7 @@ spec fn are_stacked(bands: [Band], rows: Int) -> Bool {
 pub data Band {
   rows: Span,
   cells: List<Size>,  // Each column's place in the wall's `materials`.
+  layer: Size,        // What they'd all be without any studs or patches.
 }
 
 // The cells from `start` up to, but not including, `end`.
@@ -100,7 +103,8 @@ pub fn Wall.new(
     every column in 0..columns { result.material(column, row) == material }
   }
 
-  band = Band { rows: Span { start: 0, end: rows }, cells: List.filled(columns, Size(0)) }
+  cells = List.filled(columns, Size(0))
+  band = Band { rows: Span { start: 0, end: rows }, cells, layer: 0 }
   Wall { columns, rows, cell_size, films, materials: [material], bands: [band] }
 }
 
@@ -112,7 +116,25 @@ pub spec fn Wall.has_shape_of(self, other: Wall) -> Bool {
     and identical(@films, other.films)
 }
 
-// Replaces whatever is in a rectangle.
+// Makes some rows a layer, across the whole width.
+pub fn Wall.set_layer(edit self, rows: Span, material: Material) {
+  require rows.end <= @rows
+
+  claim @has_shape_of(old self)
+  claim every row in 0..@rows {
+    every column in 0..@columns {
+      @material(column, row)
+        == if rows.has(row) { material } else { (old self).material(column, row) }
+    }
+  }
+
+  @fill(Span { start: 0, end: @columns }, rows, material)
+  first = @start_band_at(rows.start)
+  end = @start_band_at(rows.end)
+  for edit band in @bands[first..end] { band.layer = band.cells[0] }
+}
+
+// Replaces whatever is in a rectangle, as a stud or a patch does.
 pub fn Wall.fill(edit self, columns: Span, rows: Span, material: Material) {
   require columns.end <= @columns, rows.end <= @rows
 
@@ -154,7 +176,7 @@ fn Wall.start_band_at(edit self, row: Size) -> Size {
   if at == @bands.size or @bands[at].rows.start == row { return at }
 
   Span { start, end } = @bands[at].rows
-  outer = Band { rows: Span { start: row, end }, cells: @bands[at].cells }
+  outer = Band { ..@bands[at], rows: Span { start: row, end } }
   @bands[at].rows = Span { start, end: row }
   @bands.insert(at + 1, outer)
   at + 1

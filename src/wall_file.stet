@@ -305,7 +305,7 @@ fn build_wall(lines: [Line], catalog: Catalog) -> (Wall, Parts) {
       }
     }
 
-    wall.fill(Span { start: 0, end: columns }, layer.rows, layer.material)
+    wall.set_layer(layer.rows, layer.material)
   }
 
   var parts: Parts = Map()

@@ -65,6 +65,12 @@ test "leaving parts out is just like deleting their lines" (draft: Draft) {
   }
 }
 
+test "the layers are kept, whatever covers them" (draft: Draft) {
+  wall = parse(draft.text()).wall
+  layers = List.filled_by(wall.rows, row => wall.bands[wall.band_of(row)].layer)
+  expect layers.map(layer => wall.materials[layer].name) == ["eps", "eps", "eps", "osb"]
+}
+
 test "each part has the columns that its lines cover, even if they're hidden" (draft: Draft) {
   scene = parse(draft.text())
   expect scene.parts.keys() == draft.parts()
