@@ -25,13 +25,12 @@
 10. Names change nothing in `solve`'s report.
 11. With `humidity` set to `--brief`'s humidity limit, if that's 1% or more, the full report finds no
     condensation on the room's surface. At every higher whole percentage, it finds some.
+12. A settled wall's leaks are exactly the stretches that pass over 1.5 times the sound wall's heat.
 
 ## Other rules
 - No heat crosses the two cut ends of the cross-section, as if the wall went on in mirror image.
-- A leak is a stretch of the room's surface that passes over 1.5 times the heat of its best spot.
-  A bridge can warm the wall beside it, so no spot counts as better than the best-insulated path
-  straight through the wall would be on its own. A leak's materials are those that differ from that
-  path's. If none does, the heat is moving sideways, and it's listed as through "what's beside it".
+- In choosing the sound wall, two resistances tie if they agree to one part in a trillion, so that
+  rounding can't decide it.
 - A place that's exactly at the dew point isn't a risk. The dew point is over liquid water, even
   below freezing.
 - A vapor barrier clears no marks behind it.

@@ -60,6 +60,19 @@ section's two cut ends. A cell is at risk if any of its places is below the dew 
 center isn't. The map's marks and each material's share count those cells, and a material's "coldest"
 is the coldest of its places. The map's shades inside the wall come from the centers alone.
 
+## The list of leaks
+A **leak** is a stretch of the room's surface that passes over 1.5 times the heat of the **sound wall**.
+It may be the whole width. With equal temperatures no heat passes, so there are none.
+
+The sound wall is a path straight through, from air to air, as if no heat moved along the wall. It's
+whichever of these has the higher resistance:
+- The layers alone, without studs or patches.
+- The **usual column** of cells, which is the best-insulated one that at least half of the width
+  matches or beats.
+
+A tie goes to the layers, and then to the leftmost column. **Poor layers aren't a leak in themselves,**
+so a bare brick wall has none. The U-value says how good the wall is as a whole.
+
 ## The answer in one line
 `heatleak solve WALL --brief` prints one line, without color, in place of the report.
 

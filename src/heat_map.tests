@@ -19,7 +19,7 @@ fn drawn(wall: Wall, look: Look, max_sweeps: Size = 50_000) -> (Text, Drawn) {
     )
   })
 
-  text = draw(scene, temperatures, Survey(wall, solution), look)
+  text = draw(scene, temperatures, Survey(scene, solution), look)
   (text, Drawn { surface: temperatures.surface, cells })
 }
 

@@ -1,13 +1,17 @@
+import ./climate { Climate }
 import ./example_walls { Stuff, bridged_wall, layered_wall, material, span_within }
 import ./plain_leaks { Design }
 import ./wall { Films }
-import ./wall_file
 
-fn survey(section: Wall) -> Survey { Survey(section, solver.solve(section, 50_000)) }
+const january = Climate { indoor: 20.0, outdoor: -10.0, humidity: 50.0 }
+
+fn survey(section: Wall, air: Climate = january) -> Survey {
+  Survey(Scene { wall: section, climate: air }, solver.solve(section, 50_000))
+}
 
 test "a wall of plain layers has no leaks" {
   found = survey(layered_wall(6))
-  expect found.leaks == [] and found.worst.is_near(found.best, 1e-5)
+  expect found.leaks == [] and found.worst.is_near(found.sound, 1e-5)
 }
 
 test "each bridge is found and named, and the steel one is worse" {
@@ -49,16 +53,15 @@ test "a bridge makes a leak just where much more heat passes than did without it
 ) {
   films = if has_films { Films {} } else { Films { indoor: 0.0, outdoor: 0.0 } }
   var section = Wall(24, 8, 20_000, films, material("polyiso"))
-  section.fill(Span { start: 0, end: 24 }, span_within(layer_rows, 8), material(layer.name))
+  section.set_layer(span_within(layer_rows, 8), material(layer.name))
   sound = survey(section).worst
 
   section.fill(span_within(bridge_columns, 12), span_within(bridge_rows, 8), material("aluminum"))
   found = survey(section)
-  far_end = found.u_values[23]
   for column, u_value in found.u_values {
     is_listed = found.leaks.any(leak => leak.columns.start <= column < leak.columns.end)
     if u_value < 1.499 * sound { expect not is_listed }
-    if u_value > 1.501 * max(sound, far_end) { expect is_listed }
+    if u_value > 1.501 * sound { expect is_listed }
   }
 }
 
@@ -66,18 +69,18 @@ test "the leaks are just the stretches that pass over 1.5 times the sound wall's
   design: Design,
 ) {
   scene = wall_file.parse(design.text())
-  found = survey(scene.wall)
+  found = survey(scene.wall, scene.climate)
   sound = design.sound_u_value()
   degrees = scene.climate.difference().abs()
   is_leaking = found.u_values.map(u_value => u_value * degrees > 1.5 * sound * degrees)
   expect found.leaks.map(leak => leak.columns) == wall.stretches(is_leaking)
-  expect found.best.is_near(sound, 1e-9)
+  expect found.sound.is_near(sound, 1e-9)
 }
 
 test "a wall that loses over 1.5 times what its layers would is never free of leaks" (
   design: Design,
 ) {
-  text = Design { ..design, outdoor: 18 }.text()
+  text = design.text()
   (whole, layers) = (wall_file.parse(text).wall, wall_file.parse(text, :all_parts).wall)
   (loss, layers_loss) = (solver.solve(whole, 50_000), solver.solve(layers, 50_000))
   if loss.u_value(whole) > 1.501 * layers_loss.u_value(layers) {

@@ -66,7 +66,7 @@ test "leaks are listed" with scenarios {
   with_tool(() => {
     expect run_command("solve plain.wall").stdout
       .lines()
-      .has("None. No part of the wall passes over 1.5 times the 11.2 W/m² of the best spot.")
+      .has("None. No part of the wall passes over 1.5 times the 11.2 W/m² of the sound wall.")
 
     bridged = run_command("solve -", input: "{plain_wall}\nstud steel 10 at 0")
     leak = bridged.stdout.lines().first_where(line => line.starts_with("0 to "))
@@ -358,8 +358,9 @@ test "names change nothing in the report" with scenarios {
              -10.0 °C 0123456789 20.0 °C
              a to j, in place of 0 to 9, mark a place below the dew point of 9.3 °C.
 
-    Leaks
-    None. No part of the wall passes over 1.5 times the 21.8 W/m² of the best spot.
+    Leaks, which pass over 1.5 times the 6.9 W/m² of the sound wall
+    along the wall  peak W/m²  share of the heat  through
+    0 to 600 mm          28.4               100%  steel
 
     Condensation on the room's surface
     None. Its coldest spot is 16.3 °C.

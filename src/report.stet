@@ -15,7 +15,7 @@ pub fn write(scene: Scene, solution: Solution, look: Look) -> Text {
 
   // It has the map and both lists of risks, for the temperatures of this solution.
   spec solved = Temperatures(scene, solution)
-  claim result.contains(heat_map.draw(scene, solved, Survey(scene.wall, solution), look))
+  claim result.contains(heat_map.draw(scene, solved, Survey(scene, solution), look))
   claim result.contains(surface_risks(scene.wall, solved))
   claim result.contains(hidden_risks(solved))
 
@@ -26,7 +26,7 @@ pub fn write(scene: Scene, solution: Solution, look: Look) -> Text {
   }
 
   temperatures = Temperatures(scene, solution)
-  survey = Survey(scene.wall, solution)
+  survey = Survey(scene, solution)
   output.add(summary(scene, solution))
   output.add("\n{heat_map.draw(scene, temperatures, survey, look)}")
   output.add("\n{leak_list(scene, survey)}")
@@ -91,8 +91,8 @@ fn verdict(solution: Solution) -> Text {
 
 fn leak_list(scene: Scene, survey: Survey) -> Text {
   degrees = scene.climate.difference().abs()
-  rule =
-    "over {leaks.threshold} times the {(survey.best * degrees).to_fixed(1)} W/m² of the best spot"
+  sound = (survey.sound * degrees).to_fixed(1)
+  rule = "over {leaks.threshold} times the {sound} W/m² of the sound wall"
   if survey.leaks.is_empty() { return "Leaks\nNone. No part of the wall passes {rule}.\n" }
 
   var rows: List<List<Text>> = [["along the wall", "peak W/m²", "share of the heat", "through"]]
@@ -100,7 +100,7 @@ fn leak_list(scene: Scene, survey: Survey) -> Text {
     peak = (leak.peak * degrees).to_fixed(1)
     share = "{(leak.share * 100.0).to_fixed(0)}%"
 
-    // If it's as well insulated as any part of the wall, its extra heat must be moving sideways.
+    // If it's as well insulated as the sound wall, its extra heat must be moving sideways.
     through = if leak.causes.is_empty() { "what's beside it" } else { leak.causes.join(", ") }
     rows.push([extent(scene.wall, leak.columns), peak, share, through])
   }

@@ -16,8 +16,9 @@ test "every leak's line says what it goes through" (
   post = span_within(post_columns, 24)
   wall.fill(post, Span { start: 0, end: 8 }, material("steel"))
   wall.fill(post, span_within(cover_rows, 8), material(cover.name))
-  survey = Survey(wall, solver.solve(wall, 50_000))
-  listed = leak_list(Scene { wall, climate: january }, survey)
+  scene = Scene { wall, climate: january }
+  survey = Survey(scene, solver.solve(wall, 50_000))
+  listed = leak_list(scene, survey)
   rows = listed.lines().filter(line => line.contains(" mm "))
   expect rows.size == survey.leaks.size
   for row in rows {

@@ -34,9 +34,9 @@ outdoors ^0         ^100        ^200       ^300        ^400         mm
          0.0 °C 0123456789 20.0 °C
          a to j, in place of 0 to 9, mark a place below the dew point of 9.3 °C.
 
-Leaks, which pass over 1.5 times the 15.1 W/m² of the best spot
+Leaks, which pass over 1.5 times the 12.9 W/m² of the sound wall
 along the wall  peak W/m²  share of the heat  through
-0 to 97.5 mm         29.4                26%  metal, wood
+0 to 181 mm          29.4                45%  metal, wood
 
 Condensation on the room's surface
 None. Its coldest spot is 16.8 °C.

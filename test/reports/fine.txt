@@ -34,7 +34,7 @@ outdoors ^0                ^500              ^1000                  mm
          -15.0 °C 0123456789 20.0 °C
          a to j, in place of 0 to 9, mark a place below the dew point of 13.2 °C.
 
-Leaks, which pass over 1.5 times the 10.6 W/m² of the best spot
+Leaks, which pass over 1.5 times the 10.6 W/m² of the sound wall
 along the wall   peak W/m²  share of the heat  through
 131 to 187 mm         20.8                 4%  softwood
 427 to 594 mm         45.7                19%  air_void, softwood

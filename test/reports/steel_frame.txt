@@ -34,7 +34,7 @@ outdoors ^0                 ^200               ^400                 mm
          -15.0 °C 0123456789 20.0 °C
          a to j, in place of 0 to 9, mark a place below the dew point of 9.3 °C.
 
-Leaks, which pass over 1.5 times the 10.4 W/m² of the best spot
+Leaks, which pass over 1.5 times the 10.4 W/m² of the sound wall
 along the wall   peak W/m²  share of the heat  through
 249 to 348.5 mm       37.3                35%  steel
 

@@ -34,7 +34,7 @@ outdoors ^0                      ^500                    ^1000      mm
          -15.0 °C 0123456789 20.0 °C
          a to j, in place of 0 to 9, mark a place below the dew point of 9.3 °C.
 
-Leaks, which pass over 1.5 times the 8.0 W/m² of the best spot
+Leaks, which pass over 1.5 times the 8.0 W/m² of the sound wall
 along the wall     peak W/m²  share of the heat  through
 261.5 to 367.5 mm       26.4                18%  softwood, air_void
 869.5 to 930.5 mm       16.2                 8%  softwood
