@@ -161,6 +161,28 @@ test "insulation that's patched over half of the width is the sound wall" with s
   expect_leaks(wall, expected)
 }
 
+test "a drainage gap and its battens aren't blamed for a steel stud" with scenarios {
+  wall = """
+    width 1200
+    layer plasterboard 10
+    layer mineral_wool 100
+    stud steel 10 at 280 every 600
+    layer osb 10
+    layer air_gap 20
+    stud softwood 50 at 80 every 400
+    layer brick 100
+    """
+
+  expected = """
+    Leaks, which pass over 1.5 times the 10.7 W/m² of the sound wall
+    along the wall  peak W/m²  share of the heat  through
+    240 to 330 mm        63.4                17%  steel
+    840 to 930 mm        63.0                17%  steel
+    """
+
+  expect_leaks(wall, expected)
+}
+
 test "with equal temperatures, even a steel stud isn't a leak" with scenarios {
   with_tool(() => {
     input = "{plain_wall.replace("-10", "20")}\nstud steel 10 at 0"
