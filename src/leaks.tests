@@ -77,6 +77,12 @@ test "the leaks are just the stretches that pass over 1.5 times the sound wall's
   expect found.sound.is_near(sound, 1e-9)
 }
 
+test "a leak is blamed on just what conducts better than the sound wall there" (design: Design) {
+  for leak in survey(wall_file.parse(design.text()).wall).leaks {
+    expect leak.causes == design.suspects(leak.columns)
+  }
+}
+
 test "a wall that loses over 1.5 times what its layers would is never free of leaks" (
   design: Design,
 ) {

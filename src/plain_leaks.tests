@@ -1,6 +1,7 @@
 // Generated wall files, and a slow model of their sound wall. It counts resistances in whole
 // numbers, so its ties are exact.
 import ./example_walls { span_within }
+import ./wall { Span }
 
 // Different mixes of these often tie, and two of them differ only in name.
 table Filling | resistivity: Int {  // In sixtieths of a m·K/W.
@@ -66,4 +67,17 @@ fn Design.sound_wall(self) -> [Filling; rows] {
 // In W/(m²·K), with the default films.
 pub fn Design.sound_u_value(self) -> F64 {
   1.0 / (0.13 + 0.01 * F64(resistance(@sound_wall())) / 60.0 + 0.04)
+}
+
+// Names what conducts better than the sound wall in some columns, as it's met from the room outward.
+pub fn Design.suspects(self, columns: Span) -> List<Text> {
+  var names = List<Text>()
+  for row, sound in @sound_wall() {
+    for column in columns.start..columns.end {
+      filling = @column(column)[row]
+      if filling.resistivity < sound.resistivity { names.push_unique(filling.name) }
+    }
+  }
+
+  names
 }
