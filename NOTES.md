@@ -26,6 +26,7 @@
 11. With `humidity` set to `--brief`'s humidity limit, if that's 1% or more, the full report finds no
     condensation on the room's surface. At every higher whole percentage, it finds some.
 12. A settled wall's leaks are exactly the stretches that pass over 1.5 times the sound wall's heat.
+    None is blamed on a material that insulates as well as the sound wall does there.
 
 ## Other rules
 - No heat crosses the two cut ends of the cross-section, as if the wall went on in mirror image.

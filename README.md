@@ -42,8 +42,8 @@ The wall is seen from above, with the room at the top. Lengths are in mm and tem
   default. Try `indoor_film 0.25` for a wall behind furniture.
 
 ## Reading the report
-Bars above the map show the heat that leaves the room at each point, and the list of leaks names the
-materials that it goes through. In a terminal the map runs from blue to red, and a star marks a
+Bars above the map show the heat that leaves the room at each point, and the list of leaks says where
+much more does than should. In a terminal the map runs from blue to red, and a star marks a
 place below the dew point. In plain text it runs from 0 to 9, and such places get a to j instead.
 
 A mark on the room's surface means that water will form there. A mark inside the wall, where every
@@ -72,6 +72,10 @@ whichever of these has the higher resistance:
 
 A tie goes to the layers, and then to the leftmost column. **Poor layers aren't a leak in themselves,**
 so a bare brick wall has none. The U-value says how good the wall is as a whole.
+
+`through` names the materials in the stretch whose conductivity is higher than the sound wall's at the
+same depth, as they're met from the room outward. If there's none, it says `what's beside it`.
+**These are suspects,** and some may matter very little. `bridges` puts a cost on each stud and patch.
 
 ## The answer in one line
 `heatleak solve WALL --brief` prints one line, without color, in place of the report.

@@ -11,7 +11,7 @@ pub data Leak {
   columns: Span,
   share: F64,  // Of all the heat that the wall loses.
   peak: F64,   // Its worst column's U-value, in W/(m²·K).
-  // The materials that it has where the sound wall has something else.
+  // The materials in it that conduct better than the sound wall does at the same depth.
   causes: List<Text>,
 }
 
@@ -32,7 +32,7 @@ pub fn Survey.new(scene: Scene, solution: Solution) -> Survey {
   total = u_values.sum()
   leaks = wall.stretches(is_leaking).map(columns => {
     inside = u_values[columns.start..columns.end]
-    causes = differences(section, columns, sound_path)
+    causes = suspects(section, columns, sound_path)
     Leak { columns, share: inside.sum() / total, peak: highest(inside), causes }
   })
 
@@ -43,11 +43,12 @@ pub fn highest(u_values: [F64]) -> F64 {
   u_values.max_by(u_value => u_value) else panic("a stretch is never empty")
 }
 
-fn differences(section: Wall, columns: Span, sound_path: HeatPath) -> List<Text> {
+fn suspects(section: Wall, columns: Span, sound_path: HeatPath) -> List<Text> {
   var found = List<Size>()
   for band in section.bands {
+    sound = section.materials[sound_path.material(band)].conductivity
     for material in band.cells[columns.start..columns.end] {
-      if material != sound_path.material(band) { found.push_unique(material) }
+      if section.materials[material].conductivity > sound { found.push_unique(material) }
     }
   }
 

@@ -69,7 +69,8 @@ pub fn Design.sound_u_value(self) -> F64 {
   1.0 / (0.13 + 0.01 * F64(resistance(@sound_wall())) / 60.0 + 0.04)
 }
 
-// Names what conducts better than the sound wall in some columns, as it's met from the room outward.
+// Names what conducts better than the sound wall in some columns, as it's met from the room
+// outward.
 pub fn Design.suspects(self, columns: Span) -> List<Text> {
   var names = List<Text>()
   for row, sound in @sound_wall() {
