@@ -621,6 +621,43 @@ test "a name is one word" with scenarios {
   })
 }
 
+test "a # in a name is part of it" with scenarios {
+  input = """
+    indoor 20
+    outdoor -15
+    humidity 50
+    width 800
+    cell 10
+    #Two posts
+    layer plasterboard 10
+    layer mineral_wool 100
+    stud steel 10 at 200 as post#1
+    stud softwood 40 at 600 as post#2 #3 is in the next room
+    layer osb 10
+    """
+
+  expected = """
+    Heat loss  13.38 W per meter of height
+    U-value    0.478 W/(m²·K)
+    Surface    9.7 °C at its coldest, and the dew point is 9.3 °C: dry
+
+    without    pieces  saves W/m  share  psi each  U-value  surface  risk
+    post#1          1       3.10    23%     0.089    0.367  16.7 °C   dry
+    post#2          1       0.92     7%     0.026    0.445   9.7 °C   dry
+    all parts       -       4.01    30%         -    0.334  18.5 °C   dry
+    """
+
+  expect_bridges("", input, 0, expected)
+}
+
+test "a # in a length doesn't begin a comment" with scenarios {
+  input = "indoor 20\noutdoor -15\nhumidity 50\nwidth 200#mm\ncell 20\nlayer eps 100\n"
+  with_tool(() => {
+    expect run_command("solve - --brief", input: input)
+      == refusal("line 4: '200#mm' isn't a length from 0 to 100000 mm, with up to three decimals")
+  })
+}
+
 fn expect_brief(command: Str, input: Str, line: Str) {
   scenarios.run(main, autostart: false, files: [("a.wall", input)], () => {
     expect run_command(command, input: input) == CommandResult { exit_code: 0, stdout: "{line}\n" }
