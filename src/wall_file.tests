@@ -88,6 +88,32 @@ test "case matters in a name, and an unnamed line is numbered as in a message" {
   expect parse(text).parts.keys() == ["a", "line 9", "A"]
 }
 
+// Any printable ASCII, or a letter from beyond it. Two have cases of their own, to come up often.
+type Letter = a | hash | ascii(u8) | accented
+
+fn Letter.written(self) -> Text {
+  match self {
+    :a => "a"
+    :hash => "#"
+    :ascii(code) => "{Char('!' + code % 94)}"
+    :accented => "é"
+  }
+}
+
+test "every name is kept whole, so parts with different names are never merged" (
+  endings: List<List<Letter>>,
+) {
+  comment = each("", " #", "\t#1 as b")
+  var text = "{settings}layer eps 5\n", names = List<Text>()
+  for ending in endings {
+    name = "p{ending.map(letter => letter.written()).join("")}"
+    text.add("stud steel 5 at 0 as {name}{comment}\n")
+    names.push_unique(name)
+  }
+
+  expect parse(text).parts.keys() == names
+}
+
 test "settings and materials can come anywhere, among comments and blank lines" {
   scene = parse("\u{feff}# A hut\r\n\r\n\tlayer  hemp 5 # cozy\r\n{settings}material hemp 0.07\r\n")
   expect scene.climate == Climate { indoor: 20.0, outdoor: -10.0, humidity: 50.0 }
