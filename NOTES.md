@@ -27,6 +27,7 @@
     condensation on the room's surface. At every higher whole percentage, it finds some.
 12. A settled wall's leaks are exactly the stretches that pass over 1.5 times the sound wall's heat.
     None is blamed on a material that insulates as well as the sound wall does there.
+13. Parts with different names are never merged.
 
 ## Other rules
 - No heat crosses the two cut ends of the cross-section, as if the wall went on in mirror image.

@@ -37,6 +37,8 @@ The wall is seen from above, with the room at the top. Lengths are in mm and tem
   patches cover earlier ones.
 - A `stud` or a `patch` may end with `as NAME`. A name is any one word without control characters,
   and case matters. Names change nothing in `solve`'s report.
+- A `#` at the start of a word begins a comment. Anywhere else it's part of the word, so `post#1` is a
+  name, and `200#mm` is refused as a length.
 - Every length has to be a whole number of cells, so a 12.5 mm board needs a cell such as 2.5 or 0.5.
 - `indoor_film` and `outdoor_film` set the surface resistances, which are 0.13 and 0.04 m²·K/W by
   default. Try `indoor_film 0.25` for a wall behind furniture.

@@ -119,11 +119,22 @@ fn with_line_feeds(text: Str) -> Text {
   uniform
 }
 
+// A comment begins only at the start of a word, since a name may have a # in it.
+fn words_before_comment(line: Str) -> List<Text> {
+  var words = List<Text>()
+  for word in line.words() {
+    if word.starts_with("#") { break }
+    words.push(word)
+  }
+
+  words
+}
+
 // Leaves out comments and blank lines.
 fn split_lines(text: Str) -> List<Line> {
   var lines = List<Line>()
   for index, line in with_line_feeds(text).lines() {
-    words = line.cut('#').0.words().map(word => "{word}")
+    words = words_before_comment(line)
     first = words.first() else continue
     keyword = Keyword.from_name(first) else {
       known = Keyword.all.map(each_keyword => each_keyword.name).join(", ")

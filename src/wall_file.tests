@@ -142,7 +142,7 @@ data WrittenLayer { is_brick: Bool, comment: Text?, end: LineEnd }
 fn WrittenLayer.line(self) -> Text {
   var line = "layer {if @is_brick { "brick" } else { "eps" }} 2.5"
   if @comment is some(comment) {
-    line.add("#{comment}")
+    line.add(" #{comment}")
     for end in LineEnd.all { line = line.replace(end.characters, " ") }
   }
 
