@@ -403,6 +403,58 @@ test "names change nothing in the report" with scenarios {
   })
 }
 
+test "the full report puts no minus sign on a zero" with scenarios {
+  input = """
+    indoor -0.04
+    outdoor -0.04
+    humidity 50
+    width 200
+    cell 20
+    layer eps 100
+    stud steel 20 at 80
+    """
+
+  expected = """
+    Wall       200 mm wide and 100 mm deep, in 50 cells of 20 mm
+    Indoors    0.0 °C at 50% humidity, so the dew point is -9.2 °C
+    Outdoors   0.0 °C
+    Heat loss  0.00 W per meter of height, or 0.00 W/m²
+    U-value    1.062 W/(m²·K)
+    Balance    0.00000 W/m enters from the room, and 0.00000 W/m leaves outdoors
+    Solver     settled after 300 sweeps, with the two flows equal to within 0.0001%
+
+         0.0     █      W/m² passing
+                 █
+             ▂▂▃▅█▅▃▂▂▂
+        room 9999999999 surface
+        0 mm 9999999999 eps
+       20 mm 9999999999
+       40 mm 9999999999
+       60 mm 9999999999
+       80 mm 9999999999
+    outdoors ^0         mm
+
+             0.0 °C 0123456789 0.0 °C
+             a to j, in place of 0 to 9, mark a place below the dew point of -9.2 °C.
+
+    Leaks
+    None. No part of the wall passes over 1.5 times the 0.0 W/m² of the sound wall.
+
+    Condensation on the room's surface
+    None. Its coldest spot is 0.0 °C.
+
+    Condensation inside the wall, if indoor air gets in
+    material  coldest  below the dew point
+    eps        0.0 °C                 none
+    steel      0.0 °C                 none
+    """
+
+  with_tool(() => {
+    expect run_command("solve - --map-width 10", input: input)
+      == CommandResult { exit_code: 0, stdout: "{expected}\n" }
+  })
+}
+
 fn refusal(message: Str) -> CommandResult {
   CommandResult { exit_code: 2, stderr: "heatleak: {message}\n" }
 }
