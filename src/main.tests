@@ -455,6 +455,33 @@ test "the full report puts no minus sign on a zero" with scenarios {
   })
 }
 
+// A temperature that's just above or below zero at some number of decimals, or exactly zero.
+data NearZero { is_negative: Bool, digit: u8, decimals: u8 }
+
+fn NearZero.written(self) -> Text {
+  "{if @is_negative { "-" } else { "" }}0.{"0".repeat(@decimals % 8)}{@digit % 10}"
+}
+
+test "no figure in any report is a zero with a minus sign" (
+  draft: Draft,
+  indoor: NearZero,
+  outdoor: NearZero,
+  is_saturated: Bool,
+) with scenarios {
+  humidity = if is_saturated { 100 } else { 60 }
+  air = "indoor {indoor.written()}\noutdoor {outdoor.written()}\nhumidity {humidity}"
+  input = "{air}\n{draft.text().lines()[3..].join("\n")}"
+  with_tool(() => {
+    for command in ["solve -", "solve - --max-sweeps 1", "solve - --brief", "bridges -"] {
+      ran = run_command(command, input: input)
+      expect ran.stderr == ""
+      for word in ran.stdout.words() {
+        if word.trim_chars(ascii_set("%,")).to_float() == 0.0 { expect not word.starts_with("-") }
+      }
+    }
+  })
+}
+
 fn refusal(message: Str) -> CommandResult {
   CommandResult { exit_code: 2, stderr: "heatleak: {message}\n" }
 }
