@@ -40,6 +40,7 @@
   centers. The map has at most 20 lines, so its depth isn't to the scale of its width.
 - A label never moves its line of the map. A depth drops the decimals that don't fit, and a heat flow
   that's too long goes on the right.
+- No figure that rounds to zero has a minus sign, in any report or on the map.
 - A material's share below the dew point is rounded up, so a small risk never shows as none.
 - If it's warmer outdoors, the report gives a heat gain.
 - The sweeps may start from a coarser mesh's answer. Every mesh is solved by red-black

@@ -2,6 +2,7 @@
 import unicode
 import ./bridges { Comparison, Figures, Part }
 import ./report
+import ./rounding { celsius, rounded }
 
 const advice = "Allow more with --max-sweeps."
 pub const no_figures = "NOT SETTLED, so there are no figures. {advice}\n"
@@ -90,14 +91,3 @@ fn saving(whole: Figures, without: Figures) -> Text { rounded(whole.heat - witho
 pub fn risk(figures: Figures) -> Str {
   if figures.is_at_risk { "RISK" } else { "dry" }
 }
-
-pub fn celsius(temperature: F64) -> Text { "{rounded(temperature, 1)} °C" }
-
-// Unlike in solve's full report, a figure that rounds to zero has no minus sign.
-pub fn rounded(figure: F64, places: Int) -> Text {
-  (text, zero) = (figure.to_fixed(places), 0.0.to_fixed(places))
-  if text == "-{zero}" { zero } else { text }
-}
-
-expect [-0.0, -0.004, -0.006, 2.675].map(figure => rounded(figure, 2))
-  == ["0.00", "0.00", "-0.01", "2.67"]

@@ -1,9 +1,10 @@
 // Puts a wall's figures into one line.
-import ./bridge_report { celsius, risk, rounded }
+import ./bridge_report { risk }
 import ./bridges { Figures }
 import ./climate { Climate }
 import ./condensation { Temperatures }
 import ./report
+import ./rounding { celsius, rounded }
 import ./solver
 import ./wall_file { Scene }
 

@@ -9,6 +9,7 @@ import ./climate { Climate }
 import ./condensation { Temperatures }
 import ./leaks { Survey }
 import ./lengths { in_millimeters }
+import ./rounding { celsius, rounded }
 import ./tiles { Tile }
 import ./wall { Span, Wall }
 import ./wall_file { Scene }
@@ -213,7 +214,7 @@ fn loss_bars(climate: Climate, survey: Survey, width: MapWidth) -> Text {
     (peak / survey.worst * F64(8 * bar_lines)).round().to_int_clamped(0, 8 * bar_lines)
   })
 
-  top = (survey.worst * climate.difference().abs()).to_fixed(1)
+  top = rounded(survey.worst * climate.difference().abs(), 1)
   (left, right) = if top.size < margin { (top, "W/m² passing") } else { ("", "{top} W/m² passing") }
   var output = ""
   for level in reverse 0..bar_lines {
@@ -259,8 +260,7 @@ fn legend(climate: Climate, dew_point: F64, look: Look) -> Text {
   scale =
     List.filled_by(10, shade => look.paint(if look.has_color() { "   " } else { "{shade}" }, shade))
   (low, high) = (min(climate.indoor, climate.outdoor), max(climate.indoor, climate.outdoor))
-  range = "{low.to_fixed(1)} °C {tui.format_runs(scale, look.palette)} {high.to_fixed(1)} °C"
+  range = "{celsius(low)} {tui.format_runs(scale, look.palette)} {celsius(high)}"
   mark = if look.has_color() { "A star marks" } else { "a to j, in place of 0 to 9, mark" }
-  labeled("", range)
-    + labeled("", "{mark} a place below the dew point of {dew_point.to_fixed(1)} °C.")
+  labeled("", range) + labeled("", "{mark} a place below the dew point of {celsius(dew_point)}.")
 }

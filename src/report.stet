@@ -5,6 +5,7 @@ import ./condensation { Exposure, Temperatures }
 import ./heat_map { Look }
 import ./leaks { Survey }
 import ./lengths { in_millimeters }
+import ./rounding { celsius, rounded }
 import ./solver { Solution }
 import ./wall { Span, Wall }
 import ./wall_file { Scene }
@@ -53,8 +54,6 @@ fn extent(wall: Wall, columns: Span) -> Text {
   "{millimeters(wall, columns.start)} to {millimeters(wall, columns.end)} mm"
 }
 
-fn celsius(temperature: F64) -> Text { "{temperature.to_fixed(1)} °C" }
-
 pub fn heat_label(air: Climate) -> Str {
   if air.difference() < 0.0 { "Heat gain" } else { "Heat loss" }
 }
@@ -64,19 +63,19 @@ fn summary(scene: Scene, solution: Solution) -> Text {
   balance = solution.balance
   u_value = solution.u_value(wall)
   difference = climate.difference()
-  per_meter = (balance.heat_in * difference.abs()).to_fixed(2)
-  per_area = (u_value * difference.abs()).to_fixed(2)
+  per_meter = rounded(balance.heat_in * difference.abs(), 2)
+  per_area = rounded(u_value * difference.abs(), 2)
   size = "{millimeters(wall, wall.columns)} mm wide and {millimeters(wall, wall.rows)} mm deep"
   cells = "{counted(wall.columns * wall.rows, "cell")} of {millimeters(wall, 1)} mm"
   indoors = "{celsius(climate.indoor)} at {climate.humidity}% humidity"
-  entering = (balance.heat_in * difference).to_fixed(5)
-  leaving = (balance.heat_out * difference).to_fixed(5)
+  entering = rounded(balance.heat_in * difference, 5)
+  leaving = rounded(balance.heat_out * difference, 5)
   """
     Wall       {size}, in {cells}
     Indoors    {indoors}, so the dew point is {celsius(climate.dew_point())}
     Outdoors   {celsius(climate.outdoor)}
     {heat_label(climate)}  {per_meter} W per meter of height, or {per_area} W/m²
-    U-value    {u_value.to_fixed(3)} W/(m²·K)
+    U-value    {rounded(u_value, 3)} W/(m²·K)
     Balance    {entering} W/m enters from the room, and {leaving} W/m leaves outdoors
     Solver     {verdict(solution)}
 
@@ -85,20 +84,20 @@ fn summary(scene: Scene, solution: Solution) -> Text {
 
 fn verdict(solution: Solution) -> Text {
   if not solution.is_settled { return "NOT SETTLED after {sweep_count(solution)}" }
-  percent = (solver.tolerance * 100.0).to_fixed(4)
+  percent = rounded(solver.tolerance * 100.0, 4)
   "settled after {sweep_count(solution)}, with the two flows equal to within {percent}%"
 }
 
 fn leak_list(scene: Scene, survey: Survey) -> Text {
   degrees = scene.climate.difference().abs()
-  sound = (survey.sound * degrees).to_fixed(1)
+  sound = rounded(survey.sound * degrees, 1)
   rule = "over {leaks.threshold} times the {sound} W/m² of the sound wall"
   if survey.leaks.is_empty() { return "Leaks\nNone. No part of the wall passes {rule}.\n" }
 
   var rows: List<List<Text>> = [["along the wall", "peak W/m²", "share of the heat", "through"]]
   for leak in survey.leaks {
-    peak = (leak.peak * degrees).to_fixed(1)
-    share = "{(leak.share * 100.0).to_fixed(0)}%"
+    peak = rounded(leak.peak * degrees, 1)
+    share = "{rounded(leak.share * 100.0, 0)}%"
 
     // If it's as well insulated as the sound wall, its extra heat must be moving sideways.
     through = if leak.causes.is_empty() { "what's beside it" } else { leak.causes.join(", ") }
