@@ -168,7 +168,7 @@ the U-value, and rounding and printing the figures.
 - It has the size, the cell, the films and the climate that the file's lines give. No length is
   rounded to fit the cells.
 - Each cell has the material of the last stud or patch that covers it, or else of its layer. The solver
-  uses those materials.
+  uses those materials. The file's layers are kept too, whatever covers them.
 - A stud or a patch is refused exactly when it can't be followed.
 
 Splitting the text into lines and words, reading numbers and names, the built-in conductivities, the
@@ -208,10 +208,18 @@ ends:
 The map's shades and labels, the millimeters given for a wet stretch, the coldest temperatures, and the
 table's printed percentages and layout are only tested.
 
+**The leaks.** Proved, for the path that was chosen as the sound wall:
+- The leaks that are found are exactly the stretches that pass over 1.5 times its heat, at the
+  temperatures that were found, and none is split in two. With equal temperatures there are none.
+- Each is blamed on just the materials in it that conduct better than that path at the same depth.
+
+Choosing that path and adding up its resistance are only tested, against a slow model whose ties are
+exact. So is the order of the materials. The peaks, the shares and printing the list are only tested.
+
 **What each part costs.** Proved: the U-value, the coldest spot and the risk that `bridges` finds for a
 row are those that `solve`'s own solver gives for the file without that part's lines.
 
-Grouping lines into parts, the pieces, the savings, the shares, psi, and sorting and printing the
+Grouping lines into parts by their whole names, the pieces, the savings, the shares, psi, and sorting and printing the
 report are only tested. So is that names change nothing in `solve`'s report. Tests also delete each
 part's lines from the text itself, and compare the figures bit for bit.
 
@@ -232,4 +240,4 @@ The three figures before the limit are only tested.
 - Starting from coarser meshes doesn't change a settled answer beyond the tolerance.
 - Five full-size walls give the reports in test/reports. Their figures were saved before the solver
   was tuned, apart from the leaks and the materials' coldest temperatures.
-- The list of leaks.
+- No figure that rounds to zero has a minus sign.

@@ -1,7 +1,7 @@
 // Finds the stretches of a wall that lose much more heat than its sound wall does.
 import ./solver { Solution }
 import ./sound_wall { HeatPath }
-import ./wall { Span, Wall }
+import ./wall { Band, Span, Wall }
 import ./wall_file { Scene }
 
 // A column leaks if it takes more than this many times the heat that the sound wall passes.
@@ -23,6 +23,23 @@ pub data Survey {
 }
 
 pub fn Survey.new(scene: Scene, solution: Solution) -> Survey {
+  // A column is in a leak exactly when heat passes, and it takes over 1.5 times the sound wall's.
+  spec path = sound_wall.find(scene.wall)
+  claim identical(result.sound, 1.0 / path.resistance(scene.wall))
+  claim every column, flow in solution.warmth.flows_in() {
+    is_over = flow / (F64(scene.wall.cell_size) / 1e6) > 1.5 * result.sound
+    (is_over and scene.climate.indoor - scene.climate.outdoor != 0.0)
+      == any leak in result.leaks { leak.columns.has(column) }
+  }
+
+  // No leak is listed in two parts.
+  claim every i in 1..result.leaks.size {
+    result.leaks[i - 1].columns.end < result.leaks[i].columns.start
+  }
+
+  // Each is blamed on just the materials in it that don't insulate as well as the sound wall there.
+  claim every leak in result.leaks { are_suspects(scene.wall, leak.columns, path, leak.causes) }
+
   section = scene.wall
   u_values = solution.warmth.heat_entering().map(heat => heat / section.cell_meters())
   sound_path = sound_wall.find(section)
@@ -43,11 +60,57 @@ pub fn highest(u_values: [F64]) -> F64 {
   u_values.max_by(u_value => u_value) else panic("a stretch is never empty")
 }
 
+// Whether a band has a material within these columns that conducts better than the path does there.
+spec fn is_suspect(
+  section: Wall,
+  columns: Span,
+  path: HeatPath,
+  band: Band,
+  material: Int,
+) -> Bool {
+  section.materials.get(material) is some(own)
+    and section.materials.get(path.material(band)) is some(sound)
+    and own.conductivity > sound.conductivity
+    and any column in columns.start..columns.end { band.cells.get(column) == material }
+}
+
+// Whether each of these names is that of a suspect, and no suspect is left out.
+spec fn are_suspects(section: Wall, columns: Span, path: HeatPath, names: [Text]) -> Bool {
+  (every name in names {
+    any index, material in section.materials {
+      material.name == name
+        and any band in section.bands { is_suspect(section, columns, path, band, index) }
+    }
+  })
+    and every band in section.bands {
+      every index, material in section.materials {
+        if is_suspect(section, columns, path, band, index) { names.has(material.name) }
+      }
+    }
+}
+
 fn suspects(section: Wall, columns: Span, sound_path: HeatPath) -> List<Text> {
+  claim are_suspects(section, columns, sound_path, result)
+
   var found = List<Size>()
-  for band in section.bands {
+  for i, band in section.bands {
     sound = section.materials[sound_path.material(band)].conductivity
-    for material in band.cells[columns.start..columns.end] {
+    for column in columns.start..columns.end {
+      invariant every known in found {
+        any other in section.bands { is_suspect(section, columns, sound_path, other, known) }
+      }
+
+      invariant every done in section.bands[..i] {
+        every index in 0..section.materials.size {
+          if is_suspect(section, columns, sound_path, done, index) { found.has(index) }
+        }
+      }
+
+      invariant every done in columns.start..column {
+        if section.materials[band.cells[done]].conductivity > sound { found.has(band.cells[done]) }
+      }
+
+      material = band.cells[column]
       if section.materials[material].conductivity > sound { found.push_unique(material) }
     }
   }

@@ -66,9 +66,14 @@ pub fn stretches(flags: [Bool]) -> List<Span> {
     flag == any span in result { span.has(i) }
   }
 
+  claim every i in 1..result.size { result[i - 1].end < result[i].start }
+
   var found = List<Span>(), start: Size = 0
   for i, flag in flags {
     invariant start <= i and every done in start..i { flags[done] }
+    invariant every span in found {
+      span.end < start or (span.end == i and not (flags.get(i) else false))
+    }
 
     invariant every done in 0..i {
       is_in_open_run = start <= done and i < flags.size and flags[i]
@@ -103,6 +108,8 @@ pub fn Wall.new(
     every column in 0..columns { result.material(column, row) == material }
   }
 
+  claim every row in 0..rows { result.layer(row) == material }
+
   cells = List.filled(columns, Size(0))
   band = Band { rows: Span { start: 0, end: rows }, cells, layer: 0 }
   Wall { columns, rows, cell_size, films, materials: [material], bands: [band] }
@@ -128,6 +135,10 @@ pub fn Wall.set_layer(edit self, rows: Span, material: Material) {
     }
   }
 
+  claim every row in 0..@rows {
+    @layer(row) == if rows.has(row) { material } else { (old self).layer(row) }
+  }
+
   @fill(Span { start: 0, end: @columns }, rows, material)
   first = @start_band_at(rows.start)
   end = @start_band_at(rows.end)
@@ -146,6 +157,8 @@ pub fn Wall.fill(edit self, columns: Span, rows: Span, material: Material) {
     }
   }
 
+  claim every row in 0..@rows { @layer(row) == (old self).layer(row) }
+
   @materials.push_unique(material)
   index = @materials.find(material) else panic("the material was just added")
   first = @start_band_at(rows.start)
@@ -159,6 +172,7 @@ fn Wall.start_band_at(edit self, row: Size) -> Size {
 
   claim identical(self, Wall { ..old self, bands: @bands })
   claim every other in 0..@rows { @row(other) == (old self).row(other) }
+  claim every other in 0..@rows { @layer(other) == (old self).layer(other) }
   claim result <= @bands.size
   claim every i, band in @bands {
     if i < result { band.rows.end <= row } else { row <= band.rows.start }
@@ -214,6 +228,12 @@ pub fn Wall.material(self, column: Size, row: Size) -> read Material {
   claim terminates
 
   @materials[@row(row)[column]]
+}
+
+// What a row would be made of without any studs or patches.
+pub spec fn Wall.layer(self, row: Size) -> Material? {
+  band = try @bands.get(@band_of(row))
+  @materials.get(band.layer)
 }
 
 // Returns the places in `materials` of those that aren't wholly covered by others, in the order

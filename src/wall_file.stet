@@ -316,6 +316,12 @@ fn build_wall(lines: [Line], catalog: Catalog) -> (Wall, Parts) {
       }
     }
 
+    invariant every row in 0..wall.rows {
+      if at > 0 and row < layers[at - 1].rows.end {
+        layer_material(layers[..at], row) == wall.layer(row)
+      }
+    }
+
     wall.set_layer(layer.rows, layer.material)
   }
 
@@ -327,6 +333,7 @@ fn build_wall(lines: [Line], catalog: Catalog) -> (Wall, Parts) {
       }
     }
 
+    invariant every row in 0..wall.rows { layer_material(layers, row) == wall.layer(row) }
     invariant catalog.all_fit(lines[..at], layers, wall.columns, wall.rows)
 
     covered: List<Span> = match line.keyword {
@@ -346,6 +353,7 @@ fn build_wall(lines: [Line], catalog: Catalog) -> (Wall, Parts) {
 fn add_studs(edit wall: Wall, line: Line, layers: [Layer], catalog: Catalog) -> List<Span> {
   claim succeeds == catalog.stud_fits(line, layers, wall.columns)
   claim wall.has_shape_of(old wall)
+  claim every row in 0..wall.rows { wall.layer(row) == (old wall).layer(row) }
   claim if succeeds {
     line.words.size > 0 and every row in 0..wall.rows {
       every column in 0..wall.columns {
@@ -379,6 +387,7 @@ fn add_studs(edit wall: Wall, line: Line, layers: [Layer], catalog: Catalog) -> 
   var start = first, studs = List<Span>()
   while start < wall.columns {
     invariant wall.has_shape_of(old wall)
+    invariant every row in 0..wall.rows { wall.layer(row) == (old wall).layer(row) }
     invariant start >= first and (start - first) % spacing == 0
     invariant every row in 0..wall.rows {
       every column in 0..wall.columns {
@@ -403,6 +412,7 @@ fn add_studs(edit wall: Wall, line: Line, layers: [Layer], catalog: Catalog) -> 
 fn add_patch(edit wall: Wall, line: Line, catalog: Catalog) -> Span {
   claim succeeds == catalog.patch_fits(line, wall.columns, wall.rows)
   claim wall.has_shape_of(old wall)
+  claim every row in 0..wall.rows { wall.layer(row) == (old wall).layer(row) }
   claim if succeeds {
     line.words.size > 0 and every row in 0..wall.rows {
       every column in 0..wall.columns {

@@ -158,6 +158,7 @@ spec fn Catalog.describes(self, lines: [Line], layers: [Layer], wall: Wall) -> B
     and layers.size > 0
     and wall.rows == layers[layers.size - 1].rows.end
     and @all_fit(lines, layers, wall.columns, wall.rows)
+    and (every row in 0..wall.rows { layer_material(layers, row) == wall.layer(row) })
     and every row in 0..wall.rows {
       every column in 0..wall.columns {
         @material_at(lines, layers, column, row) == wall.material(column, row)
