@@ -123,7 +123,10 @@ pub fn Grid.new(mesh: Mesh, max_strips: Size) -> Grid {
   blocks = columns.ceil_div(block_columns)
   count = min(max_strips, max(blocks - 2, 1))
   strips = parallel.filled_by(count, index => {
-    Strip(mesh, Span { start: cut(index, count, blocks), end: cut(index + 1, count, blocks) })
+    Strip(columns, rows, Span {
+      start: cut(index, count, blocks),
+      end: cut(index + 1, count, blocks),
+    })
   })
 
   prove every j in 0..count + 1 {
@@ -198,20 +201,20 @@ fn Strip.fill(edit self, room: F64, warmths_of: pure fn(Size, Span) -> List<F64>
 }
 
 // `own` is in the mesh's blocks.
-fn Strip.new(mesh: Mesh, own: Span) -> Strip {
-  proved require own.start < own.end, (own.end - 1) * block_columns < mesh.columns.size()
+fn Strip.new(mesh_columns: Size, rows: Size, own: Span) -> Strip {
+  proved require own.start < own.end, (own.end - 1) * block_columns < mesh_columns
 
   claim result.own_start() == own.start * block_columns, result.own_end() == own.end * block_columns
-  claim result.own_blocks.start == min(own.start, 1), result.board.rows == mesh.rows.size()
-  claim result.columns.end == min(result.own_end() + block_columns, mesh.columns.size())
+  claim result.own_blocks.start == min(own.start, 1), result.board.rows == rows
+  claim result.columns.end == min(result.own_end() + block_columns, mesh_columns)
 
   first = max(own.start - 1, 0)
-  end = min((own.end + 1) * block_columns, mesh.columns.size())
+  end = min((own.end + 1) * block_columns, mesh_columns)
   columns = Span { start: first * block_columns, end }
   Strip {
     columns,
     own_blocks: Span { start: own.start - first, end: own.end - first },
-    board: Board(columns.size(), mesh.rows.size()),
+    board: Board(columns.size(), rows),
   }
 }
 
