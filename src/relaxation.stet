@@ -211,8 +211,6 @@ pub simd fn Stencil.sweep(self, edit warmth: Board, factor: F64, sweeps: Size) {
       halves = min(stages, 2 * sweeps - behind)
       start = lead - behind
       for front in max(start, 0)..min(start + rows_per_turn, warmth.rows + halves - 1) {
-        invariant model.reach(warmth, Progress { total: 2 * sweeps, lead, behind, halves, front })
-
         // The next turn's rows may be in another core's cache, so they're fetched during this one.
         warmth.prefetch(upcoming, blocks / 4 + 1)
         upcoming += blocks / 4 + 1

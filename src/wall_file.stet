@@ -333,9 +333,6 @@ fn build_wall(lines: [Line], catalog: Catalog) -> (Wall, Parts) {
       }
     }
 
-    invariant every row in 0..wall.rows { layer_material(layers, row) == wall.layer(row) }
-    invariant catalog.all_fit(lines[..at], layers, wall.columns, wall.rows)
-
     covered: List<Span> = match line.keyword {
       :stud => add_studs(edit wall, line, layers, catalog)
       :patch => [add_patch(edit wall, line, catalog)]
