@@ -1,8 +1,7 @@
 # Notes
 
 ## Open questions about the spec
-- What should `solve --brief` print for a wall that didn't settle? Its ticket doesn't say, and the
-  usual line would break rule 3. For now the line says NOT SETTLED and has no figures, as in `bridges`.
+None.
 
 ## Rules that must always hold
 1. The temperatures are exactly those of a plain cell-by-cell solver that does the same arithmetic
@@ -30,11 +29,9 @@
 13. Parts with different names are never merged.
 
 ## Other rules
-- No heat crosses the two cut ends of the cross-section, as if the wall went on in mirror image.
 - In choosing the sound wall, two resistances tie if they agree to one part in a trillion, so that
   rounding can't decide it.
-- A place that's exactly at the dew point isn't a risk. The dew point is over liquid water, even
-  below freezing.
+- A place that's exactly at the dew point isn't a risk.
 - A vapor barrier clears no marks behind it.
 - One cell at risk marks its whole character on the map, whose shade is the mean of its cells'
   centers. The map has at most 20 lines, so its depth isn't to the scale of its width.
@@ -45,6 +42,7 @@
 - If it's warmer outdoors, the report gives a heat gain.
 - The sweeps may start from a coarser mesh's answer. Every mesh is solved by red-black
   over-relaxation, and once the sweeps of the wall's own cells begin, nothing else changes them.
+- Choosing the cell's size is up to the user, and so is trying larger cells when more sweeps don't help.
 - `--max-sweeps` limits the sweeps of the wall's own cells, and of each coarser mesh separately.
 - In `solve`, a wall that didn't settle still gets its whole report, with a warning at each end. With
   `--brief`, it gets one line that says NOT SETTLED and has no figures. Both exit with 1.

@@ -43,6 +43,9 @@ The wall is seen from above, with the room at the top. Lengths are in mm and tem
 - `indoor_film` and `outdoor_film` set the surface resistances, which are 0.13 and 0.04 m²·K/W by
   default. Try `indoor_film 0.25` for a wall behind furniture.
 
+The section's two ends are mirrors: no heat crosses them, as if the wall went on in mirror image. So
+**a stud `at 0` is solved as half of one twice as wide.** Begin and end the section midway between studs.
+
 ## Reading the report
 Bars above the map show the heat that leaves the room at each point, and the list of leaks says where
 much more does than should. In a terminal the map runs from blue to red, and a star marks a
@@ -50,7 +53,8 @@ place below the dew point. In plain text it runs from 0 to 9, and such places ge
 
 A mark on the room's surface means that water will form there. A mark inside the wall, where every
 cold wall has some, means that it will if indoor air gets in. Only conduction is modeled: no drafts,
-vapor barriers or sunshine. The built-in conductivities are typical values.
+vapor barriers or sunshine. The built-in conductivities are typical values. The dew point is over
+liquid water, even below freezing, where **frost can form slightly above it.**
 
 A cell's **places** are its center, and the middle of each side where its material ends:
 - Against a cell whose material has another name, in any of the four directions. That side is at the
@@ -121,7 +125,7 @@ affect each other.
   outdoors, savings are of the heat gain.
 - **share** is the fall in U-value, as a percentage of the whole wall's.
 - **psi each**, in W/(m·K), is the fall in U-value, times the wall's width in meters, divided by the
-  pieces.
+  pieces. A stud that's cut off by the wall's end still counts as a piece, so it lowers `psi each`.
 - **surface** is the coldest spot on the room's surface, and **risk** says whether that's below the dew
   point.
 

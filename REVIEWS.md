@@ -81,3 +81,7 @@ The walls are written as above. Each answer follows NOTES.md or README.md, but c
    layer plasterboard 12; layer mineral_wool 100; stud softwood 38 at 181 every 400; layer osb 12`.
    It gives 0.025. With `width 600`, the same studs give 0.018, since half a stud counts as a whole
    piece. Your ticket asked for that count, but README.md doesn't warn that it changes psi.
+
+## What the owner decided
+All nine cases are settled. Cases 3, 5, 6 and 7 were faults, and are fixed. The answers in the others
+stay as they are: README.md warns of 1, 2, 4 and 9, and trying larger cells in 8 is up to the user.
