@@ -47,13 +47,15 @@ The section's two ends are mirrors: no heat crosses them, as if the wall went on
 **a stud `at 0` is solved as half of one twice as wide.** Begin and end the section midway between studs.
 
 ## Reading the report
+If it's warmer outdoors, every report gives a heat gain in place of the heat loss.
+
 Bars above the map show the heat that leaves the room at each point, and the list of leaks says where
 much more does than should. In a terminal the map runs from blue to red, and a star marks a
 place below the dew point. In plain text it runs from 0 to 9, and such places get a to j instead.
 
 A mark on the room's surface means that water will form there. A mark inside the wall, where every
 cold wall has some, means that it will if indoor air gets in. Only conduction is modeled: no drafts,
-vapor barriers or sunshine. The built-in conductivities are typical values. The dew point is over
+vapor barriers or sunshine, so a vapor barrier clears no marks behind it. The built-in conductivities are typical values. The dew point is over
 liquid water, even below freezing, where **frost can form slightly above it.**
 
 A cell's **places** are its center, and the middle of each side where its material ends:
@@ -158,6 +160,7 @@ These are whole runs on a Xeon with AVX-512. With only AVX2 they take about twic
 
 Halving the cell takes six to eight times as long. In 0.25 mm cells the sample has 6.4 million, and
 takes 6 s and 76 MB. Thick metal with insulation on both sides can need over 50,000 sweeps.
+If more sweeps don't help, try larger cells.
 
 ## What's proved, and what's tested
 The proofs are about the wall as it's cut into cells. **They don't say that your cells are small
