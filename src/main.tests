@@ -1,5 +1,5 @@
 // These tests run the real main on a simulated machine.
-import server/scenarios { CommandResult, run_command }
+import server/scenarios { CommandResult }
 import ./example_files { Draft }
 
 // Its resistance is 0.13 + 0.1 / 0.04 + 0.04 = 2.67, so 30 degrees drive 11.236 W/m² through it.
@@ -12,25 +12,34 @@ const plain_wall = """
   layer fiberglass 100
   """
 
-fn with_tool(scene: fn()) {
-  scenarios.run(main, autostart: false, files: [("plain.wall", plain_wall)], scene)
+// Runs one command on a new machine, whose only file is a.wall. `file` is what that holds.
+pub fn heatleak(arguments: Str, input: [u8] = [], file: [u8] = []) -> CommandResult {
+  var ran = CommandResult {}
+  scenarios.run(main, autostart: false, files: [("a.wall", file)], () => {
+    ran = scenarios.run_command(arguments, input)
+  })
+
+  ran
+}
+
+// How a command ends if it prints just these lines.
+pub fn printed(lines: Str, exit_code: Int = 0) -> CommandResult {
+  CommandResult { exit_code, stdout: "{lines}\n" }
 }
 
 test "a wall that's worked by hand" with scenarios {
-  with_tool(() => {
-    solved = run_command("solve plain.wall")
-    expect solved.exit_code == 0 and solved.stderr == ""
-    expect solved.stdout.lines()[..7] == [
-      "Wall       100 mm wide and 100 mm deep, in 100 cells of 10 mm",
-      "Indoors    20.0 °C at 50% humidity, so the dew point is 9.3 °C",
-      "Outdoors   -10.0 °C",
-      "Heat loss  1.12 W per meter of height, or 11.24 W/m²",
-      "U-value    0.375 W/(m²·K)",
-      "Balance    1.12360 W/m enters from the room, and 1.12360 W/m leaves outdoors",
-      "Solver     settled after 100 sweeps, with the two flows equal to within 0.0001%",
-    ]
-    expect run_command("solve -", input: plain_wall) == solved
-  })
+  solved = heatleak("solve a.wall", file: plain_wall)
+  expect solved.exit_code == 0 and solved.stderr == ""
+  expect solved.stdout.lines()[..7] == [
+    "Wall       100 mm wide and 100 mm deep, in 100 cells of 10 mm",
+    "Indoors    20.0 °C at 50% humidity, so the dew point is 9.3 °C",
+    "Outdoors   -10.0 °C",
+    "Heat loss  1.12 W per meter of height, or 11.24 W/m²",
+    "U-value    0.375 W/(m²·K)",
+    "Balance    1.12360 W/m enters from the room, and 1.12360 W/m leaves outdoors",
+    "Solver     settled after 100 sweeps, with the two flows equal to within 0.0001%",
+  ]
+  expect heatleak("solve -", input: plain_wall) == solved
 }
 
 test "the map of a wall that's worked by hand" with scenarios {
@@ -56,32 +65,26 @@ test "the map of a wall that's worked by hand" with scenarios {
     |         a to j, in place of 0 to 9, mark a place below the dew point of 9.3 °C.
     """
 
-  with_tool(() => {
-    solved = run_command("solve plain.wall --map-width 20")
-    expect solved.stdout.lines()[8..26].join("\n") == expected.replace("|", "")
-  })
+  solved = heatleak("solve a.wall --map-width 20", file: plain_wall)
+  expect solved.stdout.lines()[8..26].join("\n") == expected.replace("|", "")
 }
 
 test "leaks are listed" with scenarios {
-  with_tool(() => {
-    expect run_command("solve plain.wall").stdout
-      .lines()
-      .has("None. No part of the wall passes over 1.5 times the 11.2 W/m² of the sound wall.")
+  expect heatleak("solve a.wall", file: plain_wall).stdout
+    .lines()
+    .has("None. No part of the wall passes over 1.5 times the 11.2 W/m² of the sound wall.")
 
-    bridged = run_command("solve -", input: "{plain_wall}\nstud steel 10 at 0")
-    leak = bridged.stdout.lines().first_where(line => line.starts_with("0 to "))
-    expect leak is some(line) and line.ends_with("%  steel")
-  })
+  bridged = heatleak("solve -", input: "{plain_wall}\nstud steel 10 at 0")
+  leak = bridged.stdout.lines().first_where(line => line.starts_with("0 to "))
+  expect leak is some(line) and line.ends_with("%  steel")
 }
 
 // Solves a wall in 10 mm cells, with 35 degrees across it, and compares its list of leaks.
 fn expect_leaks(wall: Str, expected: Str) {
   input = "indoor 20\noutdoor -15\nhumidity 50\ncell 10\n{wall}"
-  with_tool(() => {
-    solved = run_command("solve - --map-width 10", input: input)
-    expect solved.exit_code == 0
-    expect solved.stdout.split_text("\n\n").filter(part => part.starts_with("Leaks")) == [expected]
-  })
+  solved = heatleak("solve - --map-width 10", input: input)
+  expect solved.exit_code == 0
+  expect solved.stdout.split_text("\n\n").filter(part => part.starts_with("Leaks")) == [expected]
 }
 
 test "a steel stud is a leak, even if concrete spreads it over the whole width" with scenarios {
@@ -184,21 +187,17 @@ test "a drainage gap and its battens aren't blamed for a steel stud" with scenar
 }
 
 test "with equal temperatures, even a steel stud isn't a leak" with scenarios {
-  with_tool(() => {
-    input = "{plain_wall.replace("-10", "20")}\nstud steel 10 at 0"
-    expect run_command("solve -", input: input).stdout
-      .lines()
-      .has("None. No part of the wall passes over 1.5 times the 0.0 W/m² of the sound wall.")
-  })
+  input = "{plain_wall.replace("-10", "20")}\nstud steel 10 at 0"
+  expect heatleak("solve -", input: input).stdout
+    .lines()
+    .has("None. No part of the wall passes over 1.5 times the 0.0 W/m² of the sound wall.")
 }
 
 test "a leak that goes around a covered post says so" with scenarios {
   post = "stud steel 20 at 0\npatch polyiso along 0 to 20 depth 0 to 40"
-  with_tool(() => {
-    solved = run_command("solve -", input: "{plain_wall.replace("width 100", "width 400")}\n{post}")
-    leak = solved.stdout.lines().first_where(line => line.starts_with("20 to "))
-    expect leak is some(line) and line.ends_with("%  what's beside it")
-  })
+  solved = heatleak("solve -", input: "{plain_wall.replace("width 100", "width 400")}\n{post}")
+  leak = solved.stdout.lines().first_where(line => line.starts_with("20 to "))
+  expect leak is some(line) and line.ends_with("%  what's beside it")
 }
 
 test "condensation is reported on the surface and inside" with scenarios {
@@ -212,15 +211,13 @@ test "condensation is reported on the surface and inside" with scenarios {
     ("5", "None. Its coldest spot is 18.5 °C.", "fiberglass  -9.6 °C                 none"),
   )
 
-  with_tool(() => {
-    solved = run_command("solve -", input: plain_wall.replace("50", humidity))
-    expect solved.stdout.lines().has(surface) and solved.stdout.lines().has(inside)
-  })
+  solved = heatleak("solve -", input: plain_wall.replace("50", humidity))
+  expect solved.stdout.lines().has(surface) and solved.stdout.lines().has(inside)
 }
 
 // Solves a wall that's 200 mm wide. Returns the map's lines inside it, and the table of materials.
 fn risks_inside(lines: [Str]) -> (Text, List<Text>) {
-  solved = run_command("solve - --map-width 10", input: "width 200\n{lines.join("\n")}")
+  solved = heatleak("solve - --map-width 10", input: "width 200\n{lines.join("\n")}")
   expect solved.exit_code == 0
   below_surface = solved.stdout.cut_text(" surface\n").1 else panic("expected a map")
   map = below_surface.cut_text("outdoors").0.lines().map(line => "{line[9..19]}")
@@ -239,20 +236,16 @@ test "wool is at risk if it's below the dew point where it meets the foam" with 
   )
 
   layers = "layer mineral_wool 60\nlayer eps 120"
-  with_tool(() => {
-    (map, rows) = risks_inside(["indoor 20", "outdoor -15", humidity, cell, layers])
-    expect rows == [wool, "eps -14.7 °C 100%"]
-    expect map == layered_map(column)
-  })
+  (map, rows) = risks_inside(["indoor 20", "outdoor -15", humidity, cell, layers])
+  expect rows == [wool, "eps -14.7 °C 100%"]
+  expect map == layered_map(column)
 }
 
 test "wool is at risk beside a cold stud" with scenarios {
   layers = "layer mineral_wool 100\nstud concrete 40 at 80"
-  with_tool(() => {
-    (map, rows) = risks_inside(["indoor 20", "outdoor -5", "humidity 50", "cell 20", layers])
-    expect rows == ["mineral_wool -4.7 °C 75%", "concrete 0.0 °C 100%"]
-    expect map == "887geeg788 66feddef66 eeeddddeee cccccccccc aabbccbbaa"
-  })
+  (map, rows) = risks_inside(["indoor 20", "outdoor -5", "humidity 50", "cell 20", layers])
+  expect rows == ["mineral_wool -4.7 °C 75%", "concrete 0.0 °C 100%"]
+  expect map == "887geeg788 66feddef66 eeeddddeee cccccccccc aabbccbbaa"
 }
 
 test "a material's sides against the air are places, but one against itself isn't" with scenarios {
@@ -262,58 +255,46 @@ test "a material's sides against the air are places, but one against itself isn'
     ("indoor 20\noutdoor 2\nhumidity 50", "layer eps 40\nlayer eps 20", "74b", "eps 2.4 °C 34%"),
   )
 
-  with_tool(() => {
-    (map, rows) = risks_inside([air, "cell 20", layers])
-    expect rows == [row]
-    expect map == layered_map(column)
-  })
+  (map, rows) = risks_inside([air, "cell 20", layers])
+  expect rows == [row]
+  expect map == layered_map(column)
 }
 
 test "a joint that's exactly at the dew point isn't a risk" with scenarios {
   layers = "layer mineral_wool 60\nlayer softwood 40"
-  with_tool(() => {
-    (map, rows) = risks_inside(["indoor 20", "outdoor 20", "humidity 100", "cell 20", layers])
-    expect rows == ["mineral_wool 20.0 °C none", "softwood 20.0 °C none"]
-    expect map == layered_map("99999")
-  })
+  (map, rows) = risks_inside(["indoor 20", "outdoor 20", "humidity 100", "cell 20", layers])
+  expect rows == ["mineral_wool 20.0 °C none", "softwood 20.0 °C none"]
+  expect map == layered_map("99999")
 }
 
 test "each wet stretch is listed, and a material that's wholly covered isn't" with scenarios {
   ends = "stud osb 10 at 0\nstud steel 10 at 0 every 390"
-  with_tool(() => {
-    solved = run_command("solve -", input: "{plain_wall.replace("width 100", "width 400")}\n{ends}")
-    risks = solved.stdout.lines().filter(line => line.starts_with("RISK"))
-    expect risks.map(line => line.cut_text(" along").0)
-      == ["RISK from 0 to 10 mm", "RISK from 390 to 400 mm"]
-    expect not solved.stdout.contains("osb")
-  })
+  solved = heatleak("solve -", input: "{plain_wall.replace("width 100", "width 400")}\n{ends}")
+  risks = solved.stdout.lines().filter(line => line.starts_with("RISK"))
+  expect risks.map(line => line.cut_text(" along").0)
+    == ["RISK from 0 to 10 mm", "RISK from 390 to 400 mm"]
+  expect not solved.stdout.contains("osb")
 }
 
 test "a wall that doesn't settle is reported as such" with scenarios {
-  with_tool(() => {
-    solved = run_command("solve plain.wall --max-sweeps 3")
-    expect solved.exit_code == 1
-    expect solved.stdout.starts_with("NOT SETTLED after 3 sweeps, so don't rely on anything below.")
-    expect solved.stdout.ends_with("\nNOT SETTLED, so don't rely on anything above.\n")
-    expect not solved.stdout.contains("settled")
-  })
+  solved = heatleak("solve a.wall --max-sweeps 3", file: plain_wall)
+  expect solved.exit_code == 1
+  expect solved.stdout.starts_with("NOT SETTLED after 3 sweeps, so don't rely on anything below.")
+  expect solved.stdout.ends_with("\nNOT SETTLED, so don't rely on anything above.\n")
+  expect not solved.stdout.contains("settled")
 }
 
 test "the balance gives each flow, when they differ" with scenarios {
   // Before any sweep, the ten cells have warmths from 10/11 down to 1/11. Each surface's cell is
   // 30/11 degrees from its air, through 0.125 m²·K/W of fiberglass and a film, over 0.1 m.
-  with_tool(() => {
-    expect run_command("solve plain.wall --max-sweeps 0").stdout
-      .lines()
-      .has("Balance    1.06952 W/m enters from the room, and 1.65289 W/m leaves outdoors")
-  })
+  expect heatleak("solve a.wall --max-sweeps 0", file: plain_wall).stdout
+    .lines()
+    .has("Balance    1.06952 W/m enters from the room, and 1.65289 W/m leaves outdoors")
 }
 
 test "a wall can be a single cell" with scenarios {
-  with_tool(() => {
-    solved = run_command("solve -", input: plain_wall.replace("cell 10", "cell 100"))
-    expect solved.stdout.contains("in 1 cell of 100 mm") and solved.stdout.contains("11.24 W/m²")
-  })
+  solved = heatleak("solve -", input: plain_wall.replace("cell 10", "cell 100"))
+  expect solved.stdout.contains("in 1 cell of 100 mm") and solved.stdout.contains("11.24 W/m²")
 }
 
 test "it can be as warm outdoors, or warmer" with scenarios {
@@ -322,10 +303,8 @@ test "it can be as warm outdoors, or warmer" with scenarios {
     ("35", "Heat gain  0.56 W per meter of height, or 5.62 W/m²\nU-value    0.375"),
   )
 
-  with_tool(() => {
-    solved = run_command("solve -", input: plain_wall.replace("-10", outdoor))
-    expect solved.exit_code == 0 and solved.stdout.contains(expected)
-  })
+  solved = heatleak("solve -", input: plain_wall.replace("-10", outdoor))
+  expect solved.exit_code == 0 and solved.stdout.contains(expected)
 }
 
 test "names change nothing in the report" with scenarios {
@@ -395,12 +374,9 @@ test "names change nothing in the report" with scenarios {
     render        -9.8 °C                 100%
     """
 
-  with_tool(() => {
-    for input in [named, named.replace(" as bracket", "")] {
-      expect run_command("solve - --map-width 10", input: input)
-        == CommandResult { exit_code: 0, stdout: "{expected}\n" }
-    }
-  })
+  for input in [named, named.replace(" as bracket", "")] {
+    expect heatleak("solve - --map-width 10", input: input) == printed(expected)
+  }
 }
 
 test "the full report puts no minus sign on a zero" with scenarios {
@@ -449,10 +425,7 @@ test "the full report puts no minus sign on a zero" with scenarios {
     steel      0.0 °C                 none
     """
 
-  with_tool(() => {
-    expect run_command("solve - --map-width 10", input: input)
-      == CommandResult { exit_code: 0, stdout: "{expected}\n" }
-  })
+  expect heatleak("solve - --map-width 10", input: input) == printed(expected)
 }
 
 // A temperature that's just above or below zero at some number of decimals, or exactly zero.
@@ -471,15 +444,13 @@ test "no figure in any report is a zero with a minus sign" (
   humidity = if is_saturated { 100 } else { 60 }
   air = "indoor {indoor.written()}\noutdoor {outdoor.written()}\nhumidity {humidity}"
   input = "{air}\n{draft.text().lines()[3..].join("\n")}"
-  with_tool(() => {
-    for command in ["solve -", "solve - --max-sweeps 1", "solve - --brief", "bridges -"] {
-      ran = run_command(command, input: input)
-      expect ran.stderr == ""
-      for word in ran.stdout.words() {
-        if word.trim_chars(ascii_set("%,")).to_float() == 0.0 { expect not word.starts_with("-") }
-      }
+  for command in ["solve -", "solve - --max-sweeps 1", "solve - --brief", "bridges -"] {
+    ran = heatleak(command, input: input)
+    expect ran.stderr == ""
+    for word in ran.stdout.words() {
+      if word.trim_chars(ascii_set("%,")).to_float() == 0.0 { expect not word.starts_with("-") }
     }
-  })
+  }
 }
 
 fn refusal(message: Str) -> CommandResult {
@@ -488,34 +459,27 @@ fn refusal(message: Str) -> CommandResult {
 
 test "input that can't be used is refused" with scenarios {
   command = each("solve", "solve --brief", "bridges")
-  with_tool(() => {
-    expect run_command("{command} x") == refusal("\"x\": no such file or folder")
-    expect run_command("{command} -", input: [0xff]) == refusal("the wall's file isn't UTF-8 text")
-    expect run_command("{command} -")
-      == refusal("a line is missing: indoor CELSIUS, from -45 to 60")
-    expect run_command("{command} -", input: "{plain_wall}\nlayer tin 10")
-      == refusal("line 7: there's no material named 'tin'")
-  })
+  expect heatleak("{command} x") == refusal("\"x\": no such file or folder")
+  expect heatleak("{command} -", input: [0xff]) == refusal("the wall's file isn't UTF-8 text")
+  expect heatleak("{command} -") == refusal("a line is missing: indoor CELSIUS, from -45 to 60")
+  expect heatleak("{command} -", input: "{plain_wall}\nlayer tin 10")
+    == refusal("line 7: there's no material named 'tin'")
 }
 
 test "the built-in materials are listed" with scenarios {
-  with_tool(() => {
-    listed = run_command("materials")
-    expect listed.exit_code == 0
-    expect listed.stdout.lines().has("mineral_wool  0.037    stone wool batts")
-  })
+  listed = heatleak("materials")
+  expect listed.exit_code == 0
+  expect listed.stdout.lines().has("mineral_wool  0.037    stone wool batts")
 }
 
 test "a wrong command line is refused" with scenarios {
-  with_tool(() => {
-    expect run_command("melt").exit_code == 2
-    expect run_command("solve plain.wall --max-sweeps=-1").exit_code == 2
-    expect run_command("bridges plain.wall --max-sweeps=-1").exit_code == 2
-    expect run_command("bridges plain.wall --map-width 20").exit_code == 2
-    expect run_command("bridges plain.wall --brief").exit_code == 2
-    expect run_command("solve plain.wall --brief --map-width 0").exit_code == 2
-    expect run_command("--help").stdout.contains("usage")
-  })
+  expect heatleak("melt").exit_code == 2
+  expect heatleak("solve a.wall --max-sweeps=-1", file: plain_wall).exit_code == 2
+  expect heatleak("bridges a.wall --max-sweeps=-1", file: plain_wall).exit_code == 2
+  expect heatleak("bridges a.wall --map-width 20", file: plain_wall).exit_code == 2
+  expect heatleak("bridges a.wall --brief", file: plain_wall).exit_code == 2
+  expect heatleak("solve a.wall --brief --map-width 0", file: plain_wall).exit_code == 2
+  expect heatleak("--help").stdout.contains("usage")
 }
 
 const timber_wall = """
@@ -536,12 +500,10 @@ const timber_wall = """
   patch air_void along 710 to 790 depth 20 to 100 as post  # It's hollow.
   """
 
-fn expect_bridges(options: Str, input: Str, exit_code: u8, lines: Str) {
-  expected = CommandResult { exit_code, stdout: "{lines}\n" }
-  scenarios.run(main, autostart: false, files: [("given.wall", input)], () => {
-    expect run_command("bridges given.wall{options}") == expected
-    expect run_command("bridges -{options}", input: input) == expected
-  })
+// The wall is read from a file, and then from standard input.
+fn expect_bridges(options: Str, wall: Str, expected: CommandResult) {
+  expect heatleak("bridges a.wall{options}", file: wall) == expected
+  expect heatleak("bridges -{options}", input: wall) == expected
 }
 
 test "bridges says what each part costs" with scenarios {
@@ -557,7 +519,7 @@ test "bridges says what each part costs" with scenarios {
     all parts       -      16.89    56%         -    0.321  18.5 °C   dry
     """
 
-  expect_bridges("", timber_wall, 0, expected)
+  expect_bridges("", timber_wall, printed(expected))
 }
 
 test "savings are of a gain in summer, and a hidden part saves nothing" with scenarios {
@@ -591,7 +553,7 @@ test "savings are of a gain in summer, and a hidden part saves nothing" with sce
     all parts       -       0.62    16%         -    0.379  24.7 °C   dry
     """
 
-  expect_bridges("", input, 0, expected)
+  expect_bridges("", input, printed(expected))
 }
 
 test "parts have shares even if it's as warm outdoors" with scenarios {
@@ -619,7 +581,7 @@ test "parts have shares even if it's as warm outdoors" with scenarios {
     all parts       -       0.00    79%         -    0.336  20.0 °C   dry
     """
 
-  expect_bridges("", input, 0, expected)
+  expect_bridges("", input, printed(expected))
 }
 
 test "a wall with no parts has no table" with scenarios {
@@ -641,7 +603,7 @@ test "a wall with no parts has no table" with scenarios {
     The wall has no studs or patches.
     """
 
-  expect_bridges("", input, 0, expected)
+  expect_bridges("", input, printed(expected))
 }
 
 test "a row that doesn't settle has no figures" with scenarios {
@@ -674,12 +636,12 @@ test "a row that doesn't settle has no figures" with scenarios {
     all parts       -       0.43    15%         -    0.173  19.2 °C   dry
     """
 
-  expect_bridges(" --max-sweeps 1000", input, 1, expected)
+  expect_bridges(" --max-sweeps 1000", input, printed(expected, exit_code: 1))
 }
 
 test "there are no figures if the whole wall doesn't settle" with scenarios {
   expected = "NOT SETTLED, so there are no figures. Allow more with --max-sweeps."
-  expect_bridges(" --max-sweeps 20", timber_wall, 1, expected)
+  expect_bridges(" --max-sweeps 20", timber_wall, printed(expected, exit_code: 1))
 }
 
 test "a name is one word" with scenarios {
@@ -694,10 +656,8 @@ test "a name is one word" with scenarios {
     stud steel 10 at 50 as steel post
     """
 
-  with_tool(() => {
-    expect run_command("bridges -", input: input)
-      == refusal("line 8: expected: stud MATERIAL MM at MM [every MM] [as NAME]")
-  })
+  expect heatleak("bridges -", input: input)
+    == refusal("line 8: expected: stud MATERIAL MM at MM [every MM] [as NAME]")
 }
 
 test "a # in a name is part of it" with scenarios {
@@ -726,38 +686,27 @@ test "a # in a name is part of it" with scenarios {
     all parts       -       4.01    30%         -    0.334  18.5 °C   dry
     """
 
-  expect_bridges("", input, 0, expected)
+  expect_bridges("", input, printed(expected))
 }
 
 test "a # in a length doesn't begin a comment" with scenarios {
   input = "indoor 20\noutdoor -15\nhumidity 50\nwidth 200#mm\ncell 20\nlayer eps 100\n"
-  with_tool(() => {
-    expect run_command("solve - --brief", input: input)
-      == refusal("line 4: '200#mm' isn't a length from 0 to 100000 mm, with up to three decimals")
-  })
-}
-
-fn expect_brief(command: Str, input: Str, line: Str) {
-  scenarios.run(main, autostart: false, files: [("a.wall", input)], () => {
-    expect run_command(command, input: input) == CommandResult { exit_code: 0, stdout: "{line}\n" }
-  })
+  expect heatleak("solve - --brief", input: input)
+    == refusal("line 4: '200#mm' isn't a length from 0 to 100000 mm, with up to three decimals")
 }
 
 test "--brief prints one line, whose last word goes by the file's own humidity" with scenarios {
   (humidity, word) = each(("65", "RISK"), ("46.2", "dry"))
-  expect_brief(
-    "solve a.wall --brief",
-    timber_wall.replace("humidity 65", "humidity {humidity}"),
-    "Heat loss 30.36 W/m, U-value 0.723, surface 8.2 °C, humidity limit 46%: {word}",
-  )
+  wall = timber_wall.replace("humidity 65", "humidity {humidity}")
+  expect heatleak("solve a.wall --brief", file: wall)
+    == printed("Heat loss 30.36 W/m, U-value 0.723, surface 8.2 °C, humidity limit 46%: {word}")
 }
 
 test "--brief's limit is from the unrounded surface, and --map-width is ignored" with scenarios {
-  expect_brief(
-    "solve - --brief --map-width 40",
-    "indoor 20\noutdoor -14\nhumidity 40\nwidth 100\ncell 10\nlayer plaster 10\nlayer brick 220\n",
-    "Heat loss 7.18 W/m, U-value 2.113, surface 10.7 °C, humidity limit 54%: dry",
-  )
+  wall =
+    "indoor 20\noutdoor -14\nhumidity 40\nwidth 100\ncell 10\nlayer plaster 10\nlayer brick 220\n"
+  expect heatleak("solve - --brief --map-width 40", input: wall)
+    == printed("Heat loss 7.18 W/m, U-value 2.113, surface 10.7 °C, humidity limit 54%: dry")
 }
 
 test "--brief gives a heat gain in summer" with scenarios {
@@ -774,66 +723,53 @@ test "--brief gives a heat gain in summer" with scenarios {
     """
 
   expected = "Heat gain 2.45 W/m, U-value 0.438, surface 24.7 °C, humidity limit 100%: dry"
-  expect_brief("solve --brief a.wall", input, expected)
+  expect heatleak("solve --brief a.wall", file: input) == printed(expected)
 }
 
 test "--brief's limit is 0% if even 1% is too humid" with scenarios {
-  expect_brief(
-    "solve a.wall --brief",
-    "indoor 20\noutdoor -80\nhumidity 30\nwidth 100\ncell 10\nlayer steel 10\n",
-    "Heat loss 58.75 W/m, U-value 5.875, surface -56.4 °C, humidity limit 0%: RISK",
-  )
+  wall = "indoor 20\noutdoor -80\nhumidity 30\nwidth 100\ncell 10\nlayer steel 10\n"
+  expect heatleak("solve a.wall --brief", file: wall)
+    == printed("Heat loss 58.75 W/m, U-value 5.875, surface -56.4 °C, humidity limit 0%: RISK")
 }
 
 test "--brief puts no minus sign on a zero" with scenarios {
-  expect_brief(
-    "solve a.wall --brief",
-    "indoor 20\noutdoor -13.9\nhumidity 45\nwidth 100\ncell 10\nlayer concrete 100\n",
-    "Heat loss 15.41 W/m, U-value 4.545, surface 0.0 °C, humidity limit 26%: RISK",
-  )
+  wall = "indoor 20\noutdoor -13.9\nhumidity 45\nwidth 100\ncell 10\nlayer concrete 100\n"
+  expect heatleak("solve a.wall --brief", file: wall)
+    == printed("Heat loss 15.41 W/m, U-value 4.545, surface 0.0 °C, humidity limit 26%: RISK")
 }
 
 test "--brief calls a surface dry if it's exactly at the dew point" with scenarios {
-  expect_brief(
-    "solve a.wall --brief",
-    plain_wall.replace("-10", "20").replace("humidity 50", "humidity 100"),
-    "Heat loss 0.00 W/m, U-value 0.375, surface 20.0 °C, humidity limit 100%: dry",
-  )
+  wall = plain_wall.replace("-10", "20").replace("humidity 50", "humidity 100")
+  expect heatleak("solve a.wall --brief", file: wall)
+    == printed("Heat loss 0.00 W/m, U-value 0.375, surface 20.0 °C, humidity limit 100%: dry")
 }
 
 test "--brief refuses a layer that isn't a whole number of cells" with scenarios {
   input = "indoor 20\noutdoor -10\nhumidity 50\nwidth 100\ncell 10\nlayer plasterboard 12\n"
-  with_tool(() => {
-    refused = run_command("solve - --brief", input: input)
-    expect refused.exit_code == 2 and refused.stdout == "" and refused.stderr.contains("line 6")
-    expect refused == run_command("solve -", input: input)
-  })
+  refused = heatleak("solve - --brief", input: input)
+  expect refused.exit_code == 2 and refused.stdout == "" and refused.stderr.contains("line 6")
+  expect refused == heatleak("solve -", input: input)
 }
 
 test "--brief has no figures if the wall doesn't settle" with scenarios {
-  stdout = "NOT SETTLED, so there are no figures. Allow more with --max-sweeps.\n"
-  with_tool(() => {
-    expect run_command("solve plain.wall --brief --max-sweeps 3")
-      == CommandResult { exit_code: 1, stdout }
-  })
+  expect heatleak("solve a.wall --brief --max-sweeps 3", file: plain_wall)
+    == printed("NOT SETTLED, so there are no figures. Allow more with --max-sweeps.", exit_code: 1)
 }
 
 fn finds_wet_surface(draft: Draft, humidity: Int) -> Bool {
   input = draft.text().replace("humidity 60", "humidity {humidity}")
-  solved = run_command("solve - --map-width 10", input: input)
+  solved = heatleak("solve - --map-width 10", input: input)
   expect solved.exit_code == 0
   not solved.stdout.contains("Condensation on the room's surface\nNone.")
 }
 
 test "the full report is dry at the humidity limit, and wet above it" (draft: Draft)
     with scenarios {
-  with_tool(() => {
-    line = run_command("solve - --brief", input: draft.text()).stdout
-    ending = line.cut_text("humidity limit ").1 else panic("expected a limit")
-    limit = ending.cut('%').0.to_int() else panic("expected a whole percentage")
-    expect line.ends_with(": RISK\n") == finds_wet_surface(draft, 60)
-    for humidity in max(limit, 1)..=100 {
-      expect finds_wet_surface(draft, humidity) == (humidity > limit)
-    }
-  })
+  line = heatleak("solve - --brief", input: draft.text()).stdout
+  ending = line.cut_text("humidity limit ").1 else panic("expected a limit")
+  limit = ending.cut('%').0.to_int() else panic("expected a whole percentage")
+  expect line.ends_with(": RISK\n") == finds_wet_surface(draft, 60)
+  for humidity in max(limit, 1)..=100 {
+    expect finds_wet_surface(draft, humidity) == (humidity > limit)
+  }
 }
