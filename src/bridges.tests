@@ -1,6 +1,6 @@
-import ./example_files { Draft }
+import ./example_files { Draft, opening }
 
-const layers = "indoor 20\noutdoor -10\nhumidity 50\nwidth 100\ncell 10\nlayer eps 30\n"
+const layers = "{opening(width: 100)}\nlayer eps 30\n"
 
 fn compared(text: Str, max_sweeps: Size) -> Comparison? {
   compare(text, wall_file.parse(text), max_sweeps)

@@ -1,6 +1,17 @@
 // Generated wall files with parts, and a slow model of what those parts are.
 import ./example_walls { Stuff, span_within }
 
+// The five lines that every wall's file needs. The last has no line ending.
+pub fn opening(
+  width: F64,
+  cell: F64 = 10,
+  indoor: F64 = 20,
+  outdoor: F64 = -10,
+  humidity: F64 = 50,
+) -> Text {
+  "indoor {indoor}\noutdoor {outdoor}\nhumidity {humidity}\nwidth {width}\ncell {cell}"
+}
+
 // The wall is this many cells of 10 mm wide, and four deep.
 const columns = 12
 
@@ -43,8 +54,9 @@ fn Insert.covers(self, column: Int) -> Bool {
 }
 
 pub fn Draft.text(self) -> Text {
-  opening = "indoor 20\noutdoor {@outdoor}\nhumidity 60\n\nwidth 120\ncell 10\nlayer eps 30\n"
-  "{opening}{@inserts.map(insert => "{insert.line()}\n").join("")}layer osb 10\n"
+  settings = opening(width: F64(columns * 10), outdoor: F64(@outdoor), humidity: 60)
+  inserts = @inserts.map(insert => "{insert.line()}\n").join("")
+  "{settings}\n\nlayer eps 30\n{inserts}layer osb 10\n"
 }
 
 fn Draft.part_of(self, index: Size) -> Text {

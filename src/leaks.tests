@@ -1,4 +1,5 @@
 import ./climate { Climate }
+import ./example_files { opening }
 import ./example_walls { Stuff, bridged_wall, layered_wall, material, span_within }
 import ./plain_leaks { Design }
 import ./wall { Films }
@@ -30,11 +31,7 @@ test "each bridge is found and named, and the steel one is worse" {
 
 test "the sound wall on each side of a bare post isn't a leak" {
   scene = wall_file.parse("""
-    indoor 20
-    outdoor -10
-    humidity 50
-    width 1200
-    cell 10
+    {opening(width: 1200)}
     layer mineral_wool 100
     stud steel 100 at 550
     layer polyiso 100

@@ -1,14 +1,10 @@
 // These tests run the real main on a simulated machine.
 import server/scenarios { CommandResult }
-import ./example_files { Draft }
+import ./example_files { Draft, opening }
 
 // Its resistance is 0.13 + 0.1 / 0.04 + 0.04 = 2.67, so 30 degrees drive 11.236 W/m² through it.
 const plain_wall = """
-  indoor 20
-  outdoor -10
-  humidity 50
-  width 100
-  cell 10
+  {opening(width: 100)}
   layer fiberglass 100
   """
 
@@ -79,17 +75,15 @@ test "leaks are listed" with scenarios {
   expect leak is some(line) and line.ends_with("%  steel")
 }
 
-// Solves a wall in 10 mm cells, with 35 degrees across it, and compares its list of leaks.
 fn expect_leaks(wall: Str, expected: Str) {
-  input = "indoor 20\noutdoor -15\nhumidity 50\ncell 10\n{wall}"
-  solved = heatleak("solve - --map-width 10", input: input)
+  solved = heatleak("solve - --map-width 10", input: wall)
   expect solved.exit_code == 0
   expect solved.stdout.split_text("\n\n").filter(part => part.starts_with("Leaks")) == [expected]
 }
 
 test "a steel stud is a leak, even if concrete spreads it over the whole width" with scenarios {
   wall = """
-    width 600
+    {opening(width: 600, outdoor: -15)}
     layer concrete 200
     layer eps 200
     stud steel 10 at 300
@@ -107,7 +101,7 @@ test "a steel stud is a leak, even if concrete spreads it over the whole width" 
 
 test "a whole bay with no insulation is a leak" with scenarios {
   wall = """
-    width 600
+    {opening(width: 600, outdoor: -15)}
     layer plasterboard 10
     layer mineral_wool 100
     stud softwood 40 at 280
@@ -127,7 +121,7 @@ test "a whole bay with no insulation is a leak" with scenarios {
 
 test "a small vacuum panel doesn't make a leak of the rest" with scenarios {
   wall = """
-    width 1200
+    {opening(width: 1200, outdoor: -15)}
     material vip 0.007
     layer plasterboard 10
     layer mineral_wool 100
@@ -148,7 +142,7 @@ test "a small vacuum panel doesn't make a leak of the rest" with scenarios {
 
 test "insulation that's patched over half of the width is the sound wall" with scenarios {
   wall = """
-    width 400
+    {opening(width: 400, outdoor: -15)}
     layer plasterboard 10
     layer air_void 100
     layer osb 10
@@ -166,7 +160,7 @@ test "insulation that's patched over half of the width is the sound wall" with s
 
 test "a drainage gap and its battens aren't blamed for a steel stud" with scenarios {
   wall = """
-    width 1200
+    {opening(width: 1200, outdoor: -15)}
     layer plasterboard 10
     layer mineral_wool 100
     stud steel 10 at 280 every 600
@@ -215,9 +209,9 @@ test "condensation is reported on the surface and inside" with scenarios {
   expect solved.stdout.lines().has(surface) and solved.stdout.lines().has(inside)
 }
 
-// Solves a wall that's 200 mm wide. Returns the map's lines inside it, and the table of materials.
-fn risks_inside(lines: [Str]) -> (Text, List<Text>) {
-  solved = heatleak("solve - --map-width 10", input: "width 200\n{lines.join("\n")}")
+// Solves a wall. Returns the map's lines inside it, and the table of materials.
+fn risks_inside(settings: Str, layers: Str) -> (Text, List<Text>) {
+  solved = heatleak("solve - --map-width 10", input: "{settings}\n{layers}")
   expect solved.exit_code == 0
   below_surface = solved.stdout.cut_text(" surface\n").1 else panic("expected a map")
   map = below_surface.cut_text("outdoors").0.lines().map(line => "{line[9..19]}")
@@ -230,39 +224,43 @@ fn layered_map(column: Str) -> Text { column.char_list().map(c => "{c}".repeat(1
 
 test "wool is at risk if it's below the dew point where it meets the foam" with scenarios {
   (humidity, cell, column, wool) = each(
-    ("humidity 50", "cell 20", "98hgedcba", "mineral_wool 8.0 °C 34%"),
-    ("humidity 47", "cell 5", "998877ggffeeddccbbaa", "mineral_wool 8.0 °C 9%"),
-    ("humidity 45", "cell 20", "987gedcba", "mineral_wool 8.0 °C none"),
+    (50.0, 20.0, "98hgedcba", "mineral_wool 8.0 °C 34%"),
+    (47.0, 5.0, "998877ggffeeddccbbaa", "mineral_wool 8.0 °C 9%"),
+    (45.0, 20.0, "987gedcba", "mineral_wool 8.0 °C none"),
   )
 
   layers = "layer mineral_wool 60\nlayer eps 120"
-  (map, rows) = risks_inside(["indoor 20", "outdoor -15", humidity, cell, layers])
+  (map, rows) =
+    risks_inside(opening(width: 200, cell: cell, outdoor: -15, humidity: humidity), layers)
   expect rows == [wool, "eps -14.7 °C 100%"]
   expect map == layered_map(column)
 }
 
 test "wool is at risk beside a cold stud" with scenarios {
   layers = "layer mineral_wool 100\nstud concrete 40 at 80"
-  (map, rows) = risks_inside(["indoor 20", "outdoor -5", "humidity 50", "cell 20", layers])
+  (map, rows) = risks_inside(opening(width: 200, cell: 20, outdoor: -5), layers)
   expect rows == ["mineral_wool -4.7 °C 75%", "concrete 0.0 °C 100%"]
   expect map == "887geeg788 66feddef66 eeeddddeee cccccccccc aabbccbbaa"
 }
 
 test "a material's sides against the air are places, but one against itself isn't" with scenarios {
-  (air, layers, column, row) = each(
-    ("indoor 20\noutdoor 8\nhumidity 50", "layer eps 60", "74b", "eps 8.3 °C 34%"),
-    ("indoor 24\noutdoor 38\nhumidity 60", "layer eps 60", "258", "eps 25.0 °C none"),
-    ("indoor 20\noutdoor 2\nhumidity 50", "layer eps 40\nlayer eps 20", "74b", "eps 2.4 °C 34%"),
+  (indoor, outdoor, humidity, layers, column, row) = each(
+    (20.0, 8.0, 50.0, "layer eps 60", "74b", "eps 8.3 °C 34%"),
+    (24.0, 38.0, 60.0, "layer eps 60", "258", "eps 25.0 °C none"),
+    (20.0, 2.0, 50.0, "layer eps 40\nlayer eps 20", "74b", "eps 2.4 °C 34%"),
   )
 
-  (map, rows) = risks_inside([air, "cell 20", layers])
+  (map, rows) = risks_inside(
+    opening(width: 200, cell: 20, indoor: indoor, outdoor: outdoor, humidity: humidity),
+    layers,
+  )
   expect rows == [row]
   expect map == layered_map(column)
 }
 
 test "a joint that's exactly at the dew point isn't a risk" with scenarios {
   layers = "layer mineral_wool 60\nlayer softwood 40"
-  (map, rows) = risks_inside(["indoor 20", "outdoor 20", "humidity 100", "cell 20", layers])
+  (map, rows) = risks_inside(opening(width: 200, cell: 20, outdoor: 20, humidity: 100), layers)
   expect rows == ["mineral_wool 20.0 °C none", "softwood 20.0 °C none"]
   expect map == layered_map("99999")
 }
@@ -309,11 +307,7 @@ test "it can be as warm outdoors, or warmer" with scenarios {
 
 test "names change nothing in the report" with scenarios {
   named = """
-    indoor 20
-    outdoor -10
-    humidity 50
-    width 600
-    cell 10
+    {opening(width: 600)}
     layer concrete 200
     layer mineral_wool 150
     layer render 10
@@ -381,11 +375,7 @@ test "names change nothing in the report" with scenarios {
 
 test "the full report puts no minus sign on a zero" with scenarios {
   input = """
-    indoor -0.04
-    outdoor -0.04
-    humidity 50
-    width 200
-    cell 20
+    {opening(width: 200, cell: 20, indoor: -0.04, outdoor: -0.04)}
     layer eps 100
     stud steel 20 at 80
     """
@@ -483,11 +473,7 @@ test "a wrong command line is refused" with scenarios {
 }
 
 const timber_wall = """
-  indoor 20
-  outdoor -15
-  humidity 65
-  width 1200
-  cell 10
+  {opening(width: 1200, outdoor: -15, humidity: 65)}
   layer plasterboard 10
   layer mineral_wool 100
   stud softwood 40 at 140 every 400 as studs
@@ -524,11 +510,7 @@ test "bridges says what each part costs" with scenarios {
 
 test "savings are of a gain in summer, and a hidden part saves nothing" with scenarios {
   input = """
-    indoor 24
-    outdoor 38
-    humidity 50
-    width 620
-    cell 10
+    {opening(width: 620, indoor: 24, outdoor: 38)}
     material as 0.015
     layer plasterboard 10
     layer cellulose 90
@@ -558,11 +540,7 @@ test "savings are of a gain in summer, and a hidden part saves nothing" with sce
 
 test "parts have shares even if it's as warm outdoors" with scenarios {
   input = """
-    indoor 20
-    outdoor 20
-    humidity 50
-    width 400
-    cell 10
+    {opening(width: 400, outdoor: 20)}
     layer plaster 10
     layer eps 100
     stud softwood 40 at 40
@@ -586,11 +564,7 @@ test "parts have shares even if it's as warm outdoors" with scenarios {
 
 test "a wall with no parts has no table" with scenarios {
   input = """
-    indoor 20
-    outdoor -15
-    humidity 60
-    width 200
-    cell 10
+    {opening(width: 200, outdoor: -15, humidity: 60)}
     layer plaster 10
     layer brick 220
     """
@@ -608,11 +582,7 @@ test "a wall with no parts has no table" with scenarios {
 
 test "a row that doesn't settle has no figures" with scenarios {
   input = """
-    indoor 20
-    outdoor -15
-    humidity 50
-    width 400
-    cell 10
+    {opening(width: 400, outdoor: -15)}
     layer plasterboard 10
     layer eps 200
     stud softwood 40 at 340 as stud
@@ -646,11 +616,7 @@ test "there are no figures if the whole wall doesn't settle" with scenarios {
 
 test "a name is one word" with scenarios {
   input = """
-    indoor 20
-    outdoor -15
-    humidity 60
-    width 200
-    cell 10
+    {opening(width: 200, outdoor: -15, humidity: 60)}
     layer plaster 10
     layer brick 220
     stud steel 10 at 50 as steel post
@@ -662,11 +628,7 @@ test "a name is one word" with scenarios {
 
 test "a # in a name is part of it" with scenarios {
   input = """
-    indoor 20
-    outdoor -15
-    humidity 50
-    width 800
-    cell 10
+    {opening(width: 800, outdoor: -15)}
     #Two posts
     layer plasterboard 10
     layer mineral_wool 100
@@ -690,7 +652,7 @@ test "a # in a name is part of it" with scenarios {
 }
 
 test "a # in a length doesn't begin a comment" with scenarios {
-  input = "indoor 20\noutdoor -15\nhumidity 50\nwidth 200#mm\ncell 20\nlayer eps 100\n"
+  input = "{opening(width: 200, cell: 20, outdoor: -15)}\nlayer eps 100\n".replace("200", "200#mm")
   expect heatleak("solve - --brief", input: input)
     == refusal("line 4: '200#mm' isn't a length from 0 to 100000 mm, with up to three decimals")
 }
@@ -703,19 +665,14 @@ test "--brief prints one line, whose last word goes by the file's own humidity" 
 }
 
 test "--brief's limit is from the unrounded surface, and --map-width is ignored" with scenarios {
-  wall =
-    "indoor 20\noutdoor -14\nhumidity 40\nwidth 100\ncell 10\nlayer plaster 10\nlayer brick 220\n"
+  wall = "{opening(width: 100, outdoor: -14, humidity: 40)}\nlayer plaster 10\nlayer brick 220\n"
   expect heatleak("solve - --brief --map-width 40", input: wall)
     == printed("Heat loss 7.18 W/m, U-value 2.113, surface 10.7 °C, humidity limit 54%: dry")
 }
 
 test "--brief gives a heat gain in summer" with scenarios {
   input = """
-    indoor 24
-    outdoor 38
-    humidity 55
-    width 400
-    cell 10
+    {opening(width: 400, indoor: 24, outdoor: 38, humidity: 55)}
     layer plasterboard 10
     layer mineral_wool 90
     stud softwood 40 at 180 as stud
@@ -727,13 +684,13 @@ test "--brief gives a heat gain in summer" with scenarios {
 }
 
 test "--brief's limit is 0% if even 1% is too humid" with scenarios {
-  wall = "indoor 20\noutdoor -80\nhumidity 30\nwidth 100\ncell 10\nlayer steel 10\n"
+  wall = "{opening(width: 100, outdoor: -80, humidity: 30)}\nlayer steel 10\n"
   expect heatleak("solve a.wall --brief", file: wall)
     == printed("Heat loss 58.75 W/m, U-value 5.875, surface -56.4 °C, humidity limit 0%: RISK")
 }
 
 test "--brief puts no minus sign on a zero" with scenarios {
-  wall = "indoor 20\noutdoor -13.9\nhumidity 45\nwidth 100\ncell 10\nlayer concrete 100\n"
+  wall = "{opening(width: 100, outdoor: -13.9, humidity: 45)}\nlayer concrete 100\n"
   expect heatleak("solve a.wall --brief", file: wall)
     == printed("Heat loss 15.41 W/m, U-value 4.545, surface 0.0 °C, humidity limit 26%: RISK")
 }
@@ -745,7 +702,7 @@ test "--brief calls a surface dry if it's exactly at the dew point" with scenari
 }
 
 test "--brief refuses a layer that isn't a whole number of cells" with scenarios {
-  input = "indoor 20\noutdoor -10\nhumidity 50\nwidth 100\ncell 10\nlayer plasterboard 12\n"
+  input = "{opening(width: 100)}\nlayer plasterboard 12\n"
   refused = heatleak("solve - --brief", input: input)
   expect refused.exit_code == 2 and refused.stdout == "" and refused.stderr.contains("line 6")
   expect refused == heatleak("solve -", input: input)

@@ -1,5 +1,6 @@
 // Generated wall files, and a slow model of their sound wall. It counts resistances in whole
 // numbers, so its ties are exact.
+import ./example_files { opening }
 import ./example_walls { span_within }
 import ./wall { Span }
 
@@ -25,7 +26,7 @@ type Columns = Int where 1 <= it <= 9
 type Inserts = List<Insert> where it.size <= 8
 
 pub fn Design.text(self) -> Text {
-  var text = "indoor 20\noutdoor {@outdoor}\nhumidity 50\nwidth {@columns * 10}\ncell 10\n"
+  var text = "{opening(width: F64(@columns * 10), outdoor: F64(@outdoor))}\n"
   for filling in Filling.all {
     text.add("material {filling.name} {60.0 / F64(filling.resistivity)}\n")
   }

@@ -1,7 +1,7 @@
-import ./example_files { Draft }
+import ./example_files { Draft, opening }
 
 // These take up the first five lines.
-const settings = "indoor 20\noutdoor -10\nhumidity 50\nwidth 20\ncell 2.5\n"
+const settings = "{opening(width: 20, cell: 2.5)}\n"
 
 // Draws each cell as the first letter of its material, with a space between rows.
 fn picture(text: Str) -> Text {
