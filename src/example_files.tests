@@ -12,6 +12,27 @@ pub fn opening(
   "indoor {indoor}\noutdoor {outdoor}\nhumidity {humidity}\nwidth {width}\ncell {cell}"
 }
 
+// Its resistance is 0.13 + 0.1 / 0.04 + 0.04 = 2.67, so 30 degrees drive 11.236 W/m² through it.
+pub const plain_wall = """
+  {opening(width: 100)}
+  layer fiberglass 100
+  """
+
+// Its air_void is on line 13, and has no name.
+pub const timber_wall = """
+  {opening(width: 1200, outdoor: -15, humidity: 65)}
+  layer plasterboard 10
+  layer mineral_wool 100
+  stud softwood 40 at 140 every 400 as studs
+  layer osb 10
+  layer brick 100
+
+  # A batt was cut short.
+  patch air_void along 460 to 540 depth 10 to 110
+  patch steel along 700 to 800 depth 10 to 110 as post
+  patch air_void along 710 to 790 depth 20 to 100 as post  # It's hollow.
+  """
+
 // The wall is this many cells of 10 mm wide, and four deep.
 const columns = 12
 
