@@ -64,8 +64,3 @@ test "dew points match published tables" {
 test "saturated air is at its dew point" (indoor: IndoorTemperature) {
   expect Climate { indoor, outdoor: 0.0, humidity: 100.0 }.dew_point() == indoor
 }
-
-test "a warmth runs from outdoors to indoors" {
-  january = Climate { indoor: 20.0, outdoor: -10.0, humidity: 50.0 }
-  expect [0.0, 0.5, 1.0].map(warmth => january.temperature(warmth)) == [-10.0, 5.0, 20.0]
-}

@@ -1,3 +1,5 @@
+import ./example_walls { january }
+
 // In hPa, over liquid water. This is Buck's (1996) fit, which shares no constant with the code's.
 fn saturation_pressure(celsius: F64) -> F64 {
   6.1121 * ((18.678 - celsius / 234.5) * celsius / (257.14 + celsius)).exp()
@@ -26,4 +28,8 @@ test "the humidity limit runs from 0 to 100" (room: Climate) {
   expect room.humidity_limit(-273.15) == 0
   expect room.humidity_limit(room.indoor) == 100
   expect room.humidity_limit(1000.0) == 100
+}
+
+test "a warmth runs from outdoors to indoors" {
+  expect [0.0, 0.5, 1.0].map(warmth => january.temperature(warmth)) == [-10.0, 5.0, 20.0]
 }

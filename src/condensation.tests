@@ -1,10 +1,8 @@
 import ./climate { Climate }
-import ./example_walls { Sketch, Stuff, bridged_wall, layered_wall, material }
+import ./example_walls { Sketch, Stuff, bridged_wall, january, layered_wall, material }
 import ./materials { Material }
 import ./plain_places
 import ./wall { Films }
-
-const january = Climate { indoor: 20.0, outdoor: -10.0, humidity: 50.0 }
 
 fn solved(section: Wall) -> Solution { solver.solve(section, 50_000) }
 

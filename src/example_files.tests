@@ -1,5 +1,7 @@
-// Generated wall files with parts, and a slow model of what those parts are.
+// Wall files that several modules' tests use. A Draft is a generated one with parts, and has a slow
+// model of what those parts are.
 import ./example_walls { Stuff, span_within }
+import ./wall { Span }
 
 // The five lines that every wall's file needs. The last has no line ending.
 pub fn opening(
@@ -10,6 +12,12 @@ pub fn opening(
   humidity: F64 = 50,
 ) -> Text {
   "indoor {indoor}\noutdoor {outdoor}\nhumidity {humidity}\nwidth {width}\ncell {cell}"
+}
+
+// The spans are in cells of 10 mm.
+pub fn patch_line(material: Str, along: Span, depth: Span) -> Text {
+  "patch {material} along {along.start * 10} to {along.end * 10}"
+    + " depth {depth.start * 10} to {depth.end * 10}"
 }
 
 // Its resistance is 0.13 + 0.1 / 0.04 + 0.04 = 2.67, so 30 degrees drive 11.236 W/m² through it.
@@ -33,7 +41,7 @@ pub const timber_wall = """
   patch air_void along 710 to 790 depth 20 to 100 as post  # It's hollow.
   """
 
-// The wall is this many cells of 10 mm wide, and four deep.
+// A draft's wall is this many cells of 10 mm wide, and four deep.
 const columns = 12
 
 // Each insert has a line of its own, after these and before the outer layer's.
@@ -58,11 +66,7 @@ fn Insert.line(self) -> Text {
   line = match @shape {
     :stud => stud
     :studs(gap) => "{stud} every {(along.size() + gap % 4) * 10}"
-    :patch(rows) => {
-      depth = span_within(rows, 4)
-      "patch {@stuff.name} along {along.start * 10} to {along.end * 10}"
-        + " depth {depth.start * 10} to {depth.end * 10}"
-    }
+    :patch(rows) => patch_line(@stuff.name, along, span_within(rows, 4))
   }
 
   if @name is some(name) { "{line} as {name.name}" } else { line }

@@ -1,6 +1,9 @@
-// Walls that several modules' tests use.
+// Walls, and a climate, that several modules' tests use.
+import ./climate { Climate }
 import ./materials { Material }
 import ./wall { Films, Span, Wall }
+
+pub const january = Climate { indoor: 20.0, outdoor: -10.0, humidity: 50.0 }
 
 pub fn material(name: Str) -> Material {
   materials.built_in(name) else panic("{name} isn't built in")

@@ -1,21 +1,21 @@
-import ./example_walls { Sketch, bridged_wall, material }
+import ./example_walls { Sketch, bridged_wall, january, material }
 import ./plain_places
 import ./solver
 import ./wall { Films }
 
-const january = Climate { indoor: 20.0, outdoor: -10.0, humidity: 60.0 }
+const humid_january = Climate { ..january, humidity: 60.0 }
 
 // The temperatures that a map's marks stand for: the room's surface, and each cell's coldest place.
 data Drawn { surface: List<F64>, cells: List<List<F64>> }
 
 fn drawn(wall: Wall, look: Look, max_sweeps: Size = 50_000) -> (Text, Drawn) {
-  scene = Scene { wall, climate: january }
+  scene = Scene { wall, climate: humid_january }
   solution = solver.solve(wall, max_sweeps)
   temperatures = Temperatures(scene, solution)
   cells = List.filled_by(wall.rows, row => {
     List.filled_by(
       wall.columns,
-      column => plain_places.coldest(wall, january, solution, column, row),
+      column => plain_places.coldest(wall, humid_january, solution, column, row),
     )
   })
 
@@ -45,12 +45,12 @@ test "the printed map marks the places below the dew point, and no others" (
   for x in 0..width {
     columns =
       List.filled_by(wall.columns, i => i).filter(i => stands_for(x, width, i, wall.columns))
-    is_wet = columns.any(column => temperatures.surface[column] < january.dew_point())
+    is_wet = columns.any(column => temperatures.surface[column] < humid_january.dew_point())
     expect printed[0].bytes[margin + x].is_letter() == is_wet
     for y in 0..lines {
       rows = List.filled_by(wall.rows, i => i).filter(i => stands_for(y, lines, i, wall.rows))
       is_cold = rows.any(row => {
-        columns.any(column => temperatures.cells[row][column] < january.dew_point())
+        columns.any(column => temperatures.cells[row][column] < humid_january.dew_point())
       })
 
       expect printed[1 + y].bytes[margin + x].is_letter() == is_cold
@@ -93,4 +93,5 @@ test "in color, the same places have stars" {
 expect [1, 2, 3, 6, 11, 500, 501].map(least => round_number_from(least))
   == [1, 2, 5, 10, 20, 500, 1000]
 
-expect [-30.0, -10.0, -7.1, -6.9, 19.9, 20.0].map(t => shade_of(january, t)) == [0, 0, 0, 1, 9, 9]
+expect [-30.0, -10.0, -7.1, -6.9, 19.9, 20.0].map(t => shade_of(humid_january, t))
+  == [0, 0, 0, 1, 9, 9]

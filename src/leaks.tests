@@ -1,10 +1,9 @@
 import ./climate { Climate }
+import ./example_designs { Design }
 import ./example_files { opening }
-import ./example_walls { Stuff, bridged_wall, layered_wall, material, span_within }
-import ./plain_leaks { Design }
+import ./example_walls { Stuff, bridged_wall, january, layered_wall, material, span_within }
+import ./plain_leaks
 import ./wall { Films }
-
-const january = Climate { indoor: 20.0, outdoor: -10.0, humidity: 50.0 }
 
 fn survey(section: Wall, air: Climate = january) -> Survey {
   Survey(Scene { wall: section, climate: air }, solver.solve(section, 50_000))
@@ -67,7 +66,7 @@ test "the leaks are just the stretches that pass over 1.5 times the sound wall's
 ) {
   scene = wall_file.parse(design.text())
   found = survey(scene.wall, scene.climate)
-  sound = design.sound_u_value()
+  sound = plain_leaks.sound_u_value(design)
   degrees = scene.climate.difference().abs()
   is_leaking = found.u_values.map(u_value => u_value * degrees > 1.5 * sound * degrees)
   expect found.leaks.map(leak => leak.columns) == wall.stretches(is_leaking)
@@ -76,7 +75,7 @@ test "the leaks are just the stretches that pass over 1.5 times the sound wall's
 
 test "a leak is blamed on just what conducts better than the sound wall there" (design: Design) {
   for leak in survey(wall_file.parse(design.text()).wall).leaks {
-    expect leak.causes == design.suspects(leak.columns)
+    expect leak.causes == plain_leaks.suspects(design, leak.columns)
   }
 }
 

@@ -1,8 +1,5 @@
-import ./climate { Climate }
-import ./example_walls { Stuff, material, span_within }
+import ./example_walls { Stuff, january, material, span_within }
 import ./wall { Films }
-
-const january = Climate { indoor: 20.0, outdoor: -10.0, humidity: 50.0 }
 
 test "every leak's line says what it goes through" (
   has_films: Bool,
