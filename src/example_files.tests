@@ -41,6 +41,12 @@ pub const timber_wall = """
   patch air_void along 710 to 790 depth 20 to 100 as post  # It's hollow.
   """
 
+pub const summer_wall = """
+  {opening(width: 400, cell: 20, indoor: 24, outdoor: 38)}
+  layer eps 100
+  stud concrete 40 at 180
+  """
+
 // A draft's wall is this many cells of 10 mm wide, and four deep.
 const columns = 12
 

@@ -155,3 +155,27 @@ test "there are no figures if the whole wall doesn't settle" with scenarios {
   expected = "NOT SETTLED, so there are no figures. Allow more with --max-sweeps."
   expect_bridges(" --max-sweeps 20", timber_wall, printed(expected, exit_code: 1))
 }
+
+test "carriage returns end lines, and a wide name keeps the table in line" with scenarios {
+  wall = """
+    {opening(width: 620, outdoor: -15).replace("humidity 50", "humidity 50 # percent")}
+    layer plasterboard 10
+    layer mineral_wool 100
+    stud softwood 40 at 200 every 400
+    stud steel 10 at 50 as 鉄骨の柱と梁
+    layer osb 10
+    """
+
+  expected = """
+    Heat loss  11.72 W per meter of height
+    U-value    0.540 W/(m²·K)
+    Surface    9.6 °C at its coldest, and the dew point is 9.3 °C: dry
+
+    without       pieces  saves W/m  share  psi each  U-value  surface  risk
+    鉄骨の柱と梁       1       3.09    26%     0.088    0.398  16.7 °C   dry
+    line 8             2       1.37    12%     0.020    0.477   9.6 °C   dry
+    all parts          -       4.46    38%         -    0.334  18.5 °C   dry
+    """
+
+  expect_bridges("", "{wall}\n".replace("\n", "\r"), printed(expected))
+}

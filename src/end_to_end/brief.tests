@@ -1,6 +1,6 @@
 // The line that `solve --brief` prints.
 import server/scenarios
-import /src/example_files { Draft, opening, plain_wall, timber_wall }
+import /src/example_files { Draft, opening, plain_wall, summer_wall, timber_wall }
 import /src/main { heatleak, printed }
 
 test "--brief prints one line, whose last word goes by the file's own humidity" with scenarios {
@@ -30,8 +30,10 @@ test "--brief calls a surface dry if it's exactly at the dew point" with scenari
 }
 
 test "--brief has no figures if the wall doesn't settle" with scenarios {
-  expect heatleak("solve a.wall --brief --max-sweeps 3", file: plain_wall)
-    == printed("NOT SETTLED, so there are no figures. Allow more with --max-sweeps.", exit_code: 1)
+  expected =
+    printed("NOT SETTLED, so there are no figures. Allow more with --max-sweeps.", exit_code: 1)
+  expect heatleak("solve a.wall --brief --max-sweeps 3", file: plain_wall) == expected
+  expect heatleak("solve - --brief --max-sweeps 1", input: summer_wall) == expected
 }
 
 test "--brief's limit is from the unrounded surface, and --map-width is ignored" with scenarios {

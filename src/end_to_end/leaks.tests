@@ -1,7 +1,7 @@
 // The full report's list of leaks.
 import server/scenarios
 import /src/example_files { opening, plain_wall }
-import /src/main { heatleak }
+import /src/main { heatleak, printed }
 
 test "leaks are listed" with scenarios {
   expect heatleak("solve a.wall", file: plain_wall).stdout
@@ -130,4 +130,58 @@ test "a leak that goes around a covered post says so" with scenarios {
   solved = heatleak("solve -", input: "{plain_wall.replace("width 100", "width 400")}\n{post}")
   leak = solved.stdout.lines().first_where(line => line.starts_with("20 to "))
   expect leak is some(line) and line.ends_with("%  what's beside it")
+}
+
+test "heat that goes around a covered post makes a leak on each side" with scenarios {
+  wall = """
+    {opening(width: 400)}
+    layer fiberglass 100
+    stud steel 20 at 190
+    patch polyiso along 190 to 210 depth 0 to 40
+    """
+
+  expected = """
+    Wall       400 mm wide and 100 mm deep, in 400 cells of 10 mm
+    Indoors    20.0 °C at 50% humidity, so the dew point is 9.3 °C
+    Outdoors   -10.0 °C
+    Heat loss  5.13 W per meter of height, or 12.82 W/m²
+    U-value    0.427 W/(m²·K)
+    Balance    5.12635 W/m enters from the room, and 5.12635 W/m leaves outdoors
+    Solver     settled after 600 sweeps, with the two flows equal to within 0.0001%
+
+        17.3      ▁▂▅▇██▇▅▂▁      W/m² passing
+             ████████████████████
+             ████████████████████
+        room 99999999999999999999 surface
+        0 mm 99998888888888889999 fiberglass
+       10 mm 88888777766777788888
+       20 mm 7777766gffffg6677777
+       30 mm gggggfffeddefffggggg
+       40 mm ffffffeedbbdeeffffff
+       50 mm eeeeeeddcbbcddeeeeee
+       60 mm ddddddccbbbbccdddddd
+       70 mm cccccccbbaabbccccccc
+       80 mm bbbbbbbbaaaabbbbbbbb
+       90 mm aaaaaaaaaaaaaaaaaaaa
+    outdoors ^0        ^200       mm
+
+             -10.0 °C 0123456789 20.0 °C
+             a to j, in place of 0 to 9, mark a place below the dew point of 9.3 °C.
+
+    Leaks, which pass over 1.5 times the 11.2 W/m² of the sound wall
+    along the wall  peak W/m²  share of the heat  through
+    180 to 190 mm        17.3                 3%  what's beside it
+    210 to 220 mm        17.3                 3%  what's beside it
+
+    Condensation on the room's surface
+    None. Its coldest spot is 17.8 °C.
+
+    Condensation inside the wall, if indoor air gets in
+    material    coldest  below the dew point
+    fiberglass  -9.7 °C                  73%
+    polyiso     -7.3 °C                  50%
+    steel       -7.4 °C                 100%
+    """
+
+  expect heatleak("solve - --map-width 20", input: wall) == printed(expected)
 }

@@ -16,6 +16,11 @@ test "input that can't be used is refused" with scenarios {
     == refusal("line 7: there's no material named 'tin'")
 }
 
+test "a setting can't be given twice" with scenarios {
+  input = "{opening(width: 100, cell: 20)}\nlayer eps 80\n\n# It gets colder.\noutdoor -20\n"
+  expect heatleak("solve -", input: input) == refusal("line 9: outdoor was already given on line 2")
+}
+
 test "a name is one word" with scenarios {
   input = """
     {opening(width: 200, outdoor: -15, humidity: 60)}
