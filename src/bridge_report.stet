@@ -1,11 +1,8 @@
 // Puts what each part of a wall costs into words.
 import unicode
-import ./bridges { Comparison, Figures, Part }
-import ./report
+import ./bridges { Comparison, Part }
+import ./key_figures { Figures, heat_label, more_sweeps_advice, no_figures, risk }
 import ./rounding { celsius, rounded }
-
-const advice = "Allow more with --max-sweeps."
-pub const no_figures = "NOT SETTLED, so there are no figures. {advice}\n"
 
 // There's no comparison if the whole wall didn't settle.
 pub fn write(found: Comparison?) -> Text {
@@ -17,7 +14,7 @@ pub fn write(found: Comparison?) -> Text {
   if comparison.is_settled() {
     body
   } else {
-    "NOT SETTLED in the rows marked ?. {advice}\n\n{body}"
+    "NOT SETTLED in the rows marked ?. {more_sweeps_advice}\n\n{body}"
   }
 }
 
@@ -25,7 +22,7 @@ fn summary(comparison: Comparison) -> Text {
   Comparison { climate, whole, .. } = comparison
   (surface, dew_point) = (celsius(whole.coldest), celsius(climate.dew_point()))
   """
-    {report.heat_label(climate)}  {rounded(whole.heat, 2)} W per meter of height
+    {heat_label(climate)}  {rounded(whole.heat, 2)} W per meter of height
     U-value    {rounded(whole.u_value, 3)} W/(m²·K)
     Surface    {surface} at its coldest, and the dew point is {dew_point}: {risk(whole)}
 
@@ -87,7 +84,3 @@ fn row(comparison: Comparison, name: Str, pieces: Size?, found: Figures?) -> Lis
 }
 
 fn saving(whole: Figures, without: Figures) -> Text { rounded(whole.heat - without.heat, 2) }
-
-pub fn risk(figures: Figures) -> Str {
-  if figures.is_at_risk { "RISK" } else { "dry" }
-}

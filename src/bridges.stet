@@ -1,17 +1,9 @@
 // Finds what each part of a wall costs, by solving the wall again without it.
 import ./climate { Climate }
-import ./condensation { Temperatures }
+import ./key_figures { Figures, are_figures_of, measure }
 import ./solver
 import ./wall { Span }
 import ./wall_file { Omission, Scene }
-
-// What's kept of a wall that settled.
-pub data Figures {
-  heat: F64,  // Lost, or gained if it's warmer outdoors, in W for each meter of height.
-  u_value: F64,
-  coldest: F64,  // On the room's surface.
-  is_at_risk: Bool,
-}
 
 pub data Part {
   name: Text,
@@ -36,16 +28,6 @@ pub spec fn have_all_settled() -> Bool {
   every solver.solve returned solution { solution.is_settled }
 }
 
-// Whether these are what the solver finds for a scene. There are none if it doesn't settle.
-spec fn are_figures_of(found: Figures?, scene: Scene, max_sweeps: Size) -> Bool {
-  solution = solver.solve(scene.wall, max_sweeps)
-  (found is not none) == solution.is_settled
-    and if found is some(figures) {
-      identical(figures.u_value, solution.u_value(scene.wall))
-        and figures.are_of_surface(Temperatures(scene, solution).surface, scene.climate.dew_point())
-    }
-}
-
 spec fn are_figures_without(
   found: Figures?,
   text: Str,
@@ -53,13 +35,6 @@ spec fn are_figures_without(
   max_sweeps: Size,
 ) -> Bool {
   wall_file.parse(text, omission) returns scene and are_figures_of(found, scene, max_sweeps)
-}
-
-spec fn Figures.are_of_surface(self, surface: [F64], dew_point: F64) -> Bool {
-  (any spot in surface { identical(spot, @coldest) })
-    and (every spot in surface { not (spot < @coldest) })
-    and (not @coldest.is_nan() or every spot in surface { spot.is_nan() })
-    and @is_at_risk == any spot in surface { spot < dew_point }
 }
 
 // `scene` is what the whole of `text` describes. Returns none if that wall doesn't settle.
@@ -100,22 +75,6 @@ fn measure_without(text: Str, omission: Omission, max_sweeps: Size) -> Figures? 
 
   scene = wall_file.parse(text, omission) catch _ { panic("no line depends on a stud or a patch") }
   measure(scene, max_sweeps)
-}
-
-// The solution is dropped here, so only one wall's temperatures are in memory at a time.
-pub fn measure(scene: Scene, max_sweeps: Size) -> Figures? {
-  claim are_figures_of(result, scene, max_sweeps)
-
-  solution = solver.solve(scene.wall, max_sweeps)
-  if not solution.is_settled { return none }
-
-  temperatures = Temperatures(scene, solution)
-  Figures {
-    heat: solution.balance.heat_in * scene.climate.difference().abs(),
-    u_value: solution.u_value(scene.wall),
-    coldest: temperatures.surface.min_by(spot => spot) else panic("a wall has a surface"),
-    is_at_risk: temperatures.surface.any(spot => temperatures.is_at_risk(spot)),
-  }
 }
 
 // Spans that touch or overlap are one piece.

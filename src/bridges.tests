@@ -1,3 +1,4 @@
+import ./condensation { Temperatures }
 import ./example_files { Draft, opening }
 
 const layers = "{opening(width: 100)}\nlayer eps 30\n"

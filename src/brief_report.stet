@@ -1,9 +1,7 @@
 // Puts a wall's figures into one line.
-import ./bridge_report { risk }
-import ./bridges { Figures }
 import ./climate { Climate }
 import ./condensation { Temperatures }
-import ./report
+import ./key_figures { Figures, heat_label, no_figures, risk }
 import ./rounding { celsius, rounded }
 import ./solver
 import ./wall_file { Scene }
@@ -17,8 +15,8 @@ pub fn write(air: Climate, found: Figures?) -> Text {
     result.starts_with("NOT SETTLED")
   }
 
-  figures = found else return bridge_report.no_figures
-  heat = "{report.heat_label(air)} {rounded(figures.heat, 2)} W/m"
+  figures = found else return no_figures
+  heat = "{heat_label(air)} {rounded(figures.heat, 2)} W/m"
   u_value = rounded(figures.u_value, 3)
   surface = celsius(figures.coldest)
   limit = air.humidity_limit(figures.coldest)
@@ -32,13 +30,13 @@ pub proof fn limit_agrees_with_report(scene: Scene, humid: Scene, percent: Int, 
   require identical(humid.wall, scene.wall)
   require identical(humid.climate, Climate { ..scene.climate, humidity: F64(percent) })
 
-  claim if bridges.measure(scene, max_sweeps) is some(figures) {
+  claim if key_figures.measure(scene, max_sweeps) is some(figures) {
     limit = scene.climate.humidity_limit(figures.coldest)
     wet = Temperatures(humid, solver.solve(humid.wall, max_sweeps)).wet_surface()
     if percent >= limit { wet.is_empty() == (percent == limit) }
   }
 
-  if bridges.measure(scene, max_sweeps) is some(figures) {
+  if key_figures.measure(scene, max_sweeps) is some(figures) {
     own = Temperatures(scene, solver.solve(scene.wall, max_sweeps))
     other = Temperatures(humid, solver.solve(humid.wall, max_sweeps))
     prove own.surface.size == other.surface.size

@@ -7,6 +7,7 @@ import ./bridge_report
 import ./bridges
 import ./brief_report
 import ./heat_map { Look, MapWidth }
+import ./key_figures
 import ./materials
 import ./report
 import ./solver
@@ -92,7 +93,7 @@ fn main() -> u8 {
     last wall_file.parse(_, without) returned parsed
       and without is :nothing
       and identical(parsed.climate, air)
-      and last bridges.measure(scene, _) returned measured
+      and last key_figures.measure(scene, _) returned measured
       and identical(parsed, scene)
       and identical(measured, found)
   }
@@ -158,7 +159,7 @@ fn solve(scene: Scene, options: Options) -> u8 {
 }
 
 fn solve_briefly(scene: Scene, options: Options) -> u8 {
-  found = bridges.measure(scene, options.max_sweeps)
+  found = key_figures.measure(scene, options.max_sweeps)
   print(brief_report.write(scene.climate, found), if found is none { exit_unsettled } else { 0 })
 }
 

@@ -1,8 +1,8 @@
 // Puts a solution into words.
 import unicode
-import ./climate { Climate }
 import ./condensation { Exposure, Temperatures }
 import ./heat_map { Look }
+import ./key_figures { coldest, heat, heat_label }
 import ./leaks { Survey }
 import ./lengths { in_millimeters }
 import ./rounding { celsius, rounded }
@@ -54,16 +54,12 @@ fn extent(wall: Wall, columns: Span) -> Text {
   "{millimeters(wall, columns.start)} to {millimeters(wall, columns.end)} mm"
 }
 
-pub fn heat_label(air: Climate) -> Str {
-  if air.difference() < 0.0 { "Heat gain" } else { "Heat loss" }
-}
-
 fn summary(scene: Scene, solution: Solution) -> Text {
   Scene { wall, climate, .. } = scene
   balance = solution.balance
   u_value = solution.u_value(wall)
   difference = climate.difference()
-  per_meter = rounded(balance.heat_in * difference.abs(), 2)
+  per_meter = rounded(heat(climate, solution), 2)
   per_area = rounded(u_value * difference.abs(), 2)
   size = "{millimeters(wall, wall.columns)} mm wide and {millimeters(wall, wall.rows)} mm deep"
   cells = "{counted(wall.columns * wall.rows, "cell")} of {millimeters(wall, 1)} mm"
@@ -134,10 +130,6 @@ fn surface_lines(wall: Wall, temperatures: Temperatures) -> List<Text> {
     lowest = celsius(coldest(temperatures.surface[columns.start..columns.end]))
     "RISK from {extent(wall, columns)} along the wall, which is as cold as {lowest}.\n"
   })
-}
-
-fn coldest(temperatures: [F64]) -> F64 {
-  temperatures.min_by(temperature => temperature) else panic("a stretch is never empty")
 }
 
 const table_alignments: [unicode.Align; 3] = [:left, :right, :right]
