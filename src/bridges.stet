@@ -1,9 +1,10 @@
 // Finds what each part of a wall costs, by solving the wall again without it.
 import ./climate { Climate }
 import ./key_figures { Figures, are_figures_of, measure }
+import ./scene { Scene }
 import ./solver
 import ./wall { Span }
-import ./wall_file { Omission, Scene }
+import ./wall_file { Omission }
 
 pub data Part {
   name: Text,

@@ -3,8 +3,8 @@ import ./climate { Climate }
 import ./condensation { Temperatures }
 import ./key_figures { Figures, heat_label, no_figures, risk }
 import ./rounding { celsius, rounded }
+import ./scene { Scene }
 import ./solver
-import ./wall_file { Scene }
 
 // There are no figures if the wall didn't settle.
 pub fn write(air: Climate, found: Figures?) -> Text {

@@ -1,9 +1,9 @@
 // The temperatures in a solved wall, and which of them are below the indoor dew point.
 import ./climate { Climate }
 import ./grid { Grid }
+import ./scene { Scene }
 import ./solver { Solution }
 import ./wall { Span, Wall }
-import ./wall_file { Scene }
 
 // In °C. The cells' temperatures are worked out a row at a time, so there's no second whole grid.
 pub type Temperatures {

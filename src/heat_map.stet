@@ -10,9 +10,9 @@ import ./condensation { Temperatures }
 import ./leaks { Survey }
 import ./lengths { in_millimeters }
 import ./rounding { celsius, rounded }
+import ./scene { Scene }
 import ./tiles { Tile }
 import ./wall { Span, Wall }
-import ./wall_file { Scene }
 
 // In characters, without the labels on each side.
 pub type MapWidth = Int where 10 <= it <= 10_000

@@ -1,8 +1,8 @@
 // Finds the stretches of a wall that lose much more heat than its sound wall does.
+import ./scene { Scene }
 import ./solver { Solution }
 import ./sound_wall { HeatPath }
 import ./wall { Band, Span, Wall }
-import ./wall_file { Scene }
 
 // A column leaks if it takes more than this many times the heat that the sound wall passes.
 pub const threshold = 1.5

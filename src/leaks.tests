@@ -4,6 +4,7 @@ import ./example_files { opening }
 import ./example_walls { Stuff, bridged_wall, january, layered_wall, material, span_within }
 import ./plain_leaks
 import ./wall { Films }
+import ./wall_file
 
 fn survey(section: Wall, air: Climate = january) -> Survey {
   Survey(Scene { wall: section, climate: air }, solver.solve(section, 50_000))

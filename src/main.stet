@@ -10,8 +10,9 @@ import ./heat_map { Look, MapWidth }
 import ./key_figures
 import ./materials
 import ./report
+import ./scene { Scene }
 import ./solver
-import ./wall_file { Scene }
+import ./wall_file
 
 // Shows where heat escapes through a wall, and where water may condense.
 type Command =
@@ -93,8 +94,8 @@ fn main() -> u8 {
     last wall_file.parse(_, without) returned parsed
       and without is :nothing
       and identical(parsed.climate, air)
-      and last key_figures.measure(scene, _) returned measured
-      and identical(parsed, scene)
+      and last key_figures.measure(measured_scene, _) returned measured
+      and identical(parsed, measured_scene)
       and identical(measured, found)
   }
 

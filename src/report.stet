@@ -6,9 +6,9 @@ import ./key_figures { coldest, heat, heat_label }
 import ./leaks { Survey }
 import ./lengths { in_millimeters }
 import ./rounding { celsius, rounded }
+import ./scene { Scene }
 import ./solver { Solution }
 import ./wall { Span, Wall }
-import ./wall_file { Scene }
 
 pub fn write(scene: Scene, solution: Solution, look: Look) -> Text {
   // A report on a wall that didn't settle begins by saying so.

@@ -4,12 +4,8 @@ part wall_meaning
 import ./climate { Climate, Humidity, IndoorTemperature, OutdoorTemperature }
 import ./lengths { CellSize, Length }
 import ./materials { Conductivity, Material }
+import ./scene { Parts, Scene }
 import ./wall { Film, Films, Span, Wall }
-
-pub data Scene { wall: Wall, climate: Climate, parts: Parts = Map() }
-
-// The columns that each part's lines cover, by its name, in the order of the parts' first lines.
-pub type Parts = Map<Text, List<Span>>
 
 // Which of a file's studs and patches to leave out.
 pub type Omission = nothing | one_part(Text) | all_parts
