@@ -4,7 +4,8 @@ import ./key_figures { Figures, are_figures_of, measure }
 import ./scene { Scene }
 import ./solver
 import ./wall { Span }
-import ./wall_file { Omission }
+import ./wall_file
+import ./wall_lines { Omission }
 
 pub data Part {
   name: Text,
