@@ -1,22 +1,22 @@
 // Reads the text that describes a wall and its climate. README.md gives the format.
 part wall_meaning
 
-import ./climate { Climate, Humidity, IndoorTemperature, OutdoorTemperature }
 import ./lengths { CellSize, Length }
-import ./materials { Conductivity, Material }
+import ./materials { Material }
 import ./scene { Parts, Scene }
-import ./wall { Film, Films, Span, Wall }
-import ./wall_lines { Invalid, Keyword, Line, Omission, has_control_characters, kept_lines }
+import ./wall { Span, Wall }
+import ./wall_lines { Line, Omission, kept_lines }
+import ./wall_settings
 
 // Reads the file as if the lines that `without` names were deleted. The others keep their numbers.
 pub fn parse(text: Str, without: Omission = :nothing) -> Scene {
   // The wall is the one that the file's lines describe, in the file's own cells and materials.
   claim if succeeds {
     kept_lines(text, without) returns given
-      and read_cell_size(given) returns cell_size
-      and gives_cell_size(given, cell_size)
-      and read_materials(given) returns custom
-      and declares(given, custom)
+      and wall_settings.read_cell_size(given) returns cell_size
+      and wall_settings.gives_cell_size(given, cell_size)
+      and wall_settings.read_materials(given) returns custom
+      and wall_settings.declares(given, custom)
       and read_layers(given, Catalog { cell_size, custom }) returns layers
       and Catalog { cell_size, custom }.describes(given, layers, result.wall)
   }
@@ -24,96 +24,19 @@ pub fn parse(text: Str, without: Omission = :nothing) -> Scene {
   // So are the air on each side, and its films.
   claim if succeeds {
     kept_lines(text, without) returns given
-      and gives_climate(given, result.climate)
-      and gives_films(given, result.wall.films)
+      and wall_settings.gives_climate(given, result.climate)
+      and wall_settings.gives_films(given, result.wall.films)
   }
 
   lines = kept_lines(text, without)
-  climate = read_climate(lines)
-  catalog = Catalog { cell_size: read_cell_size(lines), custom: read_materials(lines) }
+  climate = wall_settings.read_climate(lines)
+  catalog = Catalog {
+    cell_size: wall_settings.read_cell_size(lines),
+    custom: wall_settings.read_materials(lines),
+  }
+
   (wall, parts) = build_wall(lines, catalog)
   Scene { wall, climate, parts }
-}
-
-// Finds a line that may be given only once, and has one word after its keyword.
-fn setting(lines: [Line], keyword: Keyword) -> Line? {
-  claim if succeeds {
-    every other in lines {
-      if other.keyword == keyword { result == other and other.words.size == 1 }
-    }
-  }
-
-  claim if succeeds and result is some(given) { given.keyword == keyword and lines.has(given) }
-
-  found = lines.filter(line => line.keyword == keyword)
-  line = try found.first()
-  if found.get(1) is some(again) {
-    fail again.invalid("{keyword.name} was already given on line {line.number}")
-  }
-
-  if line.words.size != 1 { fail line.misused() }
-  line
-}
-
-fn required(lines: [Line], keyword: Keyword) -> Line {
-  setting(lines, keyword) else fail missing(keyword)
-}
-
-fn missing(keyword: Keyword) -> Invalid {
-  Invalid { line_number: none, problem: "a line is missing: {keyword.name} {keyword.usage}" }
-}
-
-fn read_climate(lines: [Line]) -> Climate {
-  claim if succeeds { gives_climate(lines, result) }
-
-  Climate {
-    indoor: required(lines, :indoor).value(number => IndoorTemperature.of(number)),
-    outdoor: required(lines, :outdoor).value(number => OutdoorTemperature.of(number)),
-    humidity: required(lines, :humidity).value(number => Humidity.of(number)),
-  }
-}
-
-fn read_films(lines: [Line]) -> Films {
-  claim if succeeds { gives_films(lines, result) }
-
-  var films = Films {}
-  if setting(lines, :indoor_film) is some(line) { films.indoor = line.value(n => Film.of(n)) }
-  if setting(lines, :outdoor_film) is some(line) { films.outdoor = line.value(n => Film.of(n)) }
-  films
-}
-
-fn read_cell_size(lines: [Line]) -> CellSize {
-  claim if succeeds { gives_cell_size(lines, result) }
-
-  line = required(lines, :cell)
-  CellSize.of(line.length(line.words[0])) else fail line.invalid("a size can't be 0")
-}
-
-fn read_materials(lines: [Line]) -> Map<Text, Material> {
-  // These are just the file's own materials. Each has the conductivity on its line, and none hides
-  // a built-in one.
-  claim if succeeds { declares(lines, result) }
-
-  var custom = Map<Text, Material>()
-  for at, line in lines {
-    invariant declares(lines[..at], custom)
-
-    if line.keyword is not :material { continue }
-    [name, word] = line.words[..] else fail line.misused()
-    number = word.to_float() else fail line.misused()
-    conductivity = Conductivity.of(number) else fail line.misused()
-    if has_control_characters(name) {
-      fail line.invalid("a material's name can't have control characters")
-    }
-
-    if custom.has(name) or materials.built_in(name) is not none {
-      fail line.invalid("there's already a material named '{name}'")
-    }
-
-    custom[name] = Material { name, conductivity }
-  }
-
-  custom
 }
 
 // What the lengths and names in a layer, a stud or a patch refer to.
@@ -176,14 +99,19 @@ fn build_wall(lines: [Line], catalog: Catalog) -> (Wall, Parts) {
     read_layers(lines, catalog) returns given and catalog.describes(lines, given, result.0)
   }
 
-  claim if succeeds { gives_films(lines, result.0.films) }
+  claim if succeeds { wall_settings.gives_films(lines, result.0.films) }
 
-  width = required(lines, :width)
+  width = wall_settings.required(lines, :width)
   columns = catalog.size(width, width.words[0])
   layers = read_layers(lines, catalog)
-  outermost = layers.last() else fail missing(:layer)
-  var wall =
-    Wall(columns, outermost.rows.end, catalog.cell_size, read_films(lines), layers[0].material)
+  outermost = layers.last() else fail wall_settings.missing(:layer)
+  var wall = Wall(
+    columns,
+    outermost.rows.end,
+    catalog.cell_size,
+    wall_settings.read_films(lines),
+    layers[0].material,
+  )
   for at, layer in layers {
     invariant every row in 0..wall.rows {
       every column in 0..wall.columns {

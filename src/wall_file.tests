@@ -1,4 +1,6 @@
+import ./climate { Climate }
 import ./example_files { Draft, opening }
+import ./wall { Films }
 
 // These take up the first five lines.
 const settings = "{opening(width: 20, cell: 2.5)}\n"
