@@ -1,5 +1,6 @@
 import ./climate { Climate }
 import ./example_files { Draft, opening }
+import ./materials { Material }
 import ./wall { Films }
 
 // These take up the first five lines.

@@ -1,5 +1,5 @@
 // What a wall's lines mean, cell by cell, as README.md gives it. Only claims use these.
-part of wall_file
+part of wall_builder
 
 // The number of cells that a line's word stands for. It's -1 if that isn't a whole number.
 spec fn Catalog.cells_in(self, word: Str) -> Int {
@@ -99,7 +99,7 @@ spec fn Catalog.all_fit(self, lines: [Line], layers: [Layer], columns: Int, rows
 
 // The wall has the size that its lines give it, every stud and patch is in it, and each cell has
 // the material that the lines put there.
-spec fn Catalog.describes(self, lines: [Line], layers: [Layer], wall: Wall) -> Bool {
+pub spec fn Catalog.describes(self, lines: [Line], layers: [Layer], wall: Wall) -> Bool {
   wall.cell_size == @cell_size
     and (any line in lines { line.keyword is :width })
     and (every line in lines {
