@@ -4,7 +4,7 @@ part wall_meaning
 import ./lengths { CellSize, Length }
 import ./materials { Material }
 import ./scene { Parts }
-import ./wall { Span, Wall }
+import ./wall { Films, Span, Wall }
 import ./wall_lines { Line }
 import ./wall_settings
 
@@ -70,17 +70,33 @@ pub fn build_wall(lines: [Line], catalog: Catalog) -> (Wall, Parts) {
 
   claim if succeeds { wall_settings.gives_films(lines, result.0.films) }
 
-  width = wall_settings.required(lines, :width)
-  columns = catalog.size(width, width.words[0])
+  columns = read_width(lines, catalog)
   layers = read_layers(lines, catalog)
-  outermost = layers.last() else fail wall_settings.missing(:layer)
-  var wall = Wall(
-    columns,
-    outermost.rows.end,
-    catalog.cell_size,
-    wall_settings.read_films(lines),
-    layers[0].material,
-  )
+  if layers.is_empty() { fail wall_settings.missing(:layer) }
+  var wall = lay_layers(layers, columns, catalog.cell_size, wall_settings.read_films(lines))
+  parts = add_parts(edit wall, lines, layers, catalog)
+  (wall, parts)
+}
+
+// Returns the number of columns.
+fn read_width(lines: [Line], catalog: Catalog) -> Size {
+  line = wall_settings.required(lines, :width)
+  catalog.size(line, line.words[0])
+}
+
+// Makes a wall of the layers alone.
+fn lay_layers(layers: [Layer], columns: Size, cell_size: CellSize, films: Films) -> Wall {
+  require layers.size > 0
+  proved require every i, layer in layers {
+    layer.rows.start == if i == 0 { 0 } else { layers[i - 1].rows.end }
+  }
+
+  claim result.columns == columns, result.rows == layers[layers.size - 1].rows.end
+  claim result.cell_size == cell_size, identical(result.films, films)
+  claim every row in 0..result.rows { layer_material(layers, row) == result.layer(row) }
+  claim is_layers_alone(result, layers)
+
+  var wall = Wall(columns, layers[layers.size - 1].rows.end, cell_size, films, layers[0].material)
   for at, layer in layers {
     invariant every row in 0..wall.rows {
       every column in 0..wall.columns {
@@ -97,6 +113,24 @@ pub fn build_wall(lines: [Line], catalog: Catalog) -> (Wall, Parts) {
     }
 
     wall.set_layer(layer.rows, layer.material)
+  }
+
+  wall
+}
+
+// Adds each stud and patch in the file's order, and returns the columns that each part covers.
+fn add_parts(edit wall: Wall, lines: [Line], layers: [Layer], catalog: Catalog) -> Parts {
+  proved require is_layers_alone(wall, layers)
+
+  claim wall.has_shape_of(old wall)
+  claim every row in 0..wall.rows { wall.layer(row) == (old wall).layer(row) }
+  claim if succeeds { catalog.all_fit(lines, layers, wall.columns, wall.rows) }
+  claim if succeeds {
+    every row in 0..wall.rows {
+      every column in 0..wall.columns {
+        catalog.material_at(lines, layers, column, row) == wall.material(column, row)
+      }
+    }
   }
 
   var parts: Parts = Map()
@@ -117,7 +151,7 @@ pub fn build_wall(lines: [Line], catalog: Catalog) -> (Wall, Parts) {
     parts.get_or_insert(name, []).append(covered)
   }
 
-  (wall, parts)
+  parts
 }
 
 // Studs go right through the layer whose line comes last before theirs. Returns their columns.

@@ -68,6 +68,12 @@ spec fn layer_material(layers: [Layer], row: Int) -> Material? {
   if layer.rows.has(row) { layer.material } else { layer_material(layers[..layers.size - 1], row) }
 }
 
+spec fn is_layers_alone(wall: Wall, layers: [Layer]) -> Bool {
+  every row in 0..wall.rows {
+    every column in 0..wall.columns { layer_material(layers, row) == wall.material(column, row) }
+  }
+}
+
 // Whether a stud's line can be followed: it has a layer, a material and whole cells, and it fits.
 spec fn Catalog.stud_fits(self, line: Line, layers: [Layer], columns: Int) -> Bool {
   layers.any(above => above.line_number < line.number) and match line.words[..] {
