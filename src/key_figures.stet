@@ -23,10 +23,13 @@ pub spec fn are_figures_of(found: Figures?, scene: Scene, max_sweeps: Size) -> B
 }
 
 spec fn Figures.are_of_surface(self, surface: [F64], dew_point: F64) -> Bool {
-  (any spot in surface { identical(spot, @coldest) })
-    and (every spot in surface { not (spot < @coldest) })
-    and (not @coldest.is_nan() or every spot in surface { spot.is_nan() })
-    and @is_at_risk == any spot in surface { spot < dew_point }
+  is_coldest(@coldest, surface) and @is_at_risk == any spot in surface { spot < dew_point }
+}
+
+spec fn is_coldest(temperature: F64, spots: [F64]) -> Bool {
+  (any spot in spots { identical(spot, temperature) })
+    and (every spot in spots { not (spot < temperature) })
+    and (not temperature.is_nan() or every spot in spots { spot.is_nan() })
 }
 
 // The solution is dropped here, so only one wall's temperatures are in memory at a time.
@@ -56,6 +59,8 @@ pub fn heat_label(air: Climate) -> Str {
 
 // `spots` is the room's surface, or a stretch of it.
 pub fn coldest(spots: [F64]) -> F64 {
+  claim is_coldest(result, spots)
+
   spots.min_by(spot => spot) else panic("a stretch is never empty")
 }
 
