@@ -10,7 +10,6 @@ import ./condensation { Temperatures }
 import ./leaks { Survey }
 import ./lengths { in_millimeters }
 import ./rounding { celsius, rounded }
-import ./scene { Scene }
 import ./tiles { Tile }
 import ./wall { Span, Wall }
 
@@ -118,21 +117,21 @@ fn labeled(left: Str, middle: Str, right: Str = "") -> Text {
   if right.is_empty() { "{indent}{left} {middle}\n" } else { "{indent}{left} {middle} {right}\n" }
 }
 
-pub fn draw(scene: Scene, temperatures: Temperatures, survey: Survey, look: Look) -> Text {
-  claim result.contains(picture(scene.wall, temperatures, look).join(""))
+pub fn draw(temperatures: Temperatures, survey: Survey, look: Look) -> Text {
+  claim result.contains(picture(temperatures, look).join(""))
 
-  Scene { wall, climate, .. } = scene
+  (wall, climate) = (temperatures.wall, temperatures.climate)
   var output = loss_bars(climate, survey, look.width)
-  output.add(picture(wall, temperatures, look).join(""))
+  output.add(picture(temperatures, look).join(""))
   output.add(ruler(wall, look.width))
-  output.add("\n{legend(climate, temperatures.dew_point, look)}")
+  output.add("\n{legend(climate, look)}")
   output
 }
 
 // Whether a place that this character stands for is below the dew point. Line 0 is the room's
 // surface.
 spec fn is_at_risk(temperatures: Temperatures, width: Int, x: Int, y: Int) -> Bool {
-  rows = temperatures.warmth.rows
+  rows = temperatures.wall.rows
   if y == 0 { return tiles.is_wet(temperatures, x, width) }
   any row in 0..rows {
     tiles.stands_for(y - 1, min(max_lines, rows), row, rows)
@@ -140,7 +139,7 @@ spec fn is_at_risk(temperatures: Temperatures, width: Int, x: Int, y: Int) -> Bo
   }
 }
 
-fn line_count(temperatures: Temperatures) -> Size { min(max_lines, temperatures.warmth.rows) }
+fn line_count(temperatures: Temperatures) -> Size { min(max_lines, temperatures.wall.rows) }
 
 // Line 0 is the room's surface, and the rest go through the wall.
 fn tile_line(temperatures: Temperatures, width: MapWidth, y: Size) -> List<Tile> {
@@ -150,13 +149,13 @@ fn tile_line(temperatures: Temperatures, width: MapWidth, y: Size) -> List<Tile>
   claim every x, tile in result { tile.is_at_risk == is_at_risk(temperatures, width, x, y) }
 
   if y == 0 { return tiles.surface(temperatures, width) }
-  rows = tiles.cells_under(y - 1, line_count(temperatures), temperatures.warmth.rows)
+  rows = tiles.cells_under(y - 1, line_count(temperatures), temperatures.wall.rows)
   tiles.line(temperatures, rows, width)
 }
 
 // Returns the map's lines as they're printed.
-fn picture(wall: Wall, temperatures: Temperatures, look: Look) -> List<Text> {
-  claim result.size == 1 + min(max_lines, temperatures.warmth.rows)
+fn picture(temperatures: Temperatures, look: Look) -> List<Text> {
+  claim result.size == 1 + min(max_lines, temperatures.wall.rows)
   claim every y, line in result {
     appears_at(
       line.bytes,
@@ -173,7 +172,7 @@ fn picture(wall: Wall, temperatures: Temperatures, look: Look) -> List<Text> {
     }
   }
 
-  lines = line_count(temperatures)
+  (wall, lines) = (temperatures.wall, line_count(temperatures))
   var printed = List<Text>(), previous_name = ""
   for y in 0..1 + lines {
     invariant printed.size == y
@@ -256,11 +255,12 @@ fn round_number_from(least: Int) -> Int {
   }
 }
 
-fn legend(climate: Climate, dew_point: F64, look: Look) -> Text {
+fn legend(climate: Climate, look: Look) -> Text {
   scale =
     List.filled_by(10, shade => look.paint(if look.has_color() { "   " } else { "{shade}" }, shade))
   (low, high) = (min(climate.indoor, climate.outdoor), max(climate.indoor, climate.outdoor))
   range = "{celsius(low)} {tui.format_runs(scale, look.palette)} {celsius(high)}"
   mark = if look.has_color() { "A star marks" } else { "a to j, in place of 0 to 9, mark" }
-  labeled("", range) + labeled("", "{mark} a place below the dew point of {celsius(dew_point)}.")
+  dew_point = celsius(climate.dew_point())
+  labeled("", range) + labeled("", "{mark} a place below the dew point of {dew_point}.")
 }

@@ -1,5 +1,6 @@
 import ./example_walls { Sketch, bridged_wall, january, material }
 import ./plain_places
+import ./scene { Scene }
 import ./solver
 import ./wall { Films }
 
@@ -19,7 +20,7 @@ fn drawn(wall: Wall, look: Look, max_sweeps: Size = 50_000) -> (Text, Drawn) {
     )
   })
 
-  text = draw(scene, temperatures, Survey(scene, solution), look)
+  text = draw(temperatures, Survey(scene, solution), look)
   (text, Drawn { surface: temperatures.surface, cells })
 }
 

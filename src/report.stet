@@ -16,8 +16,8 @@ pub fn write(scene: Scene, solution: Solution, look: Look) -> Text {
 
   // It has the map and both lists of risks, for the temperatures of this solution.
   spec solved = Temperatures(scene, solution)
-  claim result.contains(heat_map.draw(scene, solved, Survey(scene, solution), look))
-  claim result.contains(surface_risks(scene.wall, solved))
+  claim result.contains(heat_map.draw(solved, Survey(scene, solution), look))
+  claim result.contains(surface_risks(solved))
   claim result.contains(hidden_risks(solved))
 
   var output = ""
@@ -29,9 +29,9 @@ pub fn write(scene: Scene, solution: Solution, look: Look) -> Text {
   temperatures = Temperatures(scene, solution)
   survey = Survey(scene, solution)
   output.add(summary(scene, solution))
-  output.add("\n{heat_map.draw(scene, temperatures, survey, look)}")
+  output.add("\n{heat_map.draw(temperatures, survey, look)}")
   output.add("\n{leak_list(scene, survey)}")
-  output.add("\n{surface_risks(scene.wall, temperatures)}")
+  output.add("\n{surface_risks(temperatures)}")
   output.add("\n{hidden_risks(temperatures)}")
 
   // By now the first warning may have scrolled away, and "None" above could be believed.
@@ -103,20 +103,20 @@ fn leak_list(scene: Scene, survey: Survey) -> Text {
   "Leaks, which pass {rule}\n{unicode.format_table(rows, [:left, :right, :right, :left])}"
 }
 
-fn surface_risks(wall: Wall, temperatures: Temperatures) -> Text {
-  claim result.ends_with(surface_lines(wall, temperatures).join(""))
+fn surface_risks(temperatures: Temperatures) -> Text {
+  claim result.ends_with(surface_lines(temperatures).join(""))
 
-  "Condensation on the room's surface\n{surface_lines(wall, temperatures).join("")}"
+  "Condensation on the room's surface\n{surface_lines(temperatures).join("")}"
 }
 
-fn surface_lines(wall: Wall, temperatures: Temperatures) -> List<Text> {
+fn surface_lines(temperatures: Temperatures) -> List<Text> {
   // It says "None" if no spot is below the dew point, and otherwise lists each stretch that is.
   claim if every spot in temperatures.surface { not (spot < temperatures.dew_point) } {
     result.size == 1 and result[0].starts_with("None.")
   } else {
     result.size == temperatures.wet_surface().size > 0
       and every i, columns in temperatures.wet_surface() {
-        result[i].starts_with("RISK from {extent(wall, columns)}")
+        result[i].starts_with("RISK from {extent(temperatures.wall, columns)}")
       }
   }
 
@@ -128,7 +128,7 @@ fn surface_lines(wall: Wall, temperatures: Temperatures) -> List<Text> {
   prove wet[0].has(wet[0].start) and temperatures.surface[wet[0].start] < temperatures.dew_point
   wet.map(columns => {
     lowest = celsius(coldest(temperatures.surface[columns.start..columns.end]))
-    "RISK from {extent(wall, columns)} along the wall, which is as cold as {lowest}.\n"
+    "RISK from {extent(temperatures.wall, columns)} along the wall, which is as cold as {lowest}.\n"
   })
 }
 
