@@ -1,5 +1,5 @@
-import ./condensation { Temperatures }
 import ./example_files { Draft, opening }
+import ./temperatures { Temperatures }
 
 const layers = "{opening(width: 100)}\nlayer eps 30\n"
 

@@ -1,10 +1,10 @@
 // Puts a wall's figures into one line.
 import ./climate { Climate }
-import ./condensation { Temperatures }
 import ./key_figures { Figures, heat_label, no_figures, risk }
 import ./rounding { celsius, rounded }
 import ./scene { Scene }
 import ./solver
+import ./temperatures { Temperatures }
 
 // There are no figures if the wall didn't settle.
 pub fn write(air: Climate, found: Figures?) -> Text {

@@ -6,10 +6,10 @@
 import colors { ColorSupport }
 import extra/tui { Run, Style }
 import ./climate { Climate }
-import ./condensation { Temperatures }
 import ./leaks { Survey }
 import ./lengths { in_millimeters }
 import ./rounding { celsius, rounded }
+import ./temperatures { Temperatures }
 import ./tiles { Tile }
 import ./wall { Span, Wall }
 

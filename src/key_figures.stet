@@ -1,8 +1,8 @@
 // The figures that sum up a wall, and the words for them, which the three reports share.
 import ./climate { Climate }
-import ./condensation { Temperatures }
 import ./scene { Scene }
 import ./solver { Solution }
+import ./temperatures { Temperatures }
 
 // What's kept of a wall that settled.
 pub data Figures {

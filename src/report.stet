@@ -1,6 +1,5 @@
 // Puts a solution into words.
 import unicode
-import ./condensation { Exposure, Temperatures }
 import ./heat_map { Look }
 import ./key_figures { coldest, heat, heat_label }
 import ./leaks { Survey }
@@ -8,6 +7,7 @@ import ./lengths { in_millimeters }
 import ./rounding { celsius, rounded }
 import ./scene { Scene }
 import ./solver { Solution }
+import ./temperatures { Exposure, Temperatures }
 import ./wall { Span, Wall }
 
 pub fn write(scene: Scene, solution: Solution, look: Look) -> Text {

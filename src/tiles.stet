@@ -1,7 +1,7 @@
 // Shrinks a wall's cells to the few characters that a map has room for.
 import math
+import ./temperatures { Temperatures }
 import ./wall { Span }
-import ./condensation { Temperatures }
 
 pub data Tile { temperature: F64, is_at_risk: Bool }
 
