@@ -6,7 +6,6 @@
 import colors { ColorSupport }
 import extra/tui { Run, Style }
 import ./climate { Climate }
-import ./leaks { Survey }
 import ./lengths { in_millimeters }
 import ./rounding { celsius, rounded }
 import ./temperatures { Temperatures }
@@ -117,14 +116,13 @@ fn labeled(left: Str, middle: Str, right: Str = "") -> Text {
   if right.is_empty() { "{indent}{left} {middle}\n" } else { "{indent}{left} {middle} {right}\n" }
 }
 
-pub fn draw(temperatures: Temperatures, survey: Survey, look: Look) -> Text {
+pub fn draw(temperatures: Temperatures, look: Look) -> Text {
   claim result.contains(picture(temperatures, look).join(""))
 
-  (wall, climate) = (temperatures.wall, temperatures.climate)
-  var output = loss_bars(climate, survey, look.width)
+  var output = loss_bars(temperatures, look.width)
   output.add(picture(temperatures, look).join(""))
-  output.add(ruler(wall, look.width))
-  output.add("\n{legend(climate, look)}")
+  output.add(ruler(temperatures.wall, look.width))
+  output.add("\n{legend(temperatures.climate, look)}")
   output
 }
 
@@ -206,14 +204,15 @@ fn main_material(wall: Wall, rows: Span) -> Text {
 const eighths: [Str; 9] = [" ", "▁", "▂", "▃", "▄", "▅", "▆", "▇", "█"]
 
 // Draws a bar over each tile, for the most heat that any of its columns takes from the room.
-fn loss_bars(climate: Climate, survey: Survey, width: MapWidth) -> Text {
+fn loss_bars(temperatures: Temperatures, width: MapWidth) -> Text {
+  columns = temperatures.wall.columns
+  highest = temperatures.peak_u_value(Span { start: 0, end: columns })
   heights = List.filled_by(width, index => {
-    columns = tiles.cells_under(index, width, survey.u_values.size)
-    peak = leaks.highest(survey.u_values[columns.start..columns.end])
-    (peak / survey.worst * F64(8 * bar_lines)).round().to_int_clamped(0, 8 * bar_lines)
+    peak = temperatures.peak_u_value(tiles.cells_under(index, width, columns))
+    (peak / highest * F64(8 * bar_lines)).round().to_int_clamped(0, 8 * bar_lines)
   })
 
-  top = rounded(survey.worst * climate.difference().abs(), 1)
+  top = rounded(highest * temperatures.climate.difference().abs(), 1)
   (left, right) = if top.size < margin { (top, "W/m² passing") } else { ("", "{top} W/m² passing") }
   var output = ""
   for level in reverse 0..bar_lines {

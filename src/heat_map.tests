@@ -20,7 +20,7 @@ fn drawn(wall: Wall, look: Look, max_sweeps: Size = 50_000) -> (Text, Drawn) {
     )
   })
 
-  text = draw(temperatures, Survey(scene, solution), look)
+  text = draw(temperatures, look)
   (text, Drawn { surface: temperatures.surface, cells })
 }
 

@@ -1,7 +1,6 @@
 // Finds the stretches of a wall that lose much more heat than its sound wall does.
-import ./scene { Scene }
-import ./solver { Solution }
 import ./sound_wall { HeatPath }
+import ./temperatures { Temperatures }
 import ./wall { Band, Span, Wall }
 
 // A column leaks if it takes more than this many times the heat that the sound wall passes.
@@ -16,19 +15,17 @@ pub data Leak {
 }
 
 pub data Survey {
-  u_values: List<F64>,  // The heat that each column takes from the room, in W/(m²·K).
-  sound: F64,           // The sound wall's U-value.
-  worst: F64,
+  sound: F64,  // The sound wall's U-value.
   leaks: List<Leak>,
 }
 
-pub fn Survey.new(scene: Scene, solution: Solution) -> Survey {
+pub fn Survey.new(temperatures: Temperatures) -> Survey {
   // A column is in a leak exactly when heat passes, and it takes over 1.5 times the sound wall's.
-  spec path = sound_wall.find(scene.wall)
-  claim identical(result.sound, 1.0 / path.resistance(scene.wall))
-  claim every column, flow in solution.warmth.flows_in() {
-    is_over = flow / (F64(scene.wall.cell_size) / 1e6) > 1.5 * result.sound
-    (is_over and scene.climate.indoor - scene.climate.outdoor != 0.0)
+  spec path = sound_wall.find(temperatures.wall)
+  claim identical(result.sound, 1.0 / path.resistance(temperatures.wall))
+  claim every column, flow in temperatures.warmth.flows_in() {
+    is_over = flow / (F64(temperatures.wall.cell_size) / 1e6) > 1.5 * result.sound
+    (is_over and temperatures.climate.indoor - temperatures.climate.outdoor != 0.0)
       == any leak in result.leaks { leak.columns.has(column) }
   }
 
@@ -38,26 +35,23 @@ pub fn Survey.new(scene: Scene, solution: Solution) -> Survey {
   }
 
   // Each is blamed on just the materials in it that don't insulate as well as the sound wall there.
-  claim every leak in result.leaks { are_suspects(scene.wall, leak.columns, path, leak.causes) }
+  claim every leak in result.leaks {
+    are_suspects(temperatures.wall, leak.columns, path, leak.causes)
+  }
 
-  section = scene.wall
-  u_values = solution.warmth.heat_entering().map(heat => heat / section.cell_meters())
+  (section, u_values) = (temperatures.wall, temperatures.u_values)
   sound_path = sound_wall.find(section)
   sound = 1.0 / sound_path.resistance(section)
-  does_heat_pass = scene.climate.difference() != 0.0
+  does_heat_pass = temperatures.climate.difference() != 0.0
   is_leaking = u_values.map(u_value => does_heat_pass and u_value > threshold * sound)
   total = u_values.sum()
   leaks = wall.stretches(is_leaking).map(columns => {
-    inside = u_values[columns.start..columns.end]
+    share = u_values[columns.start..columns.end].sum() / total
     causes = suspects(section, columns, sound_path)
-    Leak { columns, share: inside.sum() / total, peak: highest(inside), causes }
+    Leak { columns, share, peak: temperatures.peak_u_value(columns), causes }
   })
 
-  Survey { u_values, sound, worst: highest(u_values), leaks }
-}
-
-pub fn highest(u_values: [F64]) -> F64 {
-  u_values.max_by(u_value => u_value) else panic("a stretch is never empty")
+  Survey { sound, leaks }
 }
 
 // Whether a band has a material within these columns that conducts better than the path does there.

@@ -3,11 +3,21 @@ import ./example_designs { Design }
 import ./example_files { opening }
 import ./example_walls { Stuff, bridged_wall, january, layered_wall, material, span_within }
 import ./plain_leaks
+import ./scene { Scene }
+import ./solver
 import ./wall { Films }
 import ./wall_file
 
-fn survey(section: Wall, air: Climate = january) -> Survey {
-  Survey(Scene { wall: section, climate: air }, solver.solve(section, 50_000))
+// A wall's survey, with the U-value of each column and of the worst.
+data Surveyed { sound: F64, leaks: List<Leak>, u_values: List<F64>, worst: F64 }
+
+fn survey(section: Wall, air: Climate = january) -> Surveyed {
+  scene = Scene { wall: section, climate: air }
+  solution = solver.solve(section, 50_000)
+  temperatures = Temperatures(scene, solution)
+  Survey { sound, leaks } = Survey(temperatures)
+  worst = temperatures.peak_u_value(Span { start: 0, end: section.columns })
+  Surveyed { sound, leaks, u_values: temperatures.u_values, worst }
 }
 
 test "a wall of plain layers has no leaks" {

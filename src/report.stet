@@ -16,7 +16,7 @@ pub fn write(scene: Scene, solution: Solution, look: Look) -> Text {
 
   // It has the map and both lists of risks, for the temperatures of this solution.
   spec solved = Temperatures(scene, solution)
-  claim result.contains(heat_map.draw(solved, Survey(scene, solution), look))
+  claim result.contains(heat_map.draw(solved, look))
   claim result.contains(surface_risks(solved))
   claim result.contains(hidden_risks(solved))
 
@@ -27,10 +27,9 @@ pub fn write(scene: Scene, solution: Solution, look: Look) -> Text {
   }
 
   temperatures = Temperatures(scene, solution)
-  survey = Survey(scene, solution)
   output.add(summary(scene, solution))
-  output.add("\n{heat_map.draw(temperatures, survey, look)}")
-  output.add("\n{leak_list(scene, survey)}")
+  output.add("\n{heat_map.draw(temperatures, look)}")
+  output.add("\n{leak_list(temperatures)}")
   output.add("\n{surface_risks(temperatures)}")
   output.add("\n{hidden_risks(temperatures)}")
 
@@ -84,8 +83,9 @@ fn verdict(solution: Solution) -> Text {
   "settled after {sweep_count(solution)}, with the two flows equal to within {percent}%"
 }
 
-fn leak_list(scene: Scene, survey: Survey) -> Text {
-  degrees = scene.climate.difference().abs()
+fn leak_list(temperatures: Temperatures) -> Text {
+  survey = Survey(temperatures)
+  degrees = temperatures.climate.difference().abs()
   sound = rounded(survey.sound * degrees, 1)
   rule = "over {leaks.threshold} times the {sound} W/m² of the sound wall"
   if survey.leaks.is_empty() { return "Leaks\nNone. No part of the wall passes {rule}.\n" }
@@ -97,7 +97,7 @@ fn leak_list(scene: Scene, survey: Survey) -> Text {
 
     // If it's as well insulated as the sound wall, its extra heat must be moving sideways.
     through = if leak.causes.is_empty() { "what's beside it" } else { leak.causes.join(", ") }
-    rows.push([extent(scene.wall, leak.columns), peak, share, through])
+    rows.push([extent(temperatures.wall, leak.columns), peak, share, through])
   }
 
   "Leaks, which pass {rule}\n{unicode.format_table(rows, [:left, :right, :right, :left])}"

@@ -14,10 +14,11 @@ test "every leak's line says what it goes through" (
   wall.fill(post, Span { start: 0, end: 8 }, material("steel"))
   wall.fill(post, span_within(cover_rows, 8), material(cover.name))
   scene = Scene { wall, climate: january }
-  survey = Survey(scene, solver.solve(wall, 50_000))
-  listed = leak_list(scene, survey)
+  solution = solver.solve(wall, 50_000)
+  temperatures = Temperatures(scene, solution)
+  listed = leak_list(temperatures)
   rows = listed.lines().filter(line => line.contains(" mm "))
-  expect rows.size == survey.leaks.size
+  expect rows.size == Survey(temperatures).leaks.size
   for row in rows {
     expect row.cut('%').1 is some(through) and not through.is_blank()
   }
