@@ -5,7 +5,7 @@ part of temperatures
 // of each side where its material ends.
 pub spec fn Temperatures.is_cold(self, column: Int, row: Int) -> Bool {
   opaque
-  @celsius(@warmth.at(column, row)) < @dew_point
+  @temperature_of(@warmth.at(column, row)) < @dew_point
     or @is_cold_joint(column, row, column - 1, row)
     or @is_cold_joint(column, row, column + 1, row)
     or @is_cold_joint(column, row, column, row - 1)
@@ -15,7 +15,7 @@ pub spec fn Temperatures.is_cold(self, column: Int, row: Int) -> Bool {
 }
 
 // The temperature that a warmth stands for.
-spec fn Temperatures.celsius(self, warmth: F64) -> F64 {
+spec fn Temperatures.temperature_of(self, warmth: F64) -> F64 {
   @climate.outdoor + warmth * (@climate.indoor - @climate.outdoor)
 }
 
@@ -37,13 +37,14 @@ spec fn Temperatures.is_cold_joint(
   (own, other) = (@wall.material(column, row), @wall.material(to_column, to_row))
   sum = own.conductivity * @warmth.at(column, row)
     + other.conductivity * @warmth.at(to_column, to_row)
-  own.name != other.name and @celsius(sum / (own.conductivity + other.conductivity)) < @dew_point
+  own.name != other.name
+    and @temperature_of(sum / (own.conductivity + other.conductivity)) < @dew_point
 }
 
 // The outdoor surface is warmer than the air by the drop across the air's film.
 spec fn Temperatures.outdoor_side(self, column: Int) -> F64 {
   per_area = (@warmth.flows_out().get(column) else 0.0) / (F64(@wall.cell_size) / 1e6)
-  @celsius(per_area * @wall.films.outdoor)
+  @temperature_of(per_area * @wall.films.outdoor)
 }
 
 // Returns the temperature of each cell's coldest place.
@@ -72,7 +73,7 @@ fn Temperatures.coldest_along(self, row: Size) -> List<F64> {
   claim result.size == @warmth.columns
   claim every column, place in result {
     (place < @dew_point)
-      == (@celsius(@warmth.at(column, row)) < @dew_point
+      == (@temperature_of(@warmth.at(column, row)) < @dew_point
         or @is_cold_joint(column, row, column - 1, row)
         or @is_cold_joint(column, row, column + 1, row))
   }
@@ -82,7 +83,7 @@ fn Temperatures.coldest_along(self, row: Size) -> List<F64> {
   for right in 1..cells.size {
     invariant every column, place in coldest {
       (place < @dew_point)
-        == (@celsius(@warmth.at(column, row)) < @dew_point
+        == (@temperature_of(@warmth.at(column, row)) < @dew_point
           or (column < right and @is_cold_joint(column, row, column - 1, row))
           or (column + 1 < right and @is_cold_joint(column, row, column + 1, row)))
     }
@@ -122,9 +123,14 @@ fn Temperatures.add_joints(self, edit coldest: [F64], row: Size, to_row: Size) {
   }
 }
 
-// Returns the temperature of the side between two neighbors, if their materials differ. `own` and
-// `other` are indexes in the wall's list of materials.
-fn Temperatures.joint(self, own: Size, own_warmth: F64, other: Size, other_warmth: F64) -> F64? {
+// Returns the temperature of the side between two neighbors, if their materials differ.
+fn Temperatures.joint(
+  self,
+  own: MaterialIndex,
+  own_warmth: F64,
+  other: MaterialIndex,
+  other_warmth: F64,
+) -> F64? {
   (near, far) = (@wall.materials[own], @wall.materials[other])
   if near.name == far.name { return none }
 
@@ -166,47 +172,47 @@ pub fn Temperatures.wet_surface(self) -> List<Span> {
 // How one material fares, over all the cells that are made of it.
 pub data Exposure { name: Text, cells: Int = 0, cells_at_risk: Int = 0, coldest: F64 }
 
-// Whether a cell is made of the material that has this place in the wall's list.
-spec fn is_made_of(section: Wall, material: Int, column: Int, row: Int) -> Bool {
-  has_cell(section, column, row) and section.row(row)[column] == material
+// Whether a cell is made of the material that has this index in the wall's list.
+spec fn is_made_of(section: Wall, index: Int, column: Int, row: Int) -> Bool {
+  has_cell(section, column, row) and section.row(row)[column] == index
 }
 
 // How many cells of a material there are, before some column of a row.
-spec fn cells_in_row(section: Wall, material: Int, row: Int, end: Int) -> Int {
-  range_list(0, end).count(column => is_made_of(section, material, column, row))
+spec fn cells_in_row(section: Wall, index: Int, row: Int, end: Int) -> Int {
+  range_list(0, end).count(column => is_made_of(section, index, column, row))
 }
 
 // How many of those have a place that's below the dew point.
-spec fn Temperatures.cold_in_row(self, material: Int, row: Int, end: Int) -> Int {
+spec fn Temperatures.cold_in_row(self, index: Int, row: Int, end: Int) -> Int {
   range_list(0, end)
-    .count(column => is_made_of(@wall, material, column, row) and @is_cold(column, row))
+    .count(column => is_made_of(@wall, index, column, row) and @is_cold(column, row))
 }
 
 // Whether an exposure has a material's name, and the counts of its cells in the first `rows` rows.
-pub spec fn Temperatures.counts(self, material: Int, rows: Int, exposure: Exposure) -> Bool {
-  0 <= material < @wall.materials.size
-    and exposure.name == @wall.materials[material].name
+pub spec fn Temperatures.counts(self, index: Int, rows: Int, exposure: Exposure) -> Bool {
+  0 <= index < @wall.materials.size
+    and exposure.name == @wall.materials[index].name
     and exposure.cells
-      == range_list(0, rows).sum(row => cells_in_row(@wall, material, row, @wall.columns))
+      == range_list(0, rows).sum(row => cells_in_row(@wall, index, row, @wall.columns))
     and exposure.cells_at_risk
-      == range_list(0, rows).sum(row => @cold_in_row(material, row, @wall.columns))
+      == range_list(0, rows).sum(row => @cold_in_row(index, row, @wall.columns))
 }
 
 // Lists the materials in the order that they're met, going from the room outward.
 pub fn Temperatures.exposures(self) -> List<Exposure> {
-  claim result.size == @wall.materials_in_use().size
-  claim every i, material in @wall.materials_in_use() { @counts(material, @wall.rows, result[i]) }
+  claim result.size == @wall.indexes_in_use().size
+  claim every i, index in @wall.indexes_in_use() { @counts(index, @wall.rows, result[i]) }
 
   spans = @wall.column_spans()
   var by_material =
     @wall.materials.map(material => Exposure { name: material.name, coldest: F64.infinity() })
   for row in 0..@wall.rows {
-    invariant every material, exposure in by_material { @counts(material, row, exposure) }
+    invariant every index, exposure in by_material { @counts(index, row, exposure) }
 
     @add_row(edit by_material, spans, row)
   }
 
-  @wall.materials_in_use().map(material => by_material[material])
+  @wall.indexes_in_use().map(index => by_material[index])
 }
 
 fn Temperatures.add_row(self, edit by_material: [Exposure], spans: [Span], row: Size) {
@@ -214,30 +220,30 @@ fn Temperatures.add_row(self, edit by_material: [Exposure], spans: [Span], row: 
   proved require wall.are_in_line(spans, @wall.columns)
   proved require every span in spans { @wall.is_uniform(span) }
 
-  claim every material, exposure in by_material {
-    @adds_row(material, row, @wall.columns, (old by_material)[material], exposure)
+  claim every index, exposure in by_material {
+    @adds_row(index, row, @wall.columns, (old by_material)[index], exposure)
   }
 
   (temperatures, cells) = (@coldest_places(row), @wall.row(row))
   for i, span in spans {
-    invariant every material, exposure in by_material {
+    invariant every index, exposure in by_material {
       end = if i == 0 { 0 } else { spans[i - 1].end }
-      @adds_row(material, row, end, (old by_material)[material], exposure)
+      @adds_row(index, row, end, (old by_material)[index], exposure)
     }
 
     prove every column in span.start..span.end { cells[column] == cells[span.start] }
-    prove every material in 0..by_material.size {
+    prove every index in 0..by_material.size {
       every end in span.start..span.end + 1 {
-        cells_in_row(@wall, material, row, end) - cells_in_row(@wall, material, row, span.start)
-          == if material == cells[span.start] { end - span.start } else { 0 }
+        cells_in_row(@wall, index, row, end) - cells_in_row(@wall, index, row, span.start)
+          == if index == cells[span.start] { end - span.start } else { 0 }
       }
     }
 
     by_material[cells[span.start]].add(temperatures[span.start..span.end], @dew_point)
-    prove every material in 0..by_material.size {
+    prove every index in 0..by_material.size {
       every end in span.start..span.end + 1 {
-        @cold_in_row(material, row, end) - @cold_in_row(material, row, span.start)
-          == if material == cells[span.start] {
+        @cold_in_row(index, row, end) - @cold_in_row(index, row, span.start)
+          == if index == cells[span.start] {
             temperatures[span.start..end].count(cell => cell < @dew_point)
           } else {
             0
@@ -250,15 +256,15 @@ fn Temperatures.add_row(self, edit by_material: [Exposure], spans: [Span], row: 
 // Whether `after` counts a material's cells before some column of a row, on top of `before`.
 spec fn Temperatures.adds_row(
   self,
-  material: Int,
+  index: Int,
   row: Int,
   end: Int,
   before: Exposure,
   after: Exposure,
 ) -> Bool {
   after.name == before.name
-    and after.cells == before.cells + cells_in_row(@wall, material, row, end)
-    and after.cells_at_risk == before.cells_at_risk + @cold_in_row(material, row, end)
+    and after.cells == before.cells + cells_in_row(@wall, index, row, end)
+    and after.cells_at_risk == before.cells_at_risk + @cold_in_row(index, row, end)
 }
 
 simd fn Exposure.add(edit self, temperatures: [F64], dew_point: F64) {

@@ -195,7 +195,7 @@ fn main_material(wall: Wall, rows: Span) -> Text {
   for band in wall.bands {
     shared_rows = min(rows.end, band.rows.end) - max(rows.start, band.rows.start)
     if shared_rows <= 0 { continue }
-    for material in band.cells { counts[material] += shared_rows }
+    for index in band.cells { counts[index] += shared_rows }
   }
 
   wall.materials[counts.find_max_by(count => count) else panic("a wall has a material")].name

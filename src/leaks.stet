@@ -1,7 +1,7 @@
 // Finds the stretches of a wall that lose much more heat than its sound wall does.
 import ./sound_wall { HeatPath }
 import ./temperatures { Temperatures }
-import ./wall { Band, Span, Wall }
+import ./wall { Band, MaterialIndex, Span, Wall }
 
 // A column leaks if it takes more than this many times the heat that the sound wall passes.
 pub const threshold = 1.5
@@ -55,17 +55,11 @@ pub fn Survey.new(temperatures: Temperatures) -> Survey {
 }
 
 // Whether a band has a material within these columns that conducts better than the path does there.
-spec fn is_suspect(
-  section: Wall,
-  columns: Span,
-  path: HeatPath,
-  band: Band,
-  material: Int,
-) -> Bool {
-  section.materials.get(material) is some(own)
-    and section.materials.get(path.material(band)) is some(sound)
+spec fn is_suspect(section: Wall, columns: Span, path: HeatPath, band: Band, index: Int) -> Bool {
+  section.materials.get(index) is some(own)
+    and section.materials.get(path.material_index(band)) is some(sound)
     and own.conductivity > sound.conductivity
-    and any column in columns.start..columns.end { band.cells.get(column) == material }
+    and any column in columns.start..columns.end { band.cells.get(column) == index }
 }
 
 // Whether each of these names is that of a suspect, and no suspect is left out.
@@ -86,9 +80,9 @@ spec fn are_suspects(section: Wall, columns: Span, path: HeatPath, names: [Text]
 fn suspects(section: Wall, columns: Span, sound_path: HeatPath) -> List<Text> {
   claim are_suspects(section, columns, sound_path, result)
 
-  var found = List<Size>()
+  var found = List<MaterialIndex>()
   for i, band in section.bands {
-    sound = section.materials[sound_path.material(band)].conductivity
+    sound = section.materials[sound_path.material_index(band)].conductivity
     for column in columns.start..columns.end {
       invariant every known in found {
         any other in section.bands { is_suspect(section, columns, sound_path, other, known) }
@@ -104,10 +98,10 @@ fn suspects(section: Wall, columns: Span, sound_path: HeatPath) -> List<Text> {
         if section.materials[band.cells[done]].conductivity > sound { found.has(band.cells[done]) }
       }
 
-      material = band.cells[column]
-      if section.materials[material].conductivity > sound { found.push_unique(material) }
+      index = band.cells[column]
+      if section.materials[index].conductivity > sound { found.push_unique(index) }
     }
   }
 
-  found.map(material => section.materials[material].name)
+  found.map(index => section.materials[index].name)
 }

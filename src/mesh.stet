@@ -107,8 +107,8 @@ fn Mesh.halves(self, column: Size, row: Size) -> Halves {
   }
 
   (across, down) = (@columns.stretch_of(column), @rows.stretch_of(row))
-  material = @wall.bands[@rows.stretch_by_piece[row]].cells[across.cells.start]
-  half = 0.5 / @wall.materials[material].conductivity
+  index = @wall.bands[@rows.stretch_by_piece[row]].cells[across.cells.start]
+  half = 0.5 / @wall.materials[index].conductivity
   prove identical(half * 1.0, half)
   Halves { through: half * down.piece_size(), along: half * across.piece_size() }
 }

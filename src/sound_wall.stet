@@ -1,13 +1,13 @@
 // Finds the path through a wall that its leaks are judged against.
-import ./wall { Band, Wall }
+import ./wall { Band, MaterialIndex, Wall }
 
 // A path straight through, from air to air, as if no heat moved along the wall.
 pub type HeatPath = layers_alone | column(Size)
 
-// Returns the place in the wall's `materials` of what the path goes through in a band.
-pub fn HeatPath.material(self, band: Band) -> Size {
+// Says what the path goes through in a band.
+pub fn HeatPath.material_index(self, band: Band) -> MaterialIndex {
   match self {
-    :layers_alone => band.layer
+    :layers_alone => band.layer_material_index
     :column(column) => band.cells[column]
   }
 }
@@ -17,7 +17,7 @@ pub fn HeatPath.resistance(self, section: Wall) -> F64 {
   var total = section.films.indoor + section.films.outdoor
   for band in section.bands {
     meters = F64(band.rows.size()) * section.cell_meters()
-    total += meters / section.materials[@material(band)].conductivity
+    total += meters / section.materials[@material_index(band)].conductivity
   }
 
   total
@@ -41,6 +41,6 @@ fn usual_column(section: Wall) -> HeatPath {
 
 // Equal resistances can round differently, as when the same materials come in another order. So two
 // that are within this share of each other are a tie.
-const rounding = 1e-12
+const tie_tolerance = 1e-12
 
-fn beats(resistance: F64, other: F64) -> Bool { resistance > other * (1.0 + rounding) }
+fn beats(resistance: F64, other: F64) -> Bool { resistance > other * (1.0 + tie_tolerance) }

@@ -5,7 +5,7 @@ import ./climate { Climate }
 import ./grid { Grid }
 import ./scene { Scene }
 import ./solver { Solution }
-import ./wall { Span, Wall }
+import ./wall { MaterialIndex, Span, Wall }
 
 // In °C. The cells' temperatures are worked out a row at a time, so there's no second whole grid.
 pub type Temperatures {

@@ -21,10 +21,10 @@ pub type Wall {
 } where columns > 0 and rows > 0
   claim are_stacked(@bands, @rows)
   claim every band in @bands {
-    band.cells.size == @columns and every material in band.cells { material < @materials.size }
+    band.cells.size == @columns and every index in band.cells { index < @materials.size }
   }
 
-  claim every band in @bands { band.layer < @materials.size }
+  claim every band in @bands { band.layer_material_index < @materials.size }
 
 // The bands hold all the rows, in order, with no gaps or overlaps.
 spec fn are_stacked(bands: [Band], rows: Int) -> Bool {
@@ -38,11 +38,14 @@ spec fn are_stacked(bands: [Band], rows: Int) -> Bool {
     }
 }
 
+// An index into a wall's `materials`.
+pub type MaterialIndex = Size
+
 // A wall is made of layers, so most rows are the same as the row before, and they share one copy.
 pub data Band {
   rows: Span,
-  cells: List<Size>,  // Each column's place in the wall's `materials`.
-  layer: Size,        // What they'd all be without any studs or patches.
+  cells: List<MaterialIndex>,           // One for each column.
+  layer_material_index: MaterialIndex,  // What they'd all be without any studs or patches.
 }
 
 // The cells from `start` up to, but not including, `end`.
@@ -111,7 +114,7 @@ pub fn Wall.new(
   claim every row in 0..rows { result.layer(row) == material }
 
   cells = List.filled(columns, Size(0))
-  band = Band { rows: Span { start: 0, end: rows }, cells, layer: 0 }
+  band = Band { rows: Span { start: 0, end: rows }, cells, layer_material_index: 0 }
   Wall { columns, rows, cell_size, films, materials: [material], bands: [band] }
 }
 
@@ -142,7 +145,7 @@ pub fn Wall.set_layer(edit self, rows: Span, material: Material) {
   @fill(Span { start: 0, end: @columns }, rows, material)
   first = @start_band_at(rows.start)
   end = @start_band_at(rows.end)
-  for edit band in @bands[first..end] { band.layer = band.cells[0] }
+  for edit band in @bands[first..end] { band.layer_material_index = band.cells[0] }
 }
 
 // Replaces whatever is in a rectangle, as a stud or a patch does.
@@ -211,8 +214,8 @@ pub fn Wall.band_of(self, row: Size) -> Size {
   @bands.partition_point(band => band.rows.end <= row)
 }
 
-// Returns the place in `materials` of each cell in a row.
-pub fn Wall.row(self, row: Size) -> [Size] {
+// Says what each cell in a row is made of.
+pub fn Wall.row(self, row: Size) -> [MaterialIndex] {
   require row < @rows
 
   claim never panics
@@ -233,20 +236,20 @@ pub fn Wall.material(self, column: Size, row: Size) -> read Material {
 // What a row would be made of without any studs or patches.
 pub spec fn Wall.layer(self, row: Size) -> Material? {
   band = try @bands.get(@band_of(row))
-  @materials.get(band.layer)
+  @materials.get(band.layer_material_index)
 }
 
-// Returns the places in `materials` of those that aren't wholly covered by others, in the order
+// Returns the indexes of the materials that aren't wholly covered by others, in the order
 // that they're met, going from the room outward.
-pub fn Wall.materials_in_use(self) -> List<Size> {
-  claim every material in result { material < @materials.size }
+pub fn Wall.indexes_in_use(self) -> List<MaterialIndex> {
+  claim every index in result { index < @materials.size }
   claim every row in 0..@rows {
-    every material in @row(row) { result.has(material) }
+    every index in @row(row) { result.has(index) }
   }
 
-  var found = List<Size>()
+  var found = List<MaterialIndex>()
   for i, band in @bands {
-    for column, material in band.cells {
+    for column, index in band.cells {
       invariant every known in found { known < @materials.size }
       invariant every done in @bands[..i] {
         every known in done.cells { found.has(known) }
@@ -254,7 +257,7 @@ pub fn Wall.materials_in_use(self) -> List<Size> {
 
       invariant every known in band.cells[..column] { found.has(known) }
 
-      if column == 0 or material != band.cells[column - 1] { found.push_unique(material) }
+      if column == 0 or index != band.cells[column - 1] { found.push_unique(index) }
     }
   }
 

@@ -70,8 +70,8 @@ test "leaving parts out is just like deleting their lines" (draft: Draft) {
 
 test "the layers are kept, whatever covers them" (draft: Draft) {
   wall = parse(draft.text()).wall
-  layers = List.filled_by(wall.rows, row => wall.bands[wall.band_of(row)].layer)
-  expect layers.map(layer => wall.materials[layer].name) == ["eps", "eps", "eps", "osb"]
+  indexes = List.filled_by(wall.rows, row => wall.bands[wall.band_of(row)].layer_material_index)
+  expect indexes.map(index => wall.materials[index].name) == ["eps", "eps", "eps", "osb"]
 }
 
 test "each part has the columns that its lines cover, even if they're hidden" (draft: Draft) {
