@@ -25,7 +25,7 @@ pub fn parity_of(row: Size, color: Color) -> Parity {
   if color is :red { row % 2 } else { (row + 1) % 2 }
 }
 
-// Returns a cell's parity, its vector's place in that parity's list, and its lane.
+// Returns a cell's parity, its vector's index in that parity's list, and its lane.
 inline fn slot(blocks: Size, column: Size, row: Int) -> (Parity, Int, Int) {
   (column % 2, (row + 1) * blocks + column / block_columns, column % block_columns / 2)
 }
@@ -68,9 +68,9 @@ pub spec fn vector_at(vectors: [Vector], at: Int) -> Vector {
 // A cell's number. The claims of all the loops that read and write a board are in terms of this.
 pub spec fn Board.at(self, column: Int, row: Int) -> F64 {
   if column < 0 { return 0.0 }
-  place = (row + 1) * @blocks + column / block_columns
+  index = (row + 1) * @blocks + column / block_columns
   lane = column % block_columns / 2
-  if column % 2 == 0 { vector_at(@even, place)[lane] } else { vector_at(@odd, place)[lane] }
+  if column % 2 == 0 { vector_at(@even, index)[lane] } else { vector_at(@odd, index)[lane] }
 }
 
 // Makes a board of zeros.

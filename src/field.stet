@@ -27,9 +27,9 @@ fn blends(coarse: Axis, fine: Axis) -> List<Blend> {
     Span { start, end } = coarse.stretches[index].pieces
     ratio = F64(end - start) / F64(stretch.pieces.size())
     for piece in 0..stretch.pieces.size() {
-      place = F64(start) + (F64(piece) + 0.5) * ratio - 0.5
-      first = place.to_int_clamped(start, max(end - 2, start))
-      found.push(Blend { first, second: min(first + 1, end - 1), share: place - F64(first) })
+      position = F64(start) + (F64(piece) + 0.5) * ratio - 0.5
+      first = position.to_int_clamped(start, max(end - 2, start))
+      found.push(Blend { first, second: min(first + 1, end - 1), share: position - F64(first) })
     }
   }
 

@@ -107,7 +107,7 @@ fn depth_label(depth: Int) -> Text {
 }
 
 fn labeled(left: Str, middle: Str, right: Str = "") -> Text {
-  // A longer label would push its line's marks away from their places along the wall.
+  // A longer label would push its line's marks away from their positions along the wall.
   proved require left.size < margin
 
   claim appears_at(result.bytes, middle.bytes, margin)

@@ -10,7 +10,7 @@ pub type Cells = List<List<F64>>
 // Inward, outward, left and right, as steps in the column and the row.
 pub const directions = [(0, -1), (0, 1), (-1, 0), (1, 0)]
 
-// Returns the conductance from a cell to the place beside it, which may be outside the wall.
+// Returns the conductance from a cell to its neighbor, which may be outside the wall.
 pub fn conductance(wall: Wall, column: Int, row: Int, to_column: Int, to_row: Int) -> F64 {
   if to_column < 0 or to_column == wall.columns { return 0.0 }
   meters = F64(wall.cell_size) / 1e6

@@ -24,7 +24,7 @@ type Weights {
 pub type Stencil {
   weights: List<Weights>,
 
-  // A pattern has the place in `weights` for each block's even columns, and then for its odd ones.
+  // A pattern has the index in `weights` for each block's even columns, and then for its odd ones.
   patterns: List<u32>,
   pattern_by_row: List<Size>,  // Where each row's pattern starts.
 }
@@ -43,7 +43,7 @@ pub fn Stencil.new(mesh: Mesh, columns: Span) -> Stencil {
   var start: Size = 0
   for row in 0..mesh.rows.size() {
     invariant pattern_by_row.size == row and if row > 0 { start == pattern_by_row[row - 1] }
-    invariant every place in patterns { place < weights.size }
+    invariant every index in patterns { index < weights.size }
     invariant pattern_by_row.is_sorted() and start <= patterns.size
     invariant if is_plain {
       every first in pattern_by_row { first + 2 * blocks <= patterns.size }
@@ -96,11 +96,11 @@ pub fn Stencil.new(mesh: Mesh, columns: Span) -> Stencil {
 }
 
 fn add_pattern(edit weights: List<Weights>, edit patterns: List<u32>, row: [Links]) {
-  proved require every place in patterns { place < weights.size }
+  proved require every index in patterns { index < weights.size }
 
   spec blocks = (row.size + block_columns - 1) / block_columns
   claim patterns.size == old patterns.size + 2 * blocks
-  claim every place in patterns { place < weights.size }
+  claim every index in patterns { index < weights.size }
   claim every at in 0..old patterns.size {
     every lane in 0..lanes {
       identical(
@@ -121,24 +121,24 @@ fn add_pattern(edit weights: List<Weights>, edit patterns: List<u32>, row: [Link
   patterns.append(add_weights(edit weights, row, 1))
 }
 
-// Adds the weights for a row's columns of one parity, and returns where each block's are.
+// Adds the weights for a row's columns of one parity, and returns the index of each block's.
 fn add_weights(edit known: List<Weights>, row: [Links], parity: Parity) -> List<u32> {
   claim known.size >= old known.size
     and every i in 0..old known.size { identical(known[i], (old known)[i]) }
   claim result.size == (row.size + block_columns - 1) / block_columns
-  claim every block, place in result {
-    place < known.size and known[place].are_for(row, block, parity)
+  claim every block, index in result {
+    index < known.size and known[index].are_for(row, block, parity)
   }
 
-  var places = List<u32>()
+  var indexes = List<u32>()
   for block in 0..row.size.ceil_div(block_columns) {
     weights = Weights(row, block, parity)
     is_repeat = known.last() is some(last) and last.has_bits_of(weights)
     if not is_repeat { known.push(weights) }
-    places.push(u32(known.size - 1))
+    indexes.push(u32(known.size - 1))
   }
 
-  places
+  indexes
 }
 
 fn Weights.new(row: [Links], block: Size, parity: Parity) -> Weights {
@@ -174,7 +174,7 @@ fn have_same_bits(a: Vector, b: Vector) -> Bool {
   every lane in 0..lanes { a[lane].bits() == b[lane].bits() }
 }
 
-inline fn Stencil.places(self, row: Size, parity: Parity, blocks: Size) -> [u32] {
+inline fn Stencil.weight_indexes(self, row: Size, parity: Parity, blocks: Size) -> [u32] {
   @patterns[@pattern_by_row[row] + parity * blocks..][..blocks]
 }
 
@@ -278,49 +278,49 @@ inline fn Stencil.step(
     for row in reverse max(back, 0)..min(front + 1, rows) {
       invariant trip.has_updated(old own, own, row, end)
 
-      relax_rows<1>(edit own, beside, trip, row, @weights, [@places_for(trip, row)])
+      relax_rows<1>(edit own, beside, trip, row, @weights, [@indexes_for(trip, row)])
     }
   } else if @pattern_by_row[back] == @pattern_by_row[front] {
-    places = @places_for(trip, back)
-    relax_rows<stages>(edit own, beside, trip, back, @weights, [places, places, places, places])
+    indexes = @indexes_for(trip, back)
+    relax_rows<stages>(edit own, beside, trip, back, @weights, [indexes, indexes, indexes, indexes])
   } else {
-    places = [
-      @places_for(trip, back),
-      @places_for(trip, back + 1),
-      @places_for(trip, back + 2),
-      @places_for(trip, back + 3),
+    indexes = [
+      @indexes_for(trip, back),
+      @indexes_for(trip, back + 1),
+      @indexes_for(trip, back + 2),
+      @indexes_for(trip, back + 3),
     ]
 
-    relax_rows<stages>(edit own, beside, trip, back, @weights, places)
+    relax_rows<stages>(edit own, beside, trip, back, @weights, indexes)
   }
 
   proof trip.advances(progress, old own, own, beside)
 }
 
-inline fn Stencil.places_for(self, trip: Trip, row: Size) -> [u32] {
-  claim if identical(trip.sweeps.stencil, self) { trip.are_places(@weights, result, row) }
+inline fn Stencil.indexes_for(self, trip: Trip, row: Size) -> [u32] {
+  claim if identical(trip.sweeps.stencil, self) { trip.are_indexes(@weights, result, row) }
 
-  @places(row, trip.parity, trip.blocks)
+  @weight_indexes(row, trip.parity, trip.blocks)
 }
 
-// Updates `height` rows, from the last to the first. `places` has those of each row's weights.
+// Updates `height` rows, from the last to the first. `indexes` has those of each row's weights.
 inline fn relax_rows<height>(
   edit own: [Vector],
   beside: [Vector],
   trip: Trip,
   first_row: Size,
   weights: [Weights],
-  places: [[u32]; height],
+  indexes: [[u32]; height],
 ) {
   require first_row * trip.blocks + (height + 2) * trip.blocks <= min(own.size, beside.size)
   proved require trip.is_ready(own, beside, first_row, first_row + height)
-  proved require every i in 0..height { trip.are_places(weights, places[i], first_row + i) }
+  proved require every i in 0..height { trip.are_indexes(weights, indexes[i], first_row + i) }
 
   claim trip.has_updated(old own, own, first_row, first_row + height)
 
   // Each of these ranges begins one row before the first.
   (start, size) = (first_row * trip.blocks, (height + 2) * trip.blocks)
-  rows = Rows { first: proof_only(first_row), beside: beside[start..][..size], weights, places }
+  rows = Rows { first: proof_only(first_row), beside: beside[start..][..size], weights, indexes }
   proof lines_of_range(own, trip.blocks, first_row, height + 2)
   proof lines_of_range(beside, trip.blocks, first_row, height + 2)
   rows.relax(edit own[start..][..size], trip)
@@ -331,7 +331,7 @@ type Rows<height> {
   first: ProofOnly<Size>,
   beside: [Vector],
   weights: [Weights],
-  places: [[u32]; height],
+  indexes: [[u32]; height],
 }
 
 inline fn Rows.relax(self, edit own: [Vector], trip: Trip) {
@@ -460,7 +460,7 @@ inline fn Rows.relaxed(
 
   is_end = is_at_end(block, trip.blocks, trip.parity)
   near = neighbors_of(inward, outward, @beside, trip.parity, line * trip.blocks + block, is_end)
-  weights = @weights[@places[line - 1][block]]
+  weights = @weights[@indexes[line - 1][block]]
   moved = near.relaxed(weights, cells, trip.factor)
   prove if is_ready { trip.is_new(moved, row, block) } by {
     trip.sides_line_up(near, @beside, line, row, block)
@@ -561,10 +561,10 @@ inline fn Stencil.total(
       (board.odd[..], board.even[..])
     }
 
-    places = @places(row, parity, board.blocks)
+    indexes = @weight_indexes(row, parity, board.blocks)
     for block in blocks.start..blocks.end {
       at = (row + 1) * board.blocks + block
-      (weights, cells) = (@weights[places[block]], own[at])
+      (weights, cells) = (@weights[indexes[block]], own[at])
       (inward, outward) = (own[at - board.blocks], own[at + board.blocks])
       is_end = is_at_end(block, board.blocks, parity)
       near = neighbors_of(inward, outward, beside, parity, at, is_end)

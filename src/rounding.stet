@@ -1,8 +1,8 @@
 // Figures as they're printed. Every report and the map round theirs here.
 
 // Unlike with `to_fixed` alone, a figure that rounds to zero has no minus sign.
-pub fn rounded(figure: F64, places: Int) -> Text {
-  (text, zero) = (figure.to_fixed(places), 0.0.to_fixed(places))
+pub fn rounded(figure: F64, decimals: Int) -> Text {
+  (text, zero) = (figure.to_fixed(decimals), 0.0.to_fixed(decimals))
   if text == "-{zero}" { zero } else { text }
 }
 

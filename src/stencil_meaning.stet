@@ -6,10 +6,10 @@ spec fn Weights.in_lane(self, lane: Int) -> Shares {
   Shares { inward: @inward[lane], outward: @outward[lane], left: @left[lane], right: @right[lane] }
 }
 
-// The shares in one lane of the weights that `places[at]` refers to.
-spec fn shares_at(weights: [Weights], places: [u32], at: Int, lane: Int) -> Shares {
-  if 0 <= at < places.size and places[at] < weights.size {
-    weights[places[at]].in_lane(lane)
+// The shares in one lane of the weights that `indexes[at]` refers to.
+spec fn shares_at(weights: [Weights], indexes: [u32], at: Int, lane: Int) -> Shares {
+  if 0 <= at < indexes.size and indexes[at] < weights.size {
+    weights[indexes[at]].in_lane(lane)
   } else {
     plain.no_shares()
   }

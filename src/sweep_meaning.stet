@@ -76,9 +76,9 @@ spec fn Trip.are_weights(self, weights: Weights, row: Int, block: Int) -> Bool {
   }
 }
 
-spec fn Trip.are_places(self, weights: [Weights], places: [u32], row: Int) -> Bool {
-  every block, place in places {
-    if place < weights.size { @are_weights(weights[place], row, block) }
+spec fn Trip.are_indexes(self, weights: [Weights], indexes: [u32], row: Int) -> Bool {
+  every block, index in indexes {
+    if index < weights.size { @are_weights(weights[index], row, block) }
   }
 }
 
@@ -114,7 +114,7 @@ spec fn Trip.are_in_hand(self, cells: Vector, outward: Vector, row: Int, block: 
 spec fn Rows.are_for(self, trip: Trip) -> Bool {
   trip.is_due()
     and @first + height <= min(trip.sweeps.start.rows, trip.diagonal + 1)
-    and (every i in 0..height { trip.are_places(@weights, @places[i], @first + i) })
+    and (every i in 0..height { trip.are_indexes(@weights, @indexes[i], @first + i) })
     and every line in 1..height + 1 { trip.is_beside(@beside, line, @first + line - 1) }
 }
 
