@@ -25,19 +25,6 @@ pub fn parity_of(row: Size, color: Color) -> Parity {
   if color is :red { row % 2 } else { (row + 1) % 2 }
 }
 
-// Returns a cell's parity, its vector's index in that parity's list, and its lane.
-inline fn slot(blocks: Size, column: Size, row: Int) -> (Parity, Int, Int) {
-  (column % 2, (row + 1) * blocks + column / block_columns, column % block_columns / 2)
-}
-
-// No two cells share storage, including those of the air.
-pub proof fn slots_are_distinct(blocks: u32, a: (u32, i32), b: (u32, i32)) {
-  require Int(a.0) < Int(blocks) * block_columns, Int(b.0) < Int(blocks) * block_columns
-  require -1 <= a.1, -1 <= b.1, a != b
-
-  claim slot(blocks, a.0, a.1) != slot(blocks, b.0, b.1)
-}
-
 pub type Board {
   pub readonly columns: Size,
   pub readonly rows: Size,
@@ -81,15 +68,6 @@ pub fn Board.new(columns: Size, rows: Size) -> Board {
   size = (rows + 2) * blocks
   zeros = [0.0; lanes]
   Board { columns, rows, blocks, even: List.filled(size, zeros), odd: List.filled(size, zeros) }
-}
-
-pub fn Board.get(self, column: Size, row: Int) -> F64 {
-  require column < @columns, -1 <= row <= @rows
-
-  claim identical(result, @at(column, row))
-
-  (parity, at, lane) = slot(@blocks, column, row)
-  if parity == 0 { @even[at][lane] } else { @odd[at][lane] }
 }
 
 // Adds the cells in some blocks of a row to a list, in order, with any unused lanes.
@@ -267,17 +245,5 @@ pub simd fn Board.subtract(edit self, other: Board) {
 
   for at, edit vector in @odd {
     for lane in 0..lanes { vector[lane] -= other.odd[at][lane] }
-  }
-}
-
-test "each cell and each part of the air keeps its own number" {
-  (columns, rows) = (each(1..36), each(1..4))
-  var board = Board(columns, rows)
-  for row in -1..=rows {
-    board.set_row(row, List.filled_by(columns, column => F64(100 * row + column)))
-  }
-
-  for row in -1..=rows {
-    for column in 0..columns { expect board.get(column, row) == F64(100 * row + column) }
   }
 }

@@ -28,7 +28,7 @@ fn expect_slope(field: Field, mesh: Mesh, offset: F64) {
   field.spread(mesh, edit found, 0.0)
   for row, y in centers(mesh.rows) {
     for column, x in centers(mesh.columns) {
-      expect found.get(column, row).is_near(slope(x, y) + offset, 1e-6)
+      expect grid.warmth_at(found, column, row).is_near(slope(x, y) + offset, 1e-6)
     }
   }
 }

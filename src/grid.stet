@@ -218,12 +218,6 @@ fn Strip.new(mesh_columns: Size, rows: Size, own: Span) -> Strip {
   }
 }
 
-pub fn Grid.get(self, column: Size, row: Size) -> F64 {
-  // A margin has the same values as the cells that it copies.
-  strip = @strips.first_where(strip => column < strip.columns.end) else panic("no such column")
-  strip.board.get(column - strip.columns.start, row)
-}
-
 pub fn Grid.row(self, row: Size) -> List<F64> {
   claim result.size == @columns
   claim every column, warmth in result { identical(warmth, @at(column, row)) }

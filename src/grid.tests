@@ -3,6 +3,14 @@ import ./plain_solver
 import ./wall { Wall }
 import ./wall_file
 
+// Reads one cell from the first strip that has it. That may be a margin's copy, which `Grid.row`
+// never shows.
+pub fn warmth_at(warmth: Grid, column: Size, row: Size) -> F64 {
+  strip =
+    warmth.strips.first_where(strip => column < strip.columns.end) else panic("no such column")
+  checkerboard.cell_at(strip.board, column - strip.columns.start, row)
+}
+
 fn plain_start(wall: Wall, max_strips: Size) -> Grid {
   guess = plain_solver.first_guess(wall)
   var warmth = Grid(Mesh(wall, 1), max_strips)
@@ -54,7 +62,7 @@ test "strips don't change the sums over a grid" (sketch: Sketch, strips: u8) {
   whole.sweep(1.9, 9)
   cut.sweep(1.9, 9)
   expect cut.stray_heat().is_near(whole.stray_heat(), 1e-12 * whole.stray_heat())
-  expect cut.row(0) == List.filled_by(wall.columns, column => whole.get(column, 0))
+  expect cut.row(0) == List.filled_by(wall.columns, column => warmth_at(whole, column, 0))
 
   whole.subtract(plain_start(wall, 1))
   cut.subtract(plain_start(wall, 2 + strips % 5))
@@ -75,5 +83,5 @@ test "the spare cells at the end of a row stay at 0" (sketch: Sketch, strips: u8
 test "a fill gives each margin the warmths of the strip that owns those cells" {
   var warmth = Grid(Mesh(bridged_wall(100, 4, "steel"), 1), 3)
   warmth.fill(1.0, (_, columns) => List.filled(columns.size(), F64(columns.start)))
-  expect List.filled_by(100, column => warmth.get(column, 5)) == warmth.row(5)
+  expect List.filled_by(100, column => warmth_at(warmth, column, 5)) == warmth.row(5)
 }

@@ -1,12 +1,13 @@
 // A slow model of a cell's places, which follows the heat through one resistance at a time.
 import ./climate { Climate }
+import ./grid
 import ./solver { Solution }
 import ./wall { Wall }
 
 // Returns the temperature of a cell's coldest place.
 pub fn coldest(wall: Wall, climate: Climate, solution: Solution, column: Size, row: Size) -> F64 {
   own = wall.material(column, row)
-  center = climate.temperature(solution.warmth.get(column, row))
+  center = climate.temperature(grid.warmth_at(solution.warmth, column, row))
   half_cell = wall.cell_meters() / 2.0
 
   // What's beyond each side where the material ends, and the resistance from that side to it.
@@ -17,7 +18,9 @@ pub fn coldest(wall: Wall, climate: Climate, solution: Solution, column: Size, r
     if not (0 <= x < wall.columns and 0 <= y < wall.rows) { continue }
     other = wall.material(x, y)
     if other.name == own.name { continue }
-    beyond.push((climate.temperature(solution.warmth.get(x, y)), half_cell / other.conductivity))
+    beyond.push(
+      (climate.temperature(grid.warmth_at(solution.warmth, x, y)), half_cell / other.conductivity)
+    )
   }
 
   inside = half_cell / own.conductivity

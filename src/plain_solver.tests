@@ -82,8 +82,8 @@ pub fn balance(wall: Wall, cells: Cells) -> Balance {
   Balance { heat_in, heat_out, stray }
 }
 
-// Whether every cell has the very same bits. The report reads a grid by `row`, and `get` also sees
-// the copies in the strips' margins.
+// Whether every cell has the very same bits. The report reads a grid by `row`, and
+// `grid.warmth_at` also sees the copies in the strips' margins.
 pub fn matches(actual: Grid, cells: Cells) -> Bool {
   for row, warmths in cells {
     if actual.row(row).map(warmth => warmth.bits()) != warmths.map(warmth => warmth.bits()) {
@@ -91,7 +91,7 @@ pub fn matches(actual: Grid, cells: Cells) -> Bool {
     }
 
     for column, warmth in warmths {
-      if actual.get(column, row).bits() != warmth.bits() { return false }
+      if grid.warmth_at(actual, column, row).bits() != warmth.bits() { return false }
     }
   }
 

@@ -14,5 +14,5 @@ test "nothing at one end of a row reaches the other end of the row beside it" {
   warmth.set_row(5, List.filled_by(32, column => if column == from { F64.infinity() } else { 0.0 }))
   wall = bridged_wall(32, 4, "steel")
   Stencil(Mesh(wall, 1), Span { start: 0, end: 32 }).sweep(edit warmth, 1.5, each(1, 2))
-  for row in 0..14 { expect warmth.get(to, row) == 0.0 }
+  for row in 0..14 { expect checkerboard.cell_at(warmth, to, row) == 0.0 }
 }

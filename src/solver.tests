@@ -66,8 +66,10 @@ test "a wall settles, and then what enters it leaves it" (sketch: Sketch) {
   var entering = 0.0, leaving = 0.0
   last = wall.rows - 1
   for column in 0..wall.columns {
-    entering += conductance(wall, column, 0, column, -1) * (1.0 - solution.warmth.get(column, 0))
-    leaving += conductance(wall, column, last, column, last + 1) * solution.warmth.get(column, last)
+    entering += conductance(wall, column, 0, column, -1)
+      * (1.0 - grid.warmth_at(solution.warmth, column, 0))
+    leaving += conductance(wall, column, last, column, last + 1)
+      * grid.warmth_at(solution.warmth, column, last)
   }
 
   expect entering > 0.0 and leaving.is_near(entering, 1e-6 * entering)
@@ -119,7 +121,8 @@ test "settled temperatures agree with a direct solution" (sketch: Sketch) {
   wall = sketch.wall(6, 6)
   solution = solve(wall, plenty, each(small_meshes))
   for cell, exact in exact_warmths(wall) {
-    expect solution.warmth.get(cell % wall.columns, cell / wall.columns).is_near(exact, 1e-5)
+    expect grid.warmth_at(solution.warmth, cell % wall.columns, cell / wall.columns)
+      .is_near(exact, 1e-5)
   }
 }
 
@@ -144,7 +147,7 @@ test "coarser meshes don't change the answer" (sketch: Sketch) {
   expect guessed.balance.heat_in.is_near(direct.balance.heat_in, 2e-6 * direct.balance.heat_in)
   for row in 0..wall.rows {
     for column, warmth in direct.warmth.row(row) {
-      expect guessed.warmth.get(column, row).is_near(warmth, 1e-5)
+      expect grid.warmth_at(guessed.warmth, column, row).is_near(warmth, 1e-5)
     }
   }
 }
