@@ -200,7 +200,8 @@ fn Strip.fill(edit self, room: F64, warmths_of: pure fn(Size, Span) -> List<F64>
   @write_edges()
 }
 
-// `own` is in the mesh's blocks.
+// `own` is in the mesh's blocks. This takes the mesh's two sizes and not the mesh, which brings in
+// all the claims about its wall. With the mesh, `stet prove --fresh` couldn't prove this function.
 fn Strip.new(mesh_columns: Size, rows: Size, own: Span) -> Strip {
   proved require own.start < own.end, (own.end - 1) * block_columns < mesh_columns
 

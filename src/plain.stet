@@ -1,5 +1,8 @@
-// A plain cell-by-cell solver, with no meshes, strips or vectors. The real solver's claims are in
-// these terms.
+// The plain solver that the real one is proved equal to. It goes cell by cell, with no meshes,
+// strips or vectors, and only claims use it.
+//
+// It pads each row with spare cells, as the real one does, and the proofs can't show that it's
+// right itself. So the tests have a second plain solver, in plain_solver.tests. Keep the two apart.
 import ./mesh { Links }
 import ./settling { Round }
 import ./wall { Wall }

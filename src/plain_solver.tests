@@ -1,5 +1,8 @@
-// A plain cell-by-cell solver, for the real one to be compared with. It works from the wall's
+// The plain solver that tests run and compare the real one with. It works from the wall's
 // conductivities, and shares none of the real one's links, weights, storage or loops.
+//
+// The proofs have their own, in plain.stet. This one has no spare cells and shares no code with
+// that, so it catches a slip that the real solver and its claims have in common.
 import ./grid { Grid }
 import ./settling { Balance }
 import ./wall { Wall }

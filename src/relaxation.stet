@@ -505,7 +505,7 @@ inline fn neighbors_of(
 }
 
 // Returns how far the neighbors' average is above each cell. The order of this arithmetic is part
-// of the result, and the tests' plain solver has the same.
+// of the result. Both plain solvers have the same order, in plain.stet and in plain_solver.tests.
 inline fn Neighbors.gap(self, weights: Weights, cells: Vector) -> Vector {
   var gap = [0.0; lanes]
   for lane in 0..lanes {

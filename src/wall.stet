@@ -143,6 +143,9 @@ pub fn Wall.set_layer(edit self, rows: Span, material: Material) {
   }
 
   @fill(Span { start: 0, end: @columns }, rows, material)
+
+  // The fill chose the material's index, and put it in every cell of these bands. Reading it back
+  // from one of them saves looking for it again.
   first = @start_band_at(rows.start)
   end = @start_band_at(rows.end)
   for edit band in @bands[first..end] { band.layer_material_index = band.cells[0] }
