@@ -246,3 +246,12 @@ test "the sample has 100,000 cells" {
   wall = parse(sample.utf8_lossy()).wall
   expect wall.columns * wall.rows == 100_000
 }
+
+const steel_frame: [u8] = embed "../walls/steel_frame.wall"
+const timber_frame: [u8] = embed "../walls/timber_frame.wall"
+
+test "the example walls name all their parts" {
+  expect parse(sample.utf8_lossy()).parts.keys() == ["studs", "gap", "post"]
+  expect parse(steel_frame.utf8_lossy()).parts.keys() == ["stud"]
+  expect parse(timber_frame.utf8_lossy()).parts.keys() == ["studs", "gap"]
+}

@@ -9,11 +9,11 @@ cell 0.5       # 1,200 by 303 cells
 
 layer plasterboard 12.5
 layer fiberglass 92
-stud steel 1 at 280      # the web
+stud steel 1 at 280 as stud   # the web
 layer plywood 12
 layer xps 25
 layer render 10
 
-# The flanges.
-patch steel along 280 to 321 depth 12.5 to 13.5
-patch steel along 280 to 321 depth 103.5 to 104.5
+# The flanges have the web's name, so the three lines are one part.
+patch steel along 280 to 321 depth 12.5 to 13.5 as stud
+patch steel along 280 to 321 depth 103.5 to 104.5 as stud
