@@ -1,13 +1,76 @@
 # heatleak
 
-Solves for the steady temperatures in a wall's cross-section. It maps them in the terminal, reports
-the heat loss and where it leaks, and marks every place that's colder than the indoor dew point.
+heatleak shows a renovator what a wall's studs, gaps and insulation will do in January, before the
+wall is closed up. You describe the wall's cross-section in a text file. The command solves for its
+steady temperatures, maps them, and reports how much heat is lost, where it leaks and where water may
+condense.
 
-    stet build -o tmp/heatleak
-    tmp/heatleak solve walls/sample.wall
-    tmp/heatleak solve walls/sample.wall --brief
-    tmp/heatleak bridges walls/sample.wall
-    tmp/heatleak materials
+## A first run
+Build it in this folder with `stet build -o tmp/heatleak`. Then solve the sample, a timber wall with
+a gap in its insulation and a steel post.
+
+    $ tmp/heatleak solve walls/sample.wall | cat
+    Wall       1600 mm wide and 250 mm deep, in 100,000 cells of 2 mm
+    Indoors    20.0 °C at 65% humidity, so the dew point is 13.2 °C
+    Outdoors   -15.0 °C
+    Heat loss  29.54 W per meter of height, or 18.46 W/m²
+    U-value    0.527 W/(m²·K)
+    Balance    29.53625 W/m enters from the room, and 29.53625 W/m leaves outdoors
+    Solver     settled after 1,176 sweeps, with the two flows equal to within 0.0001%
+
+        61.6                  ▂▂▁                    ████▂              W/m² passing
+                             ▇███▅                  ▇█████
+             ▄▄▄▅▇██▆▄▄▄▄▄▄▅███████▅▄▄▄▄▄▄▄▄▄▅▆██▆▅▇███████▅▅██▇▅▄▄▄▄▄▄
+        room 9999999999999999888889999999999999999998hhhh89999999999999 surface
+        0 mm 9999999999999999iiii89999999999999999998hhhhi9999999999999 plasterboard
+       12 mm 8888888888899888ihhhi888998888888888888iggggi8888888888888 mineral_wool
+       24 mm iiihhhhhiiiiiiihhhhhhhiiiiiiiiiiihhhiiihgggghhiihhhiiiiiii
+       36 mm gggggggggghhhhhhggggghhhhhggggghhggghhhhggggghhhggghhggggg
+       50 mm ffffffffffffgggggggggggggfffffffggggggggggggggggggggffffff
+       62 mm eeefffffffffffffffffffffffeeeefffffffffggggggffffffffeeeee
+       74 mm ddeeeeeeeeeeeeeefffffeeeeeeeeeeeeeeeeeefggggfeeeeeeeeedddd
+       86 mm cccdddddddddddddeffeedddddcccccddddddddeggggfedddddddccccc
+      100 mm bbbcccccbbbbccccdeeedccccbbbbbbbcccccccdggggedccccccbbbbbb
+      112 mm bbbbbbbbbbbbbbbcddddccbbbbbbbbbbbbccbbcdffffdcbbbcbbbbbbbb osb
+      124 mm aabbbbbbbbbbbbbbcccccbbbbbbbbbbbbbbbbbbcddddcbbbbbbbbbaaaa air_gap
+      136 mm aaaaaaaaaaaaaabbbbbbbbbaaaaaaaaaaabbbbbbccccbbbbbbaaaaaaaa
+      150 mm aaaaaaaaaaaaaaaabbbbbaaaaaaaaaaaaaaaabbbbbbbbbbaaaaaaaaaaa brick
+      162 mm aaaaaaaaaaaaaaaaabbbaaaaaaaaaaaaaaaaaabbbbbbbbaaaaaaaaaaaa
+      174 mm aaaaaaaaaaaaaaaaaaaaaaaaaaaaaaaaaaaaaaabbbbbbbaaaaaaaaaaaa
+      186 mm aaaaaaaaaaaaaaaaaaaaaaaaaaaaaaaaaaaaaaaabbbbaaaaaaaaaaaaaa
+      200 mm aaaaaaaaaaaaaaaaaaaaaaaaaaaaaaaaaaaaaaaaaaaaaaaaaaaaaaaaaa
+      212 mm aaaaaaaaaaaaaaaaaaaaaaaaaaaaaaaaaaaaaaaaaaaaaaaaaaaaaaaaaa
+      224 mm aaaaaaaaaaaaaaaaaaaaaaaaaaaaaaaaaaaaaaaaaaaaaaaaaaaaaaaaaa
+      236 mm aaaaaaaaaaaaaaaaaaaaaaaaaaaaaaaaaaaaaaaaaaaaaaaaaaaaaaaaaa
+    outdoors ^0                ^500              ^1000                  mm
+
+             -15.0 °C 0123456789 20.0 °C
+             a to j, in place of 0 to 9, mark a place below the dew point of 13.2 °C.
+
+    Leaks, which pass over 1.5 times the 10.6 W/m² of the sound wall
+    along the wall   peak W/m²  share of the heat  through
+    132 to 186 mm         20.9                 3%  softwood
+    428 to 594 mm         45.7                19%  air_void, softwood
+    932 to 986 mm         20.3                 3%  softwood
+    1066 to 1254 mm       61.6                29%  steel, air_void
+    1332 to 1386 mm       20.3                 3%  softwood
+
+    Condensation on the room's surface
+    RISK from 1110 to 1210 mm along the wall, which is as cold as 12.0 °C.
+
+    Condensation inside the wall, if indoor air gets in
+    material       coldest  below the dew point
+    plasterboard    8.8 °C                  10%
+    mineral_wool  -10.2 °C                  84%
+    softwood       -7.6 °C                  88%
+    air_void       -0.5 °C                 100%
+    steel           6.8 °C                 100%
+    osb           -11.2 °C                 100%
+    air_gap       -13.0 °C                 100%
+    brick         -14.5 °C                 100%
+
+This wall leaks most at the post, and water will form on the room's surface there. Without `| cat`,
+the map is in color and fits your terminal.
 
 `solve` takes a file, or `-` for standard input. `--max-sweeps N` sets when it gives up (50,000 by
 default), and `--map-width N` sets the map's width in characters. It exits with 0 if the wall
@@ -16,106 +79,104 @@ ran out. A closed pipe, as with `| head`, ends it quietly with 141.
 
 ## Describing a wall
 The wall is seen from above, with the room at the top. Lengths are in mm and temperatures in °C.
+`tmp/heatleak materials` lists the built-in materials, and walls/ has more examples.
 
+    $ tmp/heatleak solve - --brief <<END
     indoor 20
     outdoor -15
     humidity 50             # percent, indoors
     width 800               # how much of the wall to solve
     cell 2                  # the side of a square cell
-
     material hemp 0.04      # one of your own, in W/(m·K)
-
     layer plasterboard 12   # layers go from the room outward
     layer hemp 140
     stud softwood 38 at 180 every 400 as studs
     layer osb 12
     patch air_void along 218 to 258 depth 12 to 152
+    END
+    Heat loss 11.07 W/m, U-value 0.395, surface 14.4 °C, humidity limit 70%: dry
 
 - A `stud` has a width and a position for its left edge, and goes through the layer above its line.
   Without `every`, there's just one.
 - A `patch` is any rectangle, with its depth measured from the room's surface. Later studs and
   patches cover earlier ones.
-- A `stud` or a `patch` may end with `as NAME`. A name is any one word without control characters,
-  and case matters. Names change nothing in `solve`'s report.
-- A `#` at the start of a word begins a comment. Anywhere else it's part of the word, so `post#1` is a
-  name, and `200#mm` is refused as a length.
+- Either may end with `as NAME`, for `bridges`. A name is one word without control characters, and
+  case matters. Names change nothing in `solve`'s report.
+- A `#` begins a comment only at the start of a word, so `post#1` is a name and `200#mm` is refused.
 - Every length has to be a whole number of cells, so a 12.5 mm board needs a cell such as 2.5 or 0.5.
 - `indoor_film` and `outdoor_film` set the surface resistances, which are 0.13 and 0.04 m²·K/W by
   default. Try `indoor_film 0.25` for a wall behind furniture.
 
-The section's two ends are mirrors: no heat crosses them, as if the wall went on in mirror image. So
-**a stud `at 0` is solved as half of one twice as wide.** Begin and end the section midway between studs.
+No heat crosses the section's two ends, as if the wall went on in mirror image. So **a stud `at 0` is
+solved as half of one twice as wide.** Begin and end the section midway between studs.
+
+**Large cells can understate the heat loss around thin metal, and call a wet surface dry.** Check a
+close result with smaller ones.
 
 ## Reading the report
-If it's warmer outdoors, every report gives a heat gain in place of the heat loss.
-
-Bars above the map show the heat that leaves the room at each point, and the list of leaks says where
-much more does than should. In a terminal the map runs from blue to red, and a star marks a
-place below the dew point. In plain text it runs from 0 to 9, and such places get a to j instead.
+The heat loss is per meter of height. If it's warmer outdoors, every report gives a heat gain instead.
+The bars show the heat that leaves the room at each point. In a terminal the map runs from blue to
+red, and a star marks a place below the dew point. In plain text it runs from 0 to 9, and such places
+get a to j.
 
 A mark on the room's surface means that water will form there. A mark inside the wall, where every
-cold wall has some, means that it will if indoor air gets in. Only conduction is modeled: no drafts,
-vapor barriers or sunshine, so a vapor barrier clears no marks behind it. The built-in conductivities are typical values. The dew point is over
-liquid water, even below freezing, where **frost can form slightly above it.**
+cold wall has some, means that it will if indoor air gets in. Only conduction is modeled, and not
+drafts or sunshine, and a vapor barrier clears no marks behind it. The built-in conductivities are
+typical values. The dew point is over liquid water, even below freezing, where **frost can form
+slightly above it.**
 
-A cell's **places** are its center, and the middle of each side where its material ends:
-- Against a cell whose material has another name, in any of the four directions. That side is at the
-  mean of the two centers' temperatures, weighted by their conductivities, and belongs to both cells.
-- Against the room or outdoors. That side differs from the air by the drop across the air's film.
+A cell's **places** are its center, and the middle of each side where its material ends.
+- A side against a material of another name belongs to both cells. It's at the mean of the two
+  centers' temperatures, weighted by their conductivities.
+- A side against the room or outdoors differs from the air by the drop across the air's film.
+- A side against the same material isn't a place, even between two layers, and nor are the section's
+  two ends.
 
-A side between two cells of the same material isn't a place, even between two layers, and nor are the
-section's two cut ends. A cell is at risk if any of its places is below the dew point, even if its
-center isn't. The map's marks and each material's share count those cells, and a material's "coldest"
-is the coldest of its places. The map's shades inside the wall come from the centers alone.
+A cell is at risk if any of its places is below the dew point. The map's marks and each material's
+share count those cells, and a material's "coldest" is its coldest place. The map's shades inside the
+wall come from the centers alone.
 
-## The list of leaks
-A **leak** is a stretch of the room's surface that passes over 1.5 times the heat of the **sound wall**.
-It may be the whole width. With equal temperatures no heat passes, so there are none.
+A **leak** is a stretch of the room's surface, perhaps all of it, that passes over 1.5 times the heat
+of the **sound wall**. With equal temperatures there are none. The sound wall is a path straight
+through from air to air, as if no heat moved sideways. It's whichever has the higher resistance: the
+layers alone, or the best-insulated column of cells that at least half of the width matches or beats.
+A tie goes to the layers, and then to the leftmost column. **Poor layers aren't a leak in
+themselves,** so a bare brick wall has none. The U-value says how good the whole wall is.
 
-The sound wall is a path straight through, from air to air, as if no heat moved along the wall. It's
-whichever of these has the higher resistance:
-- The layers alone, without studs or patches.
-- The **usual column** of cells, which is the best-insulated one that at least half of the width
-  matches or beats.
-
-A tie goes to the layers, and then to the leftmost column. **Poor layers aren't a leak in themselves,**
-so a bare brick wall has none. The U-value says how good the wall is as a whole.
-
-`through` names the materials in the stretch whose conductivity is higher than the sound wall's at the
-same depth, as they're met from the room outward. If there's none, it says `what's beside it`.
-**These are suspects,** and some may matter very little. `bridges` puts a cost on each stud and patch.
+`through` names the leak's materials that conduct better than the sound wall at the same depth, from
+the room outward, or else says `what's beside it`. **These are suspects,** and some may matter very
+little. `bridges` puts a cost on each stud and patch.
 
 ## The answer in one line
-`heatleak solve WALL --brief` prints one line, without color, in place of the report.
+`--brief` prints one line, without color, in place of the report.
 
-    Heat loss 30.36 W/m, U-value 0.723, surface 8.2 °C, humidity limit 46%: RISK
+    $ tmp/heatleak solve walls/sample.wall --brief
+    Heat loss 29.54 W/m, U-value 0.527, surface 12.0 °C, humidity limit 59%: RISK
 
-- **Heat loss** is per meter of height. If it's warmer outdoors, the line says `Heat gain`.
 - **surface** is the coldest spot on the room's surface.
 - **humidity limit** is the highest whole percentage, from 1 to 100, at which no spot on that surface
   would be below the dew point, at the file's temperatures. It's 0% if there's none. **The limit is for
-  water on the room's surface, not for mold or for the inside of the wall.**
+  water on the room's surface, and not for mold or for the inside of the wall.**
 - The last word is `RISK` if a spot on that surface is below the dew point at the file's own humidity,
   and otherwise `dry`. So a file with `humidity 46.2` can be dry with a limit of 46%.
 
-The exit codes are the same, and a risk doesn't change them. `--map-width` has no effect on the line.
-If the wall doesn't settle, the line says NOT SETTLED and has no figures.
+The exit codes are the same, and a risk doesn't change them. `--map-width` has no effect. If the wall
+doesn't settle, the line says NOT SETTLED and has no figures.
 
 ## What each stud and patch costs
-`heatleak bridges WALL [--max-sweeps N]` says what to fix first. It reads and refuses input as `solve`
-does, with the same exit codes. Lines with the same name are one **part**, such as a steel stud's web
-and flanges. An unnamed stud or patch is a part of its own, called `line N`. This is the report
-on a small timber wall with a steel post.
+`bridges` says what to fix first. It reads input and exits as `solve` does. Lines with the same name
+are one **part**, and an unnamed stud or patch is a part of its own, called `line N`.
 
-    Heat loss  30.36 W per meter of height
-    U-value    0.723 W/(m²·K)
-    Surface    8.2 °C at its coldest, and the dew point is 13.2 °C: RISK
+    $ tmp/heatleak bridges walls/sample.wall
+    Heat loss  29.54 W per meter of height
+    U-value    0.527 W/(m²·K)
+    Surface    12.0 °C at its coldest, and the dew point is 13.2 °C: RISK
 
     without    pieces  saves W/m  share  psi each  U-value  surface  risk
-    post            1       9.94    33%     0.284    0.486  12.5 °C  RISK
-    line 13         1       4.34    14%     0.124    0.620   8.1 °C  RISK
-    studs           3       2.23     7%     0.021    0.670   8.2 °C  RISK
-    all parts       -      16.89    56%         -    0.321  18.5 °C   dry
+    post            1       6.61    22%     0.189    0.409  14.1 °C   dry
+    gap             1       3.33    11%     0.095    0.468  12.0 °C  RISK
+    studs           4       2.42     8%     0.017    0.484  12.0 °C  RISK
+    all parts       -      12.65    43%         -    0.301  18.6 °C   dry
 
 Each row is the wall with that part's lines deleted, so whatever they covered shows again. The highest
 saving comes first, and `all parts` is the layers alone. **The savings needn't add up,** since parts
@@ -123,128 +184,80 @@ affect each other.
 
 - **pieces** counts the separate stretches along the wall that the part's lines cover, at any depth,
   even where later lines hide them. Stretches that touch or overlap are one.
-- **saves** is the whole wall's heat loss minus this row's, and can be negative. If it's warmer
-  outdoors, savings are of the heat gain.
+- **saves** is the whole wall's heat loss or gain minus this row's, and can be negative.
 - **share** is the fall in U-value, as a percentage of the whole wall's.
 - **psi each**, in W/(m·K), is the fall in U-value, times the wall's width in meters, divided by the
   pieces. A stud that's cut off by the wall's end still counts as a piece, so it lowers `psi each`.
-- **surface** is the coldest spot on the room's surface, and **risk** says whether that's below the dew
-  point.
-
-`--max-sweeps` applies to each wall separately. If any doesn't settle, the report begins with NOT
-SETTLED and the exit code is 1. Such a row has `?` for its figures, and if it's the whole wall, there
-are none at all.
+- **surface** and **risk** mean what they do in `--brief`'s line.
 
 The walls are solved one at a time, so each part adds about the time of a `solve`, and little memory.
-On four cores, 6.4 million cells take 83 MB with one part and 86 MB with twenty, and 400,000 cells
-take 10 MB and 13 MB.
+`--max-sweeps` applies to each. If any doesn't settle, the report begins with NOT SETTLED and the exit
+code is 1. Such a row has `?` for its figures, and if it's the whole wall, there are none at all.
 
 ## How it solves
-It uses red-black over-relaxation. Even and odd columns are stored apart, so that a row's cells of
-one color are updated in vector instructions (AVX-512 or AVX2 on x86-64). The wall is cut into strips
-that all the cores sweep side by side, with the same answer on any number of cores. A wall has
-settled when the heat entering and the heat leaving agree to **one part in a million**, and the
-imbalances of all the cells add up to no more than that.
+It uses red-black over-relaxation, in vector instructions and on all the cores, with the same answer
+on any number of them. A wall has **settled** when the heat entering and the heat leaving agree to
+**one part in a million,** and the imbalances of all the cells add up to no more than that. A wall of
+over 8,000 cells starts from the answers of coarser meshes, whose sweeps the report doesn't count.
 
-A wall of over 8,000 cells is first relaxed roughly on coarser meshes, which give the starting
-temperatures and the relaxation factor. The report counts only the sweeps of the wall's own cells.
+On four cores with AVX-512, the sample takes about 0.02 s and 5 MB, and AVX2 takes about twice as
+long. Halving the cell takes six to eight times as long, so in 0.25 mm cells the sample takes 6 to
+10 s and about 80 MB. Thick metal with insulation on both sides can need over 50,000 sweeps. If more
+sweeps don't help, try larger cells.
 
-These are whole runs on a Xeon with AVX-512. With only AVX2 they take about twice as long.
+## What's proved, and what's only tested
+The proofs are about the wall as it's cut into cells, so **they don't say that your cells are small
+enough.** Nor do they rule out a panic, or running out of memory. In every command, the formulas for
+the dew point, the heat loss and the U-value are only tested, and so are rounding and printing the
+figures.
 
-| Wall | Cells | Sweeps | Four cores | One core | Memory |
-|-|-|-|-|-|-|
-| walls/sample.wall | 100,000 | 1,176 | 0.018 s | 0.04 s | 5 MB |
-| the same, in 1 mm cells | 400,000 | 2,584 | 0.10 s | 0.29 s | 8 MB |
-| walls/steel_frame.wall | 363,600 | 1,872 | 0.075 s | 0.20 s | 8 MB |
-| walls/timber_frame.wall | 1,396,800 | 1,320 | 0.17 s | 0.49 s | 18 MB |
+**The wall.** It's proved to have the size, the cell, the films, the climate and the layers that its
+lines give, with no length rounded. The solver gives each cell the material of the last stud or patch
+that covers it, or else of its layer. A stud or a patch is refused exactly when it can't be followed.
+Reading the text into words and numbers, the built-in conductivities, the messages, and that a whole
+valid file is accepted are only tested.
 
-Halving the cell takes six to eight times as long. In 0.25 mm cells the sample has 6.4 million, and
-takes 6 s and 76 MB. Thick metal with insulation on both sides can need over 50,000 sweeps.
-If more sweeps don't help, try larger cells.
+**The temperatures.** Every cell is proved to get the value, bit for bit, that the plain cell-by-cell
+solver in src/plain.stet gives it, from the same first guess and relaxation factors. That solver pads
+its rows with spare cells, and that those change nothing is only tested. So are the first guess, the
+factors, and that walls do settle. Tests compare settled answers with Gaussian elimination, with hand
+calculations for plain layers, and with a roof after ISO 10211's second test case.
 
-## What's proved, and what's tested
-The proofs are about the wall as it's cut into cells. **They don't say that your cells are small
-enough.** Around a thin metal part, large cells can understate the heat loss and call a wet surface
-dry, so check a close result with smaller ones. Nor do the proofs rule out a panic, or running out of
-memory.
+**The balance.** It's checked on every run, before a wall is called settled. The two flows are proved
+to be what the wall's materials and films pass, at the temperatures that were found. The check on each
+cell's own balance is only tested.
 
-In every command, these are only tested: the dew point's formula, the formulas for the heat loss and
-the U-value, and rounding and printing the figures.
+**A wall that doesn't settle.** It's proved that the output then begins with NOT SETTLED, that the
+exit code is 1 exactly then, unless the output was lost, and that `bridges` keeps no figure from that
+wall. The solver is proved to sweep the wall's own cells no more often than `--max-sweeps` allows, and
+to give up no sooner.
 
-**The wall that's solved.** Proved:
-- It has the size, the cell, the films and the climate that the file's lines give. No length is
-  rounded to fit the cells.
-- Each cell has the material of the last stud or patch that covers it, or else of its layer. The solver
-  uses those materials. The file's layers are kept too, whatever covers them.
-- A stud or a patch is refused exactly when it can't be followed.
+**The risks.** The printed report is proved to have all of these, for the temperatures that were found.
+- Every cell is under some character of the map, which is a mark exactly when it stands for a place
+  below the dew point. In color, what the library that adds the colors prints is only tested.
+- The list for the room's surface has just the stretches that are below the dew point, and says "None"
+  exactly when there are none.
+- Each material has a row, which says "none" exactly when none of its places is below the dew point.
+  Its cells, and those at risk, are counted exactly.
 
-Splitting the text into lines and words, reading numbers and names, the built-in conductivities, the
-messages, and that a whole valid file is accepted are only tested.
+The map's shades, bars and labels, a wet stretch's millimeters, the coldest temperatures, and the
+table's percentages and layout are only tested.
 
-**The temperatures.** Proved: every cell ends with exactly the value, bit for bit, that the plain
-cell-by-cell solver in src/plain.stet gives it, from the same first guess and with the same relaxation
-factors. So the vector loops and the use of several cores change nothing.
+**The leaks.** For the path that was chosen as the sound wall, the leaks that are found are proved to
+be exactly the stretches that pass over 1.5 times its heat, with none split in two, and none at equal
+temperatures. Each is proved to be blamed on just the materials that conduct better than that path at
+the same depth. Choosing the path, its resistance, the materials' order, the peaks, the shares and
+printing the list are only tested.
 
-That plain solver pads each row with spare cells, up to a multiple of 16. That they change nothing is
-only tested, against a second plain solver that has none. The first guess and the factors are only
-tested, and so is that walls do settle.
+**`bridges`.** The U-value, the coldest spot and the risk that it finds for a row are proved to be
+those that `solve`'s solver gives without that part's lines. Grouping lines into parts, the other
+columns, sorting and printing the report, and that names change nothing in `solve` are only tested.
 
-**The balance.** Checked on every run: a wall is only called settled if the heat entering and the heat
-leaving agree to one part in a million. Proved: those two flows are what the wall's own materials and
-films pass, at the temperatures that were found. The further check on each cell's own balance is only
-tested.
+**`--brief`.** For a wall that settled, the full report is proved to have no wet stretch on the room's
+surface at a limit of 1% or more, and to have one at every higher whole percentage. That's for the
+same wall, temperatures and `--max-sweeps`. The line is proved to end with that limit and the right
+last word. Its other three figures are only tested, and so is that editing a file's `humidity` line
+changes nothing else.
 
-**A wall that doesn't settle.** Proved, for `solve`, `--brief` and `bridges`:
-- If any wall didn't settle, what's printed begins with NOT SETTLED. The exit code is 1 exactly then,
-  unless the output was lost.
-- `bridges` keeps no figure from a wall that didn't settle.
-- The temperatures come from no more sweeps than `--max-sweeps` allows, and the solver only gives up
-  after all of them. The extra sweeps that find the first guess and the factors aren't counted.
-
-**The risks.** Proved, of each cell's places, which are its center and the sides where its material
-ends:
-- Every cell is under some character of the map, at any width. In plain text, a character is a mark
-  exactly when a place that it stands for is below the dew point. In color, that's proved up to the
-  library that adds the colors, and what that library prints is only tested.
-- The list for the room's surface says "None" exactly when no spot is below the dew point. Otherwise
-  it has a line for each wet stretch, and those stretches hold just the spots that are.
-- Each material in the wall has a row in the table, which says "none" exactly when none of its places
-  is below the dew point. Its cells, and those at risk, are counted exactly.
-- The printed report has that map and both lists, for the temperatures that were found.
-
-The map's shades and labels, the millimeters given for a wet stretch, the coldest temperatures, and the
-table's printed percentages and layout are only tested.
-
-**The leaks.** Proved, for the path that was chosen as the sound wall:
-- The leaks that are found are exactly the stretches that pass over 1.5 times its heat, at the
-  temperatures that were found, and none is split in two. With equal temperatures there are none.
-- Each is blamed on just the materials in it that conduct better than that path at the same depth.
-
-Choosing that path and adding up its resistance are only tested, against a slow model whose ties are
-exact. So is the order of the materials. The peaks, the shares and printing the list are only tested.
-
-**What each part costs.** Proved: the U-value, the coldest spot and the risk that `bridges` finds for a
-row are those that `solve`'s own solver gives for the file without that part's lines.
-
-Grouping lines into parts by their whole names, the pieces, the savings, the shares, psi, and sorting and printing the
-report are only tested. So is that names change nothing in `solve`'s report. Tests also delete each
-part's lines from the text itself, and compare the figures bit for bit.
-
-**The answer in one line.** Proved, for a wall that settled:
-- With the humidity set to a limit of 1% or more, the full report has no wet stretch on the room's
-  surface, and at every higher whole percentage it has one. That's for the same wall, temperatures and
-  `--max-sweeps`. That editing a file's `humidity` line changes nothing else is only tested.
-- The printed line ends with that limit, and then with `RISK` exactly when a spot on that surface is
-  below the dew point at the file's own humidity.
-
-The three figures before the limit are only tested.
-
-**Also only tested:**
-- Settled answers agree with Gaussian elimination, with hand calculations for plain layers, and with
-  a roof after ISO 10211's second test case.
-- In plain layers, each material's coldest temperature is the hand calculation's, in large cells or
-  small ones.
-- Starting from coarser meshes doesn't change a settled answer beyond the tolerance.
-- Five full-size walls give the reports in test/reports. Their figures were saved before the solver
-  was tuned, apart from the leaks and the materials' coldest temperatures.
-- No figure that rounds to zero has a minus sign.
+`stet prove --thorough` runs the proofs, and `stet test --thorough --scripts` runs the tests, which
+include this page's examples. NOTES.md has the rules that must always hold, and the finer ones.

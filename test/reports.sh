@@ -1,7 +1,6 @@
 #!/bin/sh
-# Compares whole reports on full-size walls with those in reports/. Apart from their lists of leaks
-# and their materials' coldest temperatures, those were saved before the solver was tuned. They leave
-# out the line that counts the sweeps, since tuning changes that.
+# Compares whole reports on full-size walls with those in reports/. They leave out the line that
+# counts the sweeps, since tuning the solver changes that.
 set -eu
 here=$(dirname "$0")
 
